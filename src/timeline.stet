@@ -1,0 +1,161 @@
+// What was seen at one address of the site. Only sightings are stored. Withdrawals and periods of
+// publication are worked out from them and from the days that have a complete snapshot, so
+// snapshots can arrive in any order, and one can be found incomplete later.
+import json { Json }
+import time
+
+pub type Day = time.DayNumber
+pub type EditionId = Int where it >= 1
+
+// The edition was seen on every day from `first` to `last`.
+pub data Run { edition: EditionId, first: Day, last: Day } where first <= last
+
+pub type Timeline { pub readonly runs: List<Run> = [] }
+  claim every i in 1..@runs.size { @runs[i - 1].last < @runs[i].first }
+
+pub Timeline is Json
+
+pub type Answer = seen(EditionId) | not_published | unknown
+
+// A stretch in which one edition was published, as far as the snapshots show. `gone_by` is the day
+// of the complete snapshot that found the address empty afterward, if it wasn't simply replaced.
+pub data Period { edition: EditionId, first: Day, last: Day, gone_by: Day? }
+
+pub fn date_of(day: Day) -> time.Date { time.Date.from_day_number(day) }
+
+pub fn Timeline.new() -> Timeline { Timeline {} }
+
+spec fn Timeline.saw(self, day: Int, edition: Int) -> Bool {
+  any run in @runs { run.edition == edition and run.first <= day <= run.last }
+}
+
+spec fn Timeline.saw_nothing(self, from: Int, to: Int) -> Bool {
+  every run in @runs { run.last < from or to < run.first }
+}
+
+// Returns how many runs ended before the day.
+fn Timeline.count_before(self, day: Day) -> Size {
+  claim result <= @runs.size
+  claim every i in 0..@runs.size { (i < result) == (@runs[i].last < day) }
+
+  @runs.partition_point(run => run.last < day)
+}
+
+pub fn Timeline.edition_on(self, day: Day) -> EditionId? {
+  claim if result is some(edition) { @saw(day, edition) } else { @saw_nothing(day, day) }
+
+  run = try @runs.get(@count_before(day))
+  if run.first <= day { run.edition } else { none }
+}
+
+pub fn Timeline.record(edit self, day: Day, edition: EditionId) {
+  require @edition_on(day) is none
+
+  // The sighting is added, and no other day's changes.
+  claim every asked: Day {
+    @edition_on(asked) == if asked == day { some(edition) } else { (old self).edition_on(asked) }
+  }
+
+  at = @count_before(day)
+  if at > 0 and @runs[at - 1].edition == edition and @runs[at - 1].last + 1 == day {
+    @runs[at - 1] = Run { edition, first: @runs[at - 1].first, last: day }
+  } else {
+    @runs.insert(at, Run { edition, first: day, last: day })
+  }
+}
+
+pub fn Timeline.answer(self, day: Day, complete_days: [Day]) -> Answer {
+  claim match result {
+    :seen(edition) => @saw(day, edition)
+    :not_published => @saw_nothing(day, day) and complete_days.has(day)
+    :unknown => @saw_nothing(day, day) and not complete_days.has(day)
+  }
+
+  if @edition_on(day) is some(edition) { return :seen(edition) }
+  if complete_days.has(day) { :not_published } else { :unknown }
+}
+
+// Returns the first complete day between this run and the next.
+fn Timeline.gap_after(self, index: Size, complete_days: [Day]) -> Day? {
+  require index < @runs.size
+
+  claim if result is some(day) {
+    complete_days.has(day) and @runs[index].last < day and @saw_nothing(@runs[index].last + 1, day)
+  }
+
+  last = @runs[index].last
+  day = try complete_days.get(complete_days.partition_point(each => each <= last))
+  if @runs.get(index + 1) is some(next) and next.first <= day { none } else { day }
+}
+
+// `complete_days` has to be in order. Days without evidence don't interrupt a period.
+pub fn Timeline.periods(self, complete_days: [Day]) -> List<Period> {
+  // Only a complete snapshot that lacks the page can withdraw it.
+  claim every period in result { @is_withdrawal_backed(period, complete_days) }
+
+  // No period reaches over a day on which another edition was seen.
+  claim every period in result { @has_one_edition(period) }
+
+  // Every sighting is in a period of its edition.
+  claim every run in @runs {
+    any period in result { period.covers(run) }
+  }
+
+  var periods = List<Period>()
+  for index, run in @runs {
+    invariant every period in periods { @is_withdrawal_backed(period, complete_days) }
+    invariant every period in periods { @has_one_edition(period) }
+    invariant every i in 0..index {
+      any period in periods { period.covers(@runs[i]) }
+    }
+
+    invariant if periods.last() is some(open) {
+      index > 0 and open.first <= open.last and open.last == @runs[index - 1].last
+    }
+
+    var first = run.first
+    if periods.last() is some(open) and open.edition == run.edition and open.gone_by is none {
+      first = open.first
+      _ = periods.pop()
+    }
+
+    gone_by = @gap_after(index, complete_days)
+    periods.push(Period { edition: run.edition, first, last: run.last, gone_by })
+  }
+
+  periods
+}
+
+spec fn Timeline.is_withdrawal_backed(self, period: Period, complete_days: [Day]) -> Bool {
+  if period.gone_by is some(day) {
+    complete_days.has(day) and period.last < day and @saw_nothing(period.last + 1, day)
+  } else {
+    true
+  }
+}
+
+spec fn Timeline.has_one_edition(self, period: Period) -> Bool {
+  every run in @runs {
+    run.edition == period.edition or run.last < period.first or period.last < run.first
+  }
+}
+
+spec fn Period.covers(self, run: Run) -> Bool {
+  @edition == run.edition and @first <= run.first and run.last <= @last
+}
+
+// Returns the exact days on which the page was seen, as ranges such as "2021-03-01 to 2021-03-04".
+pub fn Timeline.dates_seen(self, period: Period) -> Text {
+  runs = @runs[@count_before(period.first)..=@count_before(period.last)]
+  var ranges = List<Text>(), first = period.first
+  for index, run in runs {
+    next = runs.get(index + 1)?.first
+    if next == run.last + 1 { continue }
+    ranges.push(
+      if first == run.last { "{date_of(first)}" } else { "{date_of(first)} to {date_of(run.last)}" }
+    )
+    first = next else break
+  }
+
+  ranges.join(", ")
+}
