@@ -1,0 +1,179 @@
+// What an archive knows about the site, and how a snapshot is added to it. This uses no files.
+import codec
+import json { Json }
+import sha256
+import system { FileTime }
+import ./boilerplate { Slot }
+import ./pages { Page }
+import ./site_rules { MarkerState, Rules, Snapshot }
+import ./timeline { Day, EditionId, Timeline }
+
+// One text of a page, boilerplate aside. The archive keeps a whole copy as it was first archived,
+// and `slots` says where that copy has its boilerplate.
+pub data Edition { key: Text, folder: Text, file_name: Text, slots: List<Slot>, title: Text }
+
+pub data Catalog {
+  rules: Rules,
+  snapshots: List<Snapshot> = [],  // in order of their days
+  editions: List<Edition> = [],    // edition 1 is the first
+  addresses: Map<Text, Timeline> = Map(),
+  other_files: Set<Text> = Set(),  // the hashes of the stored files that aren't pages
+}
+
+// All that's needed to rebuild one snapshot from the editions. The entries are sorted by path.
+pub data Manifest { day: Day, entries: List<Entry> = [], boilerplate: List<List<u8>> = [] }
+
+pub data Entry { path: Text, content: Content }
+pub type Content = folder | link(target: Text) | file(File)
+pub data File { sha256: Text, modified: FileTime, source: Source }
+
+// `boilerplate` has an index into the manifest's list for each of the edition's slots.
+pub type Source = edition(id: EditionId, boilerplate: List<Size>) | other_file
+
+pub Catalog is Json { is_saved = true }
+pub Manifest is Json { is_saved = true }
+
+// An entry of a snapshot that has been read, and is yet to be added.
+pub data Found { path: Text, content: FoundContent }
+pub type FoundContent = folder | link(target: Text) | file(FoundFile)
+pub data FoundFile { sha256: Text, size: Size, modified: FileTime, reading: Reading }
+pub type Reading = page(FoundPage) | failed_page | marker(MarkerState) | not_a_page
+pub data FoundPage { key: Text, slots: List<Slot>, title: Text, boilerplate: List<List<u8>> }
+
+// A snapshot's file that the archive doesn't have yet, and where it's to be kept.
+pub data NewFile { path: Text, sha256: Text, size: Size, stored_at: Text }
+
+// What has to be written for a snapshot that was added.
+pub data Addition { manifest: Manifest, new_files: List<NewFile> = [] }
+
+pub fn hash(bytes: [u8]) -> Text { codec.hex(sha256.sha256(bytes)) }
+
+pub fn other_file_path(hash_of_file: Str) -> Text { "other/{hash_of_file}" }
+
+pub fn Edition.copy_path(self) -> Text { "{@folder}/{@file_name}" }
+
+pub fn examine(rules: Rules, path: Str, bytes: [u8], modified: FileTime) -> FoundFile {
+  reading: Reading = match rules.role_of(path, bytes) {
+    :page => :page(examine_page(rules, path, bytes))
+    :failed_page => :failed_page
+    :marker(state) => :marker(state)
+    :not_a_page => :not_a_page
+  }
+
+  FoundFile { sha256: hash(bytes), size: bytes.size, modified, reading }
+}
+
+fn examine_page(rules: Rules, path: Str, bytes: [u8]) -> FoundPage {
+  slots = boilerplate.find_slots(rules.boilerplate, path, bytes)
+  parts = boilerplate.cut(bytes, slots) else panic("the slots that were found fit the page")
+  FoundPage {
+    key: parts.content_key(),
+    slots,
+    title: pages.title_of(parts.content.join("".bytes)),
+    boilerplate: parts.boilerplate.map(piece => copy piece),
+  }
+}
+
+pub fn summarize(day: Day, entries: [Found]) -> Snapshot {
+  var snapshot = Snapshot { day, marker: :absent, page_count: 0, failed_page_count: 0 }
+  for entry in entries {
+    :file(file) = entry.content else continue
+    match file.reading {
+      :page(_) => snapshot.page_count += 1
+      :failed_page => snapshot.failed_page_count += 1
+      :marker(state) => snapshot.marker = state
+      :not_a_page => {}
+    }
+  }
+
+  snapshot
+}
+
+pub fn Catalog.snapshot_on(self, day: Day) -> Snapshot? {
+  @snapshots.first_where(snapshot => snapshot.day == day)
+}
+
+pub fn Catalog.complete_days(self) -> List<Day> { @rules.complete_days(@snapshots) }
+
+pub fn Catalog.pages(self) -> List<Page> {
+  pages.follow(@addresses, @editions.map(edition => edition.title), @complete_days())
+}
+
+pub fn Catalog.add(edit self, day: Day, entries: [Found]) -> Addition {
+  require @snapshot_on(day) is none
+
+  @snapshots.insert(@snapshots.partition_point(each => each.day < day), summarize(day, entries))
+  var draft = Draft { addition: Addition { manifest: Manifest { day } } }
+  for index, edition in @editions { draft.ids_by_key[edition.key] = index + 1 }
+  for entry in entries {
+    content: Content = match entry.content {
+      :folder => :folder
+      :link(target) => :link(target)
+      :file(file) => {
+        source = @add_file(entry.path, file, edit draft)
+        :file(File { sha256: file.sha256, modified: file.modified, source })
+      }
+    }
+
+    draft.addition.manifest.entries.push(Entry { path: entry.path, content })
+  }
+
+  take draft.addition
+}
+
+// An Addition that's being made, and the indexes that keep anything from being stored twice.
+type Draft {
+  addition: Addition,
+  ids_by_key: Map<Text, EditionId> = Map(),
+  boilerplate_indexes: Map<List<u8>, Size> = Map(),
+}
+
+fn Catalog.add_file(edit self, path: Str, file: FoundFile, edit draft: Draft) -> Source {
+  :page(page) = file.reading else {
+    if not @other_files.has(file.sha256) {
+      @other_files.add(file.sha256)
+      draft.store(path, file, other_file_path(file.sha256))
+    }
+
+    return :other_file
+  }
+
+  id = draft.ids_by_key.get_or_insert(page.key, @editions.size + 1)
+  if id > @editions.size {
+    edition = new_edition(id, path, page)
+    draft.store(path, file, edition.copy_path())
+    @editions.push(edition)
+  }
+
+  @addresses.get_or_insert(path, Timeline.new()).record(draft.addition.manifest.day, id)
+  :edition(id, page.boilerplate.map(piece => draft.index_of(piece)))
+}
+
+fn Draft.store(edit self, path: Str, file: FoundFile, stored_at: Str) {
+  @addition.new_files.push(NewFile { path, sha256: file.sha256, size: file.size, stored_at })
+}
+
+fn Draft.index_of(edit self, piece: [u8]) -> Size {
+  edit pieces = @addition.manifest.boilerplate
+  index = @boilerplate_indexes.get_or_insert(piece, pieces.size)
+  if index == pieces.size { pieces.push(piece) }
+  index
+}
+
+// The number makes the folder's name unique. The rest is for people, and is short and plain enough
+// for any disk.
+fn new_edition(id: EditionId, path: Str, page: FoundPage) -> Edition {
+  var label = ""
+  for c in path.last_bytes(80).chars {
+    label.push_char(if c is 'a'..='z' | 'A'..='Z' | '0'..='9' | '.' | '_' { c } else { '-' })
+  }
+
+  file_name = match label.cut_last('.') {
+    (_, some(extension)) if not extension.is_empty() and not extension.has('-') =>
+      "page.{extension}"
+    else => "page"
+  }
+
+  folder = "editions/{id.zero_pad(6)}-{label}"
+  Edition { key: page.key, folder, file_name, slots: page.slots, title: page.title }
+}
