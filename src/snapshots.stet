@@ -1,0 +1,87 @@
+// Reads the folder of nightly copies. Nothing here changes it.
+import cores
+import file_details
+import io
+import system
+import time
+import ./catalog { Found, FoundContent }
+import ./problem { Problem, warn }
+import ./site_rules { Rules }
+import ./timeline { Day, date_of }
+
+// Returns none unless the name is exactly a date, such as 2021-03-01.
+pub fn day_named(name: Str) -> Day? {
+  date = try time.Date.parse(name)
+  if "{date}" == name { date.day_number() } else { none }
+}
+
+// Returns the days that have a snapshot, in order, and mentions whatever else is there.
+pub fn days_in(nights: io.Folder) -> List<Day> {
+  var days = List<Day>()
+  for entry in nights.list() {
+    if entry.stat.kind is :folder and day_named(entry.name) is some(day) {
+      days.push(day)
+    } else if not entry.name.starts_with(".") {
+      warn("ignoring {nights.name_of(entry.name)}, which isn't a folder named YYYY-MM-DD")
+    }
+  }
+
+  days
+}
+
+// Returns everything below the folder, sorted by path. It fails if any part can't be listed.
+pub fn list(snapshot: io.Folder) -> List<io.Entry> { snapshot.walk(enter: _ => true) }
+
+// Reads every file. It fails unless it could read all of the snapshot, since a file that was passed
+// over would look like a page that was withdrawn.
+pub fn scan(nights: io.Folder, day: Day, rules: Rules) -> List<Found> {
+  snapshot = nights.subfolder("{date_of(day)}")
+  entries = list(snapshot)
+  found = cores.map(entries, entry => {
+    Found { path: entry.name, content: read_entry(snapshot, entry, rules) }
+  })
+
+  if list(snapshot) != entries {
+    fail Problem { message: "it changed while it was being read" }
+  }
+
+  found
+}
+
+fn read_entry(snapshot: io.Folder, entry: io.Entry, rules: Rules) -> FoundContent {
+  path = entry.name
+  match entry.stat.kind {
+    :folder => :folder
+    :file => :file(catalog.examine(rules, path, snapshot.read(path), entry.stat.modified))
+    :link => {
+      target = link_target(snapshot, path)
+      if not is_plain_link(path, target) {
+        fail Problem { message: "{path} is a link, but not a plain path inside the snapshot" }
+      }
+
+      :link(target)
+    }
+    else => fail Problem { message: "{path} isn't a file, a folder or a link" }
+  }
+}
+
+pub fn link_target(snapshot: io.Folder, path: Str) -> Text {
+  system.decode_file_name(file_details.link_target_in(snapshot, path))
+}
+
+// A link can be rebuilt if it climbs no higher than the snapshot's top, and then only goes down.
+fn is_plain_link(path: Str, target: Str) -> Bool {
+  steps = target.split('/').list()
+  climbs = steps.find_where(step => step != "..") else steps.size
+  climbs <= path.count("/") and steps[climbs..].all(step => step is not "" | "." | "..")
+}
+
+test "only exact dates name snapshots" {
+  expect day_named("1970-01-02") == 1
+  expect day_named(each("1970-1-2", "1970-02-30", "1970-01-02.partial", "")) is none
+}
+
+test "a link has to stay inside its snapshot" {
+  expect is_plain_link("a/b", each("c", "c/d", "../c", ".."))
+  expect not is_plain_link("a/b", each("", "/c", "../../c", "c/../d", "./c", "c/"))
+}
