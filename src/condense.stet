@@ -1,8 +1,9 @@
-// Takes new snapshots into a catalog.
+// The commands that take in new snapshots: `preview` and `archive`.
 import io
 import json
 import printf
 import time
+import ./archive
 import ./catalog { Addition, Catalog }
 import ./problem { Problem, warn }
 import ./report
@@ -10,10 +11,18 @@ import ./site_rules { Rules, Snapshot }
 import ./snapshots
 import ./timeline { Day, date_of }
 
-// Prints the archive that the snapshots would make. Returns false if any couldn't be read.
-pub fn preview(nights_path: Path, rules_path: Path) -> Bool {
-  var known = Catalog { rules: read_rules(rules_path) }
+// A first run may take hours. If it's stopped, the next one repeats at most this many snapshots.
+const snapshots_per_commit = 50
+
+// Prints what the archive would hold after `add_to_archive`. Returns false if any snapshot couldn't
+// be read.
+pub fn preview(nights_path: Path, archive_path: Path, rules_path: Path?) -> Bool {
+  claim never uses files except [files.read, io.Folder.lock]
+
+  archive.require_apart(archive_path, nights_path)
   nights = io.Folder.open_to_read(nights_path)
+  _nights_lock = nights.lock(shared: true)
+  var known = with_rules(archive.load_if_started(archive_path), read_rules(rules_path))
   has_read_all = take_in(nights, edit known, (_, _) => {})
   followed = known.pages()
   for page in followed { Console.print(report.page_history(known, page)) }
@@ -21,8 +30,52 @@ pub fn preview(nights_path: Path, rules_path: Path) -> Bool {
   has_read_all
 }
 
-fn read_rules(path: Path) -> Rules {
-  text = io.read(path)
+// Returns false if any snapshot couldn't be read. The others are archived even then.
+pub fn add_to_archive(nights_path: Path, archive_path: Path, rules_path: Path?) -> Bool {
+  archive.require_apart(archive_path, nights_path)
+  rules = read_rules(rules_path)
+  nights = io.Folder.open_to_read(nights_path)
+  _nights_lock = nights.lock(shared: true)
+  folder = io.Folder.open_or_create(archive_path)
+  _archive_lock = folder.lock()
+  saved = archive.load_if_started(archive_path)
+  var known = with_rules(saved, rules)
+
+  // The catalog comes first, so that a later run can tell this folder from one of the user's own.
+  if saved is none { archive.commit(folder, known) }
+  has_read_all = take_in(nights, edit known, (so_far, addition) => {
+    archive.store(folder, addition, nights.subfolder("{date_of(addition.manifest.day)}"))
+    if so_far.snapshots.size % snapshots_per_commit == 0 { archive.commit(folder, so_far) }
+  })
+
+  followed = known.pages()
+  for index, note in report.edition_notes(known, followed) {
+    archive.refresh_note(folder, "{known.editions[index].folder}/dates.txt", note)
+  }
+
+  archive.commit(folder, known)
+  Console.print("The archive holds {report.totals(known, followed)}.")
+  has_read_all
+}
+
+// An archive keeps its rules, so they only have to be given at first and when their dates change.
+fn with_rules(saved: Catalog?, given: Rules?) -> Catalog {
+  known = saved else return Catalog {
+    rules: given else fail Problem { message: "a new archive needs --rules" },
+  }
+
+  rules = given else return known
+  if not known.snapshots.is_empty() and not rules.reads_files_like(known.rules) {
+    fail Problem {
+      message: "this archive was made with other rules, and only `complete` and `incomplete` can change",
+    }
+  }
+
+  Catalog { ..known, rules }
+}
+
+fn read_rules(path: Path?) -> Rules? {
+  text = io.read(try path)
   json.decode_strict<Rules>(text) catch e { fail Problem { message: "in the rules file, {e}" } }
 }
 

@@ -5,10 +5,13 @@ import ./problem { warn }
 
 // Condenses nightly copies of a site into one folder for each real edition of a page.
 type Command =
-  | preview(snapshots: cli.File, RulesOption)  // show what would be archived, and change nothing
+  // show what the archive would hold, and change nothing
+  | preview(snapshots: cli.File, archive: cli.File, RulesOption)
+  // add the new snapshots to the archive
+  | archive(snapshots: cli.File, archive: cli.File, RulesOption)
 
 data RulesOption {
-  rules: cli.File,  // the site's boilerplate, and how to tell that a snapshot is complete
+  rules: cli.File?,  // the site's boilerplate, and how to tell that a snapshot is complete
 }
 
 Command is cli.Cli
@@ -17,7 +20,12 @@ RulesOption is cli.Cli { rules as "--rules FILE" }
 // Returns false if part of the work was left undone, which has then been reported.
 fn run(command: Command) -> Bool {
   match command {
-    :preview(nights, option) => condense.preview(nights.path(), option.rules.path())
+    :preview(nights, archive, option) => {
+      condense.preview(nights.path(), archive.path(), option.rules?.path())
+    }
+    :archive(nights, archive, option) => {
+      condense.add_to_archive(nights.path(), archive.path(), option.rules?.path())
+    }
   }
 }
 

@@ -38,3 +38,15 @@ pub fn page_history(known: Catalog, page: Page) -> Text {
 
   lines.join("\n")
 }
+
+// Returns the text of each edition's dates.txt, which has a line for each period of publication.
+pub fn edition_notes(known: Catalog, followed: [Page]) -> List<Text> {
+  var notes = known.editions.map(_ => Text())
+  for page in followed {
+    for stay in page.stays {
+      notes[stay.period.edition - 1].add("{shown(stay.path)}, seen {dates_seen(known, stay)}\n")
+    }
+  }
+
+  notes
+}

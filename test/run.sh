@@ -12,4 +12,4 @@ for day in 1 2; do
   touch $night/done
 done
 
-"$PROGRAM" preview nights --rules rules.json | grep -qx '  edition 1, seen 2021-03-01 to 2021-03-02'
+"$PROGRAM" preview nights kept --rules rules.json | grep -qx '  edition 1, seen 2021-03-01 to 2021-03-02'

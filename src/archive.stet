@@ -1,0 +1,87 @@
+// The archive's folder. Saving catalog.json is what commits a change. A file that the saved catalog
+// doesn't lead to is left from a run that was stopped, and is written again when it's needed.
+import file_trees
+import io
+import json { Json }
+import ./catalog { Addition, Catalog, hash }
+import ./problem { Problem }
+import ./timeline { Day, date_of }
+
+const catalog_path = "catalog.json"
+
+// A saved record with its hash, since a damaged date or name could still be valid JSON.
+data Sealed { sha256: Text, record: json.RawJson }
+
+Sealed is Json { is_saved = true }
+
+fn seal<T: Json>(record: T) -> Text {
+  raw = json.encode_raw(record)
+  json.encode(Sealed { sha256: hash(raw.text()), record: raw })
+}
+
+fn unseal<T: Json + Owned>(folder: io.Folder, path: Str) -> T {
+  saved = folder.read(path)
+  sealed = json.decode_saved<Sealed>(saved) catch _ { fail damaged(folder, path) }
+  if hash(sealed.record.text()) != sealed.sha256 { fail damaged(folder, path) }
+  json.decode_saved<T>(sealed.record.text()) catch e {
+    fail Problem { message: "{folder.name_of(path)} isn't in a form that this version reads: {e}" }
+  }
+}
+
+pub fn damaged(folder: io.Folder, path: Str) -> Problem {
+  Problem { message: "{folder.name_of(path)} is damaged" }
+}
+
+fn manifest_path(day: Day) -> Text { "days/{date_of(day)}.json" }
+
+pub fn load(folder: io.Folder) -> Catalog {
+  if not folder.exists(catalog_path) {
+    fail Problem { message: "{folder.name} isn't an archive: it has no {catalog_path}" }
+  }
+
+  unseal<Catalog>(folder, catalog_path)
+}
+
+// Returns none if the folder is missing or empty, so that an archive can be started there.
+pub fn load_if_started(path: Path) -> Catalog? {
+  folder = io.Folder.open_to_read(path) catch io.Error { reason: :missing, .. } { return none }
+  if folder.list_names().all(name => file_trees.is_unfinished(name)) { none } else { load(folder) }
+}
+
+// Copies a snapshot's new files, and writes its manifest. None of it counts until `commit`.
+pub fn store(folder: io.Folder, addition: Addition, snapshot: io.Folder) {
+  for file in addition.new_files {
+    bytes = snapshot.read(file.path)
+    if hash(bytes) != file.sha256 { fail snapshot.error(file.path, :changed) }
+    write(folder, file.stored_at, bytes)
+  }
+
+  write(folder, manifest_path(addition.manifest.day), seal(addition.manifest))
+}
+
+// Writes a note for people. The program never relies on one.
+pub fn refresh_note(folder: io.Folder, path: Str, text: Str) {
+  if not folder.exists(path) or folder.read(path) != text.bytes { write(folder, path, text) }
+}
+
+fn write(folder: io.Folder, path: Str, bytes: [u8]) {
+  (parent, _) = path.cut_last('/')
+  folder.make_folders(parent, durable: false)
+  folder.save(path, bytes, durable: false)
+}
+
+pub fn commit(folder: io.Folder, known: Catalog) {
+  // The catalog never leads to a file that a power cut could take away.
+  claim before io.Folder.save(_, _, _, _, _) { io.Folder.sync_tree returned _ }
+
+  folder.sync_tree()
+  folder.save(catalog_path, seal(known))
+}
+
+pub fn require_apart(archive_path: Path, other: Path) {
+  if io.is_within(archive_path, other) or io.is_within(other, archive_path) {
+    fail Problem {
+      message: "the archive and the snapshots have to be apart, with neither in the other",
+    }
+  }
+}
