@@ -93,6 +93,8 @@ pub fn Catalog.snapshot_on(self, day: Day) -> Snapshot? {
   @snapshots.first_where(snapshot => snapshot.day == day)
 }
 
+pub fn Catalog.edition(self, id: EditionId) -> read Edition { @editions[id - 1] }
+
 pub fn Catalog.complete_days(self) -> List<Day> { @rules.complete_days(@snapshots) }
 
 pub fn Catalog.pages(self) -> List<Page> {

@@ -1,6 +1,8 @@
 // The command line. It exits with 1 if anything couldn't be done, and with 2 for a wrong argument.
 import cli
+import time
 import ./condense
+import ./lookup
 import ./problem { warn }
 
 // Condenses nightly copies of a site into one folder for each real edition of a page.
@@ -9,6 +11,10 @@ type Command =
   | preview(snapshots: cli.File, archive: cli.File, RulesOption)
   // add the new snapshots to the archive
   | archive(snapshots: cli.File, archive: cli.File, RulesOption)
+  // list the editions, moves and withdrawals of every page, or of one
+  | history(archive: cli.File, page: Text?)
+  // say what was published on a day, on the whole site or on one page
+  | on(archive: cli.File, date: time.Date, page: Text?)
 
 data RulesOption {
   rules: cli.File?,  // the site's boilerplate, and how to tell that a snapshot is complete
@@ -25,6 +31,14 @@ fn run(command: Command) -> Bool {
     }
     :archive(nights, archive, option) => {
       condense.add_to_archive(nights.path(), archive.path(), option.rules?.path())
+    }
+    :history(archive, page) => {
+      lookup.history(archive.path(), page)
+      true
+    }
+    :on(archive, date, page) => {
+      lookup.published_on(archive.path(), date.day_number(), page)
+      true
     }
   }
 }

@@ -3,7 +3,7 @@ import printf
 import ./catalog { Catalog }
 import ./pages { Page, Stay }
 import ./site_rules { Snapshot }
-import ./timeline { date_of }
+import ./timeline { Day, Timeline, date_of }
 
 // Names come from the site, so they mustn't be able to forge a line or control the terminal.
 fn shown(path: Str) -> Text { printf.replace_control_chars(path) }
@@ -19,9 +19,12 @@ pub fn totals(known: Catalog, followed: [Page]) -> Text {
   "{snapshot_count}, {followed.size.with_noun("page", "pages")}, {edition_count}"
 }
 
+fn sightings_at(known: Catalog, path: Str) -> read Timeline {
+  known.addresses.get(path) else panic("only known addresses are reported")
+}
+
 fn dates_seen(known: Catalog, stay: Stay) -> Text {
-  sightings = known.addresses.get(stay.path) else panic("each stay comes from an address")
-  sightings.dates_seen(stay.period)
+  sightings_at(known, stay.path).dates_seen(stay.period)
 }
 
 // The page's first address, and then a line for each period, move and withdrawal.
@@ -49,4 +52,37 @@ pub fn edition_notes(known: Catalog, followed: [Page]) -> List<Text> {
   }
 
   notes
+}
+
+pub fn day_heading(known: Catalog, day: Day) -> Text {
+  snapshot = known.snapshot_on(day) else return "{date_of(day)}  no snapshot"
+  snapshot_line(known, snapshot)
+}
+
+// What an address had on a day. It's `is_relevant` if a page was there then, or just before or
+// after a gap in the evidence.
+pub data AddressLine { text: Text, is_relevant: Bool }
+
+pub fn address_line(known: Catalog, path: Str, day: Day, complete_days: [Day]) -> AddressLine {
+  sightings = sightings_at(known, path)
+  match sightings.answer(day, complete_days) {
+    :seen(id) => AddressLine {
+      text: "{shown(path)}: edition {id}, in {known.edition(id).folder}",
+      is_relevant: true,
+    }
+    :not_published => AddressLine { text: "{shown(path)}: not published", is_relevant: false }
+    :unknown => {
+      (before, after) = sightings.around(day, complete_days)
+      var text = "{shown(path)}: unknown"
+      if before is some(run) {
+        text.add("; edition {run.edition} before, on {date_of(run.last)}")
+      }
+
+      if after is some(run) {
+        text.add("; edition {run.edition} after, on {date_of(run.first)}")
+      }
+
+      AddressLine { text, is_relevant: before is not none or after is not none }
+    }
+  }
 }

@@ -75,6 +75,23 @@ pub fn Timeline.answer(self, day: Day, complete_days: [Day]) -> Answer {
   if complete_days.has(day) { :not_published } else { :unknown }
 }
 
+// For a day without evidence, returns the runs before and after it. It leaves out one that's beyond
+// a complete snapshot, since the address was empty in between.
+pub fn Timeline.around(self, day: Day, complete_days: [Day]) -> (Run?, Run?) {
+  at = @count_before(day)
+  next_complete = complete_days.partition_point(each => each < day)
+  var before: Run? = none, after: Run? = none
+  if @runs.get(at - 1) is some(run) {
+    if complete_days.get(next_complete - 1) is not some(empty) or empty <= run.last { before = run }
+  }
+
+  if @runs.get(at) is some(run) {
+    if complete_days.get(next_complete) is not some(empty) or empty >= run.first { after = run }
+  }
+
+  (before, after)
+}
+
 // Returns the first complete day between this run and the next.
 fn Timeline.gap_after(self, index: Size, complete_days: [Day]) -> Day? {
   require index < @runs.size

@@ -1,0 +1,55 @@
+// The commands that answer questions from the catalog: `history` and `on`. They need no lock, since
+// the catalog is replaced in one step.
+import io
+import ./archive
+import ./catalog { Catalog }
+import ./pages { Page }
+import ./problem { Problem }
+import ./report
+import ./timeline { Day }
+
+pub fn history(archive_path: Path, address: Str?) {
+  known = archive.load(io.Folder.open_to_read(archive_path))
+  followed = if address is some(asked) { pages_at(known, path_of(asked)) } else { known.pages() }
+  for page in followed { Console.print(report.page_history(known, page)) }
+}
+
+pub fn published_on(archive_path: Path, day: Day, address: Str?) {
+  known = archive.load(io.Folder.open_to_read(archive_path))
+  asked = address.map(text => path_of(text))
+  paths = if asked is some(path) {
+    addresses_on(known, path, day)
+  } else {
+    known.addresses.keys().sorted()
+  }
+
+  Console.print(report.day_heading(known, day))
+  complete_days = known.complete_days()
+  for path in paths {
+    line = report.address_line(known, path, day, complete_days)
+    if line.is_relevant or asked is not none { Console.print(line.text) }
+  }
+}
+
+// An address may be written as in a URL, with a slash first.
+pub fn path_of(address: Str) -> Str { address.trim_prefix("/") }
+
+fn pages_at(known: Catalog, path: Str) -> List<Page> {
+  if not known.addresses.has(path) { fail Problem { message: "no page was ever seen at {path}" } }
+  known.pages().filter(page => page.stays.any(stay => stay.path == path))
+}
+
+// Returns the address itself, and then any other where one of its pages was, or may have been.
+fn addresses_on(known: Catalog, path: Str, day: Day) -> List<Text> {
+  var paths: List<Text> = [path]
+  for page in pages_at(known, path) {
+    for index, stay in page.stays {
+      follows_gap = page.stays.get(index - 1) is some(previous) and previous.period.last < day
+      has_begun = stay.period.first <= day or follows_gap
+      ends = page.stays.get(index + 1)?.period.first else stay.period.gone_by
+      if has_begun and (ends is not some(end) or day < end) { paths.push_unique(stay.path) }
+    }
+  }
+
+  paths
+}
