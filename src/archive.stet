@@ -3,7 +3,7 @@
 import file_trees
 import io
 import json { Json }
-import ./catalog { Addition, Catalog, hash }
+import ./catalog { Addition, Catalog, Manifest, hash }
 import ./problem { Problem }
 import ./timeline { Day, date_of }
 
@@ -46,6 +46,12 @@ pub fn load(folder: io.Folder) -> Catalog {
 pub fn load_if_started(path: Path) -> Catalog? {
   folder = io.Folder.open_to_read(path) catch io.Error { reason: :missing, .. } { return none }
   if folder.list_names().all(name => file_trees.is_unfinished(name)) { none } else { load(folder) }
+}
+
+pub fn load_manifest(folder: io.Folder, day: Day) -> Manifest {
+  manifest = unseal<Manifest>(folder, manifest_path(day))
+  if manifest.day != day { fail damaged(folder, manifest_path(day)) }
+  manifest
 }
 
 // Copies a snapshot's new files, and writes its manifest. None of it counts until `commit`.

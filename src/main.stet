@@ -4,6 +4,7 @@ import time
 import ./condense
 import ./lookup
 import ./problem { warn }
+import ./rebuild
 
 // Condenses nightly copies of a site into one folder for each real edition of a page.
 type Command =
@@ -15,6 +16,12 @@ type Command =
   | history(archive: cli.File, page: Text?)
   // say what was published on a day, on the whole site or on one page
   | on(archive: cli.File, date: time.Date, page: Text?)
+  // print a file exactly as it was in a day's snapshot
+  | cat(archive: cli.File, date: time.Date, page: Text)
+  // make a day's snapshot again, as INTO/DATE
+  | rebuild(archive: cli.File, date: time.Date, into: cli.File)
+  // check that every archived snapshot can be rebuilt
+  | verify(archive: cli.File)
 
 data RulesOption {
   rules: cli.File?,  // the site's boilerplate, and how to tell that a snapshot is complete
@@ -27,20 +34,19 @@ RulesOption is cli.Cli { rules as "--rules FILE" }
 fn run(command: Command) -> Bool {
   match command {
     :preview(nights, archive, option) => {
-      condense.preview(nights.path(), archive.path(), option.rules?.path())
+      return condense.preview(nights.path(), archive.path(), option.rules?.path())
     }
     :archive(nights, archive, option) => {
-      condense.add_to_archive(nights.path(), archive.path(), option.rules?.path())
+      return condense.add_to_archive(nights.path(), archive.path(), option.rules?.path())
     }
-    :history(archive, page) => {
-      lookup.history(archive.path(), page)
-      true
-    }
-    :on(archive, date, page) => {
-      lookup.published_on(archive.path(), date.day_number(), page)
-      true
-    }
+    :history(archive, page) => lookup.history(archive.path(), page)
+    :on(archive, date, page) => lookup.published_on(archive.path(), date.day_number(), page)
+    :cat(archive, date, page) => rebuild.print_file(archive.path(), date.day_number(), page)
+    :rebuild(archive, date, into) => rebuild.rebuild(archive.path(), date.day_number(), into.path())
+    :verify(archive) => return rebuild.verify(archive.path())
   }
+
+  true
 }
 
 fn main() -> u8 {

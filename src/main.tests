@@ -1,6 +1,9 @@
 // These tests run the real main on a simulated machine.
 import time
-import server/scenarios { CommandResult, main_host, read_file, run_command, write_file }
+import server/scenarios {
+  CommandResult, main_host, read_file, remove_file, run_command, write_file,
+}
+import ./catalog
 
 const rules = `{"boilerplate": [{"from": "[", "to": "]"}], "finished_marker": {"file": "done"}, "failed_pages": [{"contains": "Error 503"}]}`
 
@@ -227,5 +230,72 @@ test "a page's name can't forge a line" with scenarios {
     write_night("2021-03-01", [("a\nb", "1")])
     _ = succeed(archive)
     expect succeed(each("history kept", "on kept 2021-03-01")).lines().size == 2
+  })
+}
+
+const week = ["2021-03-01", "2021-03-02", "2021-03-03", "2021-03-05", "2021-03-06"]
+
+// The files below a folder, by their paths from there.
+fn files_in(folder: Str) -> Map<Text, List<u8>> {
+  var files = Map<Text, List<u8>>()
+  for path, bytes in all_files() {
+    if path.strip_prefix("{folder}/") is some(below) { files[below] = bytes }
+  }
+
+  files
+}
+
+test "every snapshot is rebuilt exactly, even one that failed" with scenarios {
+  with_archived_week(() => {
+    for date in week {
+      expect succeed("rebuild kept {date} out") == "Rebuilt out/{date}.\n"
+    }
+
+    expect files_in("out") == files_in("nights")
+    expect succeed("cat kept 2021-03-05 rent") == "Pay 5 [5th]"
+    expect succeed("verify kept") == "5 of 5 snapshots can be rebuilt byte for byte.\n"
+  })
+}
+
+test "a rebuild replaces nothing, and invents nothing" with scenarios {
+  with_archived_week(() => {
+    before = all_files()
+    expect run_command("rebuild kept 2021-03-01 nights")
+      == refused(`"nights/2021-03-01": it already exists`)
+    expect run_command("rebuild kept 2021-03-01 kept/days")
+      == refused("a snapshot can't be rebuilt inside the archive")
+    expect run_command("rebuild kept 2021-03-04 out")
+      == refused("the archive has no snapshot of 2021-03-04")
+    expect run_command("cat kept 2021-03-02 grants")
+      == refused("the snapshot of 2021-03-02 has no file grants")
+    expect all_files() == before
+  })
+}
+
+// Each of these is needed for 2021-03-05.
+table Stored | path: Text {
+  edition    | "kept/editions/000002-rent/page"
+  manifest   | "kept/days/2021-03-05.json"
+  error_page | "kept/other/{catalog.hash("Error 503")}"
+}
+
+type Damage = removed | emptied | edited
+
+fn damage(stored: Stored, kind: Damage) {
+  text = read_file(stored.path) else panic("it was stored")
+  match kind {
+    :removed => remove_file(stored.path)
+    :emptied => write_file(stored.path, "")
+    :edited => write_file(stored.path, text.replace("5", "7"))
+  }
+}
+
+test "damage to the archive is reported, and gives no wrong bytes" with scenarios {
+  with_archived_week(() => {
+    damage(each(Stored.all), each(Damage.all))
+    verified = run_command("verify kept")
+    expect verified.exit_code == 1 and verified.stderr.contains("2021-03-05 can't be rebuilt")
+    expect run_command("rebuild kept 2021-03-05 out").exit_code == 1
+    expect files_in("out").is_empty()
   })
 }

@@ -1,0 +1,125 @@
+// The commands that get a snapshot's bytes back: `rebuild`, `cat` and `verify`.
+import cores
+import file_details
+import io
+import ./archive
+import ./boilerplate { Parts }
+import ./catalog { Catalog, Entry, File, Manifest, hash }
+import ./lookup
+import ./problem { Problem, warn }
+import ./timeline { Day, date_of }
+
+// One archived snapshot.
+pub type Archived { folder: read io.Folder, known: read Catalog, pub readonly manifest: Manifest }
+
+pub fn open_day(folder: io.Folder, known: Catalog, day: Day) -> Archived {
+  if known.snapshot_on(day) is none {
+    fail Problem { message: "the archive has no snapshot of {date_of(day)}" }
+  }
+
+  Archived { folder, known, manifest: archive.load_manifest(folder, day) }
+}
+
+// Every command gets its bytes here, so the check before retiring covers what `rebuild` writes.
+pub fn Archived.bytes_of(self, file: File) -> List<u8> {
+  claim if succeeds { hash(result) == file.sha256 }
+
+  path = match file.source {
+    :edition(id, _) => @edition(id).copy_path()
+    :other_file => catalog.other_file_path(file.sha256)
+  }
+
+  var bytes = @folder.read(path)
+  if file.source is :edition(id, indexes) {
+    stored = boilerplate.cut(bytes, @edition(id).slots) else fail archive.damaged(@folder, path)
+    pieces = indexes.map(index => @manifest.boilerplate[index][..])
+    bytes = Parts { content: stored.content, boilerplate: pieces }.join()
+      else fail archive.damaged(@folder, path)
+  }
+
+  if hash(bytes) != file.sha256 { fail archive.damaged(@folder, path) }
+  bytes
+}
+
+// The id may be unknown if the catalog and the manifest were restored from different backups.
+fn Archived.edition(self, id: Int) -> read catalog.Edition {
+  @known.editions.get(id - 1) else fail Problem { message: "the catalog has no edition {id}" }
+}
+
+// Makes the folder DATE in `into`. It appears whole or not at all, and replaces nothing.
+pub fn rebuild(archive_path: Path, day: Day, into: Path) {
+  if io.is_within(into, archive_path) {
+    fail Problem { message: "a snapshot can't be rebuilt inside the archive" }
+  }
+
+  folder = io.Folder.open_to_read(archive_path)
+  known = archive.load(folder)
+  archived = open_day(folder, known, day)
+  parent = io.Folder.open_or_create(into)
+  _lock = parent.lock()
+  name = "{date_of(day)}"
+  if parent.exists(name) { fail parent.error(name, :exists) }
+
+  draft = ".rebuilding-{name}"
+  parent.remove_tree(draft)
+  parent.make_folders(draft)
+  write_entries(archived, parent.subfolder(draft)) catch e {
+    parent.remove_tree(draft) catch cleanup { warn("{cleanup}") }
+    fail e
+  }
+
+  parent.rename_new(draft, name)
+  Console.print("Rebuilt {parent.name_of(name)}.")
+}
+
+fn write_entries(archived: Archived, top: io.Folder) {
+  for entry in archived.manifest.entries {
+    match entry.content {
+      :folder => top.make_folders(entry.path, durable: false)
+      :link(target) => file_details.make_symlink_below(top, entry.path, target)
+      :file(file) => {
+        written = top.create_new(entry.path, replacing: none)
+        written.add(archived.bytes_of(file))
+        file_details.set_metadata(written, modified: file.modified)
+        written.close()
+      }
+    }
+  }
+
+  top.sync_tree()
+}
+
+pub fn print_file(archive_path: Path, day: Day, address: Str) {
+  folder = io.Folder.open_to_read(archive_path)
+  known = archive.load(folder)
+  archived = open_day(folder, known, day)
+  path = lookup.path_of(address)
+  some(:file(file)) = archived.manifest.entries.first_where(entry => entry.path == path)?.content
+    else fail Problem { message: "the snapshot of {date_of(day)} has no file {path}" }
+  io.with_stdout(add => add(archived.bytes_of(file)))
+}
+
+// Rebuilds every file of every snapshot in memory. Returns false if any can't be.
+pub fn verify(archive_path: Path) -> Bool {
+  folder = io.Folder.open_to_read(archive_path)
+  known = archive.load(folder)
+  var sound_count = 0
+  for snapshot in known.snapshots {
+    verify_day(open_day(folder, known, snapshot.day)) catch e {
+      warn("{date_of(snapshot.day)} can't be rebuilt: {e}")
+      continue
+    }
+
+    sound_count += 1
+  }
+
+  total = known.snapshots.size.with_noun("snapshot", "snapshots")
+  Console.print("{sound_count} of {total} can be rebuilt byte for byte.")
+  sound_count == known.snapshots.size
+}
+
+fn verify_day(archived: Archived) {
+  _ = cores.map(archived.manifest.entries, entry => {
+    if entry.content is :file(file) { _ = archived.bytes_of(file) }
+  })
+}
