@@ -5,6 +5,7 @@ import ./condense
 import ./lookup
 import ./problem { warn }
 import ./rebuild
+import ./retire
 
 // Condenses nightly copies of a site into one folder for each real edition of a page.
 type Command =
@@ -12,6 +13,8 @@ type Command =
   | preview(snapshots: cli.File, archive: cli.File, RulesOption)
   // add the new snapshots to the archive
   | archive(snapshots: cli.File, archive: cli.File, RulesOption)
+  // delete each snapshot that the archive rebuilds byte for byte
+  | retire(snapshots: cli.File, archive: cli.File, RetireOptions)
   // list the editions, moves and withdrawals of every page, or of one
   | history(archive: cli.File, page: Text?)
   // say what was published on a day, on the whole site or on one page
@@ -27,6 +30,10 @@ data RulesOption {
   rules: cli.File?,  // the site's boilerplate, and how to tell that a snapshot is complete
 }
 
+data RetireOptions {
+  dry_run: Bool,  // check the snapshots, and delete nothing
+}
+
 Command is cli.Cli
 RulesOption is cli.Cli { rules as "--rules FILE" }
 
@@ -38,6 +45,9 @@ fn run(command: Command) -> Bool {
     }
     :archive(nights, archive, option) => {
       return condense.add_to_archive(nights.path(), archive.path(), option.rules?.path())
+    }
+    :retire(nights, archive, options) => {
+      return retire.retire(nights.path(), archive.path(), options.dry_run)
     }
     :history(archive, page) => lookup.history(archive.path(), page)
     :on(archive, date, page) => lookup.published_on(archive.path(), date.day_number(), page)

@@ -1,0 +1,142 @@
+// The command that deletes snapshots: `retire`.
+import cores
+import io
+import ./archive
+import ./catalog { Catalog, Content }
+import ./problem { Problem, warn }
+import ./rebuild { Archived }
+import ./snapshots
+import ./timeline { Day, date_of }
+
+// A snapshot gets this name while it's deleted, so that half of one is never taken for a snapshot.
+const retiring_prefix = ".retiring-"
+
+// Returns false if an archived snapshot had to be kept.
+pub fn retire(nights_path: Path, archive_path: Path, is_dry_run: Bool) -> Bool {
+  // Nothing is deleted in a dry run, or in any way but these.
+  claim if is_dry_run {
+    io.Folder.remove_tree never called and io.Folder.rename_new never called
+  }
+
+  claim never uses files except [
+    files.read,
+    io.Folder.open_to_edit,
+    io.Folder.lock,
+    io.Folder.sync,
+    io.Folder.rename_new,
+    io.Folder.remove_tree,
+  ]
+
+  // A folder is deleted only after the catalog was synced, and the latest check was of that folder
+  // and passed.
+  claim before io.Folder.remove_tree(_, removed, _) {
+    io.Folder.sync returned _ and last check(name: removed) returned _
+  }
+
+  archive.require_apart(archive_path, nights_path)
+  nights = io.Folder.open_to_edit(nights_path)
+  _nights_lock = nights.lock()
+  folder = io.Folder.open_to_read(archive_path)
+  _archive_lock = folder.lock(shared: true)
+  known = archive.load(folder)
+
+  // A run that was killed may have saved the catalog without making its name durable.
+  folder.sync()
+
+  var is_done = true
+  for name in nights.list_names() {
+    day = snapshots.day_named(name.strip_prefix(retiring_prefix) else continue) else continue
+    finish_retiring(nights, name, folder, known, day, is_dry_run) catch e {
+      warn("{nights.name_of(name)} wasn't deleted: {e}")
+      is_done = false
+    }
+  }
+
+  for day in snapshots.days_in(nights) {
+    if known.snapshot_on(day) is none {
+      Console.print("{date_of(day)}  kept, since it isn't archived")
+      continue
+    }
+
+    retire_day(nights, folder, known, day, is_dry_run) catch e {
+      warn("{date_of(day)} wasn't retired: {e}")
+      is_done = false
+    }
+  }
+
+  // An earlier run may have been killed before its last deletion was durable.
+  nights.sync()
+  is_done
+}
+
+fn retire_day(nights: io.Folder, folder: io.Folder, known: Catalog, day: Day, is_dry_run: Bool) {
+  archived = rebuild.open_day(folder, known, day)
+  name = "{date_of(day)}"
+  check(nights, name, archived, :whole)
+  if is_dry_run {
+    return Console.print("{name}  checked, and would be retired")
+  }
+
+  // Another program may have written to it during the check. It won't find it by the new name.
+  hidden = "{retiring_prefix}{name}"
+  nights.rename_new(name, hidden)
+  check(nights, hidden, archived, :whole) catch e {
+    nights.rename_new(hidden, name)
+    fail e
+  }
+
+  nights.remove_tree(hidden)
+  Console.print("{name}  checked and retired")
+}
+
+// Deletes what a run that was stopped has left of a snapshot.
+fn finish_retiring(
+  nights: io.Folder,
+  name: Str,
+  folder: io.Folder,
+  known: Catalog,
+  day: Day,
+  is_dry_run: Bool,
+) {
+  check(nights, name, rebuild.open_day(folder, known, day), :remains)
+  if is_dry_run {
+    return Console.print("{date_of(day)}  checked, and would be retired")
+  }
+
+  nights.remove_tree(name)
+  Console.print("{date_of(day)}  checked and retired")
+}
+
+type Extent = whole | remains
+
+// Fails unless the archive rebuilds everything in the folder. It compares the bytes themselves, as
+// read from the archive's files, and doesn't rely on a hash.
+fn check(nights: io.Folder, name: Str, archived: Archived, extent: Extent) {
+  snapshot = nights.subfolder(name)
+  entries = snapshots.list(snapshot)
+  if extent is :whole {
+    present = Set.of(entries.map(entry => entry.name))
+    for entry in archived.manifest.entries {
+      if not present.has(entry.path) { fail changed(entry.path, "has been removed") }
+    }
+  }
+
+  contents = Map.of(archived.manifest.entries, entry => (entry.path, entry.content))
+  _ = cores.map(entries, entry => {
+    content = contents.get(entry.name) else fail changed(entry.name, "has been added")
+    if not is_same(snapshot, entry, archived, content) { fail changed(entry.name, "has changed") }
+  })
+}
+
+fn is_same(snapshot: io.Folder, entry: io.Entry, archived: Archived, content: Content) -> Bool {
+  kind = entry.stat.kind
+  match content {
+    :folder => kind is :folder
+    :link(target) => kind is :link and snapshots.link_target(snapshot, entry.name) == target
+    :file(file) => kind is :file and snapshot.read(entry.name) == archived.bytes_of(file)
+  }
+}
+
+fn changed(path: Str, how: Str) -> Problem {
+  Problem { message: "{path} {how} since it was archived" }
+}
