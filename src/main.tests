@@ -1,7 +1,9 @@
 // These tests run the real main on a simulated machine.
+import sim
 import time
 import server/scenarios {
-  CommandResult, main_host, read_file, remove_file, run_command, write_file,
+  CommandResult, check_all_or_nothing, check_concurrent, main_host, power_loss, read_file,
+  remove_file, run_command, write_file,
 }
 import ./catalog
 
@@ -379,5 +381,107 @@ test "what a stopped run left is checked before it's deleted" with scenarios {
       "2021-03-06/done",
       "2021-03-06/help/rent",
     ]
+  })
+}
+
+// The tests below repeat each command many times, so they use a small site.
+fn write_first_night() {
+  write_night("2021-03-01", [("done", ""), ("rent", "Pay 5 [1st]")])
+}
+
+fn write_second_night() {
+  write_night("2021-03-02", [("rent", "Pay 5 [2nd]"), ("help/tax", "Owe 1 [2nd]")])
+}
+
+test "whatever fails, a snapshot is archived whole or not at all" with scenarios {
+  with_tool(() => {
+    write_first_night()
+    _ = succeed(archive)
+    write_second_night()
+    check_all_or_nothing(archive, reads: ["history kept", "verify kept"])
+  })
+}
+
+test "whatever fails, a rebuilt snapshot appears whole or not at all" with scenarios {
+  with_tool(() => {
+    write_second_night()
+    _ = succeed(archive)
+    result = simulate(() => run_command("rebuild kept 2021-03-02 out"))
+    power_loss()
+    if files_in("out/2021-03-02").is_empty() {
+      expect result.exit_code != 0
+      _ = succeed("rebuild kept 2021-03-02 out")
+    }
+
+    expect files_in("out") == files_in("nights")
+  })
+}
+
+test "whatever fails in archiving and retiring, no snapshot is lost or left in part"
+    with scenarios {
+  with_tool(() => {
+    write_first_night()
+    write_second_night()
+    dates = ["2021-03-01", "2021-03-02"]
+    originals = dates.map(date => files_in("nights/{date}"))
+    simulate(() => {
+      _ = run_command(archive)
+      _ = run_command(retire_all)
+    })
+
+    power_loss()
+    for index, date in dates {
+      left = files_in("nights/{date}")
+      expect left.is_empty() or left == originals[index]
+    }
+
+    _ = succeed(archive)
+    _ = succeed(retire_all)
+    power_loss()
+    expect files_in("nights").is_empty()
+    for index, date in dates {
+      _ = succeed("rebuild kept {date} out")
+      expect files_in("out/{date}") == originals[index]
+    }
+  })
+}
+
+table Concurrent | arguments: Str {
+  add            | "archive nights kept"
+  add_other      | "archive elsewhere kept"
+  delete         | "retire nights kept"
+  look           | "preview nights kept"
+  restore        | "rebuild kept 2021-03-01 nights"
+}
+
+test "two commands at once act as if one ran after the other" (
+  first: Concurrent,
+  second: Concurrent,
+) with scenarios {
+  with_tool(() => {
+    write_first_night()
+    _ = succeed(archive)
+    write_second_night()
+    write_file("elsewhere/2021-03-03/rent", "Pay 7 [3rd]")
+    check_concurrent(first.arguments, second.arguments)
+  })
+}
+
+test "what a crawler writes during a retirement isn't deleted" with scenarios {
+  with_tool(() => {
+    write_first_night()
+    _ = succeed(archive)
+    operation = each(1..=150)
+    (_, write) = sim.pause_at_file_operation(
+      operation,
+      1m,
+      () => run_command(retire_all),
+      _ => write_night("2021-03-01", [("rent", "Pay 9 [1st]")]),
+    )
+
+    if operation == 150 { expect write is none }  // So no operation was left out.
+    if write is not none {
+      expect files_in("nights").values().has(copy "Pay 9 [1st]".bytes)
+    }
   })
 }
