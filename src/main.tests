@@ -485,3 +485,93 @@ test "what a crawler writes during a retirement isn't deleted" with scenarios {
     }
   })
 }
+
+table Address | path: Str {
+  rent        | "rent"
+  tax         | "help/tax"
+}
+
+type Wording = Int where 0 <= it <= 2
+type Footer = Int where 0 <= it <= 11
+
+// A night with no pages and no marker has no snapshot. A late one is archived after the others.
+data Night { pages: Map<Address, (Wording, Footer)>, has_finished: Bool, is_late: Bool }
+
+type Nights = List<Night> where it.size <= 7
+
+fn Night.is_complete(self) -> Bool { @has_finished and not @pages.is_empty() }
+
+fn date_at(index: Int) -> Text { "2021-03-0{index + 1}" }
+
+fn write_model(nights: [Night], is_late: Bool) {
+  for index, night in nights {
+    if night.is_late != is_late { continue }
+    if night.has_finished { write_night(date_at(index), [("done", "")]) }
+    for address, (wording, footer) in night.pages {
+      write_night(date_at(index), [(address.path, "[{footer}] Pay {wording} [{footer * 7}]")])
+    }
+  }
+}
+
+// Counts the periods of publication a day at a time, in the spec's words.
+fn model_period_count(nights: [Night], address: Address) -> Int {
+  var count = 0, current: Int? = none
+  for night in nights {
+    if night.pages.get(address) is some((wording, _)) {
+      if current != wording { count += 1 }
+      current = wording
+    } else if night.is_complete() {
+      current = none
+    }
+  }
+
+  count
+}
+
+test "any history gives the model's answers, and is rebuilt" (nights: Nights) with scenarios {
+  with_tool(() => {
+    write_file("nights/.keep", "")
+    var originals = Map<Text, List<u8>>()
+    for is_late in [false, true] {
+      write_model(nights, is_late)
+      for path, bytes in files_in("nights") { originals[path] = bytes }
+      _ = succeed(archive)
+      _ = succeed(retire_all)
+      expect files_in("nights").size == 1
+    }
+
+    var answers = Set<(Int, Text)>()
+    for index, night in nights {
+      if night.has_finished or not night.pages.is_empty() {
+        _ = succeed("rebuild kept {date_at(index)} nights")
+      }
+
+      for address in Address.all {
+        if not nights.any(each_night => each_night.pages.has(address)) { continue }
+        output = succeed("on kept {date_at(index)} {address.path}")
+        answer = output.lines()[1].trim_prefix("{address.path}: ")
+        if night.pages.get(address) is some((wording, _)) {
+          expect answer.starts_with("edition ")
+          answers.add((wording, copy answer))
+        } else if night.is_complete() {
+          expect answer == "not published"
+        } else {
+          expect answer.starts_with("unknown")
+        }
+      }
+    }
+
+    expect files_in("nights") == originals
+
+    // Each wording is one edition, and each edition is one wording.
+    expect Set.of(answers.map(answer => answer.0)).size == answers.size
+    expect Set.of(answers.map(answer => answer.1)).size == answers.size
+
+    history = succeed("history kept")
+    expect history.count("  edition ")
+      == Address.all.sum(each_address => { model_period_count(nights, each_address) })
+    for index, night in nights {
+      if not night.is_complete() { expect not history.contains("withdrawn by {date_at(index)}") }
+    }
+  })
+}
