@@ -147,6 +147,7 @@ fn Catalog.add_file(edit self, path: Str, file: FoundFile, edit draft: Draft) ->
     @editions.push(edition)
   }
 
+  // allow(slow-guard): the loop is a binary search.
   @addresses.get_or_insert(path, Timeline.new()).record(draft.addition.manifest.day, id)
   :edition(id, page.boilerplate.map(piece => draft.index_of(piece)))
 }

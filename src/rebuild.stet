@@ -114,7 +114,7 @@ pub fn verify(archive_path: Path) -> Bool {
   }
 
   total = known.snapshots.size.with_noun("snapshot", "snapshots")
-  Console.print("{sound_count} of {total} can be rebuilt byte for byte.")
+  Console.print("{sound_count.with_commas()} of {total} can be rebuilt byte for byte.")
   sound_count == known.snapshots.size
 }
 
