@@ -1,7 +1,7 @@
 # Notes
 
 ## Open questions about the spec
-- **How is a night's copy known to be complete?** SPEC.md doesn't say, and a crawl that died looks just like a smaller site. So a snapshot counts as complete only if the rules file says how to tell. Without that, no page is ever called withdrawn or moved.
+- **How is a night's copy known to be complete?** SPEC.md doesn't say, and a crawl that died looks just like a smaller site. So a snapshot counts as complete only if the rules file says how to tell. Without that, no page is ever called withdrawn or moved. The program doesn't guess from a snapshot's size, so a bad night that the marker or `complete` wrongly vouches for has to be listed in `incomplete`. The preview shows each night's page count for that.
 - **Is an edition of one page, or of the whole site?** Of one page, since SPEC.md follows pages and gives each its own periods of publication.
 - **What does "byte for byte" cover?** Every name, every file's bytes, empty folders and the targets of links. Files also get their modification times back. Owners, permissions and folders' times aren't kept.
 
@@ -13,3 +13,16 @@
 5. A change in declared boilerplate never makes a new edition, and any other change always does.
 6. A page that changes and later changes back has separate periods of publication.
 7. A preview changes nothing.
+
+## Other rules that a user would notice
+- Every file is a page, including pictures and PDFs, unless the rules say otherwise. Identical pages at different addresses share an edition, and editions are numbered across the site in the order they were archived.
+- A page has moved if it first appears at a new address after it was last seen at the old one, and no later than the complete snapshot that shows the old one empty. It has to be the same edition, or have the same `<title>`, which no other page had at the time.
+- If several pages could be the one that moved, the file name decides, and otherwise none is said to have moved. A page that leaves something at its old address, such as a redirect, counts as edited, and the new address as a new page.
+- A page that's withdrawn and returns to its address is the same page, with a new period. Days without evidence don't split a period, but aren't listed as seen.
+- A page that was seen in an incomplete snapshot does count as published that day. One that was cut short there is an edition, unless a `failed_pages` rule matches it.
+- If an opening mark comes twice before a closing one, the boilerplate starts at the second. One that's never closed starts none.
+- A snapshot dated yesterday (UTC) or later is left for a later run, unless its marker says that it has finished.
+- An archived snapshot is final. If its folder changes afterward, `archive` ignores that, and `retire` keeps the folder and says what differs.
+- A snapshot is left out, and never deleted, if part of it can't be read, or it has a pipe, a device, or a link that isn't a plain relative path inside it. Other links are rebuilt, but aren't pages. Hard links are rebuilt as separate files.
+- While it's deleted, a snapshot is named .retiring-DATE. The next `retire` checks and deletes what a stopped run left.
+- Commands that change the same folder wait for each other.
