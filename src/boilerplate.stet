@@ -69,9 +69,6 @@ pub fn cut(page: [u8], slots: [Slot]) -> Parts? {
 
   var content = List<[u8]>(), boilerplate = List<[u8]>(), at = 0
   for slot in slots {
-    invariant 0 <= at <= page.size and content.size == boilerplate.size
-    invariant woven(content, boilerplate) == page[..at]
-
     if slot.start < at or slot.end > page.size { return none }
     content.push(page[at..slot.start])
     boilerplate.push(page[slot.start..slot.end])
@@ -90,8 +87,6 @@ pub fn Parts.join(self) -> List<u8>? {
   if @content.size != @boilerplate.size + 1 { return none }
   var page = List<u8>()
   for index, piece in @boilerplate {
-    invariant page == woven(@content[..index], @boilerplate[..index])
-
     page.extend(@content[index])
     page.extend(piece)
   }

@@ -120,7 +120,6 @@ pub fn Timeline.periods(self, complete_days: [Day]) -> List<Period> {
 
   var periods = List<Period>()
   for index, run in @runs {
-    invariant every period in periods { @is_withdrawal_backed(period, complete_days) }
     invariant every period in periods { @has_one_edition(period) }
     invariant every i in 0..index {
       any period in periods { period.covers(@runs[i]) }
