@@ -14,16 +14,112 @@ pub data Slot { start: Size, end: Size } where start <= end
 // There's one piece of boilerplate between each two pieces of content.
 pub data Parts { content: List<[u8]>, boilerplate: List<[u8]> }
 
+// The slot is between the rule's marks, has neither of them inside, and isn't too long.
+spec fn Rule.declares(self, page: [u8], slot: Slot) -> Bool {
+  appears_at(page, @from, slot.start - @from.size)
+    and appears_at(page, @to, slot.end)
+    and every at in slot.start..slot.end { not appears_at(page, @to, at) }
+    and every at in slot.start..=slot.end - @from.size { not appears_at(page, @from, at) }
+    and (@max_bytes is not some(limit) or slot.end - slot.start <= limit)
+}
+
+// The slot's opening mark shares no byte with another of the rule's marks. Where it does, as when
+// both marks are "|", it depends on the text before it whether that's an opening mark at all.
+spec fn Rule.clearly_opens(self, page: [u8], slot: Slot) -> Bool {
+  opening = slot.start - @from.size
+  every at in 0..slot.start {
+    (at + @to.size <= opening or not appears_at(page, @to, at))
+      and (at + @from.size <= opening or at == opening or not appears_at(page, @from, at))
+  }
+}
+
+spec fn is_declared(rules: [Rule], path: Str, page: [u8], slot: Slot) -> Bool {
+  any rule in rules {
+    glob.matches_wildcard(rule.files, path) and rule.declares(page, slot)
+  }
+}
+
+spec fn is_clearly_declared(rules: [Rule], path: Str, page: [u8], slot: Slot) -> Bool {
+  any rule in rules {
+    glob.matches_wildcard(rule.files, path)
+      and rule.declares(page, slot)
+      and rule.clearly_opens(page, slot)
+  }
+}
+
+spec fn Slot.has(self, at: Int) -> Bool { @start <= at < @end }
+
+spec fn Slot.covers(self, inner: Slot) -> Bool { @start <= inner.start and inner.end <= @end }
+
+spec fn are_apart(slots: [Slot]) -> Bool {
+  every i in 1..slots.size { slots[i - 1].end < slots[i].start }
+}
+
+// The slot is made of those that were found, with nothing added at its ends or between them.
+spec fn Slot.is_merged_from(self, found: [Slot]) -> Bool {
+  any first in found { first.start == @start }
+    and any last in found { last.end == @end }
+    and every at in @start..@end {
+      any inner in found { inner.has(at) }
+    }
+}
+
 // Returns the slots in order. Those that overlap or touch become one.
 pub fn find_slots(rules: [Rule], path: Str, page: [u8]) -> List<Slot> {
+  claim are_apart(result) and every slot in result { slot.end <= page.size }
+
+  // No edit can hide in a slot, since each of its bytes is declared to be boilerplate.
+  claim every slot in result {
+    every at in slot.start..slot.end {
+      any declared: Slot {
+        declared.has(at) and is_declared(rules, path, page, declared)
+      }
+    }
+  }
+
+  // Even an empty slot is only put where one is declared.
+  claim every slot in result {
+    any declared: Slot {
+      declared.start == slot.start and is_declared(rules, path, page, declared)
+    }
+  }
+
+  // No boilerplate is left in the content.
+  claim every declared: Slot {
+    if is_clearly_declared(rules, path, page, declared) {
+      any slot in result { slot.covers(declared) }
+    }
+  }
+
   var found = List<Slot>()
-  for rule in rules {
+  for index, rule in rules {
+    invariant every slot in found { is_declared(rules, path, page, slot) }
+    invariant every slot: Slot {
+      if is_clearly_declared(rules[..index], path, page, slot) { found.has(slot) }
+    }
+
     if glob.matches_wildcard(rule.files, path) { found.append(rule.slots_in(page)) }
   }
 
   found.sort_by(slot => slot.start)
+  merged(found)
+}
+
+fn merged(found: [Slot]) -> List<Slot> {
+  proved require every i in 1..found.size { found[i - 1].start <= found[i].start }
+  claim are_apart(result) and every slot in result { slot.is_merged_from(found) }
+  claim every inner in found {
+    any slot in result { slot.covers(inner) }
+  }
+
   var slots = List<Slot>()
-  for slot in found {
+  for index, slot in found {
+    invariant are_apart(slots) and every each in slots { each.is_merged_from(found) }
+    invariant if slots.last() is some(open) { index > 0 and open.start <= found[index - 1].start }
+    invariant every i in 0..index {
+      any each in slots { each.covers(found[i]) }
+    }
+
     if slots.last() is some(previous) and slot.start <= previous.end {
       slots[slots.size - 1] = Slot { start: previous.start, end: max(previous.end, slot.end) }
     } else {
@@ -35,13 +131,30 @@ pub fn find_slots(rules: [Rule], path: Str, page: [u8]) -> List<Slot> {
 }
 
 fn Rule.slots_in(self, page: [u8]) -> List<Slot> {
+  claim every slot in result { @declares(page, slot) }
+  claim every slot: Slot {
+    if @declares(page, slot) and @clearly_opens(page, slot) { result.has(slot) }
+  }
+
   var slots = List<Slot>(), at = 0
   while page[at..].find_bytes(@from) is some(opening) {
+    invariant every slot in slots { @declares(page, slot) }
+    invariant every slot: Slot {
+      if @declares(page, slot) and @clearly_opens(page, slot) and slot.start - @from.size < at {
+        slots.has(slot)
+      }
+    }
+
     var start = at + opening + @from.size
     end = start + (page[start..].find_bytes(@to) else break)
 
     // An opening mark that was never closed mustn't swallow the content up to the next one.
-    while page[start..end].find_bytes(@from) is some(later) { start += later + @from.size }
+    while page[start..end].find_bytes(@from) is some(later) {
+      invariant at + opening + @from.size <= start <= end
+      invariant appears_at(page, @from, start - @from.size)
+
+      start += later + @from.size
+    }
 
     is_too_long = @max_bytes is some(limit) and end - start > limit
     if not is_too_long { slots.push(Slot { start, end }) }
@@ -63,9 +176,20 @@ spec fn Parts.make_up(self, page: [u8]) -> Bool {
   @content.size == count + 1 and page == woven(@content[..count], @boilerplate) + @content[count]
 }
 
+// The boilerplate is what's in the slots, and the content is what's around them.
+spec fn Parts.is_cut_at(self, page: [u8], slots: [Slot]) -> Bool {
+  @boilerplate.size == slots.size
+    and @content.size == slots.size + 1
+    and every i, slot in slots { page.slice(slot.start, slot.end) == @boilerplate[i] }
+    and every i, piece in @content {
+      page.slice(slots.get(i - 1)?.end else 0, slots.get(i)?.start else page.size) == piece
+    }
+}
+
 // Returns none unless the slots are in order and inside the page.
 pub fn cut(page: [u8], slots: [Slot]) -> Parts? {
-  claim if result is some(parts) { parts.make_up(page) }
+  claim if are_apart(slots) and every slot in slots { slot.end <= page.size } { result is not none }
+  claim if result is some(parts) { parts.make_up(page) and parts.is_cut_at(page, slots) }
 
   var content = List<[u8]>(), boilerplate = List<[u8]>(), at = 0
   for slot in slots {
@@ -77,6 +201,11 @@ pub fn cut(page: [u8], slots: [Slot]) -> Parts? {
 
   content.push(page[at..])
   Parts { content, boilerplate }
+}
+
+// Cutting a page at the slots that were found in it always works.
+pub proof fn found_slots_fit(rules: [Rule], path: Str, page: [u8]) {
+  claim cut(page, find_slots(rules, path, page)) is not none
 }
 
 // Returns none unless there's just enough boilerplate to go between the pieces of content.
