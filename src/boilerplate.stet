@@ -229,13 +229,68 @@ pub proof fn cutting_loses_nothing(page: [u8], slots: [Slot]) {
   claim if cut(page, slots) is some(parts) { parts.join() is some(joined) and joined == page }
 }
 
+// Each piece of content, with its size before it.
+spec fn framed(content: [[u8]]) -> [u8] {
+  content.flat_map(piece => big_endian_bytes(piece.size, 8) + piece)
+}
+
+// Different content is never hashed as the same bytes, so only a collision in SHA-256 could give
+// it the same key.
+pub proof fn framing_is_unambiguous(a: [[u8]], b: [[u8]]) {
+  require every piece in a + b { piece.size < 1 << 64 }
+  require framed(a) == framed(b)
+  claim a == b
+  decreases a.size
+
+  if a.size > 0 and b.size > 0 {
+    prove framed(a) == big_endian_bytes(a[0].size, 8) + a[0] + framed(a[1..])
+    prove framed(b) == big_endian_bytes(b[0].size, 8) + b[0] + framed(b[1..])
+    prove framed(a)[..8] == big_endian_bytes(a[0].size, 8)
+    prove framed(b)[..8] == big_endian_bytes(b[0].size, 8)
+    prove a[0].size == b[0].size
+    prove framed(a)[8..8 + a[0].size] == a[0]
+    prove framed(a)[8 + a[0].size..] == framed(a[1..])
+    prove framed(b)[8 + a[0].size..] == framed(b[1..])
+    framing_is_unambiguous(a[1..], b[1..])
+  }
+}
+
 // Two pages are the same edition if they have the same key.
 pub fn Parts.content_key(self) -> Text {
+  // The key depends on all of the content, and on none of the boilerplate. The limit is SHA-256's.
+  claim if framed(@content).size < 1 << 60 {
+    result == codec.hex_of(sha256.sha256_of(framed(@content)))
+  }
+
   var hash = sha256.Sha256.new()
-  for piece in @content {
-    hash.add(u64(piece.size).be_bytes())  // Without this, text could cross a slot unnoticed.
+  for index, piece in @content {
+    spec done = framed(@content[..index])
+
+    invariant if done.size < 1 << 60 { hash.has_input(done) }
+
+    size = u64(piece.size).be_bytes()
+    prove size == big_endian_bytes(piece.size, 8) by { size_bytes(piece.size) }
+    prove framed(@content[..index + 1]) == done + size + piece
+    spec start = hash
+    hash.add(size)  // Without this, text could cross a slot unnoticed.
+    prove if done.size + 8 < 1 << 60 { hash.has_input(done + size) } by {
+      hash.add_appends_input(start, done, size)
+    }
+
+    spec sized = hash
     hash.add(piece)
+    prove if done.size + 8 + piece.size < 1 << 60 { hash.has_input(done + size + piece) } by {
+      hash.add_appends_input(sized, done + size, piece)
+    }
+  }
+
+  prove if framed(@content).size < 1 << 60 {
+    hash.digest_spec() == sha256.sha256_of(framed(@content))
+  } by {
+    hash.digest_matches_spec(framed(@content))
   }
 
   codec.hex(hash.digest())
 }
+
+proof fn size_bytes(size: Size) { claim u64(size).be_bytes() == big_endian_bytes(size, 8) }

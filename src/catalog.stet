@@ -53,6 +53,14 @@ pub fn other_file_path(hash_of_file: Str) -> Text { "other/{hash_of_file}" }
 pub fn Edition.copy_path(self) -> Text { "{@folder}/{@file_name}" }
 
 pub fn examine(rules: Rules, path: Str, bytes: [u8], modified: FileTime) -> FoundFile {
+  claim result.sha256 == hash(bytes) and result.modified == modified
+  claim match rules.role_of(path, bytes) {
+    :page => result.reading is :page(page) and page == examine_page(rules, path, bytes)
+    :failed_page => result.reading is :failed_page
+    :marker(state) => result.reading == :marker(state)
+    :not_a_page => result.reading is :not_a_page
+  }
+
   reading: Reading = match rules.role_of(path, bytes) {
     :page => :page(examine_page(rules, path, bytes))
     :failed_page => :failed_page
@@ -64,8 +72,14 @@ pub fn examine(rules: Rules, path: Str, bytes: [u8], modified: FileTime) -> Foun
 }
 
 fn examine_page(rules: Rules, path: Str, bytes: [u8]) -> FoundPage {
+  // The key is that of what's around the slots, and the boilerplate is what's in them.
+  claim result.slots == boilerplate.find_slots(rules.boilerplate, path, bytes)
+  claim boilerplate.cut(bytes, result.slots) is some(parts)
+    and result.key == parts.content_key()
+    and result.boilerplate == parts.boilerplate
+
   slots = boilerplate.find_slots(rules.boilerplate, path, bytes)
-  parts = boilerplate.cut(bytes, slots) else panic("the slots that were found fit the page")
+  parts = boilerplate.cut(bytes, slots) else panic("`found_slots_fit` proves that they fit")
   FoundPage {
     key: parts.content_key(),
     slots,
