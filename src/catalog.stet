@@ -12,13 +12,14 @@ import ./timeline { Day, EditionId, Timeline }
 // and `slots` says where that copy has its boilerplate.
 pub data Edition { key: Text, folder: Text, file_name: Text, slots: List<Slot>, title: Text }
 
-pub data Catalog {
-  rules: Rules,
-  snapshots: List<Snapshot> = [],  // in order of their days
-  editions: List<Edition> = [],    // edition 1 is the first
-  addresses: Map<Text, Timeline> = Map(),
+pub type Catalog {
+  pub rules: Rules,
+  pub readonly snapshots: List<Snapshot> = [],
+  pub readonly editions: List<Edition> = [],  // edition 1 is the first
+  pub readonly addresses: Map<Text, Timeline> = Map(),
   other_files: Set<Text> = Set(),  // the hashes of the stored files that aren't pages
 }
+  claim every i in 1..@snapshots.size { @snapshots[i - 1].day < @snapshots[i].day }
 
 // All that's needed to rebuild one snapshot from the editions. The entries are sorted by path.
 pub data Manifest { day: Day, entries: List<Entry> = [], boilerplate: List<List<u8>> = [] }
@@ -88,7 +89,18 @@ fn examine_page(rules: Rules, path: Str, bytes: [u8]) -> FoundPage {
   }
 }
 
+spec fn Found.reading(self) -> Reading? {
+  if @content is :file(file) { file.reading } else { none }
+}
+
 pub fn summarize(day: Day, entries: [Found]) -> Snapshot {
+  // No sign of failure is lost on the way to `Rules.status`, and no marker is made up.
+  claim result.day == day
+  claim result.page_count == entries.count(entry => entry.reading() is some(:page(_)))
+  claim result.failed_page_count == entries.count(entry => entry.reading() is some(:failed_page))
+  claim (result.marker is :absent and not entries.any(entry => entry.reading() is some(:marker(_))))
+    or entries.any(entry => entry.reading() is some(:marker(state)) and state == result.marker)
+
   var snapshot = Snapshot { day, marker: :absent, page_count: 0, failed_page_count: 0 }
   for entry in entries {
     :file(file) = entry.content else continue
@@ -103,13 +115,25 @@ pub fn summarize(day: Day, entries: [Found]) -> Snapshot {
   snapshot
 }
 
+pub fn Catalog.new(rules: Rules) -> Catalog { Catalog { rules } }
+
 pub fn Catalog.snapshot_on(self, day: Day) -> Snapshot? {
   @snapshots.first_where(snapshot => snapshot.day == day)
 }
 
 pub fn Catalog.edition(self, id: EditionId) -> read Edition { @editions[id - 1] }
 
-pub fn Catalog.complete_days(self) -> List<Day> { @rules.complete_days(@snapshots) }
+pub fn Catalog.complete_days(self) -> List<Day> {
+  claim result.is_sorted()
+
+  // A day is listed if and only if it has a snapshot, and that one is complete.
+  claim every day: Day {
+    result.has(day)
+      == (@snapshot_on(day) is some(snapshot) and @rules.status(snapshot) is :complete)
+  }
+
+  @rules.complete_days(@snapshots)
+}
 
 pub fn Catalog.pages(self) -> List<Page> {
   pages.follow(@addresses, @editions.map(edition => edition.title), @complete_days())

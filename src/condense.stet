@@ -60,9 +60,8 @@ pub fn add_to_archive(nights_path: Path, archive_path: Path, rules_path: Path?) 
 
 // An archive keeps its rules, so they only have to be given at first and when their dates change.
 fn with_rules(saved: Catalog?, given: Rules?) -> Catalog {
-  known = saved else return Catalog {
-    rules: given else fail Problem { message: "a new archive needs --rules" },
-  }
+  var known = saved
+    else return Catalog.new(given else fail Problem { message: "a new archive needs --rules" })
 
   rules = given else return known
   if not known.snapshots.is_empty() and not rules.reads_files_like(known.rules) {
@@ -71,7 +70,8 @@ fn with_rules(saved: Catalog?, given: Rules?) -> Catalog {
     }
   }
 
-  Catalog { ..known, rules }
+  known.rules = rules
+  known
 }
 
 fn read_rules(path: Path?) -> Rules? {

@@ -72,6 +72,14 @@ pub fn Rules.complete_days(self, snapshots: [Snapshot]) -> List<Day> {
     }
   }
 
+  claim every snapshot in snapshots {
+    if @is_vouched_for(snapshot) and not @shows_failure(snapshot) { result.has(snapshot.day) }
+  }
+
+  claim if every i in 1..snapshots.size { snapshots[i - 1].day < snapshots[i].day } {
+    result.is_sorted()
+  }
+
   snapshots.filter(snapshot => @status(snapshot) is :complete).map(snapshot => snapshot.day)
 }
 
