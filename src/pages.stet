@@ -26,6 +26,8 @@ type Tracker {
 
 // `titles` has each edition's title, in order. The pages are sorted by their first address.
 pub fn follow(addresses: Map<Text, Timeline>, titles: [Text], complete_days: [Day]) -> List<Page> {
+  proved require complete_days.is_sorted()
+
   var stays = List<Stay>()
   for path, sightings in addresses {
     for period in sightings.periods(complete_days) { stays.push(Stay { path, period }) }

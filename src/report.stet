@@ -64,6 +64,8 @@ pub fn day_heading(known: Catalog, day: Day) -> Text {
 pub data AddressLine { text: Text, is_relevant: Bool }
 
 pub fn address_line(known: Catalog, path: Str, day: Day, complete_days: [Day]) -> AddressLine {
+  proved require complete_days == known.complete_days()
+
   sightings = sightings_at(known, path)
   match sightings.answer(day, complete_days) {
     :seen(id) => AddressLine {

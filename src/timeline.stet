@@ -33,6 +33,11 @@ spec fn Timeline.saw_nothing(self, from: Int, to: Int) -> Bool {
   every run in @runs { run.last < from or to < run.first }
 }
 
+// Nothing was seen on any of these days, and none of them has a complete snapshot.
+spec fn Timeline.has_no_evidence(self, from: Int, to: Int, complete_days: [Day]) -> Bool {
+  @saw_nothing(from, to) and every day in complete_days { day < from or to < day }
+}
+
 // Returns how many runs ended before the day.
 fn Timeline.count_before(self, day: Day) -> Size {
   claim result <= @runs.size
@@ -78,6 +83,16 @@ pub fn Timeline.answer(self, day: Day, complete_days: [Day]) -> Answer {
 // For a day without evidence, returns the runs before and after it. It leaves out one that's beyond
 // a complete snapshot, since the address was empty in between.
 pub fn Timeline.around(self, day: Day, complete_days: [Day]) -> (Run?, Run?) {
+  proved require complete_days.is_sorted() and not complete_days.has(day)
+  proved require @saw_nothing(day, day)
+  claim if result.0 is some(run) { @runs.has(run) }
+  claim if result.1 is some(run) { @runs.has(run) }
+  claim every run in @runs {
+    (result.0 == run) == (run.last < day and @has_no_evidence(run.last + 1, day, complete_days))
+      and (result.1 == run)
+        == (day < run.first and @has_no_evidence(day, run.first - 1, complete_days))
+  }
+
   at = @count_before(day)
   next_complete = complete_days.partition_point(each => each < day)
   var before: Run? = none, after: Run? = none
@@ -95,9 +110,16 @@ pub fn Timeline.around(self, day: Day, complete_days: [Day]) -> (Run?, Run?) {
 // Returns the first complete day between this run and the next.
 fn Timeline.gap_after(self, index: Size, complete_days: [Day]) -> Day? {
   require index < @runs.size
+  proved require complete_days.is_sorted()
 
   claim if result is some(day) {
     complete_days.has(day) and @runs[index].last < day and @saw_nothing(@runs[index].last + 1, day)
+  }
+
+  claim every day in complete_days {
+    if @runs[index].last < day and (@runs.get(index + 1) is not some(next) or day < next.first) {
+      result is some(first) and first <= day
+    }
   }
 
   last = @runs[index].last
@@ -105,10 +127,19 @@ fn Timeline.gap_after(self, index: Size, complete_days: [Day]) -> Day? {
   if @runs.get(index + 1) is some(next) and next.first <= day { none } else { day }
 }
 
-// `complete_days` has to be in order. Days without evidence don't interrupt a period.
+// Days without evidence don't interrupt a period.
 pub fn Timeline.periods(self, complete_days: [Day]) -> List<Period> {
-  // Only a complete snapshot that lacks the page can withdraw it.
+  proved require complete_days.is_sorted()
+
+  // Only a complete snapshot that lacks the page can withdraw it, and the first one always does.
   claim every period in result { @is_withdrawal_backed(period, complete_days) }
+  claim every period in result { @is_withdrawal_noticed(period, complete_days) }
+
+  // A period begins and ends with a sighting, and the page is in each complete snapshot between.
+  claim every period in result { @is_unbroken(period, complete_days) }
+
+  // The periods are in order, and it takes another edition or a withdrawal to part two of them.
+  claim every i in 1..result.size { result[i - 1].is_parted_from(result[i]) }
 
   // No period reaches over a day on which another edition was seen.
   claim every period in result { @has_one_edition(period) }
@@ -121,6 +152,9 @@ pub fn Timeline.periods(self, complete_days: [Day]) -> List<Period> {
   var periods = List<Period>()
   for index, run in @runs {
     invariant every period in periods { @has_one_edition(period) }
+    invariant every period in periods { @is_withdrawal_noticed(period, complete_days) }
+    invariant every period in periods { @is_unbroken(period, complete_days) }
+    invariant every i in 1..periods.size { periods[i - 1].is_parted_from(periods[i]) }
     invariant every i in 0..index {
       any period in periods { period.covers(@runs[i]) }
     }
@@ -148,6 +182,27 @@ spec fn Timeline.is_withdrawal_backed(self, period: Period, complete_days: [Day]
   } else {
     true
   }
+}
+
+spec fn Timeline.is_withdrawal_noticed(self, period: Period, complete_days: [Day]) -> Bool {
+  every day in complete_days {
+    if period.last < day and @saw_nothing(period.last + 1, day) {
+      period.gone_by is some(first) and first <= day
+    }
+  }
+}
+
+spec fn Timeline.is_unbroken(self, period: Period, complete_days: [Day]) -> Bool {
+  period.first <= period.last
+    and @saw(period.first, period.edition)
+    and @saw(period.last, period.edition)
+    and every day in complete_days {
+      if period.first <= day <= period.last { @saw(day, period.edition) }
+    }
+}
+
+spec fn Period.is_parted_from(self, next: Period) -> Bool {
+  @last < next.first and (@edition != next.edition or @gone_by is not none)
 }
 
 spec fn Timeline.has_one_edition(self, period: Period) -> Bool {
