@@ -513,19 +513,86 @@ fn write_model(nights: [Night], is_late: Bool) {
   }
 }
 
-// Counts the periods of publication a day at a time, in the spec's words.
-fn model_period_count(nights: [Night], address: Address) -> Int {
-  var count = 0, current: Int? = none
-  for night in nights {
+// One period of publication. Its days are indexes into the nights.
+data ModelPeriod { address: Address, wording: Wording, days: List<Int>, gone_by: Int? = none }
+
+// Works out the periods of publication a day at a time, in the spec's words.
+fn model_periods(nights: [Night], address: Address) -> List<ModelPeriod> {
+  var periods = List<ModelPeriod>(), current: Int? = none
+  for index, night in nights {
     if night.pages.get(address) is some((wording, _)) {
-      if current != wording { count += 1 }
+      if current != wording { periods.push(ModelPeriod { address, wording, days: [] }) }
+      periods[periods.size - 1].days.push(index)
       current = wording
-    } else if night.is_complete() {
+    } else if night.is_complete() and current is not none {
+      periods[periods.size - 1].gone_by = index
       current = none
     }
   }
 
-  count
+  periods
+}
+
+fn ModelPeriod.dates(self) -> Text {
+  starts = @days.filter(day => not @days.has(day - 1))
+  ends = @days.filter(day => not @days.has(day + 1))
+  List
+    .filled_by(starts.size, i => {
+      if starts[i] == ends[i] {
+        date_at(ends[i])
+      } else {
+        "{date_at(starts[i])} to {date_at(ends[i])}"
+      }
+    })
+    .join(", ")
+}
+
+// Puts the address before each period that `history` prints, and what ended the period after it.
+fn periods_printed(history: Str) -> List<(Text, Text)> {
+  var periods = List<(Text, Text)>(), path = ""
+  for line in history.lines() {
+    if line.strip_prefix("  edition ") is some(rest) {
+      periods.push(("{path}: edition {rest}", ""))
+    } else if not line.starts_with("  ") {
+      path = line
+    } else {
+      periods[periods.size - 1].1 = line.trim()
+      if line.strip_prefix("  moved to ") is some(next) { path = next }
+    }
+  }
+
+  periods
+}
+
+// `editions` has what `on` said of each wording, such as "edition 2, in editions/000002-rent".
+fn expect_dates_of_model(nights: [Night], editions: Map<Int, Text>) {
+  periods = Address.all.flat_map(address => model_periods(nights, address))
+  history = periods_printed(succeed("history kept"))
+  expect history.size == periods.size
+  for period in periods {
+    (edition, _) = editions[period.wording].cut(',')
+    line = "{period.address.path}: {edition}, seen {period.dates()}"
+    ending = history.first_where(each_period => each_period.0 == line)?.1
+    if period.gone_by is some(index) {
+      // Which of these it really moved to, if any, is left to pages.tests.
+      moves = periods.filter(next => {
+        next.wording == period.wording and period.days[period.days.size - 1] < next.days[0] <= index
+      })
+
+      expect ending == "withdrawn by {date_at(index)}"
+        or moves.any(next => ending == "moved to {next.address.path}")
+    } else {
+      expect ending == ""
+    }
+  }
+
+  for wording, edition in editions {
+    notes = read_file("kept/{edition.cut_last(' ').1 else ""}/dates.txt") else panic("it's there")
+    lines = periods
+      .filter(period => period.wording == wording)
+      .map(period => "{period.address.path}, seen {period.dates()}")
+    expect notes.lines().map(line => copy line).sorted() == lines.sorted()
+  }
 }
 
 test "any history gives the model's answers, and is rebuilt" (nights: Nights) with scenarios {
@@ -567,9 +634,8 @@ test "any history gives the model's answers, and is rebuilt" (nights: Nights) wi
     expect Set.of(answers.map(answer => answer.0)).size == answers.size
     expect Set.of(answers.map(answer => answer.1)).size == answers.size
 
+    expect_dates_of_model(nights, Map.of_pairs(answers.keys()))
     history = succeed("history kept")
-    expect history.count("  edition ")
-      == Address.all.sum(each_address => { model_period_count(nights, each_address) })
     for index, night in nights {
       if not night.is_complete() { expect not history.contains("withdrawn by {date_at(index)}") }
     }

@@ -136,6 +136,7 @@ pub fn Timeline.periods(self, complete_days: [Day]) -> List<Period> {
   claim every period in result { @is_withdrawal_noticed(period, complete_days) }
 
   // A period begins and ends with a sighting, and the page is in each complete snapshot between.
+  claim every period in result { @has_whole_runs(period) }
   claim every period in result { @is_unbroken(period, complete_days) }
 
   // The periods are in order, and it takes another edition or a withdrawal to part two of them.
@@ -152,6 +153,7 @@ pub fn Timeline.periods(self, complete_days: [Day]) -> List<Period> {
   var periods = List<Period>()
   for index, run in @runs {
     invariant every period in periods { @has_one_edition(period) }
+    invariant every period in periods { @has_whole_runs(period) }
     invariant every period in periods { @is_withdrawal_noticed(period, complete_days) }
     invariant every period in periods { @is_unbroken(period, complete_days) }
     invariant every i in 1..periods.size { periods[i - 1].is_parted_from(periods[i]) }
@@ -165,12 +167,19 @@ pub fn Timeline.periods(self, complete_days: [Day]) -> List<Period> {
 
     var first = run.first
     if periods.last() is some(open) and open.edition == run.edition and open.gone_by is none {
+      // Nothing was seen between the two runs, and no snapshot there is complete.
+      prove @has_no_evidence(open.last + 1, run.first - 1, complete_days)
       first = open.first
       _ = periods.pop()
     }
 
     gone_by = @gap_after(index, complete_days)
-    periods.push(Period { edition: run.edition, first, last: run.last, gone_by })
+    period = Period { edition: run.edition, first, last: run.last, gone_by }
+
+    // These steps keep the proof quick.
+    prove @has_one_edition(period) and @has_whole_runs(period)
+    prove @is_unbroken(period, complete_days)
+    periods.push(period)
   }
 
   periods
@@ -193,12 +202,9 @@ spec fn Timeline.is_withdrawal_noticed(self, period: Period, complete_days: [Day
 }
 
 spec fn Timeline.is_unbroken(self, period: Period, complete_days: [Day]) -> Bool {
-  period.first <= period.last
-    and @saw(period.first, period.edition)
-    and @saw(period.last, period.edition)
-    and every day in complete_days {
-      if period.first <= day <= period.last { @saw(day, period.edition) }
-    }
+  every day in complete_days {
+    if period.first <= day <= period.last { @saw(day, period.edition) }
+  }
 }
 
 spec fn Period.is_parted_from(self, next: Period) -> Bool {
@@ -215,18 +221,49 @@ spec fn Period.covers(self, run: Run) -> Bool {
   @edition == run.edition and @first <= run.first and run.last <= @last
 }
 
-// Returns the exact days on which the page was seen, as ranges such as "2021-03-01 to 2021-03-04".
-pub fn Timeline.dates_seen(self, period: Period) -> Text {
-  runs = @runs[@count_before(period.first)..=@count_before(period.last)]
-  var ranges = List<Text>(), first = period.first
-  for index, run in runs {
-    next = runs.get(index + 1)?.first
-    if next == run.last + 1 { continue }
-    ranges.push(
-      if first == run.last { "{date_of(first)}" } else { "{date_of(first)} to {date_of(run.last)}" }
-    )
-    first = next else break
+// Returns the days of the period on which the page was seen, in as few runs as there can be.
+fn Timeline.runs_in(self, period: Period) -> List<Run> {
+  claim every day: Day {
+    if @has_whole_runs(period) and @has_one_edition(period) {
+      result.any(run => run.first <= day <= run.last)
+        == (period.first <= day <= period.last and @saw(day, period.edition))
+    }
   }
 
-  ranges.join(", ")
+  claim every i in 1..result.size { result[i - 1].last + 1 < result[i].first }
+
+  from = @count_before(period.first)
+  var joined = List<Run>()
+  for index in from..@count_before(period.last) + 1 {
+    invariant every i in 1..joined.size { joined[i - 1].last + 1 < joined[i].first }
+    invariant if joined.last() is some(open) { index > from and open.last == @runs[index - 1].last }
+    invariant every day: Day {
+      joined.any(run => run.first <= day <= run.last)
+        == any i in from..index { @runs[i].first <= day <= @runs[i].last }
+    }
+
+    run = @runs[index]
+    if joined.last() is some(open) and open.last + 1 == run.first {
+      joined[joined.size - 1] = Run { ..run, first: open.first }
+    } else {
+      joined.push(run)
+    }
+  }
+
+  joined
+}
+
+spec fn Timeline.has_whole_runs(self, period: Period) -> Bool {
+  period.first <= period.last
+    and any run in @runs { run.first == period.first }
+    and any run in @runs { run.last == period.last }
+}
+
+// Returns the exact days on which the page was seen, as ranges such as "2021-03-01 to 2021-03-04".
+pub fn Timeline.dates_seen(self, period: Period) -> Text {
+  @runs_in(period).map(run => run.dates()).join(", ")
+}
+
+fn Run.dates(self) -> Text {
+  if @first == @last { "{date_of(@first)}" } else { "{date_of(@first)} to {date_of(@last)}" }
 }
