@@ -17,7 +17,8 @@
 ## Other rules that a user would notice
 - Every file is a page, including pictures and PDFs, unless the rules say otherwise. Identical pages at different addresses share an edition, and editions are numbered across the site in the order they were archived.
 - A page has moved if it first appears at a new address after it was last seen at the old one, and no later than the complete snapshot that shows the old one empty. It has to be the same edition, or have the same `<title>`, which no other page had at the time.
-- If several pages could be the one that moved, the file name decides, and otherwise none is said to have moved. A page that leaves something at its old address, such as a redirect, counts as edited, and the new address as a new page.
+- If several pages could be the one that moved, the file name decides, and otherwise none is said to have moved. Being missing from an incomplete snapshot doesn't rule a page out. Several moves of like pages between two complete snapshots are followed only if there's just one way to pair all the old addresses with the new ones.
+- A page that leaves something at its old address, such as a redirect, counts as edited, and the new address as a new page.
 - A page that's withdrawn and returns to its address is the same page, with a new period. Days without evidence don't split a period, but aren't listed as seen.
 - A page that was seen in an incomplete snapshot does count as published that day. One that was cut short there is an edition, unless a `failed_pages` rule matches it.
 - If an opening mark comes twice before a closing one, the boilerplate starts at the second. One that's never closed starts none.

@@ -90,17 +90,29 @@ fn Tracker.find_moves(edit self, clue: Clue) {
   }
 }
 
-// Pairs a departure with an arrival if each is the other's nearest in time, and there's no tie.
+// Returns nothing unless the departures and arrivals take turns, so that there's just one way to
+// pair them. The nearest in time won't do, since the snapshots between them are incomplete: a page
+// that one of them lacks may still have been there.
 fn Tracker.sure_pairs(self, candidates: Candidates) -> List<(Size, Size)> {
-  departures = candidates.departures.map(index => (@stays[index].period.last, index)).sorted()
-  arrivals = candidates.arrivals.map(index => (@stays[index].period.first, index)).sorted()
+  first_left = candidates.departures.map(from => @stays[from].period.last).min() else return []
+  last_came = candidates.arrivals.map(to => @stays[to].period.first).max() else return []
+  departures = candidates.departures
+    .filter(from => @stays[from].period.last < last_came)
+    .sorted_by(from => @stays[from].period.last)
+  arrivals = candidates.arrivals
+    .filter(to => @stays[to].period.first > first_left)
+    .sorted_by(to => @stays[to].period.first)
+  if departures.size != arrivals.size { return [] }
+
   var pairs = List<(Size, Size)>()
-  for position, (left_on, from) in departures {
-    next = arrivals.partition_point(((day, _)) => day <= left_on)
-    (came_on, to) = arrivals.get(next) else continue
-    if arrivals.get(next + 1) is some((day, _)) and day == came_on { continue }
-    if departures.get(position - 1) is some((day, _)) and day == left_on { continue }
-    if departures.get(position + 1) is some((day, _)) and day < came_on { continue }
+  for position, from in departures {
+    to = arrivals[position]
+    came_on = @stays[to].period.first
+    if came_on <= @stays[from].period.last { return [] }
+    if departures.get(position + 1) is some(next) and @stays[next].period.last < came_on {
+      return []
+    }
+
     pairs.push((from, to))
   }
 

@@ -1,3 +1,4 @@
+import random
 import ./timeline { Day, Timeline }
 
 // Editions 1 and 2 share a title, as do 3, 4 and 5. Editions 6 and 7 have none.
@@ -6,6 +7,12 @@ const titles: List<Text> = ["Rent", "Rent", "Gov", "Gov", "Gov", "", ""]
 // Each night lists its pages as path=edition, and has a "?" if it's incomplete. Each page of the
 // result lists its stays in the same way.
 fn followed(nights: [Str]) -> List<Text> {
+  (addresses, complete_days) = site_of(nights)
+  follow(addresses, titles, complete_days)
+    .map(page => page.stays.map(stay => "{stay.path}={stay.period.edition}").join(" "))
+}
+
+fn site_of(nights: [Str]) -> (Map<Text, Timeline>, List<Day>) {
   var addresses = Map<Text, Timeline>(), complete_days = List<Day>()
   for day, night in nights {
     if not night.has('?') { complete_days.push(day) }
@@ -16,8 +23,7 @@ fn followed(nights: [Str]) -> List<Text> {
     }
   }
 
-  follow(addresses, titles, complete_days)
-    .map(page => page.stays.map(stay => "{stay.path}={stay.period.edition}").join(" "))
+  (addresses, complete_days)
 }
 
 test "a page is followed through edits and moves" {
@@ -50,6 +56,12 @@ test "identical pages are told apart by their names, or not at all" {
   expect followed(["x/a=6 x/b=6", "y/b=6 y/a=6"]) == ["x/a=6 y/a=6", "x/b=6 y/b=6"]
   expect followed(["a=6 b=6", "c=6"]) == ["a=6", "b=6", "c=6"]
   expect followed(["a=6", "b=6 c=6"]) == ["a=6", "b=6", "c=6"]
+}
+
+test "an incomplete snapshot doesn't decide which of several pages moved" {
+  id = each(1, 6)
+  expect followed(["a={id} b={id}", "? b={id}", "c={id}"]) == ["a={id}", "b={id}", "c={id}"]
+  expect followed(["a={id}", "? b={id}", "b={id} c={id}"]) == ["a={id}", "b={id}", "c={id}"]
 }
 
 test "a page that's edited as it moves is known by a title of its own" {
@@ -87,4 +99,109 @@ test "each page has one address at a time" (nights: List<(Bool, Map<Address, Edi
     periods = stays.filter(stay => stay.path == path).map(stay => stay.period)
     expect periods.sorted_by(period => period.first) == sightings.periods(complete_days)
   }
+}
+
+// The rest is a slow model of the rules on moves in NOTES.md. It tries every pair of stays.
+data Move { from: Stay, to: Stay }
+
+fn Stay.title(self) -> Str { titles[@period.edition - 1] }
+
+fn Stay.likeness(self, clue: Clue) -> Text {
+  match clue {
+    :edition_and_name => "{@period.edition} {@path.split('/').last() else ""}"
+    :edition => "{@period.edition}"
+    :title => @title()
+  }
+}
+
+fn could_be_move(stays: [Stay], from: Stay, to: Stay, clue: Clue) -> Bool {
+  earlier = stays.last_where(stay => stay.path == to.path and stay.period.last < to.period.first)
+  (earlier is not some(stay) or stay.period.gone_by is not none)
+    and from.period.gone_by is some(day)
+    and from.period.last < to.period.first <= day
+    and from.likeness(clue) == to.likeness(clue)
+}
+
+// Returns each way in which all of `leaving` could have moved to all of `coming`.
+fn pairings(possible: [Move], leaving: [Stay], coming: [Stay]) -> List<List<Move>> {
+  from = leaving.first() else return if coming.is_empty() { [[]] } else { [] }
+  possible.filter(move => move.from == from and coming.has(move.to)).flat_map(move => {
+    pairings(possible, leaving[1..], coming.filter(to => to != move.to)).map(rest => rest + [move])
+  })
+}
+
+fn is_title_shared(stays: [Stay], move: Move) -> Bool {
+  stays.any(stay => {
+    stay != move.from
+      and stay != move.to
+      and stay.title() == move.from.title()
+      and move.from.period.last <= stay.period.last
+      and stay.period.first <= move.to.period.first
+  })
+}
+
+fn model_moves(stays: [Stay]) -> Set<Move> {
+  var moves = Set<Move>()
+  for clue in [Clue.edition_and_name, :edition, :title] {
+    possible = stays.flat_map(from => stays.map(to => Move { from, to })).filter(move => {
+      could_be_move(stays, move.from, move.to, clue)
+        and moves.all(known => known.from != move.from and known.to != move.to)
+    })
+
+    for _, rivals in possible.group_by(move => (move.from.period.gone_by, move.to.likeness(clue))) {
+      leaving = Set.of(rivals.map(move => move.from)).keys()
+      [only] = pairings(rivals, leaving, Set.of(rivals.map(move => move.to)).keys()) else continue
+      for move in only {
+        if clue is :title and (move.to.title() == "" or is_title_shared(stays, move)) { continue }
+        moves.add(move)
+      }
+    }
+  }
+
+  moves
+}
+
+// The sites are sparse, so that addresses are often left empty.
+fn random_nights(edit rng: random.Rng) -> List<Text> {
+  editions = List.filled_by(1 + rng.below(3), _ => 1 + rng.below(titles.size))
+  List.filled_by(2 + rng.below(5), _ => {
+    var night: Text = if rng.below(2) == 0 { "?" } else { "" }
+    for path in ["x/a", "y/a", "x/b", "c"] {
+      if rng.below(3) == 0 { night.add(" {path}={editions[rng.below(editions.size)]}") }
+    }
+
+    night
+  })
+}
+
+test "the moves are the model's, and otherwise a page keeps its address" {
+  var rng = random.new(1), move_count = 0
+  for _ in 0..5000 {
+    nights = random_nights(edit rng)
+    (addresses, complete_days) = site_of(nights.map(night => night[..]))
+    var stays = List<Stay>(), links = Set<Move>()
+    for path, sightings in addresses {
+      for period in sightings.periods(complete_days) { stays.push(Stay { path, period }) }
+    }
+
+    for page in follow(addresses, titles, complete_days) {
+      for i in 1..page.stays.size {
+        links.add(Move { from: page.stays[i - 1], to: page.stays[i] })
+      }
+    }
+
+    moves = model_moves(stays)
+    var expected = copy moves
+    for i in 1..stays.size {
+      (from, to) = (stays[i - 1], stays[i])
+      if from.path == to.path and moves.all(move => move.from != from and move.to != to) {
+        expected.add(Move { from, to })
+      }
+    }
+
+    expect (nights, links) == (nights, expected)
+    move_count += moves.size
+  }
+
+  expect move_count > 1000
 }
