@@ -23,14 +23,57 @@ type Tracker {
   moved_to: Map<Size, Size> = Map(),
   moved_in: Set<Size> = Set(),
 }
+  claim every from, to in @moved_to {
+    from < @stays.size and to < @stays.size and @stays[from].may_move_to(@stays[to], @titles)
+  }
+
+// The other address was filled after the page was last seen at this one, and no later than the
+// complete snapshot that showed this one empty.
+spec fn Stay.makes_way_for(self, next: Stay) -> Bool {
+  @period.gone_by is some(day) and @period.last < next.period.first <= day
+}
+
+spec fn Stay.title_in(self, titles: [Text]) -> Text { titles.get(@period.edition - 1) else "" }
+
+spec fn Stay.may_move_to(self, next: Stay, titles: [Text]) -> Bool {
+  @makes_way_for(next)
+    and (@period.edition == next.period.edition
+      or (@title_in(titles) == next.title_in(titles) and @title_in(titles) != ""))
+}
+
+spec fn Stay.may_precede(self, next: Stay, titles: [Text]) -> Bool {
+  @path == next.path or @may_move_to(next, titles)
+}
+
+spec fn Stay.is_from(self, addresses: Map<Text, Timeline>, complete_days: [Day]) -> Bool {
+  addresses.get(@path) is some(sightings)
+    and complete_days.is_sorted()
+    and sightings.periods(complete_days).has(@period)
+}
 
 // `titles` has each edition's title, in order. The pages are sorted by their first address.
 pub fn follow(addresses: Map<Text, Timeline>, titles: [Text], complete_days: [Day]) -> List<Page> {
   proved require complete_days.is_sorted()
 
+  // Each stay is one of its address's periods of publication.
+  claim every page in result {
+    every stay in page.stays { stay.is_from(addresses, complete_days) }
+  }
+
+  // Unrelated pages are never joined, and it takes a complete snapshot to show a move.
+  claim every page in result {
+    every i in 1..page.stays.size { page.stays[i - 1].may_precede(page.stays[i], titles) }
+  }
+
   var stays = List<Stay>()
   for path, sightings in addresses {
-    for period in sightings.periods(complete_days) { stays.push(Stay { path, period }) }
+    invariant every stay in stays { stay.is_from(addresses, complete_days) }
+
+    for period in sightings.periods(complete_days) {
+      invariant every stay in stays { stay.is_from(addresses, complete_days) }
+
+      stays.push(Stay { path, period })
+    }
   }
 
   var tracker = Tracker { stays, titles, complete_days }
@@ -52,12 +95,25 @@ pub fn title_of(page: [u8]) -> Text {
 
 fn Tracker.title(self, edition: EditionId) -> Str { @titles[edition - 1] }
 
-fn Tracker.describe(self, stay: Stay, clue: Clue) -> Text {
+// What two stays have to share for this clue.
+data Likeness { edition: EditionId? = none, text: Text = "" }
+
+fn Tracker.describe(self, stay: Stay, clue: Clue) -> Likeness {
+  claim stay.has_likeness(result, clue, @titles)
+
   (folder, name) = stay.path.cut_last('/')
   match clue {
-    :edition_and_name => "{stay.period.edition}/{name else folder}"
-    :edition => "{stay.period.edition}"
-    :title => @title(stay.period.edition)
+    :edition_and_name => Likeness { edition: stay.period.edition, text: name else folder }
+    :edition => Likeness { edition: stay.period.edition }
+    :title => Likeness { text: @title(stay.period.edition) }
+  }
+}
+
+spec fn Stay.has_likeness(self, likeness: Likeness, clue: Clue, titles: [Text]) -> Bool {
+  if clue is :title {
+    likeness.text == @title_in(titles)
+  } else {
+    likeness.edition == @period.edition
   }
 }
 
@@ -67,10 +123,33 @@ fn Tracker.is_arrival(self, index: Size) -> Bool {
   previous.path != @stays[index].path or previous.period.gone_by is not none
 }
 
-fn Tracker.find_moves(edit self, clue: Clue) {
-  // The day in each key is that of the complete snapshot that showed the change.
-  var groups = Map<(Day, Text), Candidates>()
+spec fn Tracker.is_group(
+  self,
+  day: Day,
+  likeness: Likeness,
+  clue: Clue,
+  group: Candidates,
+) -> Bool {
+  every from in group.departures {
+    @stays.get(from) is some(stay)
+      and stay.period.gone_by == day
+      and stay.has_likeness(likeness, clue, @titles)
+  }
+    and every to in group.arrivals {
+      @stays.get(to) is some(stay)
+        and stay.period.first <= day
+        and stay.has_likeness(likeness, clue, @titles)
+    }
+}
+
+// The day in each key is that of the complete snapshot that showed the change.
+fn Tracker.candidates(self, clue: Clue) -> Map<(Day, Likeness), Candidates> {
+  claim every key, group in result { @is_group(key.0, key.1, clue, group) }
+
+  var groups = Map<(Day, Likeness), Candidates>()
   for index, stay in @stays {
+    invariant every key, group in groups { @is_group(key.0, key.1, clue, group) }
+
     if stay.period.gone_by is some(day) and not @moved_to.has(index) {
       groups.get_or_insert((day, @describe(stay, clue)), Candidates {}).departures.push(index)
     }
@@ -81,7 +160,13 @@ fn Tracker.find_moves(edit self, clue: Clue) {
     groups.get_or_insert((day, @describe(stay, clue)), Candidates {}).arrivals.push(index)
   }
 
-  for _, candidates in groups {
+  groups
+}
+
+fn Tracker.find_moves(edit self, clue: Clue) {
+  claim @stays == old @stays and @titles == old @titles
+
+  for _, candidates in @candidates(clue) {
     for (from, to) in @sure_pairs(candidates) {
       if clue is :title and not @has_own_title(from, to) { continue }
       @moved_to[from] = to
@@ -94,6 +179,12 @@ fn Tracker.find_moves(edit self, clue: Clue) {
 // pair them. The nearest in time won't do, since the snapshots between them are incomplete: a page
 // that one of them lacks may still have been there.
 fn Tracker.sure_pairs(self, candidates: Candidates) -> List<(Size, Size)> {
+  claim every pair in result {
+    candidates.departures.has(pair.0)
+      and candidates.arrivals.has(pair.1)
+      and @stays[pair.0].period.last < @stays[pair.1].period.first
+  }
+
   first_left = candidates.departures.map(from => @stays[from].period.last).min() else return []
   last_came = candidates.arrivals.map(to => @stays[to].period.first).max() else return []
   departures = candidates.departures
@@ -121,6 +212,8 @@ fn Tracker.sure_pairs(self, candidates: Candidates) -> List<(Size, Size)> {
 
 // A title that other pages had at the time, such as the site's name, doesn't identify a page.
 fn Tracker.has_own_title(self, from: Size, to: Size) -> Bool {
+  claim if result { @stays[from].title_in(@titles) != "" }
+
   title = @title(@stays[from].period.edition)
   sharers = @stays_by_title.get(title) else panic("every stay is listed under its title")
   not title.is_empty() and sharers.all(index => {
@@ -140,6 +233,8 @@ fn Tracker.next_stay(self, index: Size) -> Size? {
 }
 
 fn Tracker.pages(self) -> List<Page> {
+  claim every page in result { @is_traced(page.stays) }
+
   var continuations = Set<Size>()
   for index in 0..@stays.size {
     if @next_stay(index) is some(next) { continuations.add(next) }
@@ -147,9 +242,13 @@ fn Tracker.pages(self) -> List<Page> {
 
   var pages = List<Page>()
   for start, stay in @stays {
+    invariant every page in pages { @is_traced(page.stays) }
+
     if continuations.has(start) { continue }
     var stays: List<Stay> = [stay], index = start
     while @next_stay(index) is some(next) {
+      invariant @is_traced(stays) and index < @stays.size and stays.last() == @stays[index]
+
       stays.push(@stays[next])
       index = next
     }
@@ -159,4 +258,9 @@ fn Tracker.pages(self) -> List<Page> {
 
   pages.sort_by(page => (page.stays[0].path[..], page.stays[0].period.first))
   pages
+}
+
+spec fn Tracker.is_traced(self, stays: [Stay]) -> Bool {
+  every stay in stays { @stays.has(stay) }
+    and every i in 1..stays.size { stays[i - 1].may_precede(stays[i], @titles) }
 }
