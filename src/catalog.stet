@@ -139,13 +139,94 @@ pub fn Catalog.pages(self) -> List<Page> {
   pages.follow(@addresses, @editions.map(edition => edition.title), @complete_days())
 }
 
+fn Catalog.edition_at(self, path: Str, day: Day) -> EditionId? {
+  (try @addresses.get(path)).edition_on(day)
+}
+
+spec fn Found.is_page_at(self, path: Str) -> Bool { @path == path and @reading() is some(:page(_)) }
+
+// The entry says all that was found. A page is seen on that day as an edition that has its key.
+spec fn Catalog.has_recorded(self, found: Found, entry: Entry, manifest: Manifest) -> Bool {
+  entry.path == found.path and match found.content {
+    :folder => entry.content is :folder
+    :link(target) => entry.content is :link(kept) and kept == target
+    :file(file) => entry.content is :file(kept)
+      and kept.sha256 == file.sha256
+      and kept.modified == file.modified
+      and @is_source(kept.source, found.path, file, manifest)
+  }
+}
+
+spec fn Catalog.is_source(
+  self,
+  source: Source,
+  path: Str,
+  file: FoundFile,
+  manifest: Manifest,
+) -> Bool {
+  :page(page) = file.reading else return source is :other_file and @other_files.has(file.sha256)
+  source is :edition(id, indexes)
+    and @editions.get(id - 1)?.key == page.key
+    and @edition_at(path, manifest.day) == id
+    and manifest.lists(indexes, page.boilerplate)
+}
+
+spec fn Manifest.lists(self, indexes: [Size], pieces: [List<u8>]) -> Bool {
+  indexes.size == pieces.size and every i, index in indexes { @boilerplate.get(index) == pieces[i] }
+}
+
+// No edition from this index on has the key of an earlier one.
+spec fn Catalog.has_new_keys_from(self, from: Int) -> Bool {
+  every later in max(from, 0)..@editions.size {
+    every earlier in 0..later { @editions[earlier].key != @editions[later].key }
+  }
+}
+
 pub fn Catalog.add(edit self, day: Day, entries: [Found]) -> Addition {
   require @snapshot_on(day) is none
 
+  // The snapshot is added, and each of its entries is recorded.
+  claim @rules == old @rules
+  claim is_permutation(@snapshots, old @snapshots + [summarize(day, entries)])
+  claim result.manifest.day == day and result.manifest.entries.size == entries.size
+  claim every i, found in entries {
+    @has_recorded(found, result.manifest.entries[i], result.manifest)
+  }
+
+  // No other sighting is added, changed or lost.
+  claim every path: Text {
+    every asked: Day {
+      @edition_at(path, asked) == (old self).edition_at(path, asked)
+        or (asked == day and any found in entries { found.is_page_at(path) })
+    }
+  }
+
+  // The editions that earlier snapshots are rebuilt from stay as they are, and none is repeated.
+  claim (old @editions).is_prefix_of(@editions) and @has_new_keys_from(old @editions.size)
+
   @snapshots.insert(@snapshots.partition_point(each => each.day < day), summarize(day, entries))
   var draft = Draft { addition: Addition { manifest: Manifest { day } } }
-  for index, edition in @editions { draft.ids_by_key[edition.key] = index + 1 }
-  for entry in entries {
+  for index, edition in @editions {
+    invariant draft.indexes(@editions[..index])
+
+    draft.ids_by_key[edition.key] = index + 1
+  }
+
+  for index, entry in entries {
+    spec manifest = draft.addition.manifest
+
+    invariant draft.indexes(@editions)
+    invariant manifest.day == day and manifest.entries.size == index
+    invariant every i in 0..index { @has_recorded(entries[i], manifest.entries[i], manifest) }
+    invariant every path: Text {
+      every asked: Day {
+        @edition_at(path, asked) == (old self).edition_at(path, asked)
+          or (asked == day and any found in entries { found.is_page_at(path) })
+      }
+    }
+
+    invariant (old @editions).is_prefix_of(@editions) and @has_new_keys_from(old @editions.size)
+
     content: Content = match entry.content {
       :folder => :folder
       :link(target) => :link(target)
@@ -167,8 +248,37 @@ type Draft {
   ids_by_key: Map<Text, EditionId> = Map(),
   boilerplate_indexes: Map<List<u8>, Size> = Map(),
 }
+  claim every piece, index in @boilerplate_indexes {
+    @addition.manifest.boilerplate.get(index) == piece
+  }
+
+spec fn Draft.indexes(self, editions: [Edition]) -> Bool {
+  every key, id in @ids_by_key { editions.get(id - 1)?.key == key }
+    and every edition in editions { @ids_by_key.has(edition.key) }
+}
+
+spec fn Manifest.only_gains_boilerplate(self, later: Manifest) -> Bool {
+  later.day == @day and later.entries == @entries and @boilerplate.is_prefix_of(later.boilerplate)
+}
 
 fn Catalog.add_file(edit self, path: Str, file: FoundFile, edit draft: Draft) -> Source {
+  proved require draft.indexes(@editions)
+  claim draft.indexes(@editions)
+  claim @rules == old @rules and @snapshots == old @snapshots
+  claim (old draft.addition.manifest).only_gains_boilerplate(draft.addition.manifest)
+  claim @is_source(result, path, file, draft.addition.manifest)
+  claim every kept in old @other_files { @other_files.has(kept) }
+  claim (old @editions).is_prefix_of(@editions) and @has_new_keys_from(old @editions.size)
+  claim every other: Text {
+    every asked: Day {
+      @edition_at(other, asked) == (old self).edition_at(other, asked)
+        or (other == path
+          and asked == draft.addition.manifest.day
+          and file.reading is :page(_)
+          and (old self).edition_at(other, asked) is none)
+    }
+  }
+
   :page(page) = file.reading else {
     if not @other_files.has(file.sha256) {
       @other_files.add(file.sha256)
@@ -187,23 +297,37 @@ fn Catalog.add_file(edit self, path: Str, file: FoundFile, edit draft: Draft) ->
 
   // allow(slow-guard): the loop is a binary search.
   @addresses.get_or_insert(path, Timeline.new()).record(draft.addition.manifest.day, id)
-  :edition(id, page.boilerplate.map(piece => draft.index_of(piece)))
+  :edition(id, draft.indexes_of(page.boilerplate))
 }
 
 fn Draft.store(edit self, path: Str, file: FoundFile, stored_at: Str) {
   @addition.new_files.push(NewFile { path, sha256: file.sha256, size: file.size, stored_at })
 }
 
-fn Draft.index_of(edit self, piece: [u8]) -> Size {
-  edit pieces = @addition.manifest.boilerplate
-  index = @boilerplate_indexes.get_or_insert(piece, pieces.size)
-  if index == pieces.size { pieces.push(piece) }
-  index
+fn Draft.indexes_of(edit self, pieces: [List<u8>]) -> List<Size> {
+  claim @addition.manifest.lists(result, pieces)
+  claim (old @addition.manifest).only_gains_boilerplate(@addition.manifest)
+  claim identical(@ids_by_key, old @ids_by_key) and @addition.new_files == old @addition.new_files
+
+  var indexes = List<Size>()
+  for done, piece in pieces {
+    invariant @addition.manifest.lists(indexes, pieces[..done])
+    invariant (old @addition.manifest).only_gains_boilerplate(@addition.manifest)
+
+    edit stored = @addition.manifest.boilerplate
+    index = @boilerplate_indexes.get_or_insert(piece, stored.size)
+    if index == stored.size { stored.push(piece) }
+    indexes.push(index)
+  }
+
+  indexes
 }
 
 // The number makes the folder's name unique. The rest is for people, and is short and plain enough
 // for any disk.
 fn new_edition(id: EditionId, path: Str, page: FoundPage) -> Edition {
+  claim result.key == page.key and result.slots == page.slots and result.title == page.title
+
   var label = ""
   for c in path.last_bytes(80).chars {
     label.push_char(if c is 'a'..='z' | 'A'..='Z' | '0'..='9' | '.' | '_' { c } else { '-' })
