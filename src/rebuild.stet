@@ -13,6 +13,10 @@ import ./timeline { Day, date_of }
 pub type Archived { folder: read io.Folder, known: read Catalog, pub readonly manifest: Manifest }
 
 pub fn open_day(folder: io.Folder, known: Catalog, day: Day) -> Archived {
+  claim if succeeds {
+    result.manifest.day == day and known.snapshot_on(day) is not none
+  }
+
   if known.snapshot_on(day) is none {
     fail Problem { message: "the archive has no snapshot of {date_of(day)}" }
   }
@@ -48,6 +52,9 @@ fn Archived.edition(self, id: Int) -> read catalog.Edition {
 
 // Makes the folder DATE in `into`. It appears whole or not at all, and replaces nothing.
 pub fn rebuild(archive_path: Path, day: Day, into: Path) {
+  // It deletes nothing but its own draft.
+  claim before io.Folder.remove_tree(_, removed, _) { removed.starts_with(".rebuilding-") }
+
   if io.is_within(into, archive_path) {
     fail Problem { message: "a snapshot can't be rebuilt inside the archive" }
   }

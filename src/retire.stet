@@ -2,7 +2,7 @@
 import cores
 import io
 import ./archive
-import ./catalog { Catalog, Content }
+import ./catalog { Catalog, Content, Manifest }
 import ./problem { Problem, warn }
 import ./rebuild { Archived }
 import ./snapshots
@@ -10,6 +10,8 @@ import ./timeline { Day, date_of }
 
 // A snapshot gets this name while it's deleted, so that half of one is never taken for a snapshot.
 const retiring_prefix = ".retiring-"
+
+fn retiring_name(day: Day) -> Text { "{retiring_prefix}{date_of(day)}" }
 
 // Returns false if an archived snapshot had to be kept.
 pub fn retire(nights_path: Path, archive_path: Path, is_dry_run: Bool) -> Bool {
@@ -27,10 +29,14 @@ pub fn retire(nights_path: Path, archive_path: Path, is_dry_run: Bool) -> Bool {
     io.Folder.remove_tree,
   ]
 
-  // A folder is deleted only after the catalog was synced, and the latest check was of that folder
-  // and passed.
-  claim before io.Folder.remove_tree(_, removed, _) {
-    io.Folder.sync returned _ and last check(name: removed) returned _
+  // A folder is deleted only after the catalog was synced, and the latest check was of that folder,
+  // against the snapshot of the day in its name, and passed.
+  claim before io.Folder.remove_tree(parent, removed, _) {
+    io.Folder.sync returned _
+      and last check(checked_in, checked, archived, _) returned _
+      and checked_in.name == parent.name
+      and checked == removed
+      and removed == retiring_name(archived.manifest.day)
   }
 
   archive.require_apart(archive_path, nights_path)
@@ -46,7 +52,7 @@ pub fn retire(nights_path: Path, archive_path: Path, is_dry_run: Bool) -> Bool {
   var is_done = true
   for name in nights.list_names() {
     day = snapshots.day_named(name.strip_prefix(retiring_prefix) else continue) else continue
-    finish_retiring(nights, name, folder, known, day, is_dry_run) catch e {
+    finish_retiring(nights, folder, known, day, is_dry_run) catch e {
       warn("{nights.name_of(name)} wasn't deleted: {e}")
       is_done = false
     }
@@ -70,6 +76,8 @@ pub fn retire(nights_path: Path, archive_path: Path, is_dry_run: Bool) -> Bool {
 }
 
 fn retire_day(nights: io.Folder, folder: io.Folder, known: Catalog, day: Day, is_dry_run: Bool) {
+  claim before io.Folder.remove_tree(_, _, _) { last check(extent: Extent.whole) returned _ }
+
   archived = rebuild.open_day(folder, known, day)
   name = "{date_of(day)}"
   check(nights, name, archived, :whole)
@@ -78,7 +86,7 @@ fn retire_day(nights: io.Folder, folder: io.Folder, known: Catalog, day: Day, is
   }
 
   // Another program may have written to it during the check. It won't find it by the new name.
-  hidden = "{retiring_prefix}{name}"
+  hidden = retiring_name(day)
   nights.rename_new(name, hidden)
   check(nights, hidden, archived, :whole) catch e {
     nights.rename_new(hidden, name)
@@ -92,12 +100,12 @@ fn retire_day(nights: io.Folder, folder: io.Folder, known: Catalog, day: Day, is
 // Deletes what a run that was stopped has left of a snapshot.
 fn finish_retiring(
   nights: io.Folder,
-  name: Str,
   folder: io.Folder,
   known: Catalog,
   day: Day,
   is_dry_run: Bool,
 ) {
+  name = retiring_name(day)
   check(nights, name, rebuild.open_day(folder, known, day), :remains)
   if is_dry_run {
     return Console.print("{date_of(day)}  checked, and would be retired")
@@ -112,6 +120,15 @@ type Extent = whole | remains
 // Fails unless the archive rebuilds everything in the folder. It compares the bytes themselves, as
 // read from the archive's files, and doesn't rely on a hash.
 fn check(nights: io.Folder, name: Str, archived: Archived, extent: Extent) {
+  claim never uses files except [files.read]
+  claim if succeeds {
+    any io.Folder.subfolder(parent, opened) returned snapshot {
+      parent.name == nights.name
+        and opened == name
+        and has_compared_all(snapshot.name, archived.manifest, extent)
+    }
+  }
+
   snapshot = nights.subfolder(name)
   entries = snapshots.list(snapshot)
   if extent is :whole {
@@ -122,10 +139,74 @@ fn check(nights: io.Folder, name: Str, archived: Archived, extent: Extent) {
   }
 
   contents = Map.of(archived.manifest.entries, entry => (entry.path, entry.content))
-  _ = cores.map(entries, entry => {
-    content = contents.get(entry.name) else fail changed(entry.name, "has been added")
-    if not is_same(snapshot, entry, archived, content) { fail changed(entry.name, "has changed") }
-  })
+  _ = cores.map(entries, entry => check_entry(snapshot, entry, archived, contents))
+  prove every entry in entries { check_entry(entry: entry) returned _ }
+  prove every check_entry(within, _, used, _) returned _ {
+    within.name == snapshot.name and used.manifest == archived.manifest
+  }
+
+  prove every entry in entries {
+    any check_entry(within, checked, used, _) returned _ {
+      within.name == snapshot.name and checked == entry and used.manifest == archived.manifest
+    }
+  }
+
+  prove extent is :remains or every kept in archived.manifest.entries {
+    any entry in entries { entry.name == kept.path }
+  }
+
+  prove any snapshots.list(listed) returned all { listed.name == snapshot.name and all == entries }
+  prove has_compared_all(snapshot.name, archived.manifest, extent)
+}
+
+// The folder was listed, and each entry was found to be the same as the manifest's of that name.
+spec fn has_compared_all(folder: Str, manifest: Manifest, extent: Extent) -> Bool {
+  any snapshots.list(listed) returned entries {
+    listed.name == folder
+      and every entry in entries {
+        any check_entry(within, checked, archived, _) returned _ {
+          within.name == folder and checked == entry and archived.manifest == manifest
+        }
+      }
+      and (extent is :remains or every kept in manifest.entries {
+        any entry in entries { entry.name == kept.path }
+      })
+  }
+}
+
+fn check_entry(
+  snapshot: io.Folder,
+  entry: io.Entry,
+  archived: Archived,
+  contents: Map<Text, Content>,
+) {
+  proved require every path, content in contents {
+    archived.manifest.entries.has(catalog.Entry { path, content })
+  }
+
+  claim if succeeds {
+    any kept in archived.manifest.entries {
+      kept.path == entry.name and was_found_same(snapshot.name, entry, kept.content)
+    }
+  }
+
+  content = contents.get(entry.name) else fail changed(entry.name, "has been added")
+  if not is_same(snapshot, entry, archived, content) { fail changed(entry.name, "has changed") }
+}
+
+spec fn was_found_same(folder: Str, entry: io.Entry, content: Content) -> Bool {
+  match content {
+    :folder => entry.stat.kind is :folder
+    :link(target) => entry.stat.kind is :link
+      and any snapshots.link_target(within, path) returned found {
+        within.name == folder and path == entry.name and found == target
+      }
+    :file(file) => entry.stat.kind is :file and any io.Folder.read(within, path, _) returned found {
+      within.name == folder
+        and path == entry.name
+        and any Archived.bytes_of(_, asked) returned rebuilt { asked == file and rebuilt == found }
+    }
+  }
 }
 
 fn is_same(snapshot: io.Folder, entry: io.Entry, archived: Archived, content: Content) -> Bool {

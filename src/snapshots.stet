@@ -35,6 +35,13 @@ pub fn list(snapshot: io.Folder) -> List<io.Entry> { snapshot.walk(enter: _ => t
 // Reads every file. It fails unless it could read all of the snapshot, since a file that was passed
 // over would look like a page that was withdrawn.
 pub fn scan(nights: io.Folder, day: Day, rules: Rules) -> List<Found> {
+  claim if succeeds { read_entry never failed }
+  claim if succeeds {
+    any list(_) returned entries {
+      result.map(found => found.path) == entries.map(entry => entry.name)
+    }
+  }
+
   snapshot = nights.subfolder("{date_of(day)}")
   entries = list(snapshot)
   found = cores.map(entries, entry => {
