@@ -302,6 +302,15 @@ test "damage to the archive is reported, and gives no wrong bytes" with scenario
   })
 }
 
+test "one day's list of files isn't taken for another's" with scenarios {
+  with_archived_week(() => {
+    other = read_file("kept/days/2021-03-01.json") else panic("it was stored")
+    write_file("kept/days/2021-03-03.json", other)
+    expect run_command("cat kept 2021-03-03 rent")
+      == refused("kept/days/2021-03-03.json is damaged")
+  })
+}
+
 const retire_all = "retire nights kept"
 
 test "retired snapshots are gone, and can be rebuilt" with scenarios {
@@ -320,6 +329,15 @@ test "a dry run deletes nothing" with scenarios {
     before = all_files()
     expect succeed("{retire_all} --dry-run")
       == week.map(date => "{date}  checked, and would be retired\n").join("")
+    expect all_files() == before
+  })
+}
+
+test "a dry run leaves what a stopped run left" with scenarios {
+  with_archived_week(() => {
+    write_night(".retiring-2021-03-01", [("rent", "Pay 5 [1st]")])
+    before = all_files()
+    expect succeed("{retire_all} --dry-run").count("2021-03-01  checked, and would be") == 2
     expect all_files() == before
   })
 }
@@ -486,6 +504,38 @@ test "what a crawler writes during a retirement isn't deleted" with scenarios {
   })
 }
 
+test "a snapshot that's rewritten as it's archived is kept as one version" with scenarios {
+  with_tool(() => {
+    write_night("2021-03-01", [("done", ""), ("a", "old a"), ("b", "old b")])
+    operation = each(1..=300)
+    (_, write) = sim.pause_at_file_operation(
+      operation,
+      1m,
+      () => run_command(archive),
+      _ => write_night("2021-03-01", [("a", "newer a"), ("b", "newer b"), ("c", "newer c")]),
+    )
+
+    if operation == 300 { expect write is none }  // So no operation was left out.
+    _ = succeed(archive)
+    _ = succeed("rebuild kept 2021-03-01 out")
+    texts = files_in("out").values().map(bytes => "{bytes.utf8_lossy()}").sorted()
+    expect texts == ["", "old a", "old b"] or texts == ["", "newer a", "newer b", "newer c"]
+  })
+}
+
+test "a long run that fails keeps what it had committed" with scenarios {
+  with_tool(() => {
+    write_file("nights/.keep", "")
+    _ = succeed(archive)
+    dates = List.filled_by(52, day => "{time.Date.from_day_number(day)}")
+    for date in dates { write_night(date, [("rent", "Pay 5 [{date}]")]) }
+    write_file("kept/days/{dates[51]}.json/in-the-way", "")
+    expect run_command(archive).exit_code == 1
+    power_loss()
+    expect succeed("verify kept") == "50 of 50 snapshots can be rebuilt byte for byte.\n"
+  })
+}
+
 table Address | path: Str {
   rent        | "rent"
   tax         | "help/tax"
@@ -613,12 +663,15 @@ test "any history gives the model's answers, and is rebuilt" (nights: Nights) wi
         _ = succeed("rebuild kept {date_at(index)} nights")
       }
 
+      whole_site = succeed("on kept {date_at(index)}")
+      expect whole_site.count(": edition ") == night.pages.size
       for address in Address.all {
         if not nights.any(each_night => each_night.pages.has(address)) { continue }
         output = succeed("on kept {date_at(index)} {address.path}")
         answer = output.lines()[1].trim_prefix("{address.path}: ")
         if night.pages.get(address) is some((wording, _)) {
           expect answer.starts_with("edition ")
+          expect whole_site.lines().has(output.lines()[1])
           answers.add((wording, copy answer))
         } else if night.is_complete() {
           expect answer == "not published"
