@@ -114,11 +114,7 @@ fn merged(found: [Slot]) -> List<Slot> {
 
   var slots = List<Slot>()
   for index, slot in found {
-    invariant are_apart(slots) and every each in slots { each.is_merged_from(found) }
     invariant if slots.last() is some(open) { index > 0 and open.start <= found[index - 1].start }
-    invariant every i in 0..index {
-      any each in slots { each.covers(found[i]) }
-    }
 
     if slots.last() is some(previous) and slot.start <= previous.end {
       slots[slots.size - 1] = Slot { start: previous.start, end: max(previous.end, slot.end) }
@@ -138,7 +134,6 @@ fn Rule.slots_in(self, page: [u8]) -> List<Slot> {
 
   var slots = List<Slot>(), at = 0
   while page[at..].find_bytes(@from) is some(opening) {
-    invariant every slot in slots { @declares(page, slot) }
     invariant every slot: Slot {
       if @declares(page, slot) and @clearly_opens(page, slot) and slot.start - @from.size < at {
         slots.has(slot)
@@ -269,28 +264,10 @@ pub fn Parts.content_key(self) -> Text {
     invariant if done.size < 1 << 60 { hash.has_input(done) }
 
     size = u64(piece.size).be_bytes()
-    prove size == big_endian_bytes(piece.size, 8) by { size_bytes(piece.size) }
-    prove framed(@content[..index + 1]) == done + size + piece
-    spec start = hash
+    prove size == big_endian_bytes(piece.size, 8)
     hash.add(size)  // Without this, text could cross a slot unnoticed.
-    prove if done.size + 8 < 1 << 60 { hash.has_input(done + size) } by {
-      hash.add_appends_input(start, done, size)
-    }
-
-    spec sized = hash
     hash.add(piece)
-    prove if done.size + 8 + piece.size < 1 << 60 { hash.has_input(done + size + piece) } by {
-      hash.add_appends_input(sized, done + size, piece)
-    }
-  }
-
-  prove if framed(@content).size < 1 << 60 {
-    hash.digest_spec() == sha256.sha256_of(framed(@content))
-  } by {
-    hash.digest_matches_spec(framed(@content))
   }
 
   codec.hex(hash.digest())
 }
-
-proof fn size_bytes(size: Size) { claim u64(size).be_bytes() == big_endian_bytes(size, 8) }

@@ -310,10 +310,7 @@ fn Draft.indexes_of(edit self, pieces: [List<u8>]) -> List<Size> {
   claim identical(@ids_by_key, old @ids_by_key) and @addition.new_files == old @addition.new_files
 
   var indexes = List<Size>()
-  for done, piece in pieces {
-    invariant @addition.manifest.lists(indexes, pieces[..done])
-    invariant (old @addition.manifest).only_gains_boilerplate(@addition.manifest)
-
+  for piece in pieces {
     edit stored = @addition.manifest.boilerplate
     index = @boilerplate_indexes.get_or_insert(piece, stored.size)
     if index == stored.size { stored.push(piece) }

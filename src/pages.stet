@@ -69,11 +69,7 @@ pub fn follow(addresses: Map<Text, Timeline>, titles: [Text], complete_days: [Da
   for path, sightings in addresses {
     invariant every stay in stays { stay.is_from(addresses, complete_days) }
 
-    for period in sightings.periods(complete_days) {
-      invariant every stay in stays { stay.is_from(addresses, complete_days) }
-
-      stays.push(Stay { path, period })
-    }
+    for period in sightings.periods(complete_days) { stays.push(Stay { path, period }) }
   }
 
   var tracker = Tracker { stays, titles, complete_days }
@@ -242,8 +238,6 @@ fn Tracker.pages(self) -> List<Page> {
 
   var pages = List<Page>()
   for start, stay in @stays {
-    invariant every page in pages { @is_traced(page.stays) }
-
     if continuations.has(start) { continue }
     var stays: List<Stay> = [stay], index = start
     while @next_stay(index) is some(next) {

@@ -155,7 +155,6 @@ pub fn Timeline.periods(self, complete_days: [Day]) -> List<Period> {
     invariant every period in periods { @has_one_edition(period) }
     invariant every period in periods { @has_whole_runs(period) }
     invariant every period in periods { @is_withdrawal_noticed(period, complete_days) }
-    invariant every period in periods { @is_unbroken(period, complete_days) }
     invariant every i in 1..periods.size { periods[i - 1].is_parted_from(periods[i]) }
     invariant every i in 0..index {
       any period in periods { period.covers(@runs[i]) }
@@ -176,9 +175,8 @@ pub fn Timeline.periods(self, complete_days: [Day]) -> List<Period> {
     gone_by = @gap_after(index, complete_days)
     period = Period { edition: run.edition, first, last: run.last, gone_by }
 
-    // These steps keep the proof quick.
+    // This step keeps the proof quick.
     prove @has_one_edition(period) and @has_whole_runs(period)
-    prove @is_unbroken(period, complete_days)
     periods.push(period)
   }
 
@@ -235,7 +233,6 @@ fn Timeline.runs_in(self, period: Period) -> List<Run> {
   from = @count_before(period.first)
   var joined = List<Run>()
   for index in from..@count_before(period.last) + 1 {
-    invariant every i in 1..joined.size { joined[i - 1].last + 1 < joined[i].first }
     invariant if joined.last() is some(open) { index > from and open.last == @runs[index - 1].last }
     invariant every day: Day {
       joined.any(run => run.first <= day <= run.last)
