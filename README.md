@@ -87,14 +87,20 @@ On four cores, 1,100 nights of 2,000 pages (21 GB) became 820 MB in a minute and
 
 ## What's proved, and what's tested
 
-Proved:
-- Cutting a page into content and boilerplate, and joining it again, gives the same bytes.
-- Recording a sighting changes no other day's. An address's answer for a day is the edition that was recorded, or "not published" if none was and the day is complete, or else "unknown".
-- A day counts as complete only if something vouches for it and nothing shows a failure. A period ends in a withdrawal only on a complete day by which the page hadn't been seen again.
-- Every sighting is in a period of its edition, and no period reaches over a day on which another edition was seen.
-- `retire` deletes a folder only if its latest check was of that folder and passed, and renames and deletes nothing in a dry run. What the check compares is only tested.
-- `preview` only reads files and takes a lock.
+Each proof is about one step. Unless it says otherwise, reading that step's input from the disk, and saving or printing its answer, are only tested.
 
-Checked on every run: before a snapshot is deleted, its names, links and bytes are compared with what the archive rebuilds. Each file that's rebuilt is checked against the SHA-256 of its original.
+| About | Proved | Only tested |
+|-|-|-|
+| Boilerplate | Each byte that's set aside stands between a rule's two marks, with neither mark inside, and within `max_bytes`. All such text is set aside, if its opening mark doesn't overlap another of that rule's marks. Cutting a page there always works, and joining it again gives the same bytes | Marks that overlap, or are the same at both ends |
+| Editions | An edition's key is the SHA-256 of all that wasn't set aside, and of nothing else. Two different contents can share a key only by a collision in SHA-256 | That rewording the boilerplate leaves the rest of the page cut as it was |
+| Adding a snapshot | Every entry that was listed is recorded. Each page is seen on that day, as an edition with its key, and with its own boilerplate. No other sighting changes, and no edition is changed or made twice | Telling pages from failed pages and markers, and storing the editions' copies |
+| Complete days | A day is complete if and only if it has a snapshot, something vouches for that, and nothing shows a failure. Every failed page that was recognized counts | |
+| A day's answer | It's the edition that was recorded, or "not published" if none was and the day is complete, or else "unknown". With "unknown" come the nearest sightings, unless a complete snapshot is in between | Which addresses `on` lists |
+| Periods | Every sighting is in a period of its edition. A period never reaches over another edition, or a complete snapshot that lacks the page, and nothing else splits one. If a complete snapshot lacks the page before it's seen again, the first of those withdraws it, and nothing else does. The days listed for a period are just those on which it was seen | Writing those days as dates |
+| Moves | A page's history has only real periods. It changes address only to the same edition or the same title, which appeared after the page was last seen, and no later than the complete snapshot that showed the old address empty | That a move is found, which of several pages moved, that no other page had the title, and that each period is in just one history |
+| `retire` | It deletes a folder only if its latest check passed, and was of that folder, against the day in its name. A check passes only if each entry that it listed has the archived name and kind, each link the same target, and each file the bytes that the archive rebuilds. No entry may be missing, except from what a stopped run left. A dry run renames and deletes nothing | That the listing has everything, that a sound snapshot passes, and that `rebuild` writes what was compared |
+| `preview` | It only reads files and takes a lock | |
 
-Only tested: finding boilerplate and failed pages, telling editions apart, following moves, reading and writing the folders, and all that's printed. The tests compare generated histories with a simple model, kill commands, cut the power, fail the disk, and run two commands at once.
+Checked on every run: that a snapshot can be rebuilt isn't proved in advance, but is what `retire` checks before it deletes one. Each file that's rebuilt is checked against the SHA-256 of its original.
+
+The tests compare boilerplate, moves and whole histories with simple models, down to the dates in `history` and dates.txt. They also kill commands, cut the power, fail the disk, change snapshots while they're read, and run two commands at once. Nothing is proved about those failures.
