@@ -504,6 +504,31 @@ test "what a crawler writes during a retirement isn't deleted" with scenarios {
   })
 }
 
+// A program that works inside the snapshot follows it when it's renamed.
+test "what's added from inside a snapshot as it's retired isn't deleted" with scenarios {
+  with_tool(() => {
+    write_first_night()
+    _ = succeed(archive)
+    hidden = "nights/.retiring-2021-03-01"
+    operation = each(1..=150)
+    (result, has_written) = sim.pause_at_file_operation(
+      operation,
+      1m,
+      () => run_command(retire_all),
+      _ => {
+        is_there = main_host().edit_disk(disk => disk.is_folder(hidden))
+        if is_there { write_file("{hidden}/late", "new") }
+        is_there
+      },
+    )
+
+    if operation == 150 { expect has_written is none }  // So no operation was left out.
+    if has_written == true {
+      expect files_in("nights").values().has(copy "new".bytes) and result.exit_code == 1
+    }
+  })
+}
+
 test "a snapshot that's rewritten as it's archived is kept as one version" with scenarios {
   with_tool(() => {
     write_night("2021-03-01", [("done", ""), ("a", "old a"), ("b", "old b")])
