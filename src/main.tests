@@ -504,20 +504,25 @@ test "what a crawler writes during a retirement isn't deleted" with scenarios {
   })
 }
 
-// A program that works inside the snapshot follows it when it's renamed.
-test "what's added from inside a snapshot as it's retired isn't deleted" with scenarios {
+// A program that works inside the snapshot follows it when it's renamed. It adds a file, or
+// rewrites one whose turn to be deleted hasn't come.
+test "what's written from inside a snapshot as it's retired isn't deleted" with scenarios {
   with_tool(() => {
     write_first_night()
     _ = succeed(archive)
     hidden = "nights/.retiring-2021-03-01"
+    name = each("late", "done")
     operation = each(1..=150)
     (result, has_written) = sim.pause_at_file_operation(
       operation,
       1m,
       () => run_command(retire_all),
       _ => {
-        is_there = main_host().edit_disk(disk => disk.is_folder(hidden))
-        if is_there { write_file("{hidden}/late", "new") }
+        is_there = main_host().edit_disk(disk => {
+          if name == "late" { disk.is_folder(hidden) } else { disk.files.has("{hidden}/rent") }
+        })
+
+        if is_there { write_file("{hidden}/{name}", "new") }
         is_there
       },
     )

@@ -17,7 +17,7 @@ fn retiring_name(day: Day) -> Text { "{retiring_prefix}{date_of(day)}" }
 pub fn retire(nights_path: Path, archive_path: Path, is_dry_run: Bool) -> Bool {
   // Nothing is deleted in a dry run, or in any way but these.
   claim if is_dry_run {
-    io.Folder.remove_tree never called and io.Folder.rename_new never called
+    io.Folder.remove never called and io.Folder.rename_new never called
   }
 
   claim never uses files except [
@@ -26,17 +26,17 @@ pub fn retire(nights_path: Path, archive_path: Path, is_dry_run: Bool) -> Bool {
     io.Folder.lock,
     io.Folder.sync,
     io.Folder.rename_new,
-    io.Folder.remove_tree,
+    io.Folder.remove,
   ]
 
-  // A folder is deleted only after the catalog was synced, and the latest check was of that folder,
-  // against the snapshot of the day in its name, and passed.
-  claim before io.Folder.remove_tree(parent, removed, _) {
+  // An entry is deleted only after the catalog was synced, and the latest check compared it with
+  // the snapshot of the day in its folder's name, and passed. A folder has to be empty by then.
+  claim before io.Folder.remove(parent, removed, _) {
     io.Folder.sync returned _
-      and last check(checked_in, checked, archived, _) returned _
+      and last check(checked_in, checked, archived, _) returned entries
       and checked_in.name == parent.name
-      and checked == removed
-      and removed == retiring_name(archived.manifest.day)
+      and checked == retiring_name(archived.manifest.day)
+      and (removed == checked or any entry in entries { removed == "{checked}/{entry.name}" })
   }
 
   archive.require_apart(archive_path, nights_path)
@@ -76,11 +76,11 @@ pub fn retire(nights_path: Path, archive_path: Path, is_dry_run: Bool) -> Bool {
 }
 
 fn retire_day(nights: io.Folder, folder: io.Folder, known: Catalog, day: Day, is_dry_run: Bool) {
-  claim before io.Folder.remove_tree(_, _, _) { last check(extent: Extent.whole) returned _ }
+  claim before io.Folder.remove(_, _, _) { last check(extent: Extent.whole) returned _ }
 
   archived = rebuild.open_day(folder, known, day)
   name = "{date_of(day)}"
-  check(nights, name, archived, :whole)
+  _ = check(nights, name, archived, :whole)
   if is_dry_run {
     return Console.print("{name}  checked, and would be retired")
   }
@@ -88,7 +88,7 @@ fn retire_day(nights: io.Folder, folder: io.Folder, known: Catalog, day: Day, is
   // Another program may have written to it during the check. It won't find it by the new name.
   hidden = retiring_name(day)
   nights.rename_new(name, hidden)
-  check(nights, hidden, archived, :whole) catch e {
+  _ = check(nights, hidden, archived, :whole) catch e {
     nights.rename_new(hidden, name)
     fail e
   }
@@ -106,7 +106,7 @@ fn finish_retiring(
   is_dry_run: Bool,
 ) {
   name = retiring_name(day)
-  check(nights, name, rebuild.open_day(folder, known, day), :remains)
+  _ = check(nights, name, rebuild.open_day(folder, known, day), :remains)
   if is_dry_run {
     return Console.print("{date_of(day)}  checked, and would be retired")
   }
@@ -118,14 +118,14 @@ fn finish_retiring(
 type Extent = whole | remains
 
 // Fails unless the archive rebuilds everything in the folder. It compares the bytes themselves, as
-// read from the archive's files, and doesn't rely on a hash.
-fn check(nights: io.Folder, name: Str, archived: Archived, extent: Extent) {
+// read from the archive's files, and doesn't rely on a hash. Returns the entries that it compared.
+fn check(nights: io.Folder, name: Str, archived: Archived, extent: Extent) -> List<io.Entry> {
   claim never uses files except [files.read]
   claim if succeeds {
     any io.Folder.subfolder(parent, opened) returned snapshot {
       parent.name == nights.name
         and opened == name
-        and has_compared_all(snapshot.name, archived.manifest, extent)
+        and has_compared_all(snapshot.name, result, archived.manifest, extent)
     }
   }
 
@@ -156,13 +156,15 @@ fn check(nights: io.Folder, name: Str, archived: Archived, extent: Extent) {
   }
 
   prove any snapshots.list(listed) returned all { listed.name == snapshot.name and all == entries }
-  prove has_compared_all(snapshot.name, archived.manifest, extent)
+  prove has_compared_all(snapshot.name, entries, archived.manifest, extent)
+  entries
 }
 
 // The folder was listed, and each entry was found to be the same as the manifest's of that name.
-spec fn has_compared_all(folder: Str, manifest: Manifest, extent: Extent) -> Bool {
-  any snapshots.list(listed) returned entries {
+spec fn has_compared_all(folder: Str, entries: [io.Entry], manifest: Manifest, extent: Extent) -> Bool {
+  any snapshots.list(listed) returned all {
     listed.name == folder
+      and all == entries
       and every entry in entries {
         any check_entry(within, checked, archived, _) returned _ {
           within.name == folder and checked == entry and archived.manifest == manifest
