@@ -88,12 +88,12 @@ fn retire_day(nights: io.Folder, folder: io.Folder, known: Catalog, day: Day, is
   // Another program may have written to it during the check. It won't find it by the new name.
   hidden = retiring_name(day)
   nights.rename_new(name, hidden)
-  _ = check(nights, hidden, archived, :whole) catch e {
+  entries = check(nights, hidden, archived, :whole) catch e {
     nights.rename_new(hidden, name)
     fail e
   }
 
-  nights.remove_tree(hidden)
+  delete(nights, hidden, entries)
   Console.print("{name}  checked and retired")
 }
 
@@ -106,13 +106,28 @@ fn finish_retiring(
   is_dry_run: Bool,
 ) {
   name = retiring_name(day)
-  _ = check(nights, name, rebuild.open_day(folder, known, day), :remains)
+  entries = check(nights, name, rebuild.open_day(folder, known, day), :remains)
   if is_dry_run {
     return Console.print("{date_of(day)}  checked, and would be retired")
   }
 
-  nights.remove_tree(name)
+  delete(nights, name, entries)
   Console.print("{date_of(day)}  checked and retired")
+}
+
+// A program that works inside the folder can still write to it. So this stops at a file that has
+// changed since it was listed, or at a folder that has gained one.
+fn delete(nights: io.Folder, name: Str, entries: [io.Entry]) {
+  for entry in reverse entries {
+    path = "{name}/{entry.name}"
+    if entry.stat.kind is not :folder and nights.stat(path) != entry.stat {
+      fail changed(entry.name, "has changed")
+    }
+
+    nights.remove(path, durable: false)
+  }
+
+  nights.remove(name)
 }
 
 type Extent = whole | remains
@@ -161,7 +176,12 @@ fn check(nights: io.Folder, name: Str, archived: Archived, extent: Extent) -> Li
 }
 
 // The folder was listed, and each entry was found to be the same as the manifest's of that name.
-spec fn has_compared_all(folder: Str, entries: [io.Entry], manifest: Manifest, extent: Extent) -> Bool {
+spec fn has_compared_all(
+  folder: Str,
+  entries: [io.Entry],
+  manifest: Manifest,
+  extent: Extent,
+) -> Bool {
   any snapshots.list(listed) returned all {
     listed.name == folder
       and all == entries
