@@ -1,4 +1,5 @@
 // These tests run the real main on a simulated machine.
+import io
 import sim
 import time
 import server/scenarios {
@@ -461,6 +462,39 @@ test "whatever fails in archiving and retiring, no snapshot is lost or left in p
       _ = succeed("rebuild kept {date} out")
       expect files_in("out/{date}") == originals[index]
     }
+  })
+}
+
+// Like `cp -r kept copied`, it syncs nothing.
+fn copy_archive(_program: Str) -> u8 {
+  {
+    io.make_folders("copied", durable: false)
+    (from, to) = (io.Folder.open_to_read("kept"), io.Folder.open_to_edit("copied"))
+    for entry in from.walk(enter: _ => true) {
+      if entry.stat.kind is :folder {
+        to.make_folders(entry.name, durable: false)
+      } else {
+        to.save(entry.name, from.read(entry.name), durable: false)
+      }
+    }
+  } catch e {
+    return io.report(1, "{e}")
+  }
+
+  0
+}
+
+test "a power cut loses nothing that was retired into a fresh copy of the archive" with scenarios {
+  files: List<(Str, [u8])> = [("rules.json", rules)]
+  scenarios.run(main, autostart: false, files: files, other_programs: copy_archive, () => {
+    write_first_night()
+    originals = files_in("nights")
+    _ = succeed(archive)
+    expect run_command("", program: "cp").exit_code == 0
+    _ = succeed("retire nights copied")
+    power_loss()
+    _ = succeed("rebuild copied 2021-03-01 nights")
+    expect files_in("nights") == originals
   })
 }
 
