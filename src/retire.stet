@@ -25,15 +25,25 @@ pub fn retire(nights_path: Path, archive_path: Path, is_dry_run: Bool) -> Bool {
     io.Folder.open_to_edit,
     io.Folder.lock,
     io.Folder.sync,
+    io.Folder.sync_tree,
+    io.sync_parent,
     io.Folder.rename_new,
     io.Folder.remove,
   ]
 
-  // An entry is deleted only after the catalog was synced, and the latest check compared it with
-  // the snapshot of the day in its folder's name, and passed. A folder has to be empty by then.
+  // Nothing is deleted until all of the archive, and its own name, would survive a power cut.
+  claim before io.Folder.remove(_, _, _) {
+    io.sync_parent(archive_path) returned _
+      and last archive.load(loaded) returned _
+      and any io.Folder.sync_tree(synced, below) returned _ {
+        synced.name == loaded.name and below == ""
+      }
+  }
+
+  // An entry is deleted only if the latest check compared it with the snapshot of the day in its
+  // folder's name, and passed. A folder has to be empty by then.
   claim before io.Folder.remove(parent, removed, _) {
-    io.Folder.sync returned _
-      and last check(checked_in, checked, archived, _) returned entries
+    last check(checked_in, checked, archived, _) returned entries
       and checked_in.name == parent.name
       and checked == retiring_name(archived.manifest.day)
       and (removed == checked or any entry in entries { removed == "{checked}/{entry.name}" })
