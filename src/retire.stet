@@ -56,8 +56,9 @@ pub fn retire(nights_path: Path, archive_path: Path, is_dry_run: Bool) -> Bool {
   _archive_lock = folder.lock(shared: true)
   known = archive.load(folder)
 
-  // A run that was killed may have saved the catalog without making its name durable.
-  folder.sync()
+  // A run that was killed, or a copy that was just made, may have left the archive only in memory.
+  folder.sync_tree()
+  io.sync_parent(archive_path)
 
   var is_done = true
   for name in nights.list_names() {
