@@ -403,6 +403,20 @@ test "what a stopped run left is checked before it's deleted" with scenarios {
   })
 }
 
+test "an older catalog doesn't let a new edition replace a retired one" with scenarios {
+  with_archived_week(() => {
+    older = read_file("kept/catalog.json") else panic("it was saved")
+    write_night("2021-03-07", [("rent", "Pay 7 [7th]")])
+    _ = succeed(archive)
+    _ = succeed(retire_all)
+    write_file("kept/catalog.json", older)
+    write_night("2021-03-08", [("rent", "Pay 8 [8th]")])
+    result = run_command(archive)
+    expect read_file("kept/editions/000004-rent/page") == "Pay 7 [7th]"
+    expect result.exit_code == 1 and result.stderr.contains("kept/days/2021-03-07.json")
+  })
+}
+
 // The tests below repeat each command many times, so they use a small site.
 fn write_first_night() {
   write_night("2021-03-01", [("done", ""), ("rent", "Pay 5 [1st]")])
