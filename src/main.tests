@@ -772,3 +772,29 @@ test "any history gives the model's answers, and is rebuilt" (nights: Nights) wi
     }
   })
 }
+
+test "archiving changes nothing if the catalog has forgotten a retired snapshot" (
+  nights: Nights,
+  is_retired: Bool,
+) with scenarios {
+  with_tool(() => {
+    write_file("nights/.keep", "")
+    write_model(nights, is_late: false)
+    _ = succeed(archive)
+    older = read_file("kept/catalog.json") else panic("it was saved")
+    write_model(nights, is_late: true)
+    _ = succeed(archive)
+    if is_retired { _ = succeed(retire_all) }
+    has_forgotten = read_file("kept/catalog.json") != older
+    write_file("kept/catalog.json", older)
+    write_night("2021-03-09", [("rent", "Pay 9")])
+    before = all_files()
+    if is_retired and has_forgotten {
+      expect run_command(archive).exit_code == 1 and all_files() == before
+    } else {
+      _ = succeed(archive)
+      _ = succeed(retire_all)
+      expect files_in("nights").size == 1
+    }
+  })
+}
