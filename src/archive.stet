@@ -5,6 +5,7 @@ import io
 import json { Json }
 import ./catalog { Addition, Catalog, Manifest, hash }
 import ./problem { Problem }
+import ./snapshots
 import ./timeline { Day, date_of }
 
 const catalog_path = "catalog.json"
@@ -52,6 +53,29 @@ pub fn load_manifest(folder: io.Folder, day: Day) -> Manifest {
   manifest = unseal<Manifest>(folder, manifest_path(day))
   if manifest.day != day { fail damaged(folder, manifest_path(day)) }
   manifest
+}
+
+// Fails unless all that the catalog doesn't lead to can be made again. What looks like a stopped
+// run's work is the only copy of some retired snapshots, if the catalog came from an older backup.
+pub fn require_up_to_date(folder: io.Folder, known: Catalog, nights: io.Folder) {
+  for day in uncommitted_days(folder, known) {
+    if nights.exists("{date_of(day)}") { continue }
+    fail Problem {
+      message: "{folder.name_of(manifest_path(day))} is of a snapshot that's in neither "
+        + "{catalog_path} nor {nights.name}. If it was retired, restore a newer {catalog_path}. "
+        + "If it wasn't, a stopped run left that file, and you can delete it",
+    }
+  }
+}
+
+fn uncommitted_days(folder: io.Folder, known: Catalog) -> List<Day> {
+  names_in(folder, "days")
+    .filter_map(name => snapshots.day_named(try name.strip_suffix(".json")))
+    .filter(day => known.snapshot_on(day) is none)
+}
+
+fn names_in(folder: io.Folder, path: Str) -> List<Text> {
+  folder.list_names(path) catch io.Error { reason: :missing, .. } { [] }
 }
 
 // Copies a snapshot's new files, and writes its manifest. None of it counts until `commit`.
