@@ -614,6 +614,25 @@ test "a long run that fails keeps what it had committed" with scenarios {
   })
 }
 
+fn edition_folders() -> List<Text> {
+  Set.of(files_in("kept/editions").keys().map(path => copy path.cut('/').0)).keys().sorted()
+}
+
+test "a first run that was stopped for its wrong rules leaves no false editions" with scenarios {
+  with_tool(() => {
+    write_file("nights/.keep", "")
+    write_file("wrong.json", `{}`)
+    _ = succeed("archive nights kept --rules wrong.json")
+    write_week()
+    write_file("kept/days/2021-03-06.json/in-the-way", "")
+    expect run_command("archive nights kept").exit_code == 1
+    remove_file("kept/days/2021-03-06.json/in-the-way")
+    main_host().edit_disk(disk => { _ = disk.folders.swap_remove("kept/days/2021-03-06.json") })
+    _ = succeed(archive)
+    expect edition_folders() == ["000001-grants", "000002-rent", "000003-rent"]
+  })
+}
+
 table Address | path: Str {
   rent        | "rent"
   tax         | "help/tax"
