@@ -633,6 +633,20 @@ test "a first run that was stopped for its wrong rules leaves no false editions"
   })
 }
 
+test "wherever a run stops, the next one leaves just a folder for each edition" with scenarios {
+  with_tool(() => {
+    write_second_night()
+    _ = simulate(() => run_command(archive))
+    write_first_night()  // It comes first, so the editions that weren't committed get new numbers.
+    _ = succeed(archive)
+    answers = succeed("on kept 2021-03-02")
+    named = answers.lines().filter_map(line => copy try line.cut_text(" in editions/").1)
+    expect named.size == 2 and edition_folders() == named.sorted()
+    power_loss()
+    expect succeed("verify kept") == "2 of 2 snapshots can be rebuilt byte for byte.\n"
+  })
+}
+
 table Address | path: Str {
   rent        | "rent"
   tax         | "help/tax"
