@@ -1,5 +1,5 @@
 // The archive's folder. Saving catalog.json is what commits a change. A file that the saved catalog
-// doesn't lead to is left from a run that was stopped, and is written again when it's needed.
+// doesn't lead to is left from a run that was stopped, unless `require_up_to_date` says otherwise.
 import file_trees
 import io
 import json { Json }
@@ -55,9 +55,33 @@ pub fn load_manifest(folder: io.Folder, day: Day) -> Manifest {
   manifest
 }
 
+// Removes the editions that a stopped run didn't commit, since their numbers will be used again.
+pub fn clear_leftovers(folder: io.Folder, known: Catalog, nights: io.Folder) {
+  // It removes no edition that the catalog has, or that a retired snapshot may need.
+  claim before io.Folder.remove_tree(_, removed, _) {
+    require_up_to_date returned _
+      and edition_number(removed) is some(id)
+      and id > known.editions.size
+  }
+
+  require_up_to_date(folder, known, nights)
+  editions = folder.subfolder("editions") catch io.Error { reason: :missing, .. } { return }
+  for name in editions.list_names() {
+    if edition_number(name) is some(id) and id > known.editions.size {
+      editions.remove_tree(name, durable: false)
+    }
+  }
+}
+
+fn edition_number(folder_name: Str) -> Int? {
+  (digits, some(_)) = folder_name.cut('-') else return none
+  id = try digits.parse_digits(10)
+  if id.zero_pad(6) == digits { id } else { none }
+}
+
 // Fails unless all that the catalog doesn't lead to can be made again. What looks like a stopped
 // run's work is the only copy of some retired snapshots, if the catalog came from an older backup.
-pub fn require_up_to_date(folder: io.Folder, known: Catalog, nights: io.Folder) {
+fn require_up_to_date(folder: io.Folder, known: Catalog, nights: io.Folder) {
   for day in uncommitted_days(folder, known) {
     if nights.exists("{date_of(day)}") { continue }
     fail Problem {
@@ -69,13 +93,10 @@ pub fn require_up_to_date(folder: io.Folder, known: Catalog, nights: io.Folder) 
 }
 
 fn uncommitted_days(folder: io.Folder, known: Catalog) -> List<Day> {
-  names_in(folder, "days")
+  names = folder.list_names("days") catch io.Error { reason: :missing, .. } { return [] }
+  names
     .filter_map(name => snapshots.day_named(try name.strip_suffix(".json")))
     .filter(day => known.snapshot_on(day) is none)
-}
-
-fn names_in(folder: io.Folder, path: Str) -> List<Text> {
-  folder.list_names(path) catch io.Error { reason: :missing, .. } { [] }
 }
 
 // Copies a snapshot's new files, and writes its manifest. None of it counts until `commit`.
@@ -114,4 +135,9 @@ pub fn require_apart(archive_path: Path, other: Path) {
       message: "the archive and the snapshots have to be apart, with neither in the other",
     }
   }
+}
+
+test "only a name that this program gives is taken for an edition's" {
+  expect edition_number("000012-a-b") == 12 and edition_number("1000000-a") == 1_000_000
+  expect edition_number(each("2021-notes", "000012", "-a", "notes")) is none
 }

@@ -40,7 +40,7 @@ pub fn add_to_archive(nights_path: Path, archive_path: Path, rules_path: Path?) 
   _archive_lock = folder.lock()
   saved = archive.load_if_started(archive_path)
   var known = with_rules(saved, rules)
-  archive.require_up_to_date(folder, known, nights)
+  archive.clear_leftovers(folder, known, nights)
 
   // The catalog comes first, so that a later run can tell this folder from one of the user's own.
   if saved is none { archive.commit(folder, known) }
