@@ -111,6 +111,17 @@ test "mistakes in the arguments and the rules are reported" with scenarios {
   })
 }
 
+test "a misspelled path in the rules doesn't let a failed snapshot withdraw a page" with scenarios {
+  with_tool(() => {
+    write_file("rules.json", rules.replace(`{"contains"`, `{"files": "/help/*", "contains"`))
+    write_night("2021-03-01", [("done", ""), ("help/index", "See rent"), ("help/rent", "Pay 5")])
+    write_night("2021-03-02", [("done", ""), ("help/index", "Error 503")])
+    result = run_command(preview)
+    expect not result.stdout.contains("withdrawn")
+    expect result.exit_code == 1 and result.stderr.contains(`"/help/*" can't match any file`)
+  })
+}
+
 fn succeed(command: Str) -> Text {
   result = run_command(command)
   expect result.exit_code == 0 and result.stderr == ""
