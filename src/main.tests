@@ -1,4 +1,5 @@
 // These tests run the real main on a simulated machine.
+import glob
 import io
 import sim
 import time
@@ -119,6 +120,32 @@ test "a misspelled path in the rules doesn't let a failed snapshot withdraw a pa
     result = run_command(preview)
     expect not result.stdout.contains("withdrawn")
     expect result.exit_code == 1 and result.stderr.contains(`"/help/*" can't match any file`)
+  })
+}
+
+// Every text of up to `size` of these characters.
+fn texts_of(characters: [Str], size: Int) -> List<Text> {
+  if size == 0 { return [""] }
+  [Text()] + texts_of(characters, size - 1).flat_map(text => characters.map(last => text + last))
+}
+
+test "a path in the rules is accepted if and only if some file could match it" with scenarios {
+  with_tool(() => {
+    write_file("nights/.keep", "")
+    names = texts_of(["a", "."], 3).filter(name => name is not "" | "." | "..")
+    paths = names + names.flat_map(folder => names.map(name => "{folder}/{name}"))
+    template = each(
+      `{"boilerplate": [{"from": "[", "to": "]", "files": "PATH"}]}`,
+      `{"failed_pages": [{"contains": "503", "files": "PATH"}]}`,
+      `{"not_pages": ["a", "PATH"]}`,
+      `{"finished_marker": {"file": "PATH"}}`,
+    )
+
+    for pattern in texts_of(["a", ".", "/", "*"], 3) {
+      write_file("rules.json", template.replace("PATH", pattern))
+      can_match = paths.any(path => glob.matches_wildcard(pattern, path))
+      expect (pattern, run_command(preview).exit_code) == (pattern, if can_match { 0 } else { 1 })
+    }
   })
 }
 
