@@ -61,14 +61,18 @@ pub fn add_to_archive(nights_path: Path, archive_path: Path, rules_path: Path?) 
 
 // An archive keeps its rules, so they only have to be given at first and when their dates change.
 fn with_rules(saved: Catalog?, given: Rules?) -> Catalog {
-  var known = saved
-    else return Catalog.new(given else fail Problem { message: "a new archive needs --rules" })
-
-  rules = given else return known
-  if not known.snapshots.is_empty() and not rules.reads_files_like(known.rules) {
+  rules = given else saved?.rules else fail Problem { message: "a new archive needs --rules" }
+  var known = saved else Catalog.new(rules)
+  are_fixed = not known.snapshots.is_empty()
+  if are_fixed and not rules.reads_files_like(known.rules) {
     fail Problem {
       message: "this archive was made with other rules, and only `complete` and `incomplete` can change",
     }
+  }
+
+  if rules.misspelled_path() is some(path) {
+    message = "in the rules, \"{path}\" can't match any file: paths are written as help/rent.html"
+    if are_fixed { warn(message) } else { fail Problem { message } }
   }
 
   known.rules = rules

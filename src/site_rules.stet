@@ -100,6 +100,14 @@ fn FailedPage.matches(self, path: Str, bytes: [u8]) -> Bool {
     or (@lacks is some(ending) and not bytes.contains(ending))
 }
 
+// Returns a path or a pattern that no file's path can match, such as /help/* or ./done.
+pub fn Rules.misspelled_path(self) -> Text? {
+  var paths =
+    @boilerplate.map(rule => rule.files) + @failed_pages.map(rule => rule.files) + @not_pages
+  if @finished_marker is some(marker) { paths.push(marker.file) }
+  paths.first_where(path => path.split('/').any(step => step is "" | "." | ".."))
+}
+
 // Only the lists of dates can change without changing what the archived files mean.
 pub fn Rules.reads_files_like(self, other: Rules) -> Bool {
   Rules { ..self, complete: other.complete, incomplete: other.incomplete } == other
