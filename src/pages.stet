@@ -1,4 +1,6 @@
 // Follows each page from one address to the next.
+import html
+import system
 import ./timeline { Day, EditionId, Period, Timeline }
 
 // One period of publication at one address.
@@ -82,11 +84,21 @@ pub fn follow(addresses: Map<Text, Timeline>, titles: [Text], complete_days: [Da
   tracker.pages()
 }
 
-// Returns the text of the page's <title>, or "" if it has none.
+// Returns the page's <title> as it's written, or "" if it has none.
 pub fn title_of(page: [u8]) -> Text {
-  (_, some(rest)) = page.cut_bytes("<title>") else return ""
-  (title, some(_)) = rest.cut_bytes("</title>") else return ""
-  title.trim().utf8_lossy()
+  if not page.lower_ascii().contains("</title") { return "" }  // So pictures aren't parsed.
+
+  // The page may be in any encoding. This keeps different bytes apart, as `utf8_lossy` doesn't.
+  source = system.decode_file_name(page)
+  var tokens = html.tokenizer(source), start: Int? = none
+  loop {
+    at = tokens.position
+    match tokens.next() else return "" {
+      :start(tag) if tag.name == "title" and not tag.foreign => start = tokens.position
+      :end(_) if start is some(from) => return source[from..at].trim()
+      else => {}
+    }
+  }
 }
 
 fn Tracker.title(self, edition: EditionId) -> Str { @titles[edition - 1] }
