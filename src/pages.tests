@@ -70,6 +70,18 @@ test "a page that's edited as it moves is known by a title of its own" {
   expect followed(["a=6", "b=7"]) == ["a=6", "b=7"]
 }
 
+test "a title isn't a page's own just because incomplete snapshots lack the others" {
+  expect followed(["a=3 c=5", "? a=3", "? b=4", "b=4 c=3"]) == ["a=3", "b=4", "c=5 c=3"]
+  expect followed(["a=3 c=5", "? a=3", "b=4 c=6"]) == ["a=3", "b=4", "c=5 c=6"]
+  expect followed(["a=3 c=6", "? b=4", "b=4 c=5"]) == ["a=3", "b=4", "c=6 c=5"]
+}
+
+test "a page doesn't share its title with itself" {
+  expect followed(["a=1", "? b=1", "c=2"]) == ["a=1 b=1 c=2"]
+  expect followed(["a=1", "? b=2", "c=2"]) == ["a=1 b=2 c=2"]
+  expect followed(["a=2", "? a=1", "? b=2", "b=1"]) == ["a=2 a=1 b=2 b=1"]
+}
+
 test "titles are found" {
   expect title_of("<head><title> Rent </title>") == "Rent"
   expect title_of(each("", "<title>Rent")) == ""
