@@ -162,19 +162,40 @@ fn pairings(possible: [Move], leaving: [Stay], coming: [Stay]) -> List<List<Move
   })
 }
 
-fn is_title_shared(stays: [Stay], move: Move) -> Bool {
-  stays.any(stay => {
-    stay != move.from
-      and stay != move.to
-      and stay.title() == move.from.title()
-      and move.from.period.last <= stay.period.last
-      and stay.period.first <= move.to.period.first
+// Between this day and the stay's sightings, something shows that it wasn't there: a complete
+// snapshot, another edition at its address, or the same page at the other end of a move.
+fn Stay.is_ruled_out(
+  self,
+  day: Day,
+  stays: [Stay],
+  complete_days: [Day],
+  moves: Set<Move>,
+) -> Bool {
+  rivals = stays.filter(other => {
+    other.path == @path
+      or moves.has(Move { from: self, to: other })
+      or moves.has(Move { from: other, to: self })
   })
+
+  evidence = complete_days + rivals.flat_map(other => [other.period.first, other.period.last])
+  evidence.any(seen => day <= seen < @period.first or @period.last < seen <= day)
 }
 
-fn model_moves(stays: [Stay]) -> Set<Move> {
+fn is_title_shared(stays: [Stay], complete_days: [Day], moves: Set<Move>, move: Move) -> Bool {
+  for day in move.from.period.last..=move.to.period.first {
+    for stay in stays {
+      if stay == move.from or stay == move.to or stay.title() != move.from.title() { continue }
+      if not stay.is_ruled_out(day, stays, complete_days, moves) { return true }
+    }
+  }
+
+  false
+}
+
+fn model_moves(stays: [Stay], complete_days: [Day]) -> Set<Move> {
   var moves = Set<Move>()
   for clue in [Clue.edition_and_name, :edition, :title] {
+    surer_moves = copy moves
     possible = stays.flat_map(from => stays.map(to => Move { from, to })).filter(move => {
       could_be_move(stays, move.from, move.to, clue)
         and moves.all(known => known.from != move.from and known.to != move.to)
@@ -184,7 +205,12 @@ fn model_moves(stays: [Stay]) -> Set<Move> {
       leaving = Set.of(rivals.map(move => move.from)).keys()
       [only] = pairings(rivals, leaving, Set.of(rivals.map(move => move.to)).keys()) else continue
       for move in only {
-        if clue is :title and (move.to.title() == "" or is_title_shared(stays, move)) { continue }
+        if clue is :title
+            and (move.to.title() == ""
+              or is_title_shared(stays, complete_days, surer_moves, move)) {
+          continue
+        }
+
         moves.add(move)
       }
     }
@@ -222,7 +248,7 @@ test "the moves are the model's, and otherwise a page keeps its address" {
       }
     }
 
-    moves = model_moves(stays)
+    moves = model_moves(stays, complete_days)
     var expected = copy moves
     for i in 1..stays.size {
       (from, to) = (stays[i - 1], stays[i])
