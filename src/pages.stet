@@ -23,7 +23,7 @@ type Tracker {
   complete_days: [Day],
   stays_by_title: Map<Text, List<Size>> = Map(),
   moved_to: Map<Size, Size> = Map(),
-  moved_in: Set<Size> = Set(),
+  moved_from: Map<Size, Size> = Map(),
 }
   claim every from, to in @moved_to {
     from < @stays.size and to < @stays.size and @stays[from].may_move_to(@stays[to], @titles)
@@ -162,9 +162,8 @@ fn Tracker.candidates(self, clue: Clue) -> Map<(Day, Likeness), Candidates> {
       groups.get_or_insert((day, @describe(stay, clue)), Candidates {}).departures.push(index)
     }
 
-    if not @is_arrival(index) or @moved_in.has(index) { continue }
-    day = @complete_days.get(@complete_days.partition_point(each => each < stay.period.first))
-      else continue
+    if not @is_arrival(index) or @moved_from.has(index) { continue }
+    day = @first_complete_from(stay.period.first) else continue
     groups.get_or_insert((day, @describe(stay, clue)), Candidates {}).arrivals.push(index)
   }
 
@@ -178,7 +177,7 @@ fn Tracker.find_moves(edit self, clue: Clue) {
     for (from, to) in @sure_pairs(candidates) {
       if clue is :title and not @has_own_title(from, to) { continue }
       @moved_to[from] = to
-      @moved_in.add(to)
+      @moved_from[to] = from
     }
   }
 }
@@ -225,19 +224,34 @@ fn Tracker.has_own_title(self, from: Size, to: Size) -> Bool {
   title = @title(@stays[from].period.edition)
   sharers = @stays_by_title.get(title) else panic("every stay is listed under its title")
   not title.is_empty() and sharers.all(index => {
-    period = @stays[index].period
     index == from
       or index == to
-      or period.last < @stays[from].period.last
-      or period.first > @stays[to].period.first
+      or @is_over_by(index, @stays[from].period.last)
+      or @begins_after(index, @stays[to].period.first)
   })
+}
+
+// A stay may have lasted beyond its sightings, so this and `begins_after` ask for evidence.
+fn Tracker.is_over_by(self, index: Size, day: Day) -> Bool {
+  (@stays[index].period.gone_by is some(gone) and gone <= day)
+    or (@next_stay(index) is some(next) and @stays[next].period.first <= day)
+}
+
+fn Tracker.begins_after(self, index: Size, day: Day) -> Bool {
+  previous = if @is_arrival(index) { @moved_from.get(index) } else { index - 1 }
+  (@first_complete_from(day) is some(complete) and complete < @stays[index].period.first)
+    or (previous is some(earlier) and day <= @stays[earlier].period.last)
+}
+
+fn Tracker.first_complete_from(self, day: Day) -> Day? {
+  @complete_days.get(@complete_days.partition_point(each => each < day))
 }
 
 // An address that's filled again is the same page, unless that page moved or another moved in.
 fn Tracker.next_stay(self, index: Size) -> Size? {
   if @moved_to.get(index) is some(to) { return to }
   next = try @stays.get(index + 1)
-  if next.path == @stays[index].path and not @moved_in.has(index + 1) { index + 1 } else { none }
+  if next.path == @stays[index].path and not @moved_from.has(index + 1) { index + 1 } else { none }
 }
 
 fn Tracker.pages(self) -> List<Page> {
