@@ -25,7 +25,7 @@ pub fn retire(nights_path: Path, archive_path: Path, is_dry_run: Bool) -> Bool {
     io.Folder.open_to_edit,
     io.Folder.lock,
     io.Folder.sync,
-    io.Folder.sync_tree,
+    io.sync_tree,
     io.sync_parent,
     io.Folder.rename_new,
     io.Folder.remove,
@@ -33,11 +33,7 @@ pub fn retire(nights_path: Path, archive_path: Path, is_dry_run: Bool) -> Bool {
 
   // Nothing is deleted until all of the archive, and its own name, would survive a power cut.
   claim before io.Folder.remove(_, _, _) {
-    io.sync_parent(archive_path) returned _
-      and last archive.load(loaded) returned _
-      and any io.Folder.sync_tree(synced, below) returned _ {
-        synced.name == loaded.name and below == ""
-      }
+    io.sync_tree(archive_path) returned _ and io.sync_parent(archive_path) returned _
   }
 
   // An entry is deleted only if the latest check compared it with the snapshot of the day in its
@@ -57,7 +53,7 @@ pub fn retire(nights_path: Path, archive_path: Path, is_dry_run: Bool) -> Bool {
   known = archive.load(folder)
 
   // A run that was killed, or a copy that was just made, may have left the archive only in memory.
-  folder.sync_tree()
+  io.sync_tree(archive_path)
   io.sync_parent(archive_path)
 
   var is_done = true

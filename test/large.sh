@@ -35,7 +35,8 @@ tr -d , < archived.txt | grep -qx "$totals"
 test "$(grep -c 'moved to' history.txt)" = "$pages"
 test "$(grep -c withdrawn history.txt)" = 0
 
-"$PROGRAM" retire nights kept > retired.txt
+"$PROGRAM" retire nights kept > retired.txt 2>&1
+test "$(grep -vc 'checked and retired$' retired.txt)" = 0
 test -z "$(ls -A nights)"
 "$PROGRAM" verify kept
 "$PROGRAM" rebuild kept 2015-03-07 out
