@@ -3,7 +3,11 @@
 ## Open questions about the spec
 - **How is a night's copy known to be complete?** SPEC.md doesn't say, and a crawl that died looks just like a smaller site. So a snapshot counts as complete only if the rules file says how to tell. Without that, no page is ever called withdrawn or moved. The program doesn't guess from a snapshot's size, so a bad night that the marker or `complete` wrongly vouches for has to be listed in `incomplete`. The preview shows each night's page count for that.
 - **Is an edition of one page, or of the whole site?** Of one page, since SPEC.md follows pages and gives each its own periods of publication.
-- **What does "byte for byte" cover?** Every name, every file's bytes, empty folders and the targets of links. Files also get their modification times back. Owners, permissions and folders' times aren't kept.
+- **What does "byte for byte" cover?** Every name, every file's bytes, empty folders and the targets of links. Files get back the modification times that they had when they were archived. `retire` doesn't compare those, so that snapshots can be copied in between. Owners, permissions and folders' times aren't kept.
+- **Should a mark inside one rule's boilerplate count for another rule?** It does. With rules for `<footer>` to `</footer>` and for `Saved on ` to `</p>`, the "Pay 5" in `<footer>Saved on 1 May</footer><p>Pay 5</p>` is boilerplate, so editing it makes no edition, and taking "Saved on " out of the footer makes one. `max_bytes` limits that. The alternative is that the slot which opens first wins, which would split some editions of existing archives.
+- **Is a link a page?** No. A page that's replaced by a link to a copy counts as withdrawn, and a marker that's a link counts as absent, even if it says that the crawl failed. The alternative is to read a link as the file that it leads to.
+- **Has a page moved if it leaves a redirect?** No: whatever it leaves at its old address counts as an edit, and the new address as a new page. The alternative is a rule that recognizes redirects.
+- **Should one failed page make the whole night incomplete?** It does, so while a site has a page that always fails, nothing is called withdrawn or moved. The alternative is to doubt only that address, though the crawler may have missed the pages that it links to.
 
 ## Rules that must always hold
 1. Any snapshot that was retired can be rebuilt byte for byte.
@@ -18,12 +22,14 @@
 - Every file is a page, including pictures and PDFs, unless the rules say otherwise. Identical pages at different addresses share an edition, and editions are numbered across the site in the order they were archived.
 - A page has moved if it first appears at a new address after it was last seen at the old one, and no later than the complete snapshot that shows the old one empty. It has to be the same edition, or have the same `<title>`, which no other page had at the time.
 - If several pages could be the one that moved, the file name decides, and otherwise none is said to have moved. Being missing from an incomplete snapshot doesn't rule a page out. Several moves of like pages between two complete snapshots are followed only if there's just one way to pair all the old addresses with the new ones.
-- A page that leaves something at its old address, such as a redirect, counts as edited, and the new address as a new page.
+- A title is the one that a browser would find, and is compared as it's written. Another page counts as having it until a complete snapshot, an edit or a move of the same edition shows otherwise. An edition's title is read once, when it's first archived.
 - A page that's withdrawn and returns to its address is the same page, with a new period. Days without evidence don't split a period, but aren't listed as seen.
 - A page that was seen in an incomplete snapshot does count as published that day. One that was cut short there is an edition, unless a `failed_pages` rule matches it.
 - If an opening mark comes twice before a closing one, the boilerplate starts at the second. One that's never closed starts none.
 - A snapshot dated yesterday (UTC) or later is left for a later run, unless its marker says that it has finished.
 - An archived snapshot is final. If its folder changes afterward, `archive` ignores that, and `retire` keeps the folder and says what differs.
-- A snapshot is left out, and never deleted, if part of it can't be read, or it has a pipe, a device, or a link that isn't a plain relative path inside it. Other links are rebuilt, but aren't pages. Hard links are rebuilt as separate files.
-- While it's deleted, a snapshot is named .retiring-DATE. The next `retire` checks and deletes what a stopped run left.
+- A snapshot is left out, and never deleted, if part of it can't be read, or it has a pipe, a device, or a link that isn't a plain relative path inside it, such as ./a or a/. Other links are rebuilt, but aren't pages. Hard links are rebuilt as separate files.
+- While it's deleted, a snapshot is named .retiring-DATE. The next `retire` checks and deletes what a stopped run left. What another program writes there after the check stops the deletion and stays, unless it rewrites a file just as that's removed, or keeps its size and time.
+- `archive` removes the edition folders that a stopped run didn't commit. It refuses to run if days/ has a day that's in neither the catalog nor the snapshots, as when catalog.json came from an older backup. `preview` and `verify` go by the catalog alone.
+- A path in the rules that no file can match is refused. If the archive's rules are already fixed, it's a warning.
 - Commands that change the same folder wait for each other.

@@ -46,7 +46,7 @@ The exit code is 1 if anything couldn't be done, and 2 for a wrong argument.
 
 ## The rules file
 
-Every key is optional. Marks are exact text. `files` is a pattern for the path inside a snapshot, in which `*` also matches slashes, and is `*` if it's left out.
+Every key is optional. Marks are exact text, and are found even inside a word, as FINISHED is in UNFINISHED. `files` is a pattern for the path inside a snapshot, such as `help/*.html`, with no slash first. `*` also matches slashes, and is the default.
 
 ```json
 {
@@ -62,7 +62,7 @@ Every key is optional. Marks are exact text. `files` is a pattern for the path i
 | Key | What it declares |
 |-|-|
 | `boilerplate` | What stands between the two marks isn't part of the edition, unless it's longer than `max_bytes` |
-| `failed_pages` | Error pages and cut-off downloads. They're kept for rebuilding, but are never editions |
+| `failed_pages` | Error pages and cut-off downloads, which have the text in `contains`, or don't have that in `lacks`. They're kept for rebuilding, but are never editions |
 | `not_pages` | Other files that are kept but not followed |
 | `finished_marker` | A file that the crawler leaves when it has finished, and optionally text that it then has |
 | `complete` | Nights that you vouch for, such as those from before there was a marker |
@@ -98,7 +98,8 @@ Each proof is about one step. Unless it says otherwise, reading that step's inpu
 | A day's answer | It's the edition that was recorded, or "not published" if none was and the day is complete, or else "unknown". With "unknown" come the nearest sightings, unless a complete snapshot is in between | Which addresses `on` lists |
 | Periods | Every sighting is in a period of its edition. A period never reaches over another edition, or a complete snapshot that lacks the page, and nothing else splits one. If a complete snapshot lacks the page before it's seen again, the first of those withdraws it, and nothing else does. The days listed for a period are just those on which it was seen | Writing those days as dates |
 | Moves | A page's history has only real periods. It changes address only to the same edition or the same title, which appeared after the page was last seen, and no later than the complete snapshot that showed the old address empty | That a move is found, which of several pages moved, that no other page had the title, and that each period is in just one history |
-| `retire` | It deletes a folder only if its latest check passed, and was of that folder, against the day in its name. A check passes only if each entry that it listed has the archived name and kind, each link the same target, and each file the bytes that the archive rebuilds. No entry may be missing, except from what a stopped run left. A dry run renames and deletes nothing | That the listing has everything, that a sound snapshot passes, and that `rebuild` writes what was compared |
+| Clearing a stopped run's editions | It removes only folders that are numbered beyond the catalog's editions, after checking for an outdated catalog | That this check notices one, and that all such folders are removed |
+| `retire` | It deletes nothing until it has synced the whole archive. It deletes only the entries that its latest check compared, and then their folder, if that check passed and was against the day in the folder's name. A check passes only if each entry that it listed has the archived name and kind, each link the same target, and each file the bytes that the archive rebuilds. No entry may be missing, except from what a stopped run left. A dry run renames and deletes nothing | That the listing has everything, that a file isn't deleted if it changed after the check, that a sound snapshot passes, and that `rebuild` writes what was compared |
 | `preview` | It only reads files and takes a lock | |
 
 Checked on every run: that a snapshot can be rebuilt isn't proved in advance, but is what `retire` checks before it deletes one. Each file that's rebuilt is checked against the SHA-256 of its original.
