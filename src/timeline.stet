@@ -152,6 +152,7 @@ pub fn Timeline.periods(self, complete_days: [Day]) -> List<Period> {
 
   var periods = List<Period>()
   for index, run in @runs {
+    // The claims hold of the periods so far, and only the last of those can still grow.
     invariant every period in periods { @has_one_edition(period) }
     invariant every period in periods { @has_whole_runs(period) }
     invariant every period in periods { @is_withdrawal_noticed(period, complete_days) }
