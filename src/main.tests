@@ -490,6 +490,7 @@ test "whatever fails, a rebuilt snapshot appears whole or not at all" with scena
 
 test "whatever fails in archiving and retiring, no snapshot is lost or left in part"
     with scenarios {
+  set_time_limit(120s)
   with_tool(() => {
     write_first_night()
     write_second_night()
