@@ -11,6 +11,9 @@ import ./catalog
 
 const rules = `{"boilerplate": [{"from": "[", "to": "]"}], "finished_marker": {"file": "done"}, "failed_pages": [{"contains": "Error 503"}]}`
 
+const footer_rules =
+  `{"boilerplate": [{"from": "<footer>", "to": "</footer>"}, {"from": "Saved on ", "to": "</p>"}]}`
+
 const preview = "preview nights kept --rules rules.json"
 const archive = "archive nights kept --rules rules.json"
 
@@ -263,6 +266,19 @@ test "asking about an address also finds where its page was that day" with scena
   with_archived_week(() => {
     expect succeed("on kept 2021-03-03 help/rent").lines()[1..]
       == ["help/rent: not published", "rent: edition 3, in editions/000003-rent"]
+  })
+}
+
+test "a mark in the footer doesn't hide an edit after the footer" with scenarios {
+  with_tool(() => {
+    write_file("rules.json", footer_rules)
+    write_night("2021-03-01", [("r.html", "<footer>Saved on 1 May</footer><p>Pay 5</p>")])
+    write_night("2021-03-02", [("r.html", "<footer>Saved on 2 May</footer><p>Pay 9</p>")])
+    write_night("2021-03-03", [("r.html", "<footer>3 May</footer><p>Pay 9</p>")])
+    expect succeed(archive).lines()[3..]
+      == ["Of 120 B read, 86 B is new.", "The archive holds 3 snapshots, 1 page, 2 editions."]
+    expect succeed("history kept").lines()
+      == ["r.html", "  edition 1, seen 2021-03-01", "  edition 2, seen 2021-03-02 to 2021-03-03"]
   })
 }
 
