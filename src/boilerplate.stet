@@ -33,6 +33,13 @@ spec fn Rule.clearly_opens(self, page: [u8], slot: Slot) -> Bool {
   }
 }
 
+// The slot's opening mark has a byte in one of the others.
+spec fn Rule.opens_inside(self, slot: Slot, others: [Slot]) -> Bool {
+  any other in others {
+    max(other.start, slot.start - @from.size) < min(other.end, slot.start)
+  }
+}
+
 spec fn is_declared(rules: [Rule], path: Str, page: [u8], slot: Slot) -> Bool {
   any rule in rules {
     glob.matches_wildcard(rule.files, path) and rule.declares(page, slot)
@@ -68,26 +75,23 @@ spec fn Slot.is_merged_from(self, found: [Slot]) -> Bool {
 pub fn find_slots(rules: [Rule], path: Str, page: [u8]) -> List<Slot> {
   claim are_apart(result) and every slot in result { slot.end <= page.size }
 
-  // No edit can hide in a slot, since each of its bytes is declared to be boilerplate.
+  // No edit can hide in a slot, since one rule declares all of it, by a mark that's in the content.
   claim every slot in result {
-    every at in slot.start..slot.end {
-      any declared: Slot {
-        declared.has(at) and is_declared(rules, path, page, declared)
-      }
-    }
-  }
-
-  // Even an empty slot is only put where one is declared.
-  claim every slot in result {
-    any declared: Slot {
-      declared.start == slot.start and is_declared(rules, path, page, declared)
+    any rule in rules {
+      glob.matches_wildcard(rule.files, path)
+        and rule.declares(page, slot)
+        and not rule.opens_inside(slot, result)
     }
   }
 
   // No boilerplate is left in the content.
-  claim every declared: Slot {
-    if is_clearly_declared(rules, path, page, declared) {
-      any slot in result { slot.covers(declared) }
+  claim every rule in rules {
+    every declared: Slot {
+      if glob.matches_wildcard(rule.files, path)
+          and rule.declares(page, declared)
+          and rule.clearly_opens(page, declared) {
+        rule.opens_inside(declared, result) or any slot in result { slot.covers(declared) }
+      }
     }
   }
 
