@@ -4,7 +4,6 @@
 - **How is a night's copy known to be complete?** SPEC.md doesn't say, and a crawl that died looks just like a smaller site. So a snapshot counts as complete only if the rules file says how to tell. Without that, no page is ever called withdrawn or moved. The program doesn't guess from a snapshot's size, so a bad night that the marker or `complete` wrongly vouches for has to be listed in `incomplete`. The preview shows each night's page count for that.
 - **Is an edition of one page, or of the whole site?** Of one page, since SPEC.md follows pages and gives each its own periods of publication.
 - **What does "byte for byte" cover?** Every name, every file's bytes, empty folders and the targets of links. Files get back the modification times that they had when they were archived. `retire` doesn't compare those, so that snapshots can be copied in between. Owners, permissions and folders' times aren't kept.
-- **Should a mark inside one rule's boilerplate count for another rule?** It does. With rules for `<footer>` to `</footer>` and for `Saved on ` to `</p>`, the "Pay 5" in `<footer>Saved on 1 May</footer><p>Pay 5</p>` is boilerplate, so editing it makes no edition, and taking "Saved on " out of the footer makes one. `max_bytes` limits that. The alternative is that the slot which opens first wins, which would split some editions of existing archives.
 - **Is a link a page?** No. A page that's replaced by a link to a copy counts as withdrawn, and a marker that's a link counts as absent, even if it says that the crawl failed. The alternative is to read a link as the file that it leads to.
 - **Has a page moved if it leaves a redirect?** No: whatever it leaves at its old address counts as an edit, and the new address as a new page. The alternative is a rule that recognizes redirects.
 - **Should one failed page make the whole night incomplete?** It does, so while a site has a page that always fails, nothing is called withdrawn or moved. The alternative is to doubt only that address, though the crawler may have missed the pages that it links to.
@@ -17,6 +16,7 @@
 5. A change in declared boilerplate never makes a new edition, and any other change always does.
 6. A page that changes and later changes back has separate periods of publication.
 7. A preview changes nothing.
+8. A mark inside boilerplate never opens more boilerplate.
 
 ## Other rules that a user would notice
 - Every file is a page, including pictures and PDFs, unless the rules say otherwise. Identical pages at different addresses share an edition, and editions are numbered across the site in the order they were archived.
@@ -25,7 +25,7 @@
 - A title is the one that a browser would find, and is compared as it's written. Another page counts as having it until a complete snapshot, an edit or a move of the same edition shows otherwise. An edition's title is read once, when it's first archived.
 - A page that's withdrawn and returns to its address is the same page, with a new period. Days without evidence don't split a period, but aren't listed as seen.
 - A page that was seen in an incomplete snapshot does count as published that day. One that was cut short there is an edition, unless a `failed_pages` rule matches it.
-- If an opening mark comes twice before a closing one, the boilerplate starts at the second. One that's never closed starts none.
+- If an opening mark comes twice before a closing one, only the second can start boilerplate. A rule's closing mark never opens that rule's next stretch, even after one that was too long.
 - A snapshot dated yesterday (UTC) or later is left for a later run, unless its marker says that it has finished.
 - An archived snapshot is final. If its folder changes afterward, `archive` ignores that, and `retire` keeps the folder and says what differs.
 - A snapshot is left out, and never deleted, if part of it can't be read, or it has a pipe, a device, or a link that isn't a plain relative path inside it, such as ./a or a/. Other links are rebuilt, but aren't pages. Hard links are rebuilt as separate files.

@@ -68,6 +68,12 @@ Every key is optional. Marks are exact text, and are found even inside a word, a
 | `complete` | Nights that you vouch for, such as those from before there was a marker |
 | `incomplete` | Nights that you know went wrong |
 
+A page is read from left to right. An opening mark that's wholly or partly inside boilerplate is just text, and a later one can still open. Marks aren't boilerplate, so one rule's closing mark can open another's, and if two rules share an opening mark, the longer stretch counts. A stretch that's too long or never closed isn't boilerplate, so the marks in it count.
+
+Marks can still be ambiguous:
+- An opening mark opens nothing if it comes again before its closing mark, even if that second one is inside another rule's boilerplate. With rules for `[` to `]` and `(` to `)`, only "b(c" is boilerplate in `(a[b(c]d)`. That hides no edit, but rewording "b(c" as "bc" makes an edition.
+- An opening mark that's outside all boilerplate counts even where you didn't mean it, as in a footer that's too long, and hides any edit up to its closing mark. `max_bytes` limits that.
+
 Only a complete snapshot can withdraw a page. A snapshot is complete if its marker or `complete` says so, and there's no sign of failure: being listed in `incomplete`, a marker without its text, a failed page, or no pages at all.
 
 `complete` and `incomplete` can change at any time: pass `--rules` to `archive` again. The other rules are fixed once a snapshot is archived, so try them with `preview`. To change them later, `rebuild` the snapshots, a few at a time if you like, and `archive` them into a new folder.
@@ -83,6 +89,8 @@ Only a complete snapshot can withdraw a page. A snapshot is complete if its mark
 
 After `retire` it's the only copy, so back it up as a whole, and don't edit it.
 
+Snapshots that an earlier version archived stay as they were recorded, and still verify, retire and rebuild. In those, a mark inside boilerplate may have hidden an edit. Later ones are read by today's rules, even if that gives an unchanged page one more edition. To have the old ones read anew, `rebuild` them and `archive` them into a new folder.
+
 On four cores, 1,100 nights of 2,000 pages (21 GB) became 820 MB in a minute and a half, with 51 MB of memory. Retiring them took four and a half minutes. Each core holds one whole file in memory, a few times over.
 
 ## What's proved, and what's tested
@@ -91,7 +99,7 @@ Each proof is about one step. Unless it says otherwise, reading that step's inpu
 
 | About | Proved | Only tested |
 |-|-|-|
-| Boilerplate | Each byte that's set aside stands between a rule's two marks, with neither mark inside, and within `max_bytes`. All such text is set aside, if its opening mark doesn't overlap another of that rule's marks. Cutting a page there always works, and joining it again gives the same bytes | Marks that overlap, or are the same at both ends |
+| Boilerplate | Each stretch that's set aside stands between a rule's two marks, with neither mark inside, and within `max_bytes`. No byte of its opening mark is set aside. All such text is set aside, if its opening mark is outside the boilerplate and doesn't overlap another of that rule's marks. Cutting a page there always works, and joining it again gives the same bytes | Marks that overlap, or are the same at both ends |
 | Editions | An edition's key is the SHA-256 of all that wasn't set aside, and of nothing else. Two different contents can share a key only by a collision in SHA-256 | That rewording the boilerplate leaves the rest of the page cut as it was |
 | Adding a snapshot | Every entry that was listed is recorded. Each page is seen on that day, as an edition with its key, and with its own boilerplate. No other sighting changes, and no edition is changed or made twice | Telling pages from failed pages and markers, and storing the editions' copies |
 | Complete days | A day is complete if and only if it has a snapshot, something vouches for that, and nothing shows a failure. Every failed page that was recognized counts | |

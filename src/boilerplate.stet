@@ -14,11 +14,16 @@ pub data Slot { start: Size, end: Size } where start <= end
 // There's one piece of boilerplate between each two pieces of content.
 pub data Parts { content: List<[u8]>, boilerplate: List<[u8]> }
 
+// A stretch runs from an opening mark to the first closing mark after it.
+spec fn Rule.has_stretch(self, page: [u8], stretch: Slot) -> Bool {
+  appears_at(page, @from, stretch.start - @from.size)
+    and appears_at(page, @to, stretch.end)
+    and every at in stretch.start..stretch.end { not appears_at(page, @to, at) }
+}
+
 // The slot is between the rule's marks, has neither of them inside, and isn't too long.
 spec fn Rule.declares(self, page: [u8], slot: Slot) -> Bool {
-  appears_at(page, @from, slot.start - @from.size)
-    and appears_at(page, @to, slot.end)
-    and every at in slot.start..slot.end { not appears_at(page, @to, at) }
+  @has_stretch(page, slot)
     and every at in slot.start..=slot.end - @from.size { not appears_at(page, @from, at) }
     and (@max_bytes is not some(limit) or slot.end - slot.start <= limit)
 }
@@ -40,39 +45,27 @@ spec fn Rule.opens_inside(self, slot: Slot, others: [Slot]) -> Bool {
   }
 }
 
-spec fn is_declared(rules: [Rule], path: Str, page: [u8], slot: Slot) -> Bool {
-  any rule in rules {
-    glob.matches_wildcard(rule.files, path) and rule.declares(page, slot)
-  }
-}
-
-spec fn is_clearly_declared(rules: [Rule], path: Str, page: [u8], slot: Slot) -> Bool {
-  any rule in rules {
-    glob.matches_wildcard(rule.files, path)
-      and rule.declares(page, slot)
-      and rule.clearly_opens(page, slot)
-  }
-}
-
-spec fn Slot.has(self, at: Int) -> Bool { @start <= at < @end }
-
 spec fn Slot.covers(self, inner: Slot) -> Bool { @start <= inner.start and inner.end <= @end }
 
 spec fn are_apart(slots: [Slot]) -> Bool {
   every i in 1..slots.size { slots[i - 1].end < slots[i].start }
 }
 
-// The slot is made of those that were found, with nothing added at its ends or between them.
-spec fn Slot.is_merged_from(self, found: [Slot]) -> Bool {
-  any first in found { first.start == @start }
-    and any last in found { last.end == @end }
-    and every at in @start..@end {
-      any inner in found { inner.has(at) }
+// All that the rule clearly declares, up to `next` or the page's end, is in one of the slots,
+// unless its opening mark is.
+spec fn Rule.is_settled_before(self, page: [u8], next: Slot?, slots: [Slot]) -> Bool {
+  every declared: Slot {
+    if @declares(page, declared) and @clearly_opens(page, declared) {
+      (next is some(stretch) and stretch.start <= declared.start)
+        or @opens_inside(declared, slots)
+        or any slot in slots { slot.covers(declared) }
     }
+  }
 }
 
-// Returns the slots in order. Those that overlap or touch become one.
+// Returns the slots in order. Of those that start at the same place, the longest counts.
 pub fn find_slots(rules: [Rule], path: Str, page: [u8]) -> List<Slot> {
+  claim terminates
   claim are_apart(result) and every slot in result { slot.end <= page.size }
 
   // No edit can hide in a slot, since one rule declares all of it, by a mark that's in the content.
@@ -86,81 +79,107 @@ pub fn find_slots(rules: [Rule], path: Str, page: [u8]) -> List<Slot> {
 
   // No boilerplate is left in the content.
   claim every rule in rules {
-    every declared: Slot {
-      if glob.matches_wildcard(rule.files, path)
-          and rule.declares(page, declared)
-          and rule.clearly_opens(page, declared) {
-        rule.opens_inside(declared, result) or any slot in result { slot.covers(declared) }
-      }
-    }
+    if glob.matches_wildcard(rule.files, path) { rule.is_settled_before(page, none, result) }
   }
 
-  var found = List<Slot>()
-  for index, rule in rules {
-    invariant every slot in found { is_declared(rules, path, page, slot) }
-    invariant every slot: Slot {
-      if is_clearly_declared(rules[..index], path, page, slot) { found.has(slot) }
-    }
+  var upcoming = rules.map(rule => {
+    if glob.matches_wildcard(rule.files, path) { rule.next_stretch(page, 0, none) } else { none }
+  })
 
-    if glob.matches_wildcard(rule.files, path) { found.append(rule.slots_in(page)) }
-  }
-
-  found.sort_by(slot => slot.start)
-  merged(found)
-}
-
-fn merged(found: [Slot]) -> List<Slot> {
-  proved require every i in 1..found.size { found[i - 1].start <= found[i].start }
-  claim are_apart(result) and every slot in result { slot.is_merged_from(found) }
-  claim every inner in found {
-    any slot in result { slot.covers(inner) }
-  }
-
+  // Whether a mark counts depends on the slots before it, so all of the rules advance together.
   var slots = List<Slot>()
-  for index, slot in found {
-    invariant if slots.last() is some(open) { index > 0 and open.start <= found[index - 1].start }
-
-    if slots.last() is some(previous) and slot.start <= previous.end {
-      slots[slots.size - 1] = Slot { start: previous.start, end: max(previous.end, slot.end) }
-    } else {
-      slots.push(slot)
+  while earliest(upcoming) is some((index, stretch)) {
+    decreases upcoming.sum(each => if each is some(next) { page.size - next.start } else { 0 })
+    invariant upcoming.size == rules.size and are_apart(slots)
+    invariant every i, each in rules {
+      if upcoming[i] is some(next) {
+        glob.matches_wildcard(each.files, path)
+          and each.has_stretch(page, next)
+          and every slot in slots { slot.start <= next.start }
+      }
     }
+
+    invariant every slot in slots {
+      any each in rules {
+        glob.matches_wildcard(each.files, path)
+          and each.declares(page, slot)
+          and not each.opens_inside(slot, slots)
+      }
+    }
+
+    invariant every i, each in rules {
+      if glob.matches_wildcard(each.files, path) {
+        each.is_settled_before(page, upcoming[i], slots)
+      }
+    }
+
+    rule = rules[index]
+    opening = stretch.start - rule.from.size
+    var resume_at = stretch.end + rule.to.size
+    if has_boilerplate(slots, opening, stretch.start) {
+      resume_at = opening + 1
+    } else if page[stretch.start..stretch.end].contains(rule.from) {
+      // An opening mark that was never closed mustn't swallow the content up to the next one.
+      resume_at = stretch.start
+    } else if rule.max_bytes is not some(limit) or stretch.end - stretch.start <= limit {
+      add_slot(edit slots, stretch)
+    }
+
+    upcoming[index] = rule.next_stretch(page, resume_at, stretch)
   }
 
   slots
 }
 
-fn Rule.slots_in(self, page: [u8]) -> List<Slot> {
-  claim every slot in result { @declares(page, slot) }
-  claim every slot: Slot {
-    if @declares(page, slot) and @clearly_opens(page, slot) { result.has(slot) }
+// Returns the first stretch whose opening mark is at `at` or later. It may end where the previous
+// one did, and searching for that again would take quadratic time on a page of unclosed marks.
+fn Rule.next_stretch(self, page: [u8], at: Size, previous: Slot?) -> Slot? {
+  proved require if previous is some(known) {
+    @has_stretch(page, known) and known.start <= at + @from.size
   }
 
-  var slots = List<Slot>(), at = 0
-  while page[at..].find_bytes(@from) is some(opening) {
-    invariant every slot: Slot {
-      if @declares(page, slot) and @clearly_opens(page, slot) and slot.start - @from.size < at {
-        slots.has(slot)
-      }
+  claim if result is some(next) { @has_stretch(page, next) and at + @from.size <= next.start }
+  claim every other: Slot {
+    if @has_stretch(page, other) and at + @from.size <= other.start {
+      result is some(next) and next.start <= other.start
     }
-
-    var start = at + opening + @from.size
-    end = start + (page[start..].find_bytes(@to) else break)
-
-    // An opening mark that was never closed mustn't swallow the content up to the next one.
-    while page[start..end].find_bytes(@from) is some(later) {
-      invariant at + opening + @from.size <= start <= end
-      invariant appears_at(page, @from, start - @from.size)
-
-      start += later + @from.size
-    }
-
-    is_too_long = @max_bytes is some(limit) and end - start > limit
-    if not is_too_long { slots.push(Slot { start, end }) }
-    at = end + @to.size
   }
 
-  slots
+  start = at + (try page[at..].find_bytes(@from)) + @from.size
+  if previous is some(known) and start <= known.end { return Slot { start, end: known.end } }
+  Slot { start, end: start + (try page[start..].find_bytes(@to)) }
+}
+
+// Returns the stretch that starts first, and its index.
+fn earliest(stretches: [Slot?]) -> (Size, Slot)? {
+  claim if result is some((index, first)) { index < stretches.size and stretches[index] == first }
+  claim every each in stretches {
+    if each is some(stretch) { result is some((_, first)) and first.start <= stretch.start }
+  }
+
+  index = try stretches.find_min_by(stretch => stretch?.start else Int.max_value())
+  (index, try stretches[index])
+}
+
+// Whether any byte from `start` to `end` is in a slot.
+fn has_boilerplate(slots: [Slot], start: Int, end: Int) -> Bool {
+  proved require are_apart(slots)
+  claim result == any slot in slots { max(slot.start, start) < min(slot.end, end) }
+
+  for slot in reverse slots {
+    if slot.end <= start { break }
+    if max(slot.start, start) < min(slot.end, end) { return true }
+  }
+
+  false
+}
+
+fn add_slot(edit slots: List<Slot>, slot: Slot) {
+  if slots.last() is not some(last) or last.start != slot.start {
+    slots.push(slot)
+  } else if slot.end > last.end {
+    slots[slots.size - 1] = slot
+  }
 }
 
 // Each piece of content, followed by the piece of boilerplate that has the same index.

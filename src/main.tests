@@ -8,6 +8,7 @@ import server/scenarios {
   remove_file, run_command, write_file,
 }
 import ./catalog
+import ./old_archives
 
 const rules = `{"boilerplate": [{"from": "[", "to": "]"}], "finished_marker": {"file": "done"}, "failed_pages": [{"contains": "Error 503"}]}`
 
@@ -468,6 +469,27 @@ test "an older catalog doesn't let a new edition replace a retired one" with sce
     result = run_command(archive)
     expect read_file("kept/editions/000004-rent/page") == "Pay 7 [7th]"
     expect result.exit_code == 1 and result.stderr.contains("kept/days/2021-03-07.json")
+  })
+}
+
+test "nights that were archived with an edit hidden stay as they were recorded" with scenarios {
+  with_tool(() => {
+    for (path, text) in old_archives.with_hidden_edit { write_file(path, text) }
+    second = "<footer>Saved on 2 May</footer><p>Pay 9</p>"
+    write_night("2021-03-02", [("r.html", second)])
+    write_night("2021-03-04", [("r.html", "<footer>Saved on 4 May</footer><p>Pay 9</p>")])
+    originals = files_in("nights")
+    expect succeed("archive nights kept").lines() == [
+      "2021-03-04  1 page, unconfirmed: nothing says that the crawl finished",
+      "Of 43 B read, 0 B is new.",
+      "The archive holds 4 snapshots, 1 page, 2 editions.",
+    ]
+    expect succeed("history kept").contains("edition 1, seen 2021-03-01 to 2021-03-02")
+    expect succeed("cat kept 2021-03-02 r.html") == second
+    expect succeed("verify kept") == "4 of 4 snapshots can be rebuilt byte for byte.\n"
+    _ = succeed(retire_all)
+    for date in ["2021-03-02", "2021-03-04"] { _ = succeed("rebuild kept {date} nights") }
+    expect files_in("nights") == originals
   })
 }
 

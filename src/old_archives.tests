@@ -1,0 +1,25 @@
+// The files of archives that earlier versions wrote.
+
+// Three nights by `footer_rules`, from when a mark in the footer could open more boilerplate.
+pub const with_hidden_edit: List<(Text, Text)> = [
+  (
+    "kept/catalog.json",
+    `{"sha256":"9905629bdf116586af12db48c530f25347e52da87955d991e3399230cf4c1bea","record":{"rules":{"boilerplate":[{"from":"<footer>","to":"</footer>","files":"*"},{"from":"Saved on ","to":"</p>","files":"*"}],"failed_pages":[],"not_pages":[],"complete":[],"incomplete":[]},"snapshots":[{"day":18687,"marker":"absent","page_count":1,"failed_page_count":0},{"day":18688,"marker":"absent","page_count":1,"failed_page_count":0},{"day":18689,"marker":"absent","page_count":1,"failed_page_count":0}],"editions":[{"key":"e2f46a0ce0d2eb3ad11f0cf8092abc725f1cd317ed17acc46bebe81ceb471fa4","folder":"editions/000001-r.html","file_name":"page.html","slots":[{"start":8,"end":39}],"title":""},{"key":"7b23d3d03c46d1c258b17ca38ccf90e9c7eedfc93a19c64d731ba14e6f1280ed","folder":"editions/000002-r.html","file_name":"page.html","slots":[{"start":8,"end":13}],"title":""}],"addresses":{"r.html":{"runs":[{"edition":1,"first":18687,"last":18688},{"edition":2,"first":18689,"last":18689}]}},"other_files":[]}}`,
+  ),
+  (
+    "kept/days/2021-03-01.json",
+    `{"sha256":"1d7db5a4a182da353ca4d5725bc47fb89cfbefa4362888bd45cc4d4340ef655d","record":{"day":18687,"entries":[{"path":"r.html","content":{"file":{"sha256":"a9c687e82beac170efbdc7bf5344da4eb6b12da0aba5f277ace480e957c5ab45","modified":"1799357846967159480","source":{"edition":[1,[0]]}}}}],"boilerplate":["U2F2ZWQgb24gMSBNYXk8L2Zvb3Rlcj48cD5QYXkgNQ=="]}}`,
+  ),
+  (
+    "kept/days/2021-03-02.json",
+    `{"sha256":"4faf10fbf6f2dcbf4b91c50a65d1c7666c64bfa69ac0c6f787336ac84f4f50ec","record":{"day":18688,"entries":[{"path":"r.html","content":{"file":{"sha256":"f48382929b838744b55feb8aa191b0ae56c23936b6af2ea8d2742334d5b2e789","modified":"1799357846971159480","source":{"edition":[1,[0]]}}}}],"boilerplate":["U2F2ZWQgb24gMiBNYXk8L2Zvb3Rlcj48cD5QYXkgOQ=="]}}`,
+  ),
+  (
+    "kept/days/2021-03-03.json",
+    `{"sha256":"fd638352c8880de02437d7c198bda0b9646b8136abd29c1a6337bbb2ec5cd66c","record":{"day":18689,"entries":[{"path":"r.html","content":{"file":{"sha256":"5c477952d17494267ee2be71ef87f3bad81e76ccb46b0033f2ce1027b6c6003d","modified":"1799357846975159480","source":{"edition":[2,[0]]}}}}],"boilerplate":["MyBNYXk="]}}`,
+  ),
+  ("kept/editions/000001-r.html/dates.txt", "r.html, seen 2021-03-01 to 2021-03-02\n"),
+  ("kept/editions/000001-r.html/page.html", "<footer>Saved on 1 May</footer><p>Pay 5</p>"),
+  ("kept/editions/000002-r.html/dates.txt", "r.html, seen 2021-03-03\n"),
+  ("kept/editions/000002-r.html/page.html", "<footer>3 May</footer><p>Pay 9</p>"),
+]
