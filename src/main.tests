@@ -1,4 +1,5 @@
 // These tests run the real main on a simulated machine.
+import file_details
 import glob
 import io
 import sim
@@ -906,5 +907,60 @@ test "archiving changes nothing if the catalog has forgotten a retired snapshot"
       _ = succeed(retire_all)
       expect files_in("nights").size == 1
     }
+  })
+}
+
+// Each of these rules gives some paths a meaning that others don't have.
+const rules_by_path = """
+  \{
+    "boilerplate": [\{"from": "[", "to": "]", "files": "*.html"}],
+    "failed_pages": [\{"contains": "DIED", "files": "help/*"}],
+    "not_pages": ["*.log"],
+    "finished_marker": \{"file": "done", "contains": "OK"},
+    "complete": [\{"from": "2021-01-01", "to": "2021-12-31"}]
+  }
+  """
+
+// The programs that tests use to make and look at links.
+fn link_program(_program: Str) -> u8 {
+  [first, second] = Env.args() else return 2
+  file_details.make_symlink_below(io.Folder.open_to_edit("."), first, second) catch e {
+    return io.report(1, "{e}")
+  }
+
+  0
+}
+
+fn with_links(scene: fn()) {
+  files: List<(Str, [u8])> = [("rules.json", rules_by_path)]
+  scenarios.run(main, autostart: false, files: files, other_programs: link_program, scene)
+}
+
+fn write_link(date: Str, path: Str, target: Str) {
+  expect run_command("nights/{date}/{path} {target}", program: "link") == CommandResult {}
+}
+
+test "a page that's replaced by a link to a copy is still published" with scenarios {
+  with_links(() => {
+    write_night("2021-03-01", [("rates.html", "Pay 5")])
+    write_night("2021-03-02", [("rates-2021.html", "Pay 5")])
+    write_link("2021-03-02", "rates.html", "rates-2021.html")
+    expect succeed(archive).lines()[1] == "2021-03-02  2 pages, complete"
+    expect succeed("history kept rates.html").lines()
+      == ["rates.html", "  edition 1, seen 2021-03-01 to 2021-03-02"]
+    expect succeed("on kept 2021-03-02 rates.html").lines()[1..]
+      == ["rates.html: edition 1, in editions/000001-rates.html"]
+    expect succeed("cat kept 2021-03-02 rates.html") == "Pay 5"
+  })
+}
+
+test "a marker that's a link to a failed crawl's log withdraws nothing" with scenarios {
+  with_links(() => {
+    write_night("2021-03-01", [("done", "OK"), ("a", "1"), ("b", "2")])
+    write_night("2021-03-02", [("crawl.log", "DIED"), ("a", "1")])
+    write_link("2021-03-02", "done", "crawl.log")
+    expect succeed(archive).lines()[1]
+      == "2021-03-02  1 page, incomplete: its marker doesn't say that the crawl finished"
+    expect not succeed("history kept").contains("withdrawn")
   })
 }
