@@ -921,14 +921,50 @@ const rules_by_path = """
   }
   """
 
-// The programs that tests use to make and look at links.
-fn link_program(_program: Str) -> u8 {
-  [first, second] = Env.args() else return 2
-  file_details.make_symlink_below(io.Folder.open_to_edit("."), first, second) catch e {
+// A test can only make or follow a link by running a program on its machine.
+fn link_program(program: Str) -> u8 {
+  {
+    here = io.Folder.open_to_edit(".")
+    if Env.args() is [path, target] {
+      here.make_folders(path.cut_last('/').0)
+      file_details.make_symlink_below(here, path, target)
+    } else if program == "list" {
+      print_nights(here.subfolder("nights"))
+    } else {
+      copy_through_links(here.subfolder("nights"), io.Folder.open_or_create("copies"))
+    }
+  } catch e {
     return io.report(1, "{e}")
   }
 
   0
+}
+
+fn print_nights(nights: io.Folder) {
+  for entry in nights.walk(enter: _ => true) {
+    content: List<u8> = match entry.stat.kind {
+      :file => nights.read(entry.name)
+      :link => file_details.link_target_in(nights, entry.name)
+      else => []
+    }
+
+    Console.print("{entry.name} {entry.stat.kind} {content.utf8_lossy()}")
+  }
+}
+
+// Puts a copy in place of each link that the disk itself follows to a file, and drops the others.
+fn copy_through_links(nights: io.Folder, copies: io.Folder) {
+  top: Path = "nights"
+  for entry in nights.walk(enter: _ => true) {
+    if entry.stat.kind is :folder {
+      copies.make_folders(entry.name)
+      continue
+    }
+
+    path = top.inside(entry.name) else panic("it was listed")
+    bytes = io.read(path.any_links()) catch _ { continue }
+    copies.save(entry.name, bytes)
+  }
 }
 
 fn with_links(scene: fn()) {
@@ -963,4 +999,94 @@ test "a marker that's a link to a failed crawl's log withdraws nothing" with sce
       == "2021-03-02  1 page, incomplete: its marker doesn't say that the crawl finished"
     expect not succeed("history kept").contains("withdrawn")
   })
+}
+
+table Place | path: Str {
+  page      | "a.html"
+  plain     | "b"
+  marker    | "done"
+  log       | "crawl.log"
+  help_page | "help/a.html"
+  help_more | "help/b"
+}
+
+table Body | text: Str {
+  monday   | "Pay 5 [Mon]"
+  tuesday  | "Pay 5 [Tue]"
+  finished | "OK"
+  died     | "DIED"
+}
+
+// `link_through` goes on to a.html, so it leads to a file if that place is a link to a folder.
+type Item = file(Body) | link_to(Place) | link_through(Place) | link_to_folder
+
+fn write_item(date: Str, place: Place, item: Item) {
+  is_below = place.path.has('/')
+  up = if is_below { "../" } else { "" }
+  match item {
+    :file(body) => write_night(date, [(place.path, body.text)])
+    :link_to(other) => write_link(date, place.path, up + other.path)
+    :link_through(other) => write_link(date, place.path, "{up}{other.path}/a.html")
+    :link_to_folder => write_link(date, place.path, if is_below { ".." } else { "help" })
+  }
+}
+
+// All that the commands say about these snapshots.
+fn answers_about(snapshots: Str, kept: Str, night_count: Int) -> List<CommandResult> {
+  var commands = ["preview", "archive"].map(name => "{name} {snapshots} {kept} --rules rules.json")
+  commands += ["history {kept}", "verify {kept}"]
+  for index in 0..night_count {
+    commands.push("on {kept} {date_at(index)}")
+    for place in Place.all { commands.push("cat {kept} {date_at(index)} {place.path}") }
+  }
+
+  commands.map(command => run_command(command))
+}
+
+fn expect_links_like_copies(nights: [Map<Place, Item>]) {
+  with_links(() => {
+    write_file("nights/.keep", "")
+    for index, night in nights {
+      write_night(date_at(index), [("start.log", "")])
+      for place, item in night { write_item(date_at(index), place, item) }
+    }
+
+    expect run_command("", program: "copy") == CommandResult {}
+    expect answers_about("nights", "kept", nights.size)
+      == answers_about("copies", "kept-copies", nights.size)
+
+    originals = run_command("", program: "list")
+    _ = succeed(retire_all)
+    expect run_command("", program: "list") == printed([".keep file "])
+    for index in 0..nights.size { _ = succeed("rebuild kept {date_at(index)} nights") }
+    expect run_command("", program: "list") == originals
+  })
+}
+
+// An item is drawn for each place, since a drawn Map seldom has both a link and its target.
+test "any links give the answers that copies would, and are rebuilt as links" (
+  nights: [[Item?; 6]; 3],
+) with scenarios {
+  expect_links_like_copies(nights.map(items => {
+    Map.of_pairs(Place.all.filter_map(place => (place, try items[Int(place)])))
+  }))
+}
+
+test "a link is read by the rules for its own path, and not its target's" with scenarios {
+  (link, target) = (each(Place.all), each(Place.all))
+  expect_links_like_copies(Body.all.map(body => {
+    Map.of_pairs([(target, Item.file(body)), (link, Item.link_to(target))])
+  }))
+}
+
+test "a link is followed through links to files and to folders" with scenarios {
+  night: List<(Place, Item)> = [
+    (:help_page, :file(:finished)),
+    (:plain, :link_to_folder),
+    (:page, :link_through(:plain)),
+    (:help_more, :link_to_folder),
+    (:log, :link_through(:help_more)),
+    (:marker, :link_to(:log)),
+  ]
+  expect_links_like_copies([Map.of_pairs(night)])
 }
