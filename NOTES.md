@@ -4,12 +4,11 @@
 - **How is a night's copy known to be complete?** SPEC.md doesn't say, and a crawl that died looks just like a smaller site. So a snapshot counts as complete only if the rules file says how to tell. Without that, no page is ever called withdrawn or moved. The program doesn't guess from a snapshot's size, so a bad night that the marker or `complete` wrongly vouches for has to be listed in `incomplete`. The preview shows each night's page count for that.
 - **Is an edition of one page, or of the whole site?** Of one page, since SPEC.md follows pages and gives each its own periods of publication.
 - **What does "byte for byte" cover?** Every name, every file's bytes, empty folders and the targets of links. Files get back the modification times that they had when they were archived. `retire` doesn't compare those, so that snapshots can be copied in between. Owners, permissions and folders' times aren't kept.
-- **Is a link a page?** No. A page that's replaced by a link to a copy counts as withdrawn, and a marker that's a link counts as absent, even if it says that the crawl failed. The alternative is to read a link as the file that it leads to.
 - **Has a page moved if it leaves a redirect?** No: whatever it leaves at its old address counts as an edit, and the new address as a new page. The alternative is a rule that recognizes redirects.
 - **Should one failed page make the whole night incomplete?** It does, so while a site has a page that always fails, nothing is called withdrawn or moved. The alternative is to doubt only that address, though the crawler may have missed the pages that it links to.
 
 ## Rules that must always hold
-1. Any snapshot that was retired can be rebuilt byte for byte.
+1. Any snapshot that was retired, by this version or an earlier one, can be rebuilt byte for byte, with its links as links.
 2. Nothing is deleted until it has been checked against what the archive rebuilds, and a crash or a failing disk loses nothing.
 3. A failed or incomplete snapshot never makes a page count as withdrawn.
 4. For any day, I'm told what was really seen that day, or else that it isn't known.
@@ -17,6 +16,7 @@
 6. A page that changes and later changes back has separate periods of publication.
 7. A preview changes nothing.
 8. A mark inside boilerplate never opens more boilerplate.
+9. A link to a file gives the same answers about what was published as a copy of that file would.
 
 ## Other rules that a user would notice
 - Every file is a page, including pictures and PDFs, unless the rules say otherwise. Identical pages at different addresses share an edition, and editions are numbered across the site in the order they were archived.
@@ -28,7 +28,8 @@
 - If an opening mark comes twice before a closing one, only the second can start boilerplate. A rule's closing mark never opens that rule's next stretch, even after one that was too long.
 - A snapshot dated yesterday (UTC) or later is left for a later run, unless its marker says that it has finished.
 - An archived snapshot is final. If its folder changes afterward, `archive` ignores that, and `retire` keeps the folder and says what differs.
-- A snapshot is left out, and never deleted, if part of it can't be read, or it has a pipe, a device, or a link that isn't a plain relative path inside it, such as ./a or a/. Other links are rebuilt, but aren't pages. Hard links are rebuilt as separate files.
+- A snapshot is left out, and never deleted, if part of it can't be read, or it has a pipe, a device, or a link that isn't a plain relative path inside it, such as ./a or a/. Hard links are rebuilt as separate files.
+- `verify` and `retire` also check the archive's copy of what a link led to. `cat` needs that copy, though `rebuild` doesn't.
 - While it's deleted, a snapshot is named .retiring-DATE. The next `retire` checks and deletes what a stopped run left. What another program writes there after the check stops the deletion and stays, unless it rewrites a file just as that's removed, or keeps its size and time.
 - `archive` removes the edition folders that a stopped run didn't commit. It refuses to run if days/ has a day that's in neither the catalog nor the snapshots, as when catalog.json came from an older backup. `preview` and `verify` go by the catalog alone.
 - A path in the rules that no file can match is refused. If the archive's rules are already fixed, it's a warning.

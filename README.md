@@ -78,6 +78,12 @@ Only a complete snapshot can withdraw a page. A snapshot is complete if its mark
 
 `complete` and `incomplete` can change at any time: pass `--rules` to `archive` again. The other rules are fixed once a snapshot is archived, so try them with `preview`. To change them later, `rebuild` the snapshots, a few at a time if you like, and `archive` them into a new folder.
 
+## Links
+
+A symbolic link that leads to a file in its snapshot, directly or through other links, is read as if that file stood at the link's path. The rules go by the link's own path, so it can be a page, a failed page, a marker or not a page. `rebuild` makes it a link again, with the same target.
+
+A link that leads to a folder, to nothing or round in a circle is kept and rebuilt, but isn't a page or a marker, and nor is any address below it. So if a folder is replaced by a link to another, its pages count as moved or withdrawn. A link that isn't a plain relative path inside its snapshot keeps that snapshot out of the archive.
+
 ## The archive
 
 | Path | What it holds |
@@ -89,7 +95,7 @@ Only a complete snapshot can withdraw a page. A snapshot is complete if its mark
 
 After `retire` it's the only copy, so back it up as a whole, and don't edit it.
 
-Snapshots that an earlier version archived stay as they were recorded, and still verify, retire and rebuild. In those, a mark inside boilerplate may have hidden an edit. Later ones are read by today's rules, even if that gives an unchanged page one more edition. To have the old ones read anew, `rebuild` them and `archive` them into a new folder.
+Snapshots that an earlier version archived stay as they were recorded, and still verify, retire and rebuild. In those, a mark inside boilerplate may have hidden an edit, and a link counts as a missing file. Later ones are read by today's rules, even if that gives an unchanged page one more edition. To have the old ones read anew, `rebuild` them and `archive` them into a new folder.
 
 On four cores, 1,100 nights of 2,000 pages (21 GB) became 820 MB in a minute and a half, with 51 MB of memory. Retiring them took four and a half minutes. Each core holds one whole file in memory, a few times over.
 
@@ -101,7 +107,7 @@ Each proof is about one step. Unless it says otherwise, reading that step's inpu
 |-|-|-|
 | Boilerplate | Each stretch that's set aside stands between a rule's two marks, with neither mark inside, and within `max_bytes`. No byte of its opening mark is set aside. All such text is set aside, if its opening mark is outside the boilerplate and doesn't overlap another of that rule's marks. Cutting a page there always works, and joining it again gives the same bytes | Marks that overlap, or are the same at both ends |
 | Editions | An edition's key is the SHA-256 of all that wasn't set aside, and of nothing else. Two different contents can share a key only by a collision in SHA-256 | That rewording the boilerplate leaves the rest of the page cut as it was |
-| Adding a snapshot | Every entry that was listed is recorded. Each page is seen on that day, as an edition with its key, and with its own boilerplate. No other sighting changes, and no edition is changed or made twice | Telling pages from failed pages and markers, and storing the editions' copies |
+| Adding a snapshot | Every entry that was listed is recorded, and each link with its target. Each page, even one that was read through a link, is seen on that day, as an edition with its key, and with its own boilerplate. No other sighting changes, and no edition is changed or made twice | Where a link leads, that it's read as a copy would be, telling pages from failed pages and markers, and storing the editions' copies |
 | Complete days | A day is complete if and only if it has a snapshot, something vouches for that, and nothing shows a failure. Every failed page that was recognized counts | |
 | A day's answer | It's the edition that was recorded, or "not published" if none was and the day is complete, or else "unknown". With "unknown" come the nearest sightings, unless a complete snapshot is in between | Which addresses `on` lists |
 | Periods | Every sighting is in a period of its edition. A period never reaches over another edition, or a complete snapshot that lacks the page, and nothing else splits one. If a complete snapshot lacks the page before it's seen again, the first of those withdraws it, and nothing else does. The days listed for a period are just those on which it was seen | Writing those days as dates |
@@ -112,4 +118,4 @@ Each proof is about one step. Unless it says otherwise, reading that step's inpu
 
 Checked on every run: that a snapshot can be rebuilt isn't proved in advance, but is what `retire` checks before it deletes one. Each file that's rebuilt is checked against the SHA-256 of its original.
 
-The tests compare boilerplate, moves and whole histories with simple models, down to the dates in `history` and dates.txt. They also kill commands, cut the power, fail the disk, change snapshots while they're read, and run two commands at once. Nothing is proved about those failures.
+The tests compare boilerplate, moves and whole histories with simple models, down to the dates in `history` and dates.txt, and sites that have links with the same sites made of copies. They also kill commands, cut the power, fail the disk, change snapshots while they're read, and run two commands at once. Nothing is proved about those failures.

@@ -25,7 +25,11 @@ pub type Catalog {
 pub data Manifest { day: Day, entries: List<Entry> = [], boilerplate: List<List<u8>> = [] }
 
 pub data Entry { path: Text, content: Content }
-pub type Content = folder | link(target: Text) | file(File)
+
+// A `link` leads to no file, or was archived before links were followed. A `linked_file` is rebuilt
+// as a link, and in all else is a file at the link's own path.
+pub type Content = folder | link(target: Text) | file(File) | linked_file(target: Text, file: File)
+
 pub data File { sha256: Text, modified: FileTime, source: Source }
 
 // `boilerplate` has an index into the manifest's list for each of the edition's slots.
@@ -36,8 +40,22 @@ pub Manifest is Json { is_saved = true }
 
 // An entry of a snapshot that has been read, and is yet to be added.
 pub data Found { path: Text, content: FoundContent }
-pub type FoundContent = folder | link(target: Text) | file(FoundFile)
-pub data FoundFile { sha256: Text, size: Size, modified: FileTime, reading: Reading }
+
+pub type FoundContent =
+  | folder
+  | link(target: Text)
+  | file(FoundFile)
+  | linked_file(target: Text, file: FoundFile)
+
+// `real_path` is where the bytes are, with no link on the way.
+pub data FoundFile {
+  real_path: Text,
+  sha256: Text,
+  size: Size,
+  modified: FileTime,
+  reading: Reading,
+}
+
 pub type Reading = page(FoundPage) | failed_page | marker(MarkerState) | not_a_page
 pub data FoundPage { key: Text, slots: List<Slot>, title: Text, boilerplate: List<List<u8>> }
 
@@ -52,6 +70,20 @@ pub fn hash(bytes: [u8]) -> Text { codec.hex(sha256.sha256(bytes)) }
 pub fn other_file_path(hash_of_file: Str) -> Text { "other/{hash_of_file}" }
 
 pub fn Edition.copy_path(self) -> Text { "{@folder}/{@file_name}" }
+
+pub fn Content.as_file(self) -> read File? {
+  match self {
+    :file(file) | :linked_file(_, file) => file
+    :folder | :link(_) => none
+  }
+}
+
+pub fn FoundContent.as_file(self) -> read FoundFile? {
+  match self {
+    :file(file) | :linked_file(_, file) => file
+    :folder | :link(_) => none
+  }
+}
 
 pub fn examine(rules: Rules, path: Str, bytes: [u8], modified: FileTime) -> FoundFile {
   claim result.sha256 == hash(bytes) and result.modified == modified
@@ -69,7 +101,7 @@ pub fn examine(rules: Rules, path: Str, bytes: [u8], modified: FileTime) -> Foun
     :not_a_page => :not_a_page
   }
 
-  FoundFile { sha256: hash(bytes), size: bytes.size, modified, reading }
+  FoundFile { real_path: path, sha256: hash(bytes), size: bytes.size, modified, reading }
 }
 
 fn examine_page(rules: Rules, path: Str, bytes: [u8]) -> FoundPage {
@@ -90,7 +122,7 @@ fn examine_page(rules: Rules, path: Str, bytes: [u8]) -> FoundPage {
 }
 
 spec fn Found.reading(self) -> Reading? {
-  if @content is :file(file) { file.reading } else { none }
+  if @content is :file(file) | :linked_file(_, file) { file.reading } else { none }
 }
 
 pub fn summarize(day: Day, entries: [Found]) -> Snapshot {
@@ -103,7 +135,7 @@ pub fn summarize(day: Day, entries: [Found]) -> Snapshot {
 
   var snapshot = Snapshot { day, marker: :absent, page_count: 0, failed_page_count: 0 }
   for entry in entries {
-    :file(file) = entry.content else continue
+    file = entry.content.as_file() else continue
     match file.reading {
       :page(_) => snapshot.page_count += 1
       :failed_page => snapshot.failed_page_count += 1
@@ -150,11 +182,23 @@ spec fn Catalog.has_recorded(self, found: Found, entry: Entry, manifest: Manifes
   entry.path == found.path and match found.content {
     :folder => entry.content is :folder
     :link(target) => entry.content is :link(kept) and kept == target
-    :file(file) => entry.content is :file(kept)
-      and kept.sha256 == file.sha256
-      and kept.modified == file.modified
-      and @is_source(kept.source, found.path, file, manifest)
+    :file(file) => entry.content is :file(kept) and @is_record_of(kept, found.path, file, manifest)
+    :linked_file(target, file) => entry.content is :linked_file(kept_target, kept)
+      and kept_target == target
+      and @is_record_of(kept, found.path, file, manifest)
   }
+}
+
+spec fn Catalog.is_record_of(
+  self,
+  kept: File,
+  path: Str,
+  file: FoundFile,
+  manifest: Manifest,
+) -> Bool {
+  kept.sha256 == file.sha256
+    and kept.modified == file.modified
+    and @is_source(kept.source, path, file, manifest)
 }
 
 spec fn Catalog.is_source(
@@ -230,9 +274,9 @@ pub fn Catalog.add(edit self, day: Day, entries: [Found]) -> Addition {
     content: Content = match entry.content {
       :folder => :folder
       :link(target) => :link(target)
-      :file(file) => {
-        source = @add_file(entry.path, file, edit draft)
-        :file(File { sha256: file.sha256, modified: file.modified, source })
+      :file(file) => :file(file.kept_in(@add_file(entry.path, file, edit draft)))
+      :linked_file(target, file) => {
+        :linked_file(target, file.kept_in(@add_file(entry.path, file, edit draft)))
       }
     }
 
@@ -240,6 +284,10 @@ pub fn Catalog.add(edit self, day: Day, entries: [Found]) -> Addition {
   }
 
   take draft.addition
+}
+
+fn FoundFile.kept_in(self, take source: Source) -> File {
+  File { sha256: @sha256, modified: @modified, source }
 }
 
 // An Addition that's being made, and the indexes that keep anything from being stored twice.
@@ -282,7 +330,7 @@ fn Catalog.add_file(edit self, path: Str, file: FoundFile, edit draft: Draft) ->
   :page(page) = file.reading else {
     if not @other_files.has(file.sha256) {
       @other_files.add(file.sha256)
-      draft.store(path, file, other_file_path(file.sha256))
+      draft.store(file, other_file_path(file.sha256))
     }
 
     return :other_file
@@ -291,7 +339,7 @@ fn Catalog.add_file(edit self, path: Str, file: FoundFile, edit draft: Draft) ->
   id = draft.ids_by_key.get_or_insert(page.key, @editions.size + 1)
   if id > @editions.size {
     edition = new_edition(id, path, page)
-    draft.store(path, file, edition.copy_path())
+    draft.store(file, edition.copy_path())
     @editions.push(edition)
   }
 
@@ -300,8 +348,13 @@ fn Catalog.add_file(edit self, path: Str, file: FoundFile, edit draft: Draft) ->
   :edition(id, draft.indexes_of(page.boilerplate))
 }
 
-fn Draft.store(edit self, path: Str, file: FoundFile, stored_at: Str) {
-  @addition.new_files.push(NewFile { path, sha256: file.sha256, size: file.size, stored_at })
+fn Draft.store(edit self, file: FoundFile, stored_at: Str) {
+  @addition.new_files.push(NewFile {
+    path: file.real_path,
+    sha256: file.sha256,
+    size: file.size,
+    stored_at,
+  })
 }
 
 fn Draft.indexes_of(edit self, pieces: [List<u8>]) -> List<Size> {

@@ -106,7 +106,7 @@ fn take_in<E>(nights: io.Folder, edit known: Catalog, keep: fn(Catalog, Addition
     addition = known.add(day, entries)
     keep(known, addition)
     Console.print(report.snapshot_line(known, snapshot))
-    read_bytes += entries.sum(entry => if entry.content is :file(file) { file.size } else { 0 })
+    read_bytes += entries.sum(entry => entry.content.as_file()?.size else 0)
     kept_bytes += addition.new_files.sum(file => file.size)
   }
 

@@ -1090,3 +1090,35 @@ test "a link is followed through links to files and to folders" with scenarios {
   ]
   expect_links_like_copies([Map.of_pairs(night)])
 }
+
+test "a link that was archived unread stays so, and is still retired and rebuilt" with scenarios {
+  with_links(() => {
+    for (path, text) in old_archives.with_unread_link { write_file(path, text) }
+    dates = ["2021-03-01", "2021-03-02"]
+    for date in dates {
+      write_night(date, [("b", "Pay 5")])
+      write_link(date, "a", "b")
+    }
+
+    originals = run_command("", program: "list")
+    _ = succeed("archive nights kept")
+    expect succeed("history kept a").lines() == ["a", "  edition 1, seen 2021-03-02"]
+    expect succeed("verify kept") == "2 of 2 snapshots can be rebuilt byte for byte.\n"
+    _ = succeed(retire_all)
+    for date in dates { _ = succeed("rebuild kept {date} nights") }
+    expect run_command("", program: "list") == originals
+  })
+}
+
+test "damage to an edition that only a link has is reported, and keeps the snapshot"
+    with scenarios {
+  with_links(() => {
+    write_night("2021-03-01", [("crawl.log", "Pay 5")])
+    write_link("2021-03-01", "a", "crawl.log")
+    _ = succeed(archive)
+    write_file("kept/editions/000001-a/page", "Pay 7")
+    result = run_command(each("verify kept", retire_all, "cat kept 2021-03-01 a"))
+    expect result.exit_code == 1 and result.stderr.contains("000001-a/page is damaged")
+    expect read_file("nights/2021-03-01/crawl.log") == "Pay 5"
+  })
+}

@@ -23,3 +23,17 @@ pub const with_hidden_edit: List<(Text, Text)> = [
   ("kept/editions/000002-r.html/dates.txt", "r.html, seen 2021-03-03\n"),
   ("kept/editions/000002-r.html/page.html", "<footer>3 May</footer><p>Pay 9</p>"),
 ]
+
+// One night with the page b, and a link to it named a, from before links were followed.
+pub const with_unread_link: List<(Text, Text)> = [
+  (
+    "kept/catalog.json",
+    `{"sha256":"bafbb461324c0e505597fe0488d20163b0da5b1fa7f57fd52c70bacbae4eef92","record":{"rules":{"boilerplate":[],"failed_pages":[],"not_pages":[],"complete":[],"incomplete":[]},"snapshots":[{"day":18687,"marker":"absent","page_count":1,"failed_page_count":0}],"editions":[{"key":"7e4301656d88ce767e8506ad82a864654d4effac8550693a3289cfb3765bdfd7","folder":"editions/000001-b","file_name":"page","slots":[],"title":""}],"addresses":{"b":{"runs":[{"edition":1,"first":18687,"last":18687}]}},"other_files":[]}}`,
+  ),
+  (
+    "kept/days/2021-03-01.json",
+    `{"sha256":"e5136024a53720c24ba5c0d3dd342d2d7174e9ef9081e0854f23efa6817c0e5f","record":{"day":18687,"entries":[{"path":"a","content":{"link":"b"}},{"path":"b","content":{"file":{"sha256":"b20a0140daa4b8d0d32f6b9892e90c4afc46ed0480c50288f5367d47b4f70106","modified":"1799358193127483427","source":{"edition":[1,[]]}}}}],"boilerplate":[]}}`,
+  ),
+  ("kept/editions/000001-b/dates.txt", "b, seen 2021-03-01\n"),
+  ("kept/editions/000001-b/page", "Pay 5"),
+]

@@ -83,7 +83,8 @@ fn write_entries(archived: Archived, top: io.Folder) {
   for entry in archived.manifest.entries {
     match entry.content {
       :folder => top.make_folders(entry.path, durable: false)
-      :link(target) => file_details.make_symlink_below(top, entry.path, target)
+      :link(target) | :linked_file(target, _) =>
+        file_details.make_symlink_below(top, entry.path, target)
       :file(file) => {
         written = top.create_new(entry.path, replacing: none)
         written.add(archived.bytes_of(file))
@@ -101,7 +102,7 @@ pub fn print_file(archive_path: Path, day: Day, address: Str) {
   known = archive.load(folder)
   archived = open_day(folder, known, day)
   path = lookup.path_of(address)
-  some(:file(file)) = archived.manifest.entries.first_where(entry => entry.path == path)?.content
+  file = archived.manifest.entries.first_where(entry => entry.path == path)?.content.as_file()
     else fail Problem { message: "the snapshot of {date_of(day)} has no file {path}" }
   io.with_stdout(add => add(archived.bytes_of(file)))
 }
@@ -127,6 +128,6 @@ pub fn verify(archive_path: Path) -> Bool {
 
 fn verify_day(archived: Archived) {
   _ = cores.map(archived.manifest.entries, entry => {
-    if entry.content is :file(file) { _ = archived.bytes_of(file) }
+    if entry.content.as_file() is some(file) { _ = archived.bytes_of(file) }
   })
 }

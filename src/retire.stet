@@ -226,7 +226,7 @@ fn check_entry(
 spec fn was_found_same(folder: Str, entry: io.Entry, content: Content) -> Bool {
   match content {
     :folder => entry.stat.kind is :folder
-    :link(target) => entry.stat.kind is :link
+    :link(target) | :linked_file(target, _) => entry.stat.kind is :link
       and any snapshots.link_target(within, path) returned found {
         within.name == folder and path == entry.name and found == target
       }
@@ -243,6 +243,10 @@ fn is_same(snapshot: io.Folder, entry: io.Entry, archived: Archived, content: Co
   match content {
     :folder => kind is :folder
     :link(target) => kind is :link and snapshots.link_target(snapshot, entry.name) == target
+    :linked_file(target, file) => {
+      _ = archived.bytes_of(file)  // `cat` needs this copy, which may not be the target's own.
+      kind is :link and snapshots.link_target(snapshot, entry.name) == target
+    }
     :file(file) => kind is :file and snapshot.read(entry.name) == archived.bytes_of(file)
   }
 }

@@ -4,7 +4,8 @@ import file_details
 import io
 import system
 import time
-import ./catalog { Found, FoundContent }
+import ./catalog { Found, FoundContent, FoundFile }
+import ./links
 import ./problem { Problem, warn }
 import ./site_rules { Rules }
 import ./timeline { Day, date_of }
@@ -44,8 +45,9 @@ pub fn scan(nights: io.Folder, day: Day, rules: Rules) -> List<Found> {
 
   snapshot = nights.subfolder("{date_of(day)}")
   entries = list(snapshot)
+  followed = follow_links(snapshot, entries)
   found = cores.map(entries, entry => {
-    Found { path: entry.name, content: read_entry(snapshot, entry, rules) }
+    Found { path: entry.name, content: read_entry(snapshot, entry, followed, rules) }
   })
 
   if list(snapshot) != entries {
@@ -55,18 +57,46 @@ pub fn scan(nights: io.Folder, day: Day, rules: Rules) -> List<Found> {
   found
 }
 
-fn read_entry(snapshot: io.Folder, entry: io.Entry, rules: Rules) -> FoundContent {
+// `file` is the one that it leads to, directly or through other links.
+data Link { target: Text, file: io.Entry? }
+
+// Returns each of the snapshot's links, by its path.
+fn follow_links(snapshot: io.Folder, entries: [io.Entry]) -> Map<Text, Link> {
+  paths = entries.filter(entry => entry.stat.kind is :link).map(entry => entry.name)
+  if paths.is_empty() { return Map() }
+  targets = Map.of_pairs(cores.map(paths, path => (copy path, plain_target(snapshot, path))))
+  destinations = links.destinations(targets)
+  files = Map.of(entries.filter(entry => entry.stat.kind is :file), entry => (entry.name, entry))
+  Map.of(paths, path => {
+    file = if destinations[path] is some(destination) { files.get(destination) } else { none }
+    (path, Link { target: targets[path], file })
+  })
+}
+
+fn plain_target(snapshot: io.Folder, path: Str) -> Text {
+  target = link_target(snapshot, path)
+  if not is_plain_link(path, target) {
+    fail Problem { message: "{path} is a link, but not a plain path inside the snapshot" }
+  }
+
+  target
+}
+
+fn read_entry(
+  snapshot: io.Folder,
+  entry: io.Entry,
+  followed: Map<Text, Link>,
+  rules: Rules,
+) -> FoundContent {
   path = entry.name
   match entry.stat.kind {
     :folder => :folder
     :file => :file(catalog.examine(rules, path, snapshot.read(path), entry.stat.modified))
     :link => {
-      target = link_target(snapshot, path)
-      if not is_plain_link(path, target) {
-        fail Problem { message: "{path} is a link, but not a plain path inside the snapshot" }
-      }
-
-      :link(target)
+      link = followed[path]
+      real = link.file else return :link(link.target)
+      file = catalog.examine(rules, path, snapshot.read(real.name), real.stat.modified)
+      :linked_file(link.target, FoundFile { ..file, real_path: real.name })
     }
     else => fail Problem { message: "{path} isn't a file, a folder or a link" }
   }

@@ -21,6 +21,9 @@ lines'; do
   ln -s ../../rent.html $night/empty/inside/up
   ln -s .. "$night/$long/parent"
   ln -s "$bad_utf8/back\\slash" $night/dangling
+  ln -s "$long/parent/empty/inside/up" $night/roundabout
+  ln -s "$bad_utf8/$long" $night/binary
+  ln -s circle $night/circle
   mkdir $night/nothing
   touch -d '2019-05-06 07:08:09.123456789' $night/rent.html
   touch $night/done
@@ -42,6 +45,17 @@ diff -r --no-dereference originals nights
 page=2021-03-02/rent.html
 test "$(stat -c %y originals/$page)" = "$(stat -c %y nights/$page)"
 "$PROGRAM" cat kept 2021-03-02 form.pdf | cmp - originals/2021-03-02/form.pdf
+
+# A link is a page if it leads to a file, but an address below a link isn't.
+for link in index.html empty/inside/up roundabout binary; do
+  "$PROGRAM" cat kept 2021-03-02 $link | cmp - originals/2021-03-02/$link
+  "$PROGRAM" history kept $link > history.txt
+  grep -q 'seen 2021-03-01 to 2021-03-02' history.txt
+done
+for address in dangling circle "$long/parent" "$long/parent/rent.html"; do
+  "$PROGRAM" history kept "$address" 2>&1 | grep -q 'no page was ever seen'
+  "$PROGRAM" cat kept 2021-03-02 "$address" 2>&1 | grep -q 'has no file'
+done
 
 # What can't be rebuilt isn't archived, and so isn't deleted. Nor is what a link leads to.
 mkdir nights/2021-03-03 nights/2021-03-04
