@@ -503,6 +503,24 @@ fn write_second_night() {
   write_night("2021-03-02", [("rent", "Pay 5 [2nd]"), ("help/tax", "Owe 1 [2nd]")])
 }
 
+test "verify fails if the catalog has forgotten a retired night" with scenarios {
+  with_tool(() => {
+    write_first_night()
+    _ = succeed(archive)
+    older = read_file("kept/catalog.json") else panic("it was saved")
+    write_second_night()
+    _ = succeed(archive)
+    _ = succeed(retire_all)
+    write_file("kept/catalog.json", older)
+    result = run_command("verify kept")
+    expect result.stdout == "1 of 2 snapshots can be rebuilt byte for byte.\n"
+    expect result.exit_code == 1 and result.stderr.contains("2021-03-02 can't be rebuilt")
+    for advice in ["older backup, restore a newer", "stopped, run it again", "running, wait"] {
+      expect result.stderr.contains(advice)
+    }
+  })
+}
+
 test "whatever fails, a snapshot is archived whole or not at all" with scenarios {
   with_tool(() => {
     write_first_night()
