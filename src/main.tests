@@ -928,6 +928,52 @@ test "archiving changes nothing if the catalog has forgotten a retired snapshot"
   })
 }
 
+// `verify` has to count each of these days, and name just those that `rebuild` can't make.
+fn expect_verify_like_rebuild(dates: [Text]) {
+  lost = dates.filter(date => run_command("rebuild kept {date} out").exit_code != 0)
+  result = run_command("verify kept")
+  total = dates.size.with_noun("snapshot", "snapshots")
+  expect result.stdout == "{dates.size - lost.size} of {total} can be rebuilt byte for byte.\n"
+  expect result.exit_code == if lost.is_empty() { 0 } else { 1 }
+  expect dates.filter(date => result.stderr.contains(date)) == lost
+}
+
+test "whichever part is from an older backup, verify says what can be rebuilt" with scenarios {
+  with_tool(() => {
+    write_file("nights/.keep", "")
+    dates = List.filled_by(3, index => date_at(index))
+    for date in dates {
+      if each(false, true) { write_night(date, [("rent", "Pay by {date}")]) }
+    }
+
+    _ = succeed(archive)
+    backup = all_files()
+    for date in dates { write_night(date, [("rent", "Pay by {date}")]) }
+    _ = succeed(archive)
+    _ = succeed(retire_all)
+    restored = each("kept/catalog.json", "kept/days/", "kept/editions/")
+    for path in all_files().keys().filter(path => path.starts_with(restored)) {
+      if backup.get(path) is some(bytes) { write_file(path, bytes) } else { remove_file(path) }
+    }
+
+    expect_verify_like_rebuild(dates)
+  })
+}
+
+test "wherever a run stops, verify says what can be rebuilt, and a new run mends it"
+    with scenarios {
+  with_tool(() => {
+    write_first_night()
+    _ = succeed(archive)
+    write_second_night()
+    _ = simulate(() => run_command(archive))
+    has_second = all_files().has("kept/days/2021-03-02.json")
+    expect_verify_like_rebuild(List.filled_by(if has_second { 2 } else { 1 }, i => date_at(i)))
+    _ = succeed(archive)
+    expect succeed("verify kept") == "2 of 2 snapshots can be rebuilt byte for byte.\n"
+  })
+}
+
 // Each of these rules gives some paths a meaning that others don't have.
 const rules_by_path = """
   \{
