@@ -31,6 +31,6 @@
 - A snapshot is left out, and never deleted, if part of it can't be read, or it has a pipe, a device, or a link that isn't a plain relative path inside it, such as ./a or a/. Hard links are rebuilt as separate files.
 - `verify` and `retire` also check the archive's copy of what a link led to. `cat` needs that copy, though `rebuild` doesn't.
 - While it's deleted, a snapshot is named .retiring-DATE. The next `retire` checks and deletes what a stopped run left. What another program writes there after the check stops the deletion and stays, unless it rewrites a file just as that's removed, or keeps its size and time.
-- `archive` removes the edition folders that a stopped run didn't commit. It refuses to run if days/ has a day that's in neither the catalog nor the snapshots, as when catalog.json came from an older backup. `preview` and `verify` go by the catalog alone.
+- `archive` removes the edition folders that a stopped run didn't commit. It refuses to run if days/ has a day that's in neither the catalog nor the snapshots, as when catalog.json came from an older backup. `preview` goes by the catalog alone.
 - A path in the rules that no file can match is refused. If the archive's rules are already fixed, it's a warning.
 - Commands that change the same folder wait for each other.

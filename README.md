@@ -95,6 +95,8 @@ A link that leads to a folder, to nothing or round in a circle is kept and rebui
 
 After `retire` it's the only copy, so back it up as a whole, and don't edit it.
 
+`verify` counts a day that's in days/ but not in catalog.json as a snapshot that can't be rebuilt, names it, and exits with 1. If catalog.json came from an older backup, restore a newer one. An `archive` that was stopped or is still running looks the same: run it again, or wait for it.
+
 Snapshots that an earlier version archived stay as they were recorded, and still verify, retire and rebuild. In those, a mark inside boilerplate may have hidden an edit, and a link counts as a missing file. Later ones are read by today's rules, even if that gives an unchanged page one more edition. To have the old ones read anew, `rebuild` them and `archive` them into a new folder.
 
 On four cores, 1,100 nights of 2,000 pages (21 GB) became 820 MB in a minute and a half, with 51 MB of memory. Retiring them took four and a half minutes. Each core holds one whole file in memory, a few times over.
@@ -115,6 +117,7 @@ Each proof is about one step. Unless it says otherwise, reading that step's inpu
 | Clearing a stopped run's editions | It removes only folders that are numbered beyond the catalog's editions, after checking for an outdated catalog | That this check notices one, and that all such folders are removed |
 | `retire` | It deletes nothing until it has synced the whole archive. It deletes only the entries that its latest check compared, and then their folder, if that check passed and was against the day in the folder's name. A check passes only if each entry that it listed has the archived name and kind, each link the same target, and each file the bytes that the archive rebuilds. No entry may be missing, except from what a stopped run left. A dry run renames and deletes nothing | That the listing has everything, that a file isn't deleted if it changed after the check, that a sound snapshot passes, and that `rebuild` writes what was compared |
 | `preview` | It only reads files and takes a lock | |
+| `verify` | | That it counts every day in the catalog or in days/, and names each that can't be rebuilt |
 
 Checked on every run: that a snapshot can be rebuilt isn't proved in advance, but is what `retire` checks before it deletes one. Each file that's rebuilt is checked against the SHA-256 of its original.
 

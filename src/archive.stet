@@ -92,7 +92,8 @@ fn require_up_to_date(folder: io.Folder, known: Catalog, nights: io.Folder) {
   }
 }
 
-fn uncommitted_days(folder: io.Folder, known: Catalog) -> List<Day> {
+// Returns the days that have a manifest, but aren't in the catalog.
+pub fn uncommitted_days(folder: io.Folder, known: Catalog) -> List<Day> {
   names = folder.list_names("days") catch io.Error { reason: :missing, .. } { return [] }
   names
     .filter_map(name => snapshots.day_named(try name.strip_suffix(".json")))

@@ -526,7 +526,8 @@ test "whatever fails, a snapshot is archived whole or not at all" with scenarios
     write_first_night()
     _ = succeed(archive)
     write_second_night()
-    check_all_or_nothing(archive, reads: ["history kept", "verify kept"])
+    files = ["2021-03-01 done", "2021-03-01 rent", "2021-03-02 rent", "2021-03-02 help/tax"]
+    check_all_or_nothing(archive, reads: files.map(file => "cat kept {file}") + ["history kept"])
   })
 }
 
@@ -706,7 +707,8 @@ test "a long run that fails keeps what it had committed" with scenarios {
     write_file("kept/days/{dates[51]}.json/in-the-way", "")
     expect run_command(archive).exit_code == 1
     power_loss()
-    expect succeed("verify kept") == "50 of 50 snapshots can be rebuilt byte for byte.\n"
+    for date in dates[..50] { expect succeed("cat kept {date} rent") == "Pay 5 [{date}]" }
+    expect run_command("verify kept").stdout == "50 of 52 snapshots can be rebuilt byte for byte.\n"
   })
 }
 

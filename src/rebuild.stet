@@ -111,6 +111,7 @@ pub fn print_file(archive_path: Path, day: Day, address: Str) {
 pub fn verify(archive_path: Path) -> Bool {
   folder = io.Folder.open_to_read(archive_path)
   known = archive.load(folder)
+  uncommitted = archive.uncommitted_days(folder, known)
   var sound_count = 0
   for snapshot in known.snapshots {
     verify_day(open_day(folder, known, snapshot.day)) catch e {
@@ -121,9 +122,21 @@ pub fn verify(archive_path: Path) -> Bool {
     sound_count += 1
   }
 
-  total = known.snapshots.size.with_noun("snapshot", "snapshots")
+  report_uncommitted(uncommitted)
+  count = known.snapshots.size + uncommitted.size
+  total = count.with_noun("snapshot", "snapshots")
   Console.print("{sound_count.with_commas()} of {total} can be rebuilt byte for byte.")
-  sound_count == known.snapshots.size
+  sound_count == count
+}
+
+fn report_uncommitted(days: [Day]) {
+  if days.is_empty() { return }
+  for day in days {
+    warn("{date_of(day)} can't be rebuilt: it's in days/, but not in catalog.json")
+  }
+
+  warn("if catalog.json came from an older backup, restore a newer one, and keep your backups")
+  warn("if an `archive` was stopped, run it again. If one is still running, wait and verify again")
 }
 
 fn verify_day(archived: Archived) {
