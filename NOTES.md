@@ -1,9 +1,6 @@
 # Notes
 
 ## Open questions about the spec
-- **How is a night's copy known to be complete?** SPEC.md doesn't say, and a crawl that died looks just like a smaller site. So a snapshot counts as complete only if the rules file says how to tell. Without that, no page is ever called withdrawn or moved. The program doesn't guess from a snapshot's size, so a bad night that the marker or `complete` wrongly vouches for has to be listed in `incomplete`. The preview shows each night's page count for that.
-- **Is an edition of one page, or of the whole site?** Of one page, since SPEC.md follows pages and gives each its own periods of publication.
-- **What does "byte for byte" cover?** Every name, every file's bytes, empty folders and the targets of links. Files get back the modification times that they had when they were archived. `retire` doesn't compare those, so that snapshots can be copied in between. Owners, permissions and folders' times aren't kept.
 - **Has a page moved if it leaves a redirect?** No: whatever it leaves at its old address counts as an edit, and the new address as a new page. The alternative is a rule that recognizes redirects.
 - **Should one failed page make the whole night incomplete?** It does, so while a site has a page that always fails, nothing is called withdrawn or moved. The alternative is to doubt only that address, though the crawler may have missed the pages that it links to.
 
@@ -19,6 +16,9 @@
 9. A link to a file gives the same answers about what was published as a copy of that file would.
 
 ## Other rules that a user would notice
+- A snapshot counts as complete only if the rules file says how to tell. Without that, no page is ever called withdrawn or moved. The program doesn't guess from a snapshot's size, so a bad night that the marker or `complete` wrongly vouches for has to be listed in `incomplete`. The preview shows each night's page count for that.
+- An edition is of one page, and not of the whole site.
+- "Byte for byte" covers every name, every file's bytes, empty folders and the targets of links. Files get back the modification times that they had when they were archived. `retire` doesn't compare those, so that snapshots can be copied in between. Owners, permissions and folders' times aren't kept.
 - Every file is a page, including pictures and PDFs, unless the rules say otherwise. Identical pages at different addresses share an edition, and editions are numbered across the site in the order they were archived.
 - A page has moved if it first appears at a new address after it was last seen at the old one, and no later than the complete snapshot that shows the old one empty. It has to be the same edition, or have the same `<title>`, which no other page had at the time.
 - If several pages could be the one that moved, the file name decides, and otherwise none is said to have moved. Being missing from an incomplete snapshot doesn't rule a page out. Several moves of like pages between two complete snapshots are followed only if there's just one way to pair all the old addresses with the new ones.
