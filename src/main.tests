@@ -972,8 +972,15 @@ test "wherever a run stops, verify says what can be rebuilt, and a new run mends
     write_first_night()
     _ = succeed(archive)
     write_second_night()
+    older = read_file("kept/catalog.json")
     _ = simulate(() => run_command(archive))
-    has_second = all_files().has("kept/days/2021-03-02.json")
+    second = "kept/days/2021-03-02.json"
+    is_half_done = all_files().has(second) and read_file("kept/catalog.json") == older
+    expect run_command("verify kept").exit_code == if is_half_done { 1 } else { 0 }
+
+    // Otherwise a simulated cut could change the archive between `rebuild` and `verify`.
+    power_loss()
+    has_second = all_files().has(second)
     expect_verify_like_rebuild(List.filled_by(if has_second { 2 } else { 1 }, i => date_at(i)))
     _ = succeed(archive)
     expect succeed("verify kept") == "2 of 2 snapshots can be rebuilt byte for byte.\n"
