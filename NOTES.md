@@ -1,8 +1,8 @@
 # Notes
 
 ## Open questions about the spec
-- **Has a page moved if it leaves a redirect?** No: whatever it leaves at its old address counts as an edit, and the new address as a new page. The alternative is a rule that recognizes redirects.
-- **Should one failed page make the whole night incomplete?** It does, so while a site has a page that always fails, nothing is called withdrawn or moved. The alternative is to doubt only that address, though the crawler may have missed the pages that it links to.
+- **If several pages redirect to one new page and none is chosen, can a like page that left no redirect have moved there?** It can, by the usual rules. The alternative is to read "none moved" as barring that page too.
+- **Has a page moved if it arrives late, and every complete night since has left its new address in doubt?** Yes, since it came before the next night that doesn't, whenever that is. The alternative is to call it withdrawn until that night is archived.
 
 ## Rules that must always hold
 1. Any snapshot that was retired, by this version or an earlier one, can be rebuilt byte for byte, with its links as links.
@@ -14,17 +14,23 @@
 7. A preview changes nothing.
 8. A mark inside boilerplate never opens more boilerplate.
 9. A link to a file gives the same answers about what was published as a copy of that file would.
+10. A night never makes an address that it leaves in doubt count as withdrawn or not published.
+11. A gone page or a redirect gives the same editions and periods as a missing file would.
+12. Rules without `gone_pages`, `redirects` and `max_failed_pages` give the answers that they gave before there were such keys.
 
 ## Other rules that a user would notice
 - A snapshot counts as complete only if the rules file says how to tell. Without that, no page is ever called withdrawn or moved. The program doesn't guess from a snapshot's size, so a bad night that the marker or `complete` wrongly vouches for has to be listed in `incomplete`. The preview shows each night's page count for that.
 - An edition is of one page, and not of the whole site.
 - "Byte for byte" covers every name, every file's bytes, empty folders and the targets of links. Files get back the modification times that they had when they were archived. `retire` doesn't compare those, so that snapshots can be copied in between. Owners, permissions and folders' times aren't kept.
 - Every file is a page, including pictures and PDFs, unless the rules say otherwise. Identical pages at different addresses share an edition, and editions are numbered across the site in the order they were archived.
-- A page has moved if it first appears at a new address after it was last seen at the old one, and no later than the complete snapshot that shows the old one empty. It has to be the same edition, or have the same `<title>`, which no other page had at the time.
-- If several pages could be the one that moved, the file name decides, and otherwise none is said to have moved. Being missing from an incomplete snapshot doesn't rule a page out. Several moves of like pages between two complete snapshots are followed only if there's just one way to pair all the old addresses with the new ones.
-- A title is the one that a browser would find, and is compared as it's written. Another page counts as having it until a complete snapshot, an edit or a move of the same edition shows otherwise. An edition's title is read once, when it's first archived.
+- A page has moved if it first appears at a new address after it was last seen at the old one, and no later than the complete snapshot that shows the old one empty. If that night leaves the new address in doubt, it has until the next complete night that doesn't. Unless it left a redirect, it has to be the same edition, or have the same `<title>`, which no other page had at the time.
+- If the night that first shows the old address empty has a redirect there, the page can have moved only to its destination. It has if the timing fits, ahead of any like page that left no redirect. If that fits several pages, edition, file name and title choose among them as usual, or else none of them moved. If the destination was filled more than once in that time, only the first counts.
+- If several pages could be the one that moved, the file name decides, and otherwise none is said to have moved. Being missing from an incomplete snapshot doesn't rule a page out. Like pages are rivals if their timing fits the same move, directly or through other rivals. Their moves are followed only if there's just one way to pair all their old addresses with the new ones.
+- A title is the one that a browser would find, and is compared as it's written. Another page counts as having it until a snapshot that's complete for its address, an edit, or a move of the same edition or by a redirect shows otherwise. An edition's title is read once, when it's first archived.
 - A page that's withdrawn and returns to its address is the same page, with a new period. Days without evidence don't split a period, but aren't listed as seen.
 - A page that was seen in an incomplete snapshot does count as published that day. One that was cut short there is an edition, unless a `failed_pages` rule matches it.
+- In a redirect's target, a scheme is a letter, then any letters, digits, `+`, `-` or `.`, and then a colon. Slashes that are doubled after its start count as one, spaces aren't trimmed, and a link to a folder isn't a folder.
+- `on` shows a redirect only on a night that's complete for its address. On other days it answers as for a missing file, so it refuses an address that never had a page, as `history` always does.
 - If an opening mark comes twice before a closing one, only the second can start boilerplate. A rule's closing mark never opens that rule's next stretch, even after one that was too long.
 - A snapshot dated yesterday (UTC) or later is left for a later run, unless its marker says that it has finished.
 - An archived snapshot is final. If its folder changes afterward, `archive` ignores that, and `retire` keeps the folder and says what differs.
