@@ -56,7 +56,7 @@ pub data FoundFile {
   reading: Reading,
 }
 
-pub type Reading = page(FoundPage) | failed_page | marker(MarkerState) | not_a_page
+pub type Reading = page(FoundPage) | failed_page | gone_page | marker(MarkerState) | not_a_page
 pub data FoundPage { key: Text, slots: List<Slot>, title: Text, boilerplate: List<List<u8>> }
 
 // A snapshot's file that the archive doesn't have yet, and where it's to be kept.
@@ -90,6 +90,7 @@ pub fn examine(rules: Rules, path: Str, bytes: [u8], modified: FileTime) -> Foun
   claim match rules.role_of(path, bytes) {
     :page => result.reading is :page(page) and page == examine_page(rules, path, bytes)
     :failed_page => result.reading is :failed_page
+    :gone_page => result.reading is :gone_page
     :marker(state) => result.reading == :marker(state)
     :not_a_page => result.reading is :not_a_page
   }
@@ -97,6 +98,7 @@ pub fn examine(rules: Rules, path: Str, bytes: [u8], modified: FileTime) -> Foun
   reading: Reading = match rules.role_of(path, bytes) {
     :page => :page(examine_page(rules, path, bytes))
     :failed_page => :failed_page
+    :gone_page => :gone_page
     :marker(state) => :marker(state)
     :not_a_page => :not_a_page
   }
@@ -140,7 +142,7 @@ pub fn summarize(day: Day, entries: [Found]) -> Snapshot {
       :page(_) => snapshot.page_count += 1
       :failed_page => snapshot.failed_page_count += 1
       :marker(state) => snapshot.marker = state
-      :not_a_page => {}
+      :gone_page | :not_a_page => {}
     }
   }
 

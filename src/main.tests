@@ -142,6 +142,7 @@ test "a path in the rules is accepted if and only if some file could match it" w
     template = each(
       `{"boilerplate": [{"from": "[", "to": "]", "files": "PATH"}]}`,
       `{"failed_pages": [{"contains": "503", "files": "PATH"}]}`,
+      `{"gone_pages": [{"contains": "404", "files": "PATH"}]}`,
       `{"not_pages": ["a", "PATH"]}`,
       `{"finished_marker": {"file": "PATH"}}`,
     )
@@ -1197,5 +1198,34 @@ test "damage to an edition that only a link has is reported, and keeps the snaps
     result = run_command(each("verify kept", retire_all, "cat kept 2021-03-01 a"))
     expect result.exit_code == 1 and result.stderr.contains("000001-a/page is damaged")
     expect read_file("nights/2021-03-01/crawl.log") == "Pay 5"
+  })
+}
+
+const crawl_rules = `{"finished_marker": {"file": "done"}, "failed_pages": [{"contains": "503"}], "gone_pages": [{"contains": "Not found"}]}`
+
+// Writes a night for each list of files, from 2021-03-01 on.
+fn with_crawls(nights: [List<(Str, Str)>], scene: fn()) {
+  with_tool(() => {
+    write_file("rules.json", crawl_rules)
+    for index, files in nights { write_night(date_at(index), files) }
+    scene()
+  })
+}
+
+test "a gone page counts as missing, and is kept once" with scenarios {
+  nights: List<List<(Str, Str)>> = [
+    [("done", ""), ("a", "A"), ("b", "B"), ("dead", "Not found")],
+    [("done", ""), ("a", "A"), ("b", "Not found"), ("dead", "Not found")],
+  ]
+  with_crawls(nights, () => {
+    expect succeed(archive).lines() == [
+      "2021-03-01  2 pages, complete",
+      "2021-03-02  1 page, complete",
+      "Of 30 B read, 11 B is new.",
+      "The archive holds 2 snapshots, 2 pages, 2 editions.",
+    ]
+    expect succeed("history kept b").lines()
+      == ["b", "  edition 2, seen 2021-03-01", "  withdrawn by 2021-03-02"]
+    expect succeed("cat kept 2021-03-02 b") == "Not found"
   })
 }

@@ -9,6 +9,7 @@ import ./timeline { Day, date_of }
 pub data Rules {
   boilerplate: List<boilerplate.Rule> = [],
   failed_pages: List<FailedPage> = [],
+  gone_pages: List<FailedPage> = [],
   not_pages: List<Text> = [],
   finished_marker: Marker? = none,
   complete: List<Dates> = [],
@@ -17,7 +18,7 @@ pub data Rules {
 
 pub Rules is Json
 
-// Recognizes an error page, or a download that was cut short.
+// Recognizes an error page, a download that was cut short, or the site's "not found" page.
 pub data FailedPage { files: Text = "*", contains: Mark? = none, lacks: Mark? = none }
   where contains is not none or lacks is not none, "needs `contains` or `lacks`"
 
@@ -83,7 +84,7 @@ pub fn Rules.complete_days(self, snapshots: [Snapshot]) -> List<Day> {
   snapshots.filter(snapshot => @status(snapshot) is :complete).map(snapshot => snapshot.day)
 }
 
-pub type Role = page | failed_page | marker(MarkerState) | not_a_page
+pub type Role = page | failed_page | gone_page | marker(MarkerState) | not_a_page
 
 pub fn Rules.role_of(self, path: Str, bytes: [u8]) -> Role {
   if @finished_marker is some(marker) and marker.file == path {
@@ -91,7 +92,8 @@ pub fn Rules.role_of(self, path: Str, bytes: [u8]) -> Role {
   }
 
   if @not_pages.any(pattern => glob.matches_wildcard(pattern, path)) { return :not_a_page }
-  if @failed_pages.any(rule => rule.matches(path, bytes)) { :failed_page } else { :page }
+  if @failed_pages.any(rule => rule.matches(path, bytes)) { return :failed_page }
+  if @gone_pages.any(rule => rule.matches(path, bytes)) { :gone_page } else { :page }
 }
 
 fn FailedPage.matches(self, path: Str, bytes: [u8]) -> Bool {
@@ -102,8 +104,10 @@ fn FailedPage.matches(self, path: Str, bytes: [u8]) -> Bool {
 
 // Returns a path or a pattern that no file's path can match, such as /help/* or ./done.
 pub fn Rules.misspelled_path(self) -> Text? {
-  var paths =
-    @boilerplate.map(rule => rule.files) + @failed_pages.map(rule => rule.files) + @not_pages
+  var paths = @boilerplate.map(rule => rule.files)
+    + @failed_pages.map(rule => rule.files)
+    + @gone_pages.map(rule => rule.files)
+    + @not_pages
   if @finished_marker is some(marker) { paths.push(marker.file) }
   paths.first_where(path => path.split('/').any(step => step is "" | "." | ".."))
 }

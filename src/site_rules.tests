@@ -32,6 +32,7 @@ test "each file has one role" {
   rules = rules_of("""
     \{"finished_marker": \{"file": "status", "contains": "OK"},
      "not_pages": ["*.log"],
+     "gone_pages": [\{"contains": "Not found"}],
      "failed_pages": [\{"contains": "Error 503"}, \{"files": "*.html", "lacks": "</html>"}]}
     """)
   expect rules.role_of("status", "OK") == :marker(:says_finished)
@@ -40,6 +41,10 @@ test "each file has one role" {
   expect rules.role_of("a.html", each("Error 503</html>", "<html>", "")) == :failed_page
   expect rules.role_of(each("a.html", "help/status"), "<html></html>") == :page
   expect rules.role_of("a.css", "") == :page
+  expect rules.role_of("status", "Not found") == :marker(:says_otherwise)
+  expect rules.role_of("crawl.log", "Not found") == :not_a_page
+  expect rules.role_of("a.html", "Not found") == :failed_page
+  expect rules.role_of("a.html", "Not found</html>") == :gone_page
 }
 
 test "a marker with no text only has to be there" {
@@ -52,6 +57,7 @@ test "a rule that's misspelled or means nothing is refused" {
     `{"boilerplates": []}`,
     `{"boilerplate": [{"from": "", "to": "x"}]}`,
     `{"failed_pages": [{"files": "*"}]}`,
+    `{"gone_pages": [{"files": "*"}]}`,
     `{"complete": [{"from": "2021-03-02", "to": "2021-03-01"}]}`,
     `{"incomplete": ["2021-02-30"]}`,
   )
@@ -61,4 +67,5 @@ test "a rule that's misspelled or means nothing is refused" {
 test "only the dates can change without changing how files are read" {
   expect Rules {}.reads_files_like(rules_of(`{"incomplete": ["2021-03-02"]}`))
   expect not Rules {}.reads_files_like(rules_of(`{"not_pages": ["*.log"]}`))
+  expect not Rules {}.reads_files_like(rules_of(`{"gone_pages": [{"contains": "404"}]}`))
 }
