@@ -5,6 +5,7 @@ import sha256
 import system { FileTime }
 import ./boilerplate { Slot }
 import ./pages { Page }
+import ./redirects { Place, Redirects }
 import ./site_rules { MarkerState, Rules, Snapshot }
 import ./timeline { Day, EditionId, Timeline }
 
@@ -17,6 +18,7 @@ pub type Catalog {
   pub readonly snapshots: List<Snapshot> = [],
   pub readonly editions: List<Edition> = [],  // edition 1 is the first
   pub readonly addresses: Map<Text, Timeline> = Map(),
+  pub readonly redirects: Redirects = Redirects.new(),
   other_files: Set<Text> = Set(),  // the hashes of the stored files that aren't pages
 }
   claim every i in 1..@snapshots.size { @snapshots[i - 1].day < @snapshots[i].day }
@@ -56,7 +58,14 @@ pub data FoundFile {
   reading: Reading,
 }
 
-pub type Reading = page(FoundPage) | failed_page | gone_page | marker(MarkerState) | not_a_page
+pub type Reading =
+  | page(FoundPage)
+  | failed_page
+  | gone_page
+  | redirect(target: Text)
+  | marker(MarkerState)
+  | not_a_page
+
 pub data FoundPage { key: Text, slots: List<Slot>, title: Text, boilerplate: List<List<u8>> }
 
 // A snapshot's file that the archive doesn't have yet, and where it's to be kept.
@@ -91,6 +100,7 @@ pub fn examine(rules: Rules, path: Str, bytes: [u8], modified: FileTime) -> Foun
     :page => result.reading is :page(page) and page == examine_page(rules, path, bytes)
     :failed_page => result.reading is :failed_page
     :gone_page => result.reading is :gone_page
+    :redirect(target) => result.reading == :redirect(target)
     :marker(state) => result.reading == :marker(state)
     :not_a_page => result.reading is :not_a_page
   }
@@ -99,6 +109,7 @@ pub fn examine(rules: Rules, path: Str, bytes: [u8], modified: FileTime) -> Foun
     :page => :page(examine_page(rules, path, bytes))
     :failed_page => :failed_page
     :gone_page => :gone_page
+    :redirect(target) => :redirect(target)
     :marker(state) => :marker(state)
     :not_a_page => :not_a_page
   }
@@ -142,11 +153,24 @@ pub fn summarize(day: Day, entries: [Found]) -> Snapshot {
       :page(_) => snapshot.page_count += 1
       :failed_page => snapshot.failed_page_count += 1
       :marker(state) => snapshot.marker = state
-      :gone_page | :not_a_page => {}
+      :gone_page | :redirect(_) | :not_a_page => {}
     }
   }
 
   snapshot
+}
+
+// Returns where each of a snapshot's redirects leads, by its path.
+fn redirects_in(entries: [Found]) -> Map<Text, Place> {
+  var targets = Map<Text, Text>(), folders = Set<Text>()
+  for entry in entries {
+    if entry.content is :folder { folders.add(entry.path) }
+    if entry.content.as_file() is some(file) and file.reading is :redirect(target) {
+      targets[entry.path] = target
+    }
+  }
+
+  redirects.places(targets, folders)
 }
 
 pub fn Catalog.new(rules: Rules) -> Catalog { Catalog { rules } }
@@ -167,6 +191,12 @@ pub fn Catalog.complete_days(self) -> List<Day> {
   }
 
   @rules.complete_days(@snapshots)
+}
+
+// A redirect says that no page is published at its address, so only a complete snapshot's counts.
+pub fn Catalog.redirect_on(self, path: Str, day: Day, complete_days: [Day]) -> Place? {
+  place = try @redirects.place_on(path, day)
+  if complete_days.has(day) { place } else { none }
 }
 
 pub fn Catalog.pages(self) -> List<Page> {
@@ -251,6 +281,7 @@ pub fn Catalog.add(edit self, day: Day, entries: [Found]) -> Addition {
   claim (old @editions).is_prefix_of(@editions) and @has_new_keys_from(old @editions.size)
 
   @snapshots.insert(@snapshots.partition_point(each => each.day < day), summarize(day, entries))
+  for path, place in redirects_in(entries) { @redirects.record(path, day, place) }
   var draft = Draft { addition: Addition { manifest: Manifest { day } } }
   for index, edition in @editions {
     invariant draft.indexes(@editions[..index])

@@ -5,6 +5,7 @@ import ./archive
 import ./catalog { Catalog }
 import ./pages { Page }
 import ./problem { Problem }
+import ./redirects { Place }
 import ./report
 import ./timeline { Day }
 
@@ -17,14 +18,18 @@ pub fn history(archive_path: Path, address: Str?) {
 pub fn published_on(archive_path: Path, day: Day, address: Str?) {
   known = archive.load(io.Folder.open_to_read(archive_path))
   asked = address.map(text => path_of(text))
+  complete_days = known.complete_days()
   paths = if asked is some(path) {
-    addresses_on(known, path, day)
+    addresses_on(known, path, day, known.redirect_on(path, day, complete_days))
   } else {
-    known.addresses.keys().sorted()
+    redirected = known.redirects.runs.keys().filter(path => {
+      not known.addresses.has(path) and known.redirect_on(path, day, complete_days) is not none
+    })
+
+    (known.addresses.keys() + redirected).sorted()
   }
 
   Console.print(report.day_heading(known, day))
-  complete_days = known.complete_days()
   for path in paths {
     line = report.address_line(known, path, day, complete_days)
     if line.is_relevant or asked is not none { Console.print(line.text) }
@@ -39,9 +44,12 @@ fn pages_at(known: Catalog, path: Str) -> List<Page> {
   known.pages().filter(page => page.stays.any(stay => stay.path == path))
 }
 
-// Returns the address itself, and then any other where one of its pages was, or may have been.
-fn addresses_on(known: Catalog, path: Str, day: Day) -> List<Text> {
+// Returns the address itself, then where it redirects to, and then any other where one of its pages
+// was, or may have been.
+fn addresses_on(known: Catalog, path: Str, day: Day, redirect: Place?) -> List<Text> {
   var paths: List<Text> = [path]
+  if redirect is some(:destination(next)) and known.addresses.has(next) { paths.push(next) }
+  if redirect is not none and not known.addresses.has(path) { return paths }
   for page in pages_at(known, path) {
     for index, stay in page.stays {
       follows_gap = page.stays.get(index - 1) is some(previous) and previous.period.last < day

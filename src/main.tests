@@ -143,6 +143,7 @@ test "a path in the rules is accepted if and only if some file could match it" w
       `{"boilerplate": [{"from": "[", "to": "]", "files": "PATH"}]}`,
       `{"failed_pages": [{"contains": "503", "files": "PATH"}]}`,
       `{"gone_pages": [{"contains": "404", "files": "PATH"}]}`,
+      `{"redirects": [{"from": "url=", "to": ";", "files": "PATH"}]}`,
       `{"not_pages": ["a", "PATH"]}`,
       `{"finished_marker": {"file": "PATH"}}`,
     )
@@ -1201,7 +1202,7 @@ test "damage to an edition that only a link has is reported, and keeps the snaps
   })
 }
 
-const crawl_rules = `{"finished_marker": {"file": "done"}, "failed_pages": [{"contains": "503"}], "gone_pages": [{"contains": "Not found"}]}`
+const crawl_rules = `{"finished_marker": {"file": "done"}, "failed_pages": [{"contains": "503"}], "gone_pages": [{"contains": "Not found"}], "redirects": [{"from": "url=", "to": "\""}]}`
 
 // Writes a night for each list of files, from 2021-03-01 on.
 fn with_crawls(nights: [List<(Str, Str)>], scene: fn()) {
@@ -1227,5 +1228,73 @@ test "a gone page counts as missing, and is kept once" with scenarios {
     expect succeed("history kept b").lines()
       == ["b", "  edition 2, seen 2021-03-01", "  withdrawn by 2021-03-02"]
     expect succeed("cat kept 2021-03-02 b") == "Not found"
+  })
+}
+
+test "gone pages and redirects are neither pages nor signs of failure" with scenarios {
+  dead = ("dead.html", "Not found")
+  nights: List<List<(Str, Str)>> = [
+    [("a.html", "Pay 5"), ("b.html", "Apply"), dead, ("done", "")],
+    [("a.html", "Pay 5"), ("b.html", "Not found"), dead],
+    [("a.html", "Pay 5"), ("b.html", "503 Not found"), dead, ("done", "")],
+    [("a.html", "Not found"), ("b.html", `<meta content="0; url=a.html">`), dead, ("done", "")],
+    [("a.html", "Not found"), ("b.html", "Not found"), ("c.html", "Pay 5"), dead, ("done", "")],
+  ]
+  with_crawls(nights, () => {
+    expect succeed(preview) == """
+      2021-03-01  2 pages, complete
+      2021-03-02  1 page, unconfirmed: nothing says that the crawl finished
+      2021-03-03  1 page, incomplete: it has pages that failed to download
+      2021-03-04  0 pages, incomplete: it has no pages
+      2021-03-05  1 page, complete
+      Of 149 B read, 62 B is new.
+      a.html
+        edition 1, seen 2021-03-01 to 2021-03-03
+        moved to c.html
+        edition 1, seen 2021-03-05
+      b.html
+        edition 2, seen 2021-03-01
+        withdrawn by 2021-03-05
+      The archive would hold 5 snapshots, 2 pages, 2 editions. Nothing was changed.
+
+      """
+    originals = files_in("nights")
+    _ = succeed(archive)
+    _ = succeed(retire_all)
+    for index in 0..nights.size { _ = succeed("rebuild kept {date_at(index)} nights") }
+    expect files_in("nights") == originals
+  })
+}
+
+test "a complete night's answer gives its redirects, and their destinations" with scenarios {
+  night: List<(Str, Str)> = [
+    ("away", "url=https://x/\n\""),
+    ("broken", `url=lost"`),
+    ("new", "A"),
+    ("old", `url=short"`),
+    ("short", `url=/new"`),
+  ]
+  with_crawls([[("old", "A"), ("done", "")], night + [("done", "")], night], () => {
+    _ = succeed(archive)
+    _ = succeed(retire_all)
+    page = "new: edition 1, in editions/000001-old"
+    expect succeed("on kept 2021-03-02").lines()[1..] == [
+      "away: redirects to https://x/\u{fffd}",
+      "broken: redirects to lost",
+      page,
+      "old: redirects to new",
+      "short: redirects to new",
+    ]
+    for path in ["old", "short"] {
+      expect succeed("on kept 2021-03-02 /{path}").lines()[1..]
+        == ["{path}: redirects to new", page]
+    }
+
+    expect succeed("on kept 2021-03-02 broken").lines()[1..] == ["broken: redirects to lost"]
+    expect succeed("on kept 2021-03-03").lines()[1..] == [page]
+    expect succeed("on kept 2021-03-03 old").lines()[1..] == ["old: unknown", page]
+    for date in ["2021-03-01", "2021-03-03"] {
+      expect run_command("on kept {date} short") == refused("no page was ever seen at short")
+    }
   })
 }

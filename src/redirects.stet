@@ -1,7 +1,28 @@
-// Works out where a snapshot's redirects lead. This uses no files.
+// Recognizes redirects, works out where they lead, and remembers that. This uses no files.
+import glob
+import json { Json }
+import system
+import ./boilerplate { Mark }
+import ./timeline { Day }
+
+pub data Rule { from: Mark, to: Mark, files: Text = "*" }
+
+// A target is read as a file's name is, so that it can name one that isn't UTF-8.
+pub fn Rule.target_in(self, path: Str, bytes: [u8]) -> Text? {
+  if not glob.matches_wildcard(@files, path) { return none }
+  (_, some(rest)) = bytes.cut_bytes(@from) else return none
+  (target, some(_)) = rest.cut_bytes(@to) else return none
+  system.decode_file_name(target)
+}
 
 // There may be nothing at a `destination`. A redirect that has none keeps its target as written.
 pub type Place = destination(Text) | nowhere(target: Text)
+
+pub fn Place.text(self) -> Str {
+  match self {
+    :destination(text) | :nowhere(text) => text
+  }
+}
 
 const path_endings = ascii_set("?#")
 const scheme_bytes = ascii_set_where(c => c.is_letter() or c.is_digit() or c is '+' | '-' | '.')
@@ -57,4 +78,27 @@ fn next_address(path: Str, target: Str, folders: Set<Text>) -> Text? {
 
 fn has_scheme(target: Str) -> Bool {
   target.get(0)?.is_letter() == true and target.get(target.bytes.skip(0, scheme_bytes)) == ':'
+}
+
+// An address redirected to this place on every day from `first` to `last`.
+pub data Run { place: Place, first: Day, last: Day } where first <= last
+
+// The redirects of all the snapshots. An address's runs are in the order they were archived.
+pub type Redirects { pub readonly runs: Map<Text, List<Run>> = Map() }
+
+pub Redirects is Json
+
+pub fn Redirects.new() -> Redirects { Redirects {} }
+
+pub fn Redirects.place_on(self, path: Str, day: Day) -> Place? {
+  (try @runs.get(path)).last_where(run => run.first <= day <= run.last)?.place
+}
+
+pub fn Redirects.record(edit self, path: Str, day: Day, place: Place) {
+  edit runs = @runs.get_or_insert(path, [])
+  if runs.last() is some(open) and open.place == place and open.last + 1 == day {
+    runs[runs.size - 1] = Run { ..open, last: day }
+  } else {
+    runs.push(Run { place, first: day, last: day })
+  }
 }

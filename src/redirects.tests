@@ -52,3 +52,22 @@ test "any chains and circles end where a walk of one step at a time does" {
 test "a long chain is followed" {
   expect first_leads_to(List.filled_by(10_000, i => ("{i}", "{i + 1}"))) == :destination("10000")
 }
+
+type Night = Int where 0 <= it < 5
+
+test "each day keeps its own place, in whatever order they come" (seen: Map<(Bool, Night), Bool>) {
+  expected = Map.of_pairs(seen.map((key, name) => (key, Place.destination("{name}"))))
+  var redirects = Redirects.new()
+  for (path, day), place in expected { redirects.record("{path}", day, place) }
+  for path in [false, true] {
+    for day in 0..5 {
+      expect redirects.place_on("{path}", day) == expected.get((path, day))
+    }
+  }
+}
+
+test "a redirect that lasts is kept once" {
+  var redirects = Redirects.new()
+  for day in 0..100 { redirects.record("a", day, :destination("b")) }
+  expect redirects.runs["a"].size == 1
+}

@@ -59,12 +59,17 @@ pub fn day_heading(known: Catalog, day: Day) -> Text {
   snapshot_line(known, snapshot)
 }
 
-// What an address had on a day. It's `is_relevant` if a page was there then, or just before or
-// after a gap in the evidence.
+// What an address had on a day. It's `is_relevant` if a page or a redirect was there then, or a
+// page just before or after a gap in the evidence.
 pub data AddressLine { text: Text, is_relevant: Bool }
 
 pub fn address_line(known: Catalog, path: Str, day: Day, complete_days: [Day]) -> AddressLine {
   proved require complete_days == known.complete_days()
+
+  if known.redirect_on(path, day, complete_days) is some(place) {
+    text = "{shown(path)}: redirects to {shown(place.text())}"
+    return AddressLine { text, is_relevant: true }
+  }
 
   sightings = sightings_at(known, path)
   match sightings.answer(day, complete_days) {

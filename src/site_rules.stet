@@ -4,12 +4,14 @@ import glob
 import json { Json }
 import time
 import ./boilerplate { Mark }
+import ./redirects
 import ./timeline { Day, date_of }
 
 pub data Rules {
   boilerplate: List<boilerplate.Rule> = [],
   failed_pages: List<FailedPage> = [],
   gone_pages: List<FailedPage> = [],
+  redirects: List<redirects.Rule> = [],
   not_pages: List<Text> = [],
   finished_marker: Marker? = none,
   complete: List<Dates> = [],
@@ -84,7 +86,13 @@ pub fn Rules.complete_days(self, snapshots: [Snapshot]) -> List<Day> {
   snapshots.filter(snapshot => @status(snapshot) is :complete).map(snapshot => snapshot.day)
 }
 
-pub type Role = page | failed_page | gone_page | marker(MarkerState) | not_a_page
+pub type Role =
+  | page
+  | failed_page
+  | gone_page
+  | redirect(target: Text)
+  | marker(MarkerState)
+  | not_a_page
 
 pub fn Rules.role_of(self, path: Str, bytes: [u8]) -> Role {
   if @finished_marker is some(marker) and marker.file == path {
@@ -93,7 +101,12 @@ pub fn Rules.role_of(self, path: Str, bytes: [u8]) -> Role {
 
   if @not_pages.any(pattern => glob.matches_wildcard(pattern, path)) { return :not_a_page }
   if @failed_pages.any(rule => rule.matches(path, bytes)) { return :failed_page }
-  if @gone_pages.any(rule => rule.matches(path, bytes)) { :gone_page } else { :page }
+  if @gone_pages.any(rule => rule.matches(path, bytes)) { return :gone_page }
+  for rule in @redirects {
+    if rule.target_in(path, bytes) is some(target) { return :redirect(target) }
+  }
+
+  :page
 }
 
 fn FailedPage.matches(self, path: Str, bytes: [u8]) -> Bool {
@@ -107,6 +120,7 @@ pub fn Rules.misspelled_path(self) -> Text? {
   var paths = @boilerplate.map(rule => rule.files)
     + @failed_pages.map(rule => rule.files)
     + @gone_pages.map(rule => rule.files)
+    + @redirects.map(rule => rule.files)
     + @not_pages
   if @finished_marker is some(marker) { paths.push(marker.file) }
   paths.first_where(path => path.split('/').any(step => step is "" | "." | ".."))

@@ -47,6 +47,20 @@ test "each file has one role" {
   expect rules.role_of("a.html", "Not found</html>") == :gone_page
 }
 
+test "a redirect's target follows the first opening mark of the first rule that fits" {
+  rules = rules_of("""
+    \{"gone_pages": [\{"contains": "404"}],
+     "redirects": [\{"from": "url=", "to": ";", "files": "*.html"}, \{"from": "'", "to": "'"}]}
+    """)
+  expect rules.role_of("a.html", "'b'; url=c; url=d;") == :redirect("c")
+  expect rules.role_of("a.html", "url=c url=d;") == :redirect("c url=d")
+  expect rules.role_of("a.html", "url=;") == :redirect("")
+  expect rules.role_of("a.html", "'b'; url=c") == :redirect("b")
+  expect rules.role_of("a.js", "url=c; 'b'") == :redirect("b")
+  expect rules.role_of("a.html", each("; url=c", "'", "")) == :page
+  expect rules.role_of("a.html", "url=404;") == :gone_page
+}
+
 test "a marker with no text only has to be there" {
   expect rules_of(`{"finished_marker": {"file": "done"}}`).role_of("done", "")
     == :marker(:says_finished)
@@ -58,6 +72,8 @@ test "a rule that's misspelled or means nothing is refused" {
     `{"boilerplate": [{"from": "", "to": "x"}]}`,
     `{"failed_pages": [{"files": "*"}]}`,
     `{"gone_pages": [{"files": "*"}]}`,
+    `{"redirects": [{"from": "url="}]}`,
+    `{"redirects": [{"from": "url=", "to": ""}]}`,
     `{"complete": [{"from": "2021-03-02", "to": "2021-03-01"}]}`,
     `{"incomplete": ["2021-02-30"]}`,
   )
@@ -68,4 +84,5 @@ test "only the dates can change without changing how files are read" {
   expect Rules {}.reads_files_like(rules_of(`{"incomplete": ["2021-03-02"]}`))
   expect not Rules {}.reads_files_like(rules_of(`{"not_pages": ["*.log"]}`))
   expect not Rules {}.reads_files_like(rules_of(`{"gone_pages": [{"contains": "404"}]}`))
+  expect not Rules {}.reads_files_like(rules_of(`{"redirects": [{"from": "=", "to": ";"}]}`))
 }
