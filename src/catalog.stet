@@ -200,7 +200,7 @@ pub fn Catalog.redirect_on(self, path: Str, day: Day, complete_days: [Day]) -> P
 }
 
 pub fn Catalog.pages(self) -> List<Page> {
-  pages.follow(@addresses, @editions.map(edition => edition.title), @complete_days())
+  pages.follow(@addresses, @redirects, @editions.map(edition => edition.title), @complete_days())
 }
 
 fn Catalog.edition_at(self, path: Str, day: Day) -> EditionId? {

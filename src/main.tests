@@ -1298,3 +1298,86 @@ test "a complete night's answer gives its redirects, and their destinations" wit
     }
   })
 }
+
+test "a page is followed through the redirects that it leaves" with scenarios {
+  second: List<(Str, Str)> = [
+    ("copy.html", "Pay 5"),
+    ("costs/index.html", "Costs"),
+    ("help/rent/index.html", "Pay 9"),
+    ("old/fees.html", `<meta content="0; url=../step.html?x=1">`),
+    ("rent.html", `<meta content="0; url=/help/rent#top">`),
+    ("step.html", `<meta content="0; url=costs/">`),
+    ("done", ""),
+  ]
+  with_crawls([[("old/fees.html", "Fees"), ("rent.html", "Pay 5"), ("done", "")], second], () => {
+    expect succeed(preview) == """
+      2021-03-01  2 pages, complete
+      2021-03-02  3 pages, complete
+      Of 132 B read, 127 B is new.
+      copy.html
+        edition 2, seen 2021-03-02
+      old/fees.html
+        edition 1, seen 2021-03-01
+        moved to costs/index.html
+        edition 3, seen 2021-03-02
+      rent.html
+        edition 2, seen 2021-03-01
+        moved to help/rent/index.html
+        edition 4, seen 2021-03-02
+      The archive would hold 2 snapshots, 3 pages, 4 editions. Nothing was changed.
+
+      """
+  })
+}
+
+test "a redirected page that didn't move is withdrawn, with its place" with scenarios {
+  both: List<(Str, Str)> = [("home.html", "Home"), ("done", "")]
+  with_crawls([both, both + [("new.html", "New"), ("z.html", "G")]], () => {
+    for (name, target) in [
+      ("a", "/home.html"),
+      ("b", "https://elsewhere.example/b?x=1"),
+      ("c", "/c.html#top"),
+      ("d", "new.html"),
+      ("e", "new.html"),
+      ("f", "z.html"),
+      ("g", "z.html"),
+    ] {
+      write_night("2021-03-01", [("{name}.html", name.upper_ascii())])
+      write_night("2021-03-02", [("{name}.html", "<meta content=\"0; url={target}\">")])
+    }
+
+    expect succeed(preview) == """
+      2021-03-01  8 pages, complete
+      2021-03-02  3 pages, complete
+      Of 267 B read, 200 B is new.
+      a.html
+        edition 1, seen 2021-03-01
+        withdrawn by 2021-03-02, redirected to home.html
+      b.html
+        edition 2, seen 2021-03-01
+        withdrawn by 2021-03-02, redirected to https://elsewhere.example/b?x=1
+      c.html
+        edition 3, seen 2021-03-01
+        withdrawn by 2021-03-02, redirected to /c.html#top
+      d.html
+        edition 4, seen 2021-03-01
+        withdrawn by 2021-03-02, redirected to new.html
+      e.html
+        edition 5, seen 2021-03-01
+        withdrawn by 2021-03-02, redirected to new.html
+      f.html
+        edition 6, seen 2021-03-01
+        withdrawn by 2021-03-02, redirected to z.html
+      g.html
+        edition 7, seen 2021-03-01
+        moved to z.html
+        edition 7, seen 2021-03-02
+      home.html
+        edition 8, seen 2021-03-01 to 2021-03-02
+      new.html
+        edition 9, seen 2021-03-02
+      The archive would hold 2 snapshots, 9 pages, 9 editions. Nothing was changed.
+
+      """
+  })
+}

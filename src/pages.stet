@@ -1,10 +1,11 @@
 // Follows each page from one address to the next.
 import html
 import system
+import ./redirects { Place, Redirects }
 import ./timeline { Day, EditionId, Period, Timeline }
 
-// One period of publication at one address.
-pub data Stay { path: Text, period: Period }
+// One period of publication at one address. `redirect` is what was there on the day it was gone by.
+pub data Stay { path: Text, period: Period, redirect: Place? }
 
 // The stays are in order. Where the next one has another path, the page moved.
 pub data Page { stays: List<Stay> }
@@ -31,7 +32,7 @@ type Tracker {
 
 // The other address was filled after the page was last seen at this one, and no later than the
 // complete snapshot that showed this one empty.
-spec fn Stay.makes_way_for(self, next: Stay) -> Bool {
+fn Stay.makes_way_for(self, next: Stay) -> Bool {
   @period.gone_by is some(day) and @period.last < next.period.first <= day
 }
 
@@ -39,27 +40,43 @@ spec fn Stay.title_in(self, titles: [Text]) -> Text { titles.get(@period.edition
 
 spec fn Stay.may_move_to(self, next: Stay, titles: [Text]) -> Bool {
   @makes_way_for(next)
-    and (@period.edition == next.period.edition
-      or (@title_in(titles) == next.title_in(titles) and @title_in(titles) != ""))
+    and if @redirect is some(place) {
+      place is :destination(path) and path == next.path
+    } else {
+      @period.edition == next.period.edition
+        or (@title_in(titles) == next.title_in(titles) and @title_in(titles) != "")
+    }
 }
 
 spec fn Stay.may_precede(self, next: Stay, titles: [Text]) -> Bool {
   @path == next.path or @may_move_to(next, titles)
 }
 
-spec fn Stay.is_from(self, addresses: Map<Text, Timeline>, complete_days: [Day]) -> Bool {
+spec fn Stay.is_from(
+  self,
+  addresses: Map<Text, Timeline>,
+  redirects: Redirects,
+  complete_days: [Day],
+) -> Bool {
   addresses.get(@path) is some(sightings)
     and complete_days.is_sorted()
     and sightings.periods(complete_days).has(@period)
+    and @redirect
+      == if @period.gone_by is some(day) { redirects.place_on(@path, day) } else { none }
 }
 
 // `titles` has each edition's title, in order. The pages are sorted by their first address.
-pub fn follow(addresses: Map<Text, Timeline>, titles: [Text], complete_days: [Day]) -> List<Page> {
+pub fn follow(
+  addresses: Map<Text, Timeline>,
+  redirects: Redirects,
+  titles: [Text],
+  complete_days: [Day],
+) -> List<Page> {
   proved require complete_days.is_sorted()
 
   // Each stay is one of its address's periods of publication.
   claim every page in result {
-    every stay in page.stays { stay.is_from(addresses, complete_days) }
+    every stay in page.stays { stay.is_from(addresses, redirects, complete_days) }
   }
 
   // Unrelated pages are never joined, and it takes a complete snapshot to show a move.
@@ -69,9 +86,12 @@ pub fn follow(addresses: Map<Text, Timeline>, titles: [Text], complete_days: [Da
 
   var stays = List<Stay>()
   for path, sightings in addresses {
-    invariant every stay in stays { stay.is_from(addresses, complete_days) }
+    invariant every stay in stays { stay.is_from(addresses, redirects, complete_days) }
 
-    for period in sightings.periods(complete_days) { stays.push(Stay { path, period }) }
+    for period in sightings.periods(complete_days) {
+      redirect = if period.gone_by is some(day) { redirects.place_on(path, day) } else { none }
+      stays.push(Stay { path, period, redirect })
+    }
   }
 
   var tracker = Tracker { stays, titles, complete_days }
@@ -80,7 +100,13 @@ pub fn follow(addresses: Map<Text, Timeline>, titles: [Text], complete_days: [Da
     tracker.stays_by_title.get_or_insert(title, []).push(index)
   }
 
-  for clue in Clue.all { tracker.find_moves(clue) }
+  // Redirects go first, and are tried again because a move can show that a title wasn't shared.
+  redirected = tracker.redirected()
+  for clue in Clue.all {
+    tracker.follow_redirects(redirected)
+    tracker.find_moves(clue)
+  }
+
   tracker.pages()
 }
 
@@ -131,6 +157,53 @@ fn Tracker.is_arrival(self, index: Size) -> Bool {
   previous.path != @stays[index].path or previous.period.gone_by is not none
 }
 
+// Lists each stay that left a redirect under the first arrival at its destination that it makes way
+// for.
+fn Tracker.redirected(self) -> Map<Size, List<Size>> {
+  var waiting = Map<Text, List<Size>>(), by_arrival = Map<Size, List<Size>>()
+  for from, stay in @stays {
+    if stay.redirect is some(:destination(path)) { waiting.get_or_insert(path, []).push(from) }
+  }
+
+  for to, stay in @stays {
+    if not @is_arrival(to) { continue }
+    edit departures = waiting.get(stay.path) else continue
+    by_arrival[to] = departures.filter(from => @stays[from].makes_way_for(stay))
+    departures.retain(from => not @stays[from].makes_way_for(stay))
+  }
+
+  by_arrival
+}
+
+fn Tracker.follow_redirects(edit self, redirected: Map<Size, List<Size>>) {
+  var moves = List<(Size, Size)>()
+  for to, departures in redirected {
+    if not @moved_from.has(to) and @choose(departures, to) is some(from) { moves.push((from, to)) }
+  }
+
+  @add_moves(moves)
+}
+
+// Returns the one that moved, of the departures that redirect to this arrival.
+fn Tracker.choose(self, departures: [Size], to: Size) -> Size? {
+  if departures is [only] { return only }
+  for clue in Clue.all {
+    wanted = @describe(@stays[to], clue)
+    [from] = departures.filter(index => @describe(@stays[index], clue) == wanted) else continue
+    if clue is not :title or @has_own_title(from, to) { return from }
+  }
+
+  none
+}
+
+// A step adds its moves together, so that they don't depend on the order of the addresses.
+fn Tracker.add_moves(edit self, moves: [(Size, Size)]) {
+  for (from, to) in moves {
+    @moved_to[from] = to
+    @moved_from[to] = from
+  }
+}
+
 spec fn Tracker.is_group(
   self,
   day: Day,
@@ -141,6 +214,7 @@ spec fn Tracker.is_group(
   every from in group.departures {
     @stays.get(from) is some(stay)
       and stay.period.gone_by == day
+      and stay.redirect is none
       and stay.has_likeness(likeness, clue, @titles)
   }
     and every to in group.arrivals {
@@ -158,7 +232,7 @@ fn Tracker.candidates(self, clue: Clue) -> Map<(Day, Likeness), Candidates> {
   for index, stay in @stays {
     invariant every key, group in groups { @is_group(key.0, key.1, clue, group) }
 
-    if stay.period.gone_by is some(day) and not @moved_to.has(index) {
+    if stay.period.gone_by is some(day) and stay.redirect is none and not @moved_to.has(index) {
       groups.get_or_insert((day, @describe(stay, clue)), Candidates {}).departures.push(index)
     }
 
@@ -173,13 +247,14 @@ fn Tracker.candidates(self, clue: Clue) -> Map<(Day, Likeness), Candidates> {
 fn Tracker.find_moves(edit self, clue: Clue) {
   claim @stays == old @stays and @titles == old @titles
 
+  var moves = List<(Size, Size)>()
   for _, candidates in @candidates(clue) {
     for (from, to) in @sure_pairs(candidates) {
-      if clue is :title and not @has_own_title(from, to) { continue }
-      @moved_to[from] = to
-      @moved_from[to] = from
+      if clue is not :title or @has_own_title(from, to) { moves.push((from, to)) }
     }
   }
+
+  @add_moves(moves)
 }
 
 // Returns nothing unless the departures and arrivals take turns, so that there's just one way to

@@ -4,26 +4,38 @@ import ./timeline { Day, Timeline }
 // Editions 1 and 2 share a title, as do 3, 4 and 5. Editions 6 and 7 have none.
 const titles: List<Text> = ["Rent", "Rent", "Gov", "Gov", "Gov", "", ""]
 
-// Each night lists its pages as path=edition, and has a "?" if it's incomplete. Each page of the
-// result lists its stays in the same way.
+// Each night lists its pages as path=edition and its redirects as path>destination, and has a "?"
+// if it's incomplete. Each page of the result lists its stays in the same way.
 fn followed(nights: [Str]) -> List<Text> {
-  (addresses, complete_days) = site_of(nights)
-  follow(addresses, titles, complete_days)
+  site_of(nights)
+    .pages()
     .map(page => page.stays.map(stay => "{stay.path}={stay.period.edition}").join(" "))
 }
 
-fn site_of(nights: [Str]) -> (Map<Text, Timeline>, List<Day>) {
-  var addresses = Map<Text, Timeline>(), complete_days = List<Day>()
+data Site {
+  addresses: Map<Text, Timeline> = Map(),
+  redirects: Redirects = Redirects.new(),
+  complete_days: List<Day> = [],
+}
+
+fn Site.pages(self) -> List<Page> { follow(@addresses, @redirects, titles, @complete_days) }
+
+fn site_of(nights: [Str]) -> Site {
+  var site = Site {}
   for day, night in nights {
-    if not night.has('?') { complete_days.push(day) }
+    if not night.has('?') { site.complete_days.push(day) }
     for word in night.words() {
+      if word.cut('>') is (from, some(to)) {
+        site.redirects.record(from, day, if to == "" { :nowhere(to) } else { :destination(to) })
+      }
+
       (path, some(digits)) = word.cut('=') else continue
       edition = digits.to_int() else panic("that's a number")
-      addresses.get_or_insert(path, Timeline.new()).record(day, edition)
+      site.addresses.get_or_insert(path, Timeline.new()).record(day, edition)
     }
   }
 
-  (addresses, complete_days)
+  site
 }
 
 test "a page is followed through edits and moves" {
@@ -82,6 +94,31 @@ test "a page doesn't share its title with itself" {
   expect followed(["a=2", "? a=1", "? b=2", "b=1"]) == ["a=2 a=1 b=2 b=1"]
 }
 
+test "a page that leaves a redirect has moved there, ahead of any like page" {
+  expect followed(["a=1", "a>b b=6"]) == ["a=1 b=6"]
+  expect followed(["a=1 c=6", "a>b b=6 d=1"]) == ["a=1 b=6", "c=6", "d=1"]
+  expect followed(["a=6 b=6", "a>d c=6 d=6"]) == ["a=6 d=6", "b=6 c=6"]
+}
+
+test "a redirect is no move unless its timing fits, and allows no other" {
+  expect followed(["a=1 b=6", "a>{each("b", "lost", "")} b=6 c=1"]) == ["a=1", "b=6", "c=1"]
+  expect followed(["a=1", each("", "a>b"), "a>b b=1"]) == ["a=1", "b=1"]
+}
+
+test "a redirect counts only on the night that first shows its address empty" {
+  expect followed(["a=1", "? a>b b=6", "b=6 c=1", "a>b b=6 c=1"]) == ["a=1 c=1", "b=6"]
+}
+
+test "of several pages that redirect to a new one, the usual clues choose" {
+  expect followed(["x/a=6 b=6", "x/a>y/a b>y/a y/a=6"]) == ["b=6", "x/a=6 y/a=6"]
+  expect followed(["a=1 b=2", "a>c b>c c=2"]) == ["a=1", "b=2 c=2"]
+  expect followed(["a=1 b=6", "a>c b>c c=2"]) == ["a=1 c=2", "b=6"]
+  expect followed(["z=1 b=6", "? a=1", "a>c b>c c=2"]) == ["b=6", "z=1 a=1 c=2"]
+  expect followed(["a=3 b=6 d=5", "a>c b>c c=4 d=5"]) == ["a=3", "b=6", "c=4", "d=5"]
+  expect followed(["x/a=1 b=6", "x/a>y/a b>y/a y/a=7"]) == ["b=6", "x/a=1", "y/a=7"]
+  expect followed(["a=1 b=3 d=6", "a>c b>c c=6"]) == ["a=1", "b=3", "d=6 c=6"]
+}
+
 test "titles are found" {
   expect title_of("<head><title> Rent </title>") == "Rent"
   expect title_of(each("", "<title>Rent")) == ""
@@ -120,7 +157,7 @@ test "each page has one address at a time" (nights: List<(Bool, Map<Address, Edi
   }
 
   var stays = List<Stay>()
-  for page in follow(addresses, titles, complete_days) {
+  for page in follow(addresses, Redirects.new(), titles, complete_days) {
     stays.extend(page.stays)
     for i in 1..page.stays.size {
       expect page.stays[i - 1].period.last < page.stays[i].period.first
@@ -146,12 +183,11 @@ fn Stay.likeness(self, clue: Clue) -> Text {
   }
 }
 
-fn could_be_move(stays: [Stay], from: Stay, to: Stay, clue: Clue) -> Bool {
+fn could_be_move(stays: [Stay], from: Stay, to: Stay) -> Bool {
   earlier = stays.last_where(stay => stay.path == to.path and stay.period.last < to.period.first)
   (earlier is not some(stay) or stay.period.gone_by is not none)
     and from.period.gone_by is some(day)
     and from.period.last < to.period.first <= day
-    and from.likeness(clue) == to.likeness(clue)
 }
 
 // Returns each way in which all of `leaving` could have moved to all of `coming`.
@@ -182,6 +218,7 @@ fn Stay.is_ruled_out(
 }
 
 fn is_title_shared(stays: [Stay], complete_days: [Day], moves: Set<Move>, move: Move) -> Bool {
+  if move.to.title() == "" { return true }
   for day in move.from.period.last..=move.to.period.first {
     for stay in stays {
       if stay == move.from or stay == move.to or stay.title() != move.from.title() { continue }
@@ -192,12 +229,35 @@ fn is_title_shared(stays: [Stay], complete_days: [Day], moves: Set<Move>, move: 
   false
 }
 
+fn model_redirected_moves(stays: [Stay], complete_days: [Day], known: Set<Move>) -> List<Move> {
+  possible = stays.filter_map(from => {
+    to = try stays.first_where(stay => {
+      from.redirect == Place.destination(stay.path) and could_be_move(stays, from, stay)
+    })
+
+    if known.any(move => move.to == to) { none } else { Move { from, to } }
+  })
+
+  possible.filter(move => {
+    rivals = possible.filter(other => other.to == move.to and other != move)
+    rivals.is_empty() or Clue.all.any(clue => {
+      wanted = move.to.likeness(clue)
+      move.from.likeness(clue) == wanted
+        and rivals.all(other => other.from.likeness(clue) != wanted)
+        and not (clue is :title and is_title_shared(stays, complete_days, known, move))
+    })
+  })
+}
+
 fn model_moves(stays: [Stay], complete_days: [Day]) -> Set<Move> {
   var moves = Set<Move>()
   for clue in [Clue.edition_and_name, :edition, :title] {
+    moves.extend(model_redirected_moves(stays, complete_days, moves))
     surer_moves = copy moves
     possible = stays.flat_map(from => stays.map(to => Move { from, to })).filter(move => {
-      could_be_move(stays, move.from, move.to, clue)
+      could_be_move(stays, move.from, move.to)
+        and move.from.redirect is none
+        and move.from.likeness(clue) == move.to.likeness(clue)
         and moves.all(known => known.from != move.from and known.to != move.to)
     })
 
@@ -205,12 +265,7 @@ fn model_moves(stays: [Stay], complete_days: [Day]) -> Set<Move> {
       leaving = Set.of(rivals.map(move => move.from)).keys()
       [only] = pairings(rivals, leaving, Set.of(rivals.map(move => move.to)).keys()) else continue
       for move in only {
-        if clue is :title
-            and (move.to.title() == ""
-              or is_title_shared(stays, complete_days, surer_moves, move)) {
-          continue
-        }
-
+        if clue is :title and is_title_shared(stays, complete_days, surer_moves, move) { continue }
         moves.add(move)
       }
     }
@@ -220,12 +275,17 @@ fn model_moves(stays: [Stay], complete_days: [Day]) -> Set<Move> {
 }
 
 // The sites are sparse, so that addresses are often left empty.
-fn random_nights(edit rng: random.Rng) -> List<Text> {
+fn random_nights(edit rng: random.Rng, has_redirects: Bool) -> List<Text> {
+  paths = ["x/a", "y/a", "x/b", "c"]
   editions = List.filled_by(1 + rng.below(3), _ => 1 + rng.below(titles.size))
   List.filled_by(2 + rng.below(5), _ => {
     var night: Text = if rng.below(2) == 0 { "?" } else { "" }
-    for path in ["x/a", "y/a", "x/b", "c"] {
-      if rng.below(3) == 0 { night.add(" {path}={editions[rng.below(editions.size)]}") }
+    for path in paths {
+      if rng.below(3) == 0 {
+        night.add(" {path}={editions[rng.below(editions.size)]}")
+      } else if has_redirects and rng.below(2) == 0 {
+        night.add(" {path}>{paths[rng.below(2)]}")
+      }
     }
 
     night
@@ -233,22 +293,31 @@ fn random_nights(edit rng: random.Rng) -> List<Text> {
 }
 
 test "the moves are the model's, and otherwise a page keeps its address" {
+  has_redirects = each(false, true)
   var rng = random.new(1), move_count = 0
   for _ in 0..5000 {
-    nights = random_nights(edit rng)
-    (addresses, complete_days) = site_of(nights.map(night => night[..]))
+    nights = random_nights(edit rng, has_redirects)
+    site = site_of(nights.map(night => night[..]))
     var stays = List<Stay>(), links = Set<Move>()
-    for path, sightings in addresses {
-      for period in sightings.periods(complete_days) { stays.push(Stay { path, period }) }
+    for path, sightings in site.addresses {
+      for period in sightings.periods(site.complete_days) {
+        redirect = if period.gone_by is some(day) {
+          site.redirects.place_on(path, day)
+        } else {
+          none
+        }
+
+        stays.push(Stay { path, period, redirect })
+      }
     }
 
-    for page in follow(addresses, titles, complete_days) {
+    for page in site.pages() {
       for i in 1..page.stays.size {
         links.add(Move { from: page.stays[i - 1], to: page.stays[i] })
       }
     }
 
-    moves = model_moves(stays, complete_days)
+    moves = model_moves(stays, site.complete_days)
     var expected = copy moves
     for i in 1..stays.size {
       (from, to) = (stays[i - 1], stays[i])

@@ -35,7 +35,8 @@ pub fn page_history(known: Catalog, page: Page) -> Text {
     if page.stays.get(index + 1) is some(next) and next.path != stay.path {
       lines.push("  moved to {shown(next.path)}")
     } else if stay.period.gone_by is some(day) {
-      lines.push("  withdrawn by {date_of(day)}")
+      ending = stay.redirect.map(place => ", redirected to {shown(place.text())}") else ""
+      lines.push("  withdrawn by {date_of(day)}{ending}")
     }
   }
 
