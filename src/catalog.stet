@@ -4,6 +4,7 @@ import json { Json }
 import sha256
 import system { FileTime }
 import ./boilerplate { Slot }
+import ./coverage { Coverage }
 import ./pages { Page }
 import ./redirects { Place, Redirects }
 import ./site_rules { MarkerState, Rules, Snapshot }
@@ -193,6 +194,8 @@ pub fn Catalog.complete_days(self) -> List<Day> {
   @rules.complete_days(@snapshots)
 }
 
+pub fn Catalog.coverage(self) -> Coverage { Coverage.new(@complete_days(), Map()) }
+
 // A redirect says that no page is published at its address, so only a complete snapshot's counts.
 pub fn Catalog.redirect_on(self, path: Str, day: Day, complete_days: [Day]) -> Place? {
   place = try @redirects.place_on(path, day)
@@ -200,7 +203,7 @@ pub fn Catalog.redirect_on(self, path: Str, day: Day, complete_days: [Day]) -> P
 }
 
 pub fn Catalog.pages(self) -> List<Page> {
-  pages.follow(@addresses, @redirects, @editions.map(edition => edition.title), @complete_days())
+  pages.follow(@addresses, @redirects, @editions.map(edition => edition.title), @coverage())
 }
 
 fn Catalog.edition_at(self, path: Str, day: Day) -> EditionId? {

@@ -1,11 +1,17 @@
 // Follows each page from one address to the next.
 import html
 import system
+import ./coverage { Coverage }
 import ./redirects { Place, Redirects }
 import ./timeline { Day, EditionId, Period, Timeline }
 
-// One period of publication at one address. `redirect` is what was there on the day it was gone by.
-pub data Stay { path: Text, period: Period, redirect: Place? }
+// One period of publication at one address.
+pub data Stay {
+  path: Text,
+  period: Period,
+  absent_on: Day?,   // the last day before it that's complete for its address
+  redirect: Place?,  // what its address redirected to on the day that it was gone by
+}
 
 // The stays are in order. Where the next one has another path, the page moved.
 pub data Page { stays: List<Stay> }
@@ -14,14 +20,15 @@ pub data Page { stays: List<Stay> }
 // strongest evidence first.
 type Clue = edition_and_name | edition | title
 
-// Stays that ended or began with the same clue, with no complete snapshot between them.
-data Candidates { departures: List<Size> = [], arrivals: List<Size> = [] }
+type Side = departure | arrival
+
+// A stay ended or began, later than the day `after` and no later than the day `by_day`.
+data Change { stay: Size, side: Side, after: Int, by_day: Int }
 
 // Stays are known by their indexes. Those of one address are together and in order.
 type Tracker {
   stays: List<Stay>,
   titles: [Text],
-  complete_days: [Day],
   stays_by_title: Map<Text, List<Size>> = Map(),
   moved_to: Map<Size, Size> = Map(),
   moved_from: Map<Size, Size> = Map(),
@@ -30,10 +37,12 @@ type Tracker {
     from < @stays.size and to < @stays.size and @stays[from].may_move_to(@stays[to], @titles)
   }
 
-// The other address was filled after the page was last seen at this one, and no later than the
-// complete snapshot that showed this one empty.
+// The other address was filled after the page was last seen at this one, and wasn't shown to be
+// still empty once this one was.
 fn Stay.makes_way_for(self, next: Stay) -> Bool {
-  @period.gone_by is some(day) and @period.last < next.period.first <= day
+  @period.gone_by is some(day)
+    and @period.last < next.period.first
+    and (next.absent_on is not some(absent) or absent < day)
 }
 
 spec fn Stay.title_in(self, titles: [Text]) -> Text { titles.get(@period.edition - 1) else "" }
@@ -56,13 +65,18 @@ spec fn Stay.is_from(
   self,
   addresses: Map<Text, Timeline>,
   redirects: Redirects,
-  complete_days: [Day],
+  coverage: Coverage,
 ) -> Bool {
+  complete_days = coverage.complete_days_for(@path)
   addresses.get(@path) is some(sightings)
-    and complete_days.is_sorted()
     and sightings.periods(complete_days).has(@period)
+    and @absent_on == last_before(@period.first, complete_days)
     and @redirect
       == if @period.gone_by is some(day) { redirects.place_on(@path, day) } else { none }
+}
+
+fn last_before(day: Day, days: [Day]) -> Day? {
+  days.get(days.partition_point(each => each < day) - 1)
 }
 
 // `titles` has each edition's title, in order. The pages are sorted by their first address.
@@ -70,13 +84,11 @@ pub fn follow(
   addresses: Map<Text, Timeline>,
   redirects: Redirects,
   titles: [Text],
-  complete_days: [Day],
+  coverage: Coverage,
 ) -> List<Page> {
-  proved require complete_days.is_sorted()
-
   // Each stay is one of its address's periods of publication.
   claim every page in result {
-    every stay in page.stays { stay.is_from(addresses, redirects, complete_days) }
+    every stay in page.stays { stay.is_from(addresses, redirects, coverage) }
   }
 
   // Unrelated pages are never joined, and it takes a complete snapshot to show a move.
@@ -86,15 +98,17 @@ pub fn follow(
 
   var stays = List<Stay>()
   for path, sightings in addresses {
-    invariant every stay in stays { stay.is_from(addresses, redirects, complete_days) }
+    invariant every stay in stays { stay.is_from(addresses, redirects, coverage) }
 
+    complete_days = coverage.complete_days_for(path)
     for period in sightings.periods(complete_days) {
       redirect = if period.gone_by is some(day) { redirects.place_on(path, day) } else { none }
-      stays.push(Stay { path, period, redirect })
+      absent_on = last_before(period.first, complete_days)
+      stays.push(Stay { path, period, absent_on, redirect })
     }
   }
 
-  var tracker = Tracker { stays, titles, complete_days }
+  var tracker = Tracker { stays, titles }
   for index in 0..tracker.stays.size {
     title = copy titles[tracker.stays[index].period.edition - 1]
     tracker.stays_by_title.get_or_insert(title, []).push(index)
@@ -204,92 +218,128 @@ fn Tracker.add_moves(edit self, moves: [(Size, Size)]) {
   }
 }
 
-spec fn Tracker.is_group(
-  self,
-  day: Day,
-  likeness: Likeness,
-  clue: Clue,
-  group: Candidates,
-) -> Bool {
-  every from in group.departures {
-    @stays.get(from) is some(stay)
-      and stay.period.gone_by == day
-      and stay.redirect is none
-      and stay.has_likeness(likeness, clue, @titles)
+// Returns the departures and arrivals that are yet to be paired, by what they have for this clue.
+fn Tracker.candidates(self, clue: Clue) -> Map<Likeness, List<Change>> {
+  claim every likeness, changes in result {
+    every change in changes { @is_candidate(change, likeness, clue) }
   }
-    and every to in group.arrivals {
-      @stays.get(to) is some(stay)
-        and stay.period.first <= day
-        and stay.has_likeness(likeness, clue, @titles)
-    }
-}
 
-// The day in each key is that of the complete snapshot that showed the change.
-fn Tracker.candidates(self, clue: Clue) -> Map<(Day, Likeness), Candidates> {
-  claim every key, group in result { @is_group(key.0, key.1, clue, group) }
-
-  var groups = Map<(Day, Likeness), Candidates>()
+  var alike = Map<Likeness, List<Change>>()
   for index, stay in @stays {
-    invariant every key, group in groups { @is_group(key.0, key.1, clue, group) }
+    invariant every likeness, changes in alike {
+      every change in changes { @is_candidate(change, likeness, clue) }
+    }
 
     if stay.period.gone_by is some(day) and stay.redirect is none and not @moved_to.has(index) {
-      groups.get_or_insert((day, @describe(stay, clue)), Candidates {}).departures.push(index)
+      departure = Change { stay: index, side: :departure, after: stay.period.last, by_day: day }
+      alike.get_or_insert(@describe(stay, clue), []).push(departure)
     }
 
     if not @is_arrival(index) or @moved_from.has(index) { continue }
-    day = @first_complete_from(stay.period.first) else continue
-    groups.get_or_insert((day, @describe(stay, clue)), Candidates {}).arrivals.push(index)
+    after: Int = stay.absent_on else Int.min_value()
+    arrival = Change { stay: index, side: :arrival, after, by_day: stay.period.first }
+    alike.get_or_insert(@describe(stay, clue), []).push(arrival)
   }
 
-  groups
+  alike
+}
+
+spec fn Tracker.is_candidate(self, change: Change, likeness: Likeness, clue: Clue) -> Bool {
+  stay = @stays.get(change.stay) else return false
+  stay.has_likeness(likeness, clue, @titles) and match change.side {
+    :departure => stay.redirect is none
+      and stay.period.last == change.after
+      and stay.period.gone_by is some(day)
+      and day == change.by_day
+    :arrival => (stay.absent_on is not some(day) or day == change.after)
+      and stay.period.first == change.by_day
+  }
 }
 
 fn Tracker.find_moves(edit self, clue: Clue) {
   claim @stays == old @stays and @titles == old @titles
 
   var moves = List<(Size, Size)>()
-  for _, candidates in @candidates(clue) {
-    for (from, to) in @sure_pairs(candidates) {
-      if clue is not :title or @has_own_title(from, to) { moves.push((from, to)) }
+  for _, changes in @candidates(clue) {
+    for rivals in groups_of_rivals(changes) {
+      for (from, to) in sure_pairs(rivals) {
+        if clue is :title and not @has_own_title(from.stay, to.stay) { continue }
+        moves.push((from.stay, to.stay))
+      }
     }
   }
 
   @add_moves(moves)
 }
 
-// Returns nothing unless the departures and arrivals take turns, so that there's just one way to
-// pair them. The nearest in time won't do, since the snapshots between them are incomplete: a page
-// that one of them lacks may still have been there.
-fn Tracker.sure_pairs(self, candidates: Candidates) -> List<(Size, Size)> {
-  claim every pair in result {
-    candidates.departures.has(pair.0)
-      and candidates.arrivals.has(pair.1)
-      and @stays[pair.0].period.last < @stays[pair.1].period.first
+// A departure and an arrival can be one move if they may have happened at the same time.
+fn Change.overlaps(self, other: Change) -> Bool { @after < other.by_day and other.after < @by_day }
+
+// Puts each departure in one group with the arrivals that it overlaps, and leaves out a change that
+// overlaps none of the other side. It doesn't try every pair, since a whole site may share a title.
+fn groups_of_rivals(changes: [Change]) -> List<List<Change>> {
+  claim every group in result {
+    every change in group { changes.has(change) }
   }
 
-  first_left = candidates.departures.map(from => @stays[from].period.last).min() else return []
-  last_came = candidates.arrivals.map(to => @stays[to].period.first).max() else return []
-  departures = candidates.departures
-    .filter(from => @stays[from].period.last < last_came)
-    .sorted_by(from => @stays[from].period.last)
-  arrivals = candidates.arrivals
-    .filter(to => @stays[to].period.first > first_left)
-    .sorted_by(to => @stays[to].period.first)
-  if departures.size != arrivals.size { return [] }
-
-  var pairs = List<(Size, Size)>()
-  for position, from in departures {
-    to = arrivals[position]
-    came_on = @stays[to].period.first
-    if came_on <= @stays[from].period.last { return [] }
-    if departures.get(position + 1) is some(next) and @stays[next].period.last < came_on {
-      return []
+  // For each side, the changes that have overlapped nothing yet, and the last group's latest day.
+  var groups = List<List<Change>>()
+  var waiting = [List<Change>(), List<Change>()], reach = [Int.min_value(); 2]
+  for change in changes.sorted_by(each => each.after) {
+    (own, other) = (Int(change.side), 1 - Int(change.side))
+    partners = replace(edit waiting[other], []).filter(each => each.overlaps(change))
+    if partners.is_empty() and reach[other] <= change.after {
+      waiting[own].push(change)
+      continue
     }
 
-    pairs.push((from, to))
+    if reach[other] <= change.after { groups.push([]) }
+    for joined in partners + [change] {
+      groups[groups.size - 1].push(joined)
+      reach[Int(joined.side)] = max(reach[Int(joined.side)], joined.by_day)
+    }
+  }
+
+  groups
+}
+
+// Returns nothing unless there's just one way to pair all the departures with all the arrivals. The
+// nearest in time won't do, since the snapshots between them are incomplete: a page that one of
+// them lacks may still have been there.
+fn sure_pairs(rivals: [Change]) -> List<(Change, Change)> {
+  claim every (from, to) in result {
+    rivals.has(from)
+      and from.side is :departure
+      and rivals.has(to)
+      and to.side is :arrival
+      and from.overlaps(to)
+  }
+
+  var departures = rivals.filter(each => each.side is :departure).sorted_by(each => each.after)
+  var arrivals = rivals.filter(each => each.side is :arrival).sorted_by(each => each.by_day)
+  if departures.size != arrivals.size { return [] }
+
+  // If every departure that's left has a choice, there are several ways or none.
+  var pairs = List<(Change, Change)>()
+  while not departures.is_empty() {
+    at = departures.find_last_where(each => each.first_choices(arrivals).size < 2) else return []
+    from = departures.remove(at)
+    [only] = from.first_choices(arrivals) else return []
+    pairs.push((from, arrivals.remove(only)))
   }
 
   pairs
+}
+
+// Returns the positions of the first two arrivals that it overlaps. They're sorted by `by_day`.
+fn Change.first_choices(self, arrivals: [Change]) -> List<Size> {
+  var positions = List<Size>()
+  for at in arrivals.partition_point(each => each.by_day <= @after)..arrivals.size {
+    if @overlaps(arrivals[at]) { positions.push(at) }
+    if positions.size == 2 { break }
+  }
+
+  positions
 }
 
 // A title that other pages had at the time, such as the site's name, doesn't identify a page.
@@ -314,12 +364,8 @@ fn Tracker.is_over_by(self, index: Size, day: Day) -> Bool {
 
 fn Tracker.begins_after(self, index: Size, day: Day) -> Bool {
   previous = if @is_arrival(index) { @moved_from.get(index) } else { index - 1 }
-  (@first_complete_from(day) is some(complete) and complete < @stays[index].period.first)
+  (@stays[index].absent_on is some(absent) and day <= absent)
     or (previous is some(earlier) and day <= @stays[earlier].period.last)
-}
-
-fn Tracker.first_complete_from(self, day: Day) -> Day? {
-  @complete_days.get(@complete_days.partition_point(each => each < day))
 }
 
 // An address that's filled again is the same page, unless that page moved or another moved in.

@@ -4,8 +4,9 @@ import ./timeline { Day, Timeline }
 // Editions 1 and 2 share a title, as do 3, 4 and 5. Editions 6 and 7 have none.
 const titles: List<Text> = ["Rent", "Rent", "Gov", "Gov", "Gov", "", ""]
 
-// Each night lists its pages as path=edition and its redirects as path>destination, and has a "?"
-// if it's incomplete. Each page of the result lists its stays in the same way.
+// Each night lists its pages as path=edition, its redirects as path>destination and the addresses
+// that it leaves in doubt as path!, and has a "?" if it's incomplete. Each page of the result lists
+// its stays in the same way.
 fn followed(nights: [Str]) -> List<Text> {
   site_of(nights)
     .pages()
@@ -16,15 +17,22 @@ data Site {
   addresses: Map<Text, Timeline> = Map(),
   redirects: Redirects = Redirects.new(),
   complete_days: List<Day> = [],
+  failures: Map<Text, Set<Day>> = Map(),
 }
 
-fn Site.pages(self) -> List<Page> { follow(@addresses, @redirects, titles, @complete_days) }
+fn Site.pages(self) -> List<Page> {
+  follow(@addresses, @redirects, titles, Coverage.new(@complete_days, @failures))
+}
 
 fn site_of(nights: [Str]) -> Site {
   var site = Site {}
   for day, night in nights {
     if not night.has('?') { site.complete_days.push(day) }
     for word in night.words() {
+      if word.strip_suffix("!") is some(failed) {
+        site.failures.get_or_insert(failed, Set()).add(day)
+      }
+
       if word.cut('>') is (from, some(to)) {
         site.redirects.record(from, day, if to == "" { :nowhere(to) } else { :destination(to) })
       }
@@ -119,6 +127,30 @@ test "of several pages that redirect to a new one, the usual clues choose" {
   expect followed(["a=1 b=3 d=6", "a>c b>c c=6"]) == ["a=1", "b=3", "d=6 c=6"]
 }
 
+test "a page may arrive late at an address that was in doubt" {
+  left = each("b!", "a>b b!")
+  expect followed(["a=1", left, "b!", "?", each("b=1", "? b=1")]) == ["a=1 b=1"]
+  expect followed(["a=1", left, "", "b=1"]) == ["a=1", "b=1"]
+  expect followed(["a=1", "", "b!", "b=1"]) == ["a=1", "b=1"]
+}
+
+test "an old address that's in doubt shows no move until it's found empty" {
+  expect followed(["a=1", "a! b=1"]) == ["a=1", "b=1"]
+  expect followed(["a=1", "a! b=1", "a=1 b=1"]) == ["a=1", "b=1"]
+  expect followed(["a=1", "a! b=1", "b=1"]) == ["a=1 b=1"]
+  expect followed(["a=1", "a! b=6", "a!", "a>b b=7"]) == ["a=1 b=6 b=7"]
+}
+
+test "being in doubt rules out neither a rival nor a page with the same title" {
+  expect followed(["a=6 b=6", "b! c=6", "c=6"]) == ["a=6", "b=6", "c=6"]
+  expect followed(["a=6", "b! c=6", "b=6 c=6"]) == ["a=6", "b=6", "c=6"]
+  expect followed(["a=3 c=6", "b=4 c!", "b=4 c=5"]) == ["a=3", "b=4", "c=6 c=5"]
+}
+
+test "rivals are paired if doubt leaves just one way" {
+  expect followed(["a=6 b=6", "b! c=6", "c=6 d=6"]) == ["a=6 c=6", "b=6 d=6"]
+}
+
 test "titles are found" {
   expect title_of("<head><title> Rent </title>") == "Rent"
   expect title_of(each("", "<title>Rent")) == ""
@@ -157,7 +189,7 @@ test "each page has one address at a time" (nights: List<(Bool, Map<Address, Edi
   }
 
   var stays = List<Stay>()
-  for page in follow(addresses, Redirects.new(), titles, complete_days) {
+  for page in follow(addresses, Redirects.new(), titles, Coverage.new(complete_days, Map())) {
     stays.extend(page.stays)
     for i in 1..page.stays.size {
       expect page.stays[i - 1].period.last < page.stays[i].period.first
@@ -183,11 +215,41 @@ fn Stay.likeness(self, clue: Clue) -> Text {
   }
 }
 
-fn could_be_move(stays: [Stay], from: Stay, to: Stay) -> Bool {
+fn Site.days_for(self, path: Str) -> List<Day> {
+  @complete_days.filter(day => @failures.get(path)?.has(day) != true)
+}
+
+fn Site.stays(self) -> List<Stay> {
+  var stays = List<Stay>()
+  for path, sightings in @addresses {
+    for period in sightings.periods(@days_for(path)) {
+      absent_on = @days_for(path).filter(day => day < period.first).max()
+      redirect = if period.gone_by is some(day) { @redirects.place_on(path, day) } else { none }
+      stays.push(Stay { path, period, absent_on, redirect })
+    }
+  }
+
+  stays
+}
+
+fn could_be_move(stays: [Stay], site: Site, from: Stay, to: Stay) -> Bool {
+  gone_by = from.period.gone_by else return false
+  deadline = site.days_for(to.path).filter(day => day >= gone_by).min()
   earlier = stays.last_where(stay => stay.path == to.path and stay.period.last < to.period.first)
   (earlier is not some(stay) or stay.period.gone_by is not none)
-    and from.period.gone_by is some(day)
-    and from.period.last < to.period.first <= day
+    and from.period.last < to.period.first
+    and (deadline is not some(day) or to.period.first <= day)
+}
+
+// Returns the possible moves that share a stay with this one, directly or through others.
+fn rivals_of(move: Move, possible: [Move]) -> List<Move> {
+  var rivals: List<Move> = [move]
+  loop {
+    wider =
+      possible.filter(other => rivals.any(each => each.from == other.from or each.to == other.to))
+    if wider.size == rivals.size { return wider }
+    rivals = wider
+  }
 }
 
 // Returns each way in which all of `leaving` could have moved to all of `coming`.
@@ -200,39 +262,34 @@ fn pairings(possible: [Move], leaving: [Stay], coming: [Stay]) -> List<List<Move
 
 // Between this day and the stay's sightings, something shows that it wasn't there: a complete
 // snapshot, another edition at its address, or the same page at the other end of a move.
-fn Stay.is_ruled_out(
-  self,
-  day: Day,
-  stays: [Stay],
-  complete_days: [Day],
-  moves: Set<Move>,
-) -> Bool {
+fn Stay.is_ruled_out(self, day: Day, stays: [Stay], site: Site, moves: Set<Move>) -> Bool {
   rivals = stays.filter(other => {
     other.path == @path
       or moves.has(Move { from: self, to: other })
       or moves.has(Move { from: other, to: self })
   })
 
-  evidence = complete_days + rivals.flat_map(other => [other.period.first, other.period.last])
+  evidence =
+    site.days_for(@path) + rivals.flat_map(other => [other.period.first, other.period.last])
   evidence.any(seen => day <= seen < @period.first or @period.last < seen <= day)
 }
 
-fn is_title_shared(stays: [Stay], complete_days: [Day], moves: Set<Move>, move: Move) -> Bool {
+fn is_title_shared(stays: [Stay], site: Site, moves: Set<Move>, move: Move) -> Bool {
   if move.to.title() == "" { return true }
   for day in move.from.period.last..=move.to.period.first {
     for stay in stays {
       if stay == move.from or stay == move.to or stay.title() != move.from.title() { continue }
-      if not stay.is_ruled_out(day, stays, complete_days, moves) { return true }
+      if not stay.is_ruled_out(day, stays, site, moves) { return true }
     }
   }
 
   false
 }
 
-fn model_redirected_moves(stays: [Stay], complete_days: [Day], known: Set<Move>) -> List<Move> {
+fn model_redirected_moves(stays: [Stay], site: Site, known: Set<Move>) -> List<Move> {
   possible = stays.filter_map(from => {
     to = try stays.first_where(stay => {
-      from.redirect == Place.destination(stay.path) and could_be_move(stays, from, stay)
+      from.redirect == Place.destination(stay.path) and could_be_move(stays, site, from, stay)
     })
 
     if known.any(move => move.to == to) { none } else { Move { from, to } }
@@ -244,28 +301,29 @@ fn model_redirected_moves(stays: [Stay], complete_days: [Day], known: Set<Move>)
       wanted = move.to.likeness(clue)
       move.from.likeness(clue) == wanted
         and rivals.all(other => other.from.likeness(clue) != wanted)
-        and not (clue is :title and is_title_shared(stays, complete_days, known, move))
+        and not (clue is :title and is_title_shared(stays, site, known, move))
     })
   })
 }
 
-fn model_moves(stays: [Stay], complete_days: [Day]) -> Set<Move> {
+fn model_moves(stays: [Stay], site: Site) -> Set<Move> {
   var moves = Set<Move>()
   for clue in [Clue.edition_and_name, :edition, :title] {
-    moves.extend(model_redirected_moves(stays, complete_days, moves))
+    moves.extend(model_redirected_moves(stays, site, moves))
     surer_moves = copy moves
     possible = stays.flat_map(from => stays.map(to => Move { from, to })).filter(move => {
-      could_be_move(stays, move.from, move.to)
+      could_be_move(stays, site, move.from, move.to)
         and move.from.redirect is none
         and move.from.likeness(clue) == move.to.likeness(clue)
         and moves.all(known => known.from != move.from and known.to != move.to)
     })
 
-    for _, rivals in possible.group_by(move => (move.from.period.gone_by, move.to.likeness(clue))) {
+    for candidate in possible {
+      rivals = rivals_of(candidate, possible)
       leaving = Set.of(rivals.map(move => move.from)).keys()
       [only] = pairings(rivals, leaving, Set.of(rivals.map(move => move.to)).keys()) else continue
       for move in only {
-        if clue is :title and is_title_shared(stays, complete_days, surer_moves, move) { continue }
+        if clue is :title and is_title_shared(stays, site, surer_moves, move) { continue }
         moves.add(move)
       }
     }
@@ -275,7 +333,7 @@ fn model_moves(stays: [Stay], complete_days: [Day]) -> Set<Move> {
 }
 
 // The sites are sparse, so that addresses are often left empty.
-fn random_nights(edit rng: random.Rng, has_redirects: Bool) -> List<Text> {
+fn random_nights(edit rng: random.Rng, has_redirects: Bool, has_doubts: Bool) -> List<Text> {
   paths = ["x/a", "y/a", "x/b", "c"]
   editions = List.filled_by(1 + rng.below(3), _ => 1 + rng.below(titles.size))
   List.filled_by(2 + rng.below(5), _ => {
@@ -283,6 +341,8 @@ fn random_nights(edit rng: random.Rng, has_redirects: Bool) -> List<Text> {
     for path in paths {
       if rng.below(3) == 0 {
         night.add(" {path}={editions[rng.below(editions.size)]}")
+      } else if has_doubts and rng.below(2) == 0 {
+        night.add(" {path}!")
       } else if has_redirects and rng.below(2) == 0 {
         night.add(" {path}>{paths[rng.below(2)]}")
       }
@@ -293,31 +353,20 @@ fn random_nights(edit rng: random.Rng, has_redirects: Bool) -> List<Text> {
 }
 
 test "the moves are the model's, and otherwise a page keeps its address" {
-  has_redirects = each(false, true)
+  (has_redirects, has_doubts) = (each(false, true), each(false, true))
   var rng = random.new(1), move_count = 0
   for _ in 0..5000 {
-    nights = random_nights(edit rng, has_redirects)
+    nights = random_nights(edit rng, has_redirects, has_doubts)
     site = site_of(nights.map(night => night[..]))
-    var stays = List<Stay>(), links = Set<Move>()
-    for path, sightings in site.addresses {
-      for period in sightings.periods(site.complete_days) {
-        redirect = if period.gone_by is some(day) {
-          site.redirects.place_on(path, day)
-        } else {
-          none
-        }
-
-        stays.push(Stay { path, period, redirect })
-      }
-    }
-
+    stays = site.stays()
+    var links = Set<Move>()
     for page in site.pages() {
       for i in 1..page.stays.size {
         links.add(Move { from: page.stays[i - 1], to: page.stays[i] })
       }
     }
 
-    moves = model_moves(stays, site.complete_days)
+    moves = model_moves(stays, site)
     var expected = copy moves
     for i in 1..stays.size {
       (from, to) = (stays[i - 1], stays[i])

@@ -1,0 +1,18 @@
+fn days_for(address: Str, failed: Str) -> List<Day> {
+  var failures = Map<Text, Set<Day>>()
+  failures.get_or_insert(failed, Set()).add(2)
+  Coverage.new([1, 2, 3], failures).complete_days_for(address)
+}
+
+test "a failed page leaves just its own address in doubt" {
+  failed = each("help/a", "help/myindex.html", "help/index.htm", "help/index.html/a")
+  expect days_for(failed, failed) == [1, 3]
+  expect days_for(each("help/ab", "help/a/b", "help/my", "help/index.html"), failed) == [1, 2, 3]
+}
+
+test "a failed index.html leaves its folder in doubt, and all below it" {
+  expect days_for(each("help/index.html", "help/a", "help/é/b"), "help/index.html") == [1, 3]
+  expect days_for(each("help", "helper/a", "x/help/a", "index.html"), "help/index.html")
+    == [1, 2, 3]
+  expect days_for(each("a", "help/a/b"), "index.html") == [1, 3]
+}
