@@ -152,7 +152,10 @@ pub fn summarize(day: Day, entries: [Found]) -> Snapshot {
     file = entry.content.as_file() else continue
     match file.reading {
       :page(_) => snapshot.page_count += 1
-      :failed_page => snapshot.failed_page_count += 1
+      :failed_page => {
+        snapshot.failed_page_count += 1
+        snapshot.failed_paths.push(entry.path)
+      }
       :marker(state) => snapshot.marker = state
       :gone_page | :redirect(_) | :not_a_page => {}
     }
@@ -176,13 +179,13 @@ fn redirects_in(entries: [Found]) -> Map<Text, Place> {
 
 pub fn Catalog.new(rules: Rules) -> Catalog { Catalog { rules } }
 
-pub fn Catalog.snapshot_on(self, day: Day) -> Snapshot? {
+pub fn Catalog.snapshot_on(self, day: Day) -> read Snapshot? {
   @snapshots.first_where(snapshot => snapshot.day == day)
 }
 
 pub fn Catalog.edition(self, id: EditionId) -> read Edition { @editions[id - 1] }
 
-pub fn Catalog.complete_days(self) -> List<Day> {
+fn Catalog.complete_days(self) -> List<Day> {
   claim result.is_sorted()
 
   // A day is listed if and only if it has a snapshot, and that one is complete.
@@ -194,12 +197,20 @@ pub fn Catalog.complete_days(self) -> List<Day> {
   @rules.complete_days(@snapshots)
 }
 
-pub fn Catalog.coverage(self) -> Coverage { Coverage.new(@complete_days(), Map()) }
+pub fn Catalog.coverage(self) -> Coverage {
+  var failures = Map<Text, Set<Day>>()
+  for snapshot in @snapshots {
+    for path in snapshot.failed_paths { failures.get_or_insert(path, Set()).add(snapshot.day) }
+  }
 
-// A redirect says that no page is published at its address, so only a complete snapshot's counts.
-pub fn Catalog.redirect_on(self, path: Str, day: Day, complete_days: [Day]) -> Place? {
+  Coverage.new(@complete_days(), failures)
+}
+
+// A redirect says that no page is published at its address, so it counts only on a day that's
+// complete for that address.
+pub fn Catalog.redirect_on(self, path: Str, day: Day, covered: Coverage) -> Place? {
   place = try @redirects.place_on(path, day)
-  if complete_days.has(day) { place } else { none }
+  if covered.complete_days_for(path).has(day) { place } else { none }
 }
 
 pub fn Catalog.pages(self) -> List<Page> {

@@ -59,14 +59,15 @@ pub fn add_to_archive(nights_path: Path, archive_path: Path, rules_path: Path?) 
   has_read_all
 }
 
-// An archive keeps its rules, so they only have to be given at first and when their dates change.
+// An archive keeps its rules, so they only have to be given at first and when they change.
 fn with_rules(saved: Catalog?, given: Rules?) -> Catalog {
   rules = given else saved?.rules else fail Problem { message: "a new archive needs --rules" }
   var known = saved else Catalog.new(rules)
   are_fixed = not known.snapshots.is_empty()
   if are_fixed and not rules.reads_files_like(known.rules) {
     fail Problem {
-      message: "this archive was made with other rules, and only `complete` and `incomplete` can change",
+      message: "this archive was made with other rules, and only `complete`, `incomplete` and "
+        + "`max_failed_pages` can change",
     }
   }
 

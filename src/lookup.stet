@@ -18,12 +18,12 @@ pub fn history(archive_path: Path, address: Str?) {
 pub fn published_on(archive_path: Path, day: Day, address: Str?) {
   known = archive.load(io.Folder.open_to_read(archive_path))
   asked = address.map(text => path_of(text))
-  complete_days = known.complete_days()
+  coverage = known.coverage()
   paths = if asked is some(path) {
-    addresses_on(known, path, day, known.redirect_on(path, day, complete_days))
+    addresses_on(known, path, day, known.redirect_on(path, day, coverage))
   } else {
     redirected = known.redirects.runs.keys().filter(path => {
-      not known.addresses.has(path) and known.redirect_on(path, day, complete_days) is not none
+      not known.addresses.has(path) and known.redirect_on(path, day, coverage) is not none
     })
 
     (known.addresses.keys() + redirected).sorted()
@@ -31,7 +31,7 @@ pub fn published_on(archive_path: Path, day: Day, address: Str?) {
 
   Console.print(report.day_heading(known, day))
   for path in paths {
-    line = report.address_line(known, path, day, complete_days)
+    line = report.address_line(known, path, day, coverage)
     if line.is_relevant or asked is not none { Console.print(line.text) }
   }
 }

@@ -1381,3 +1381,118 @@ test "a redirected page that didn't move is withdrawn, with its place" with scen
       """
   })
 }
+
+fn allow_failed_pages(count: Int) {
+  write_file("rules.json", crawl_rules.replace(`]}`, "], \"max_failed_pages\": {count}}"))
+}
+
+const patchy_nights: List<List<(Str, Str)>> = [
+  [
+    ("a.html", "A"),
+    ("b.html", "B"),
+    ("help/index.html", "Help"),
+    ("help/tax.html", "Tax"),
+    ("home.html", "Home"),
+    ("done", ""),
+  ],
+  [
+    ("a.html", `<meta content="0; url=new.html">`),
+    ("help/index.html", "503"),
+    ("home.html", "Home"),
+    ("new.html", "503"),
+    ("short.html", `<meta content="0; url=/home.html">`),
+    ("done", ""),
+  ],
+  [
+    ("a.html", `<meta content="0; url=new.html">`),
+    ("help/index.html", "Help"),
+    ("help/tax.html", "Tax"),
+    ("home.html", "Home"),
+    ("new.html", "New"),
+    ("done", ""),
+  ],
+  [
+    ("help/index.html", "503"),
+    ("help/tax.html", "503"),
+    ("new.html", "503"),
+    ("x.html", "X"),
+    ("done", ""),
+  ],
+]
+
+const patchy_history = """
+  a.html
+    edition 1, seen 2021-03-01
+    moved to new.html
+    edition 6, seen 2021-03-03
+  b.html
+    edition 2, seen 2021-03-01
+    withdrawn by 2021-03-02
+  help/index.html
+    edition 3, seen 2021-03-01, 2021-03-03
+  help/tax.html
+    edition 4, seen 2021-03-01, 2021-03-03
+  home.html
+    edition 5, seen 2021-03-01 to 2021-03-03
+  x.html
+    edition 7, seen 2021-03-04
+  """
+
+test "a night with a few failed pages is complete, but for the addresses in doubt" with scenarios {
+  with_crawls(patchy_nights, () => {
+    allow_failed_pages(2)
+    heading = "2021-03-02  1 page, complete but for 2 failed pages"
+    expect succeed(archive).lines() == [
+      "2021-03-01  5 pages, complete",
+      heading,
+      "2021-03-03  4 pages, complete",
+      "2021-03-04  1 page, incomplete: it has pages that failed to download",
+      "Of 145 B read, 86 B is new.",
+      "The archive holds 4 snapshots, 6 pages, 7 editions.",
+    ]
+    expect run_command("history kept") == printed([patchy_history])
+    home = "home.html: edition 5, in editions/000005-home.html"
+    expect succeed("on kept 2021-03-02").lines() == [
+      heading,
+      "a.html: redirects to new.html",
+      "help/index.html: unknown; edition 3 before, on 2021-03-01; edition 3 after, on 2021-03-03",
+      "help/tax.html: unknown; edition 4 before, on 2021-03-01; edition 4 after, on 2021-03-03",
+      home,
+      "new.html: unknown; edition 6 after, on 2021-03-03",
+      "short.html: redirects to home.html",
+    ]
+    expect succeed("on kept 2021-03-02 short.html").lines()
+      == [heading, "short.html: redirects to home.html", home]
+  })
+}
+
+test "the number of failed pages that's allowed can change for retired nights" with scenarios {
+  with_crawls(patchy_nights, () => {
+    allow_failed_pages(each(0, 2, 9))
+    _ = succeed(archive)
+    _ = succeed(retire_all)
+    allow_failed_pages(3)
+    expect run_command(preview) == printed([
+      patchy_history.replace("\nx.html", "\n  withdrawn by 2021-03-04\nx.html"),
+      "The archive would hold 4 snapshots, 6 pages, 7 editions. Nothing was changed.",
+    ])
+    allow_failed_pages(2)
+    _ = succeed(archive)
+    expect run_command("history kept") == printed([patchy_history])
+  })
+}
+
+test "a night that was archived without its failed pages' paths stays incomplete" with scenarios {
+  with_tool(() => {
+    for (path, text) in old_archives.with_failed_page { write_file(path, text) }
+    write_file(
+      "rules.json",
+      `{"failed_pages": [{"contains": "503"}], "complete": [{"from": "2021-01-01", "to": "2021-12-31"}], "max_failed_pages": 5}`,
+    )
+    write_night("2021-03-02", [("a", "A"), ("b", "503")])
+    expect succeed(archive).lines()[0] == "2021-03-02  1 page, complete but for 1 failed page"
+    expect succeed("on kept 2021-03-01").lines()[0]
+      == "2021-03-01  1 page, incomplete: it has pages that failed to download"
+    expect succeed("verify kept") == "2 of 2 snapshots can be rebuilt byte for byte.\n"
+  })
+}

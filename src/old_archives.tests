@@ -37,3 +37,18 @@ pub const with_unread_link: List<(Text, Text)> = [
   ("kept/editions/000001-b/dates.txt", "b, seen 2021-03-01\n"),
   ("kept/editions/000001-b/page", "Pay 5"),
 ]
+
+// One night with the page a and the failed page b, from when only a count of those was kept.
+pub const with_failed_page: List<(Text, Text)> = [
+  (
+    "kept/catalog.json",
+    `{"sha256":"d9a2e8e8b949462233dffc70d25a22ffccc5ab44db54f61b91ee56a04458210a","record":{"rules":{"boilerplate":[],"failed_pages":[{"files":"*","contains":"503"}],"not_pages":[],"complete":[],"incomplete":[]},"snapshots":[{"day":18687,"marker":"absent","page_count":1,"failed_page_count":1}],"editions":[{"key":"ead76f8e70b5dd3b1a07a92c25c425b2b27198728862103d65c31c621e52a6aa","folder":"editions/000001-a","file_name":"page","slots":[],"title":""}],"addresses":{"a":{"runs":[{"edition":1,"first":18687,"last":18687}]}},"other_files":["7182dd431b5c8833ed3c8a02c8615780df8dca7d83ed4166962b207f45a656b5"]}}`,
+  ),
+  (
+    "kept/days/2021-03-01.json",
+    `{"sha256":"f5f55028eac42909f1ba98ad8bd7c7ef7dee403c0bd1e36b3cb1402c0192c37e","record":{"day":18687,"entries":[{"path":"a","content":{"file":{"sha256":"559aead08264d5795d3909718cdd05abd49572e84fe55590eef31a88a08fdffd","modified":"1799359521335082303","source":{"edition":[1,[]]}}}},{"path":"b","content":{"file":{"sha256":"7182dd431b5c8833ed3c8a02c8615780df8dca7d83ed4166962b207f45a656b5","modified":"1799359521335113997","source":"other_file"}}}],"boilerplate":[]}}`,
+  ),
+  ("kept/editions/000001-a/dates.txt", "a, seen 2021-03-01\n"),
+  ("kept/editions/000001-a/page", "A"),
+  ("kept/other/7182dd431b5c8833ed3c8a02c8615780df8dca7d83ed4166962b207f45a656b5", "503"),
+]

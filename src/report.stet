@@ -1,6 +1,7 @@
 // Puts what the catalog knows into words.
 import printf
 import ./catalog { Catalog }
+import ./coverage { Coverage }
 import ./pages { Page, Stay }
 import ./site_rules { Snapshot }
 import ./timeline { Day, Timeline, date_of }
@@ -10,7 +11,10 @@ fn shown(path: Str) -> Text { printf.replace_control_chars(path) }
 
 pub fn snapshot_line(known: Catalog, snapshot: Snapshot) -> Text {
   page_count = snapshot.page_count.with_noun("page", "pages")
-  "{date_of(snapshot.day)}  {page_count}, {known.rules.status(snapshot).text}"
+  status = known.rules.status(snapshot)
+  line = "{date_of(snapshot.day)}  {page_count}, {status.text}"
+  if status is not :complete or snapshot.failed_page_count == 0 { return line }
+  "{line} but for {snapshot.failed_page_count.with_noun("failed page", "failed pages")}"
 }
 
 pub fn totals(known: Catalog, followed: [Page]) -> Text {
@@ -64,15 +68,16 @@ pub fn day_heading(known: Catalog, day: Day) -> Text {
 // page just before or after a gap in the evidence.
 pub data AddressLine { text: Text, is_relevant: Bool }
 
-pub fn address_line(known: Catalog, path: Str, day: Day, complete_days: [Day]) -> AddressLine {
-  proved require complete_days == known.complete_days()
+pub fn address_line(known: Catalog, path: Str, day: Day, coverage: Coverage) -> AddressLine {
+  proved require identical(coverage, known.coverage())
 
-  if known.redirect_on(path, day, complete_days) is some(place) {
+  if known.redirect_on(path, day, coverage) is some(place) {
     text = "{shown(path)}: redirects to {shown(place.text())}"
     return AddressLine { text, is_relevant: true }
   }
 
   sightings = sightings_at(known, path)
+  complete_days = coverage.complete_days_for(path)
   match sightings.answer(day, complete_days) {
     :seen(id) => AddressLine {
       text: "{shown(path)}: edition {id}, in {known.edition(id).folder}",

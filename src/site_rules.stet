@@ -16,6 +16,7 @@ pub data Rules {
   finished_marker: Marker? = none,
   complete: List<Dates> = [],
   incomplete: List<time.Date> = [],
+  max_failed_pages: Size = 0,
 }
 
 pub Rules is Json
@@ -32,7 +33,13 @@ pub data Dates { from: time.Date, to: time.Date } where from <= to, "ends before
 pub type MarkerState = absent | says_finished | says_otherwise
 
 // What's known about one night's copy, apart from its files.
-pub data Snapshot { day: Day, marker: MarkerState, page_count: Size, failed_page_count: Size }
+pub data Snapshot {
+  day: Day,
+  marker: MarkerState,
+  page_count: Size,
+  failed_page_count: Size,
+  failed_paths: List<Text> = [],  // Earlier versions kept only the count.
+}
 
 pub table Status      | text: Str {
   complete            | "complete"
@@ -50,7 +57,8 @@ pub fn Rules.status(self, snapshot: Snapshot) -> Status {
   date = date_of(snapshot.day)
   if @incomplete.has(date) { return :declared_incomplete }
   if snapshot.marker is :says_otherwise { return :crawl_failed }
-  if snapshot.failed_page_count > 0 { return :has_failed_pages }
+  if snapshot.failed_page_count > @max_failed_pages { return :has_failed_pages }
+  if snapshot.failed_page_count != snapshot.failed_paths.size { return :has_failed_pages }
   if snapshot.page_count == 0 { return :empty }
   if snapshot.marker is :says_finished { return :complete }
   if @complete.any(dates => dates.from <= date <= dates.to) { :complete } else { :unconfirmed }
@@ -64,7 +72,8 @@ spec fn Rules.is_vouched_for(self, snapshot: Snapshot) -> Bool {
 spec fn Rules.shows_failure(self, snapshot: Snapshot) -> Bool {
   @incomplete.has(date_of(snapshot.day))
     or snapshot.marker == :says_otherwise
-    or snapshot.failed_page_count > 0
+    or snapshot.failed_page_count > @max_failed_pages
+    or snapshot.failed_page_count != snapshot.failed_paths.size
     or snapshot.page_count == 0
 }
 
@@ -126,7 +135,13 @@ pub fn Rules.misspelled_path(self) -> Text? {
   paths.first_where(path => path.split('/').any(step => step is "" | "." | ".."))
 }
 
-// Only the lists of dates can change without changing what the archived files mean.
+// Only the rules on which nights are complete can change without changing what the archived files
+// mean.
 pub fn Rules.reads_files_like(self, other: Rules) -> Bool {
-  Rules { ..self, complete: other.complete, incomplete: other.incomplete } == other
+  Rules {
+    ..self,
+    complete: other.complete,
+    incomplete: other.incomplete,
+    max_failed_pages: other.max_failed_pages,
+  } == other
 }

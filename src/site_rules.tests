@@ -28,6 +28,16 @@ test "any sign of failure outweighs the marker and the declared dates" {
   expect rules.status(Snapshot { ..night, page_count: 0 }) == :empty
 }
 
+test "a few failed pages are allowed if their paths are known, and vouch for nothing" {
+  rules = rules_of(`{"max_failed_pages": 2}`)
+  night = Snapshot { ..good_night("2021-03-01"), failed_page_count: 2, failed_paths: ["a", "b"] }
+  expect rules.status(night) == :complete
+  expect Rules { max_failed_pages: each(0, 1) }.status(night) == :has_failed_pages
+  expect rules.status(Snapshot { ..night, failed_paths: [] }) == :has_failed_pages
+  expect rules.status(Snapshot { ..night, marker: :absent }) == :unconfirmed
+  expect rules.status(Snapshot { ..night, page_count: 0 }) == :empty
+}
+
 test "each file has one role" {
   rules = rules_of("""
     \{"finished_marker": \{"file": "status", "contains": "OK"},
@@ -72,6 +82,8 @@ test "a rule that's misspelled or means nothing is refused" {
     `{"boilerplate": [{"from": "", "to": "x"}]}`,
     `{"failed_pages": [{"files": "*"}]}`,
     `{"gone_pages": [{"files": "*"}]}`,
+    `{"max_failed_pages": -1}`,
+    `{"max_failed_pages": 1.5}`,
     `{"redirects": [{"from": "url="}]}`,
     `{"redirects": [{"from": "url=", "to": ""}]}`,
     `{"complete": [{"from": "2021-03-02", "to": "2021-03-01"}]}`,
@@ -80,7 +92,8 @@ test "a rule that's misspelled or means nothing is refused" {
   expect rules_of(text) fails json.Error { .. }
 }
 
-test "only the dates can change without changing how files are read" {
+test "only what makes a night complete can change without changing how files are read" {
+  expect Rules {}.reads_files_like(rules_of(`{"max_failed_pages": 3}`))
   expect Rules {}.reads_files_like(rules_of(`{"incomplete": ["2021-03-02"]}`))
   expect not Rules {}.reads_files_like(rules_of(`{"not_pages": ["*.log"]}`))
   expect not Rules {}.reads_files_like(rules_of(`{"gone_pages": [{"contains": "404"}]}`))
