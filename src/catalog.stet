@@ -144,6 +144,8 @@ pub fn summarize(day: Day, entries: [Found]) -> Snapshot {
   claim result.day == day
   claim result.page_count == entries.count(entry => entry.reading() is some(:page(_)))
   claim result.failed_page_count == entries.count(entry => entry.reading() is some(:failed_page))
+  claim result.failed_paths
+    == entries.filter(entry => entry.reading() is some(:failed_page)).map(entry => entry.path)
   claim (result.marker is :absent and not entries.any(entry => entry.reading() is some(:marker(_))))
     or entries.any(entry => entry.reading() is some(:marker(state)) and state == result.marker)
 
@@ -197,13 +199,57 @@ fn Catalog.complete_days(self) -> List<Day> {
   @rules.complete_days(@snapshots)
 }
 
+spec fn Catalog.is_complete_for(self, address: Str, day: Day) -> Bool {
+  @snapshot_on(day) is some(snapshot)
+    and @rules.status(snapshot) is :complete
+    and every failed in snapshot.failed_paths { not coverage.leaves_in_doubt(failed, address) }
+}
+
 pub fn Catalog.coverage(self) -> Coverage {
+  // A day counts for an address if and only if its snapshot is complete, and no page that failed in
+  // it leaves the address in doubt.
+  claim every address: Text {
+    every day: Day {
+      result.is_complete_for(address, day) == @is_complete_for(address, day)
+    }
+  }
+
   var failures = Map<Text, Set<Day>>()
-  for snapshot in @snapshots {
-    for path in snapshot.failed_paths { failures.get_or_insert(path, Set()).add(snapshot.day) }
+  for index, snapshot in @snapshots {
+    invariant every path: Text {
+      every day: Day {
+        coverage.lists(failures, path, day) == any i in 0..index {
+          @snapshots[i].day == day and @snapshots[i].failed_paths.has(path)
+        }
+      }
+    }
+
+    add_failures(edit failures, snapshot)
   }
 
   Coverage.new(@complete_days(), failures)
+}
+
+fn add_failures(edit failures: Map<Text, Set<Day>>, snapshot: Snapshot) {
+  claim every path: Text {
+    every day: Day {
+      coverage.lists(failures, path, day)
+        == (coverage.lists(old failures, path, day)
+          or (day == snapshot.day and snapshot.failed_paths.has(path)))
+    }
+  }
+
+  for at, failed in snapshot.failed_paths {
+    invariant every path: Text {
+      every day: Day {
+        coverage.lists(failures, path, day)
+          == (coverage.lists(old failures, path, day)
+            or (day == snapshot.day and snapshot.failed_paths[..at].has(path)))
+      }
+    }
+
+    failures.get_or_insert(failed, Set()).add(snapshot.day)
+  }
 }
 
 // A redirect says that no page is published at its address, so it counts only on a day that's
@@ -214,6 +260,13 @@ pub fn Catalog.redirect_on(self, path: Str, day: Day, covered: Coverage) -> Plac
 }
 
 pub fn Catalog.pages(self) -> List<Page> {
+  // No night withdraws a page from an address that it leaves in doubt.
+  claim every page in result {
+    every stay in page.stays {
+      if stay.period.gone_by is some(day) { @is_complete_for(stay.path, day) }
+    }
+  }
+
   pages.follow(@addresses, @redirects, @editions.map(edition => edition.title), @coverage())
 }
 

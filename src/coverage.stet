@@ -8,6 +8,23 @@ const index_name = "index.html"
 pub type Coverage { complete_days: List<Day>, failures: Map<Text, Set<Day>> }
   claim @complete_days.is_sorted()
 
+// A failed page leaves its own address in doubt, and an index.html also all in its folder and
+// below.
+pub spec fn leaves_in_doubt(failed: Str, address: Str) -> Bool {
+  failed == address or failed == "index.html" or any at in 0..address.size {
+    address[at] == '/' and failed.bytes == address.bytes[..at + 1] + "index.html".bytes
+  }
+}
+
+pub spec fn lists(failures: Map<Text, Set<Day>>, path: Str, day: Day) -> Bool {
+  failures.get(path) is some(days) and days.has(day)
+}
+
+pub spec fn Coverage.is_complete_for(self, address: Str, day: Day) -> Bool {
+  @complete_days.has(day)
+    and every failed, days in @failures { not (days.has(day) and leaves_in_doubt(failed, address)) }
+}
+
 pub fn Coverage.new(take complete_days: List<Day>, take failures: Map<Text, Set<Day>>) -> Coverage {
   proved require complete_days.is_sorted()
 
@@ -16,9 +33,17 @@ pub fn Coverage.new(take complete_days: List<Day>, take failures: Map<Text, Set<
 
 pub fn Coverage.complete_days_for(self, address: Str) -> List<Day> {
   claim result.is_sorted()
+  claim every day: Day { result.has(day) == @is_complete_for(address, day) }
 
   var days = copy @complete_days
-  for path in pages_relied_on(address) {
+  relied_on = pages_relied_on(address)
+  for at, path in relied_on {
+    invariant every day: Day {
+      days.has(day)
+        == (@complete_days.has(day)
+          and every i in 0..at { not lists(@failures, relied_on[i], day) })
+    }
+
     if @failures.get(path) is some(failed_on) { days.retain(day => not failed_on.has(day)) }
   }
 
@@ -27,6 +52,8 @@ pub fn Coverage.complete_days_for(self, address: Str) -> List<Day> {
 
 // Returns the paths at which a failed page would leave this address in doubt.
 fn pages_relied_on(address: Str) -> List<Text> {
+  claim every failed: Text { result.has(failed) == leaves_in_doubt(failed, address) }
+
   var paths: List<Text> = [address, index_name]
   for at, byte in address.bytes {
     if byte == '/' { paths.push(address[..at + 1] + index_name) }

@@ -76,6 +76,12 @@ spec fn Stay.is_from(
 }
 
 fn last_before(day: Day, days: [Day]) -> Day? {
+  proved require days.is_sorted()
+  claim if result is some(last) { days.has(last) and last < day }
+  claim every other in days {
+    if other < day { result is some(last) and other <= last }
+  }
+
   days.get(days.partition_point(each => each < day) - 1)
 }
 
@@ -171,15 +177,39 @@ fn Tracker.is_arrival(self, index: Size) -> Bool {
   previous.path != @stays[index].path or previous.period.gone_by is not none
 }
 
+spec fn Tracker.allows_move(self, from: Size, to: Size) -> Bool {
+  from < @stays.size and to < @stays.size and @stays[from].may_move_to(@stays[to], @titles)
+}
+
+spec fn Tracker.lists_redirected(self, by_arrival: Map<Size, List<Size>>) -> Bool {
+  every to, departures in by_arrival {
+    every from in departures { @allows_move(from, to) }
+  }
+}
+
+spec fn Tracker.lists_by_destination(self, waiting: Map<Text, List<Size>>) -> Bool {
+  every path, departures in waiting {
+    every from in departures {
+      from < @stays.size and @stays[from].redirect is some(:destination(to)) and to == path
+    }
+  }
+}
+
 // Lists each stay that left a redirect under the first arrival at its destination that it makes way
 // for.
 fn Tracker.redirected(self) -> Map<Size, List<Size>> {
+  claim @lists_redirected(result)
+
   var waiting = Map<Text, List<Size>>(), by_arrival = Map<Size, List<Size>>()
   for from, stay in @stays {
+    invariant @lists_by_destination(waiting)
+
     if stay.redirect is some(:destination(path)) { waiting.get_or_insert(path, []).push(from) }
   }
 
   for to, stay in @stays {
+    invariant @lists_by_destination(waiting) and @lists_redirected(by_arrival)
+
     if not @is_arrival(to) { continue }
     edit departures = waiting.get(stay.path) else continue
     by_arrival[to] = departures.filter(from => @stays[from].makes_way_for(stay))
@@ -190,6 +220,9 @@ fn Tracker.redirected(self) -> Map<Size, List<Size>> {
 }
 
 fn Tracker.follow_redirects(edit self, redirected: Map<Size, List<Size>>) {
+  proved require @lists_redirected(redirected)
+  claim @stays == old @stays and @titles == old @titles
+
   var moves = List<(Size, Size)>()
   for to, departures in redirected {
     if not @moved_from.has(to) and @choose(departures, to) is some(from) { moves.push((from, to)) }
@@ -200,6 +233,8 @@ fn Tracker.follow_redirects(edit self, redirected: Map<Size, List<Size>>) {
 
 // Returns the one that moved, of the departures that redirect to this arrival.
 fn Tracker.choose(self, departures: [Size], to: Size) -> Size? {
+  claim if result is some(from) { departures.has(from) }
+
   if departures is [only] { return only }
   for clue in Clue.all {
     wanted = @describe(@stays[to], clue)
@@ -210,8 +245,15 @@ fn Tracker.choose(self, departures: [Size], to: Size) -> Size? {
   none
 }
 
+spec fn Tracker.allows(self, moves: [(Size, Size)]) -> Bool {
+  every (from, to) in moves { @allows_move(from, to) }
+}
+
 // A step adds its moves together, so that they don't depend on the order of the addresses.
 fn Tracker.add_moves(edit self, moves: [(Size, Size)]) {
+  proved require @allows(moves)
+  claim @stays == old @stays and @titles == old @titles
+
   for (from, to) in moves {
     @moved_to[from] = to
     @moved_from[to] = from
@@ -275,17 +317,22 @@ fn Tracker.find_moves(edit self, clue: Clue) {
 // A departure and an arrival can be one move if they may have happened at the same time.
 fn Change.overlaps(self, other: Change) -> Bool { @after < other.by_day and other.after < @by_day }
 
+spec fn is_among(part: [Change], whole: [Change]) -> Bool {
+  every change in part { whole.has(change) }
+}
+
 // Puts each departure in one group with the arrivals that it overlaps, and leaves out a change that
 // overlaps none of the other side. It doesn't try every pair, since a whole site may share a title.
 fn groups_of_rivals(changes: [Change]) -> List<List<Change>> {
-  claim every group in result {
-    every change in group { changes.has(change) }
-  }
+  claim every group in result { is_among(group, changes) }
 
   // For each side, the changes that have overlapped nothing yet, and the last group's latest day.
   var groups = List<List<Change>>()
   var waiting = [List<Change>(), List<Change>()], reach = [Int.min_value(); 2]
   for change in changes.sorted_by(each => each.after) {
+    invariant every group in groups { is_among(group, changes) }
+    invariant is_among(waiting[0], changes) and is_among(waiting[1], changes)
+
     (own, other) = (Int(change.side), 1 - Int(change.side))
     partners = replace(edit waiting[other], []).filter(each => each.overlaps(change))
     if partners.is_empty() and reach[other] <= change.after {
@@ -295,6 +342,8 @@ fn groups_of_rivals(changes: [Change]) -> List<List<Change>> {
 
     if reach[other] <= change.after { groups.push([]) }
     for joined in partners + [change] {
+      invariant every group in groups { is_among(group, changes) }
+
       groups[groups.size - 1].push(joined)
       reach[Int(joined.side)] = max(reach[Int(joined.side)], joined.by_day)
     }
@@ -303,17 +352,19 @@ fn groups_of_rivals(changes: [Change]) -> List<List<Change>> {
   groups
 }
 
+spec fn is_pair_among(from: Change, to: Change, rivals: [Change]) -> Bool {
+  rivals.has(from)
+    and from.side is :departure
+    and rivals.has(to)
+    and to.side is :arrival
+    and from.overlaps(to)
+}
+
 // Returns nothing unless there's just one way to pair all the departures with all the arrivals. The
 // nearest in time won't do, since the snapshots between them are incomplete: a page that one of
 // them lacks may still have been there.
 fn sure_pairs(rivals: [Change]) -> List<(Change, Change)> {
-  claim every (from, to) in result {
-    rivals.has(from)
-      and from.side is :departure
-      and rivals.has(to)
-      and to.side is :arrival
-      and from.overlaps(to)
-  }
+  claim every (from, to) in result { is_pair_among(from, to, rivals) }
 
   var departures = rivals.filter(each => each.side is :departure).sorted_by(each => each.after)
   var arrivals = rivals.filter(each => each.side is :arrival).sorted_by(each => each.by_day)
@@ -322,6 +373,10 @@ fn sure_pairs(rivals: [Change]) -> List<(Change, Change)> {
   // If every departure that's left has a choice, there are several ways or none.
   var pairs = List<(Change, Change)>()
   while not departures.is_empty() {
+    invariant every from in departures { rivals.has(from) and from.side is :departure }
+    invariant every to in arrivals { rivals.has(to) and to.side is :arrival }
+    invariant every (from, to) in pairs { is_pair_among(from, to, rivals) }
+
     at = departures.find_last_where(each => each.first_choices(arrivals).size < 2) else return []
     from = departures.remove(at)
     [only] = from.first_choices(arrivals) else return []
@@ -333,6 +388,8 @@ fn sure_pairs(rivals: [Change]) -> List<(Change, Change)> {
 
 // Returns the positions of the first two arrivals that it overlaps. They're sorted by `by_day`.
 fn Change.first_choices(self, arrivals: [Change]) -> List<Size> {
+  claim every at in result { at < arrivals.size and @overlaps(arrivals[at]) }
+
   var positions = List<Size>()
   for at in arrivals.partition_point(each => each.by_day <= @after)..arrivals.size {
     if @overlaps(arrivals[at]) { positions.push(at) }

@@ -95,6 +95,18 @@ pub fn Redirects.place_on(self, path: Str, day: Day) -> Place? {
 }
 
 pub fn Redirects.record(edit self, path: Str, day: Day, place: Place) {
+  // The redirect is added, and no other address's or day's changes.
+  claim every other: Text {
+    every asked: Day {
+      @place_on(other, asked)
+        == if other == path and asked == day {
+          some(place)
+        } else {
+          (old self).place_on(other, asked)
+        }
+    }
+  }
+
   edit runs = @runs.get_or_insert(path, [])
   if runs.last() is some(open) and open.place == place and open.last + 1 == day {
     runs[runs.size - 1] = Run { ..open, last: day }
