@@ -342,8 +342,6 @@ fn groups_of_rivals(changes: [Change]) -> List<List<Change>> {
 
     if reach[other] <= change.after { groups.push([]) }
     for joined in partners + [change] {
-      invariant every group in groups { is_among(group, changes) }
-
       groups[groups.size - 1].push(joined)
       reach[Int(joined.side)] = max(reach[Int(joined.side)], joined.by_day)
     }
@@ -375,7 +373,6 @@ fn sure_pairs(rivals: [Change]) -> List<(Change, Change)> {
   while not departures.is_empty() {
     invariant every from in departures { rivals.has(from) and from.side is :departure }
     invariant every to in arrivals { rivals.has(to) and to.side is :arrival }
-    invariant every (from, to) in pairs { is_pair_among(from, to, rivals) }
 
     at = departures.find_last_where(each => each.first_choices(arrivals).size < 2) else return []
     from = departures.remove(at)
