@@ -52,6 +52,9 @@ Every key is optional. Marks are exact text, and are found even inside a word, a
 {
   "boilerplate": [{"from": "Page saved on ", "to": "</p>", "files": "*.html", "max_bytes": 40}],
   "failed_pages": [{"contains": "<h1>503"}, {"files": "*.html", "lacks": "</html>"}],
+  "gone_pages": [{"contains": "<h1>Page not found"}],
+  "redirects": [{"from": "url=", "to": "\"", "files": "*.html"}],
+  "max_failed_pages": 5,
   "not_pages": ["*.log"],
   "finished_marker": {"file": "status.txt", "contains": "FINISHED"},
   "complete": [{"from": "2015-01-01", "to": "2018-12-31"}],
@@ -63,10 +66,15 @@ Every key is optional. Marks are exact text, and are found even inside a word, a
 |-|-|
 | `boilerplate` | What stands between the two marks isn't part of the edition, unless it's longer than `max_bytes` |
 | `failed_pages` | Error pages and cut-off downloads, which have the text in `contains`, or don't have that in `lacks`. They're kept for rebuilding, but are never editions |
+| `gone_pages` | The site's "not found" page, in the form of `failed_pages` |
+| `redirects` | A file is a redirect if its first `from` is followed by a `to`, and the text between them is its target. The first rule that fits counts. Choose a `from` that no real page has |
+| `max_failed_pages` | How many failed pages a complete night may have. The default is 0 |
 | `not_pages` | Other files that are kept but not followed |
 | `finished_marker` | A file that the crawler leaves when it has finished, and optionally text that it then has |
 | `complete` | Nights that you vouch for, such as those from before there was a marker |
 | `incomplete` | Nights that you know went wrong |
+
+A file that fits several rules is, in this order, a marker, not a page, failed, gone or a redirect. Gone pages and redirects are kept for `cat` and `rebuild`. They aren't pages or signs of failure, and their address counts as missing from that snapshot.
 
 A page is read from left to right. An opening mark that's wholly or partly inside boilerplate is just text, and a later one can still open. Marks aren't boilerplate, so one rule's closing mark can open another's, and if two rules share an opening mark, the longer stretch counts. A stretch that's too long or never closed isn't boilerplate, so the marks in it count.
 
@@ -74,13 +82,23 @@ Marks can still be ambiguous:
 - An opening mark opens nothing if it comes again before its closing mark, even if that second one is inside another rule's boilerplate. With rules for `[` to `]` and `(` to `)`, only "b(c" is boilerplate in `(a[b(c]d)`. That hides no edit, but rewording "b(c" as "bc" makes an edition.
 - An opening mark that's outside all boilerplate counts even where you didn't mean it, as in a footer that's too long, and hides any edit up to its closing mark. `max_bytes` limits that.
 
-Only a complete snapshot can withdraw a page. A snapshot is complete if its marker or `complete` says so, and there's no sign of failure: being listed in `incomplete`, a marker without its text, a failed page, or no pages at all.
+Only a complete snapshot can withdraw a page. A snapshot is complete if its marker or `complete` says so, and there's no sign of failure: being listed in `incomplete`, a marker without its text, more failed pages than `max_failed_pages`, or no pages at all.
 
-`complete` and `incomplete` can change at any time: pass `--rules` to `archive` again. The other rules are fixed once a snapshot is archived, so try them with `preview`. To change them later, `rebuild` the snapshots, a few at a time if you like, and `archive` them into a new folder.
+A night within that limit reads `473 pages, complete but for 2 failed pages`. Each failed page leaves its own address in doubt, and one named index.html also every address in its folder and below. For an address in doubt, that night counts as incomplete. **The crawler may have missed other pages too,** such as one that only a failed page links to. Those aren't in doubt, so they count as withdrawn that night. List such a night in `incomplete`, or keep the limit at 0.
+
+`complete`, `incomplete` and `max_failed_pages` can change at any time, and apply to nights that are already archived or retired: pass `--rules` to `archive` again. The other rules are fixed once a snapshot is archived, so try them with `preview`. To change them later, `rebuild` the snapshots, a few at a time if you like, and `archive` them into a new folder.
+
+## Redirects
+
+A target is cut at its first `?` or `#`, and nothing is decoded. It starts from the snapshot's top if it begins with `/`, and otherwise from the redirect's folder, honoring `.` and `..`. If it ends in `/`, or names a folder of that snapshot, it means its index.html. Further redirects in that snapshot are followed, and the destination is the address where that ends, whatever is there. There's none if the chain circles, or a target is empty, climbs above the top, or begins with `//` or a scheme such as `https:`. Below, PLACE is the destination, or else the first target as written.
+
+If the night that first shows a page's address empty has a redirect there, the page can have moved only to the destination, and it needn't keep its text or title. NOTES.md has the timing, and the choice among several pages. If it didn't move, `history` and `preview` say `withdrawn by DATE, redirected to PLACE`.
+
+Where `on` would say "not published", it says `old.html: redirects to PLACE`, even in the list of the whole site, and for an address that never had a page. Asked about one redirect, it gives the destination's line next, if a page was ever seen there.
 
 ## Links
 
-A symbolic link that leads to a file in its snapshot, directly or through other links, is read as if that file stood at the link's path. The rules go by the link's own path, so it can be a page, a failed page, a marker or not a page. `rebuild` makes it a link again, with the same target.
+A symbolic link that leads to a file in its snapshot, directly or through other links, is read as if that file stood at the link's path. The rules go by the link's own path, so it can be a page, a failed or gone page, a redirect, a marker or not a page. `rebuild` makes it a link again, with the same target.
 
 A link that leads to a folder, to nothing or round in a circle is kept and rebuilt, but isn't a page or a marker, and nor is any address below it. So if a folder is replaced by a link to another, its pages count as moved or withdrawn. A link that isn't a plain relative path inside its snapshot keeps that snapshot out of the archive.
 
@@ -90,14 +108,16 @@ A link that leads to a folder, to nothing or round in a circle is kept and rebui
 |-|-|
 | editions/000002-rent.html/ | The page as it was first archived, and dates.txt, with a line for each period of publication |
 | days/2021-03-02.json | That snapshot's list of files, and its boilerplate |
-| other/ | Markers, logs and failed pages, once each |
+| other/ | Markers, logs, failed and gone pages and redirects, once each |
 | catalog.json | The rules, and what was seen where and when. Days are counted from 1970-01-01 |
 
 After `retire` it's the only copy, so back it up as a whole, and don't edit it.
 
 `verify` counts a day that's in days/ but not in catalog.json as a snapshot that can't be rebuilt, names it, and exits with 1. If catalog.json came from an older backup, restore a newer one. An `archive` that was stopped or is still running looks the same: run it again, or wait for it.
 
-Snapshots that an earlier version archived stay as they were recorded, and still verify, retire and rebuild. In those, a mark inside boilerplate may have hidden an edit, and a link counts as a missing file. Later ones are read by today's rules, even if that gives an unchanged page one more edition. To have the old ones read anew, `rebuild` them and `archive` them into a new folder.
+Snapshots that an earlier version archived stay as they were recorded, and still verify, retire and rebuild. In those, a mark inside boilerplate may have hidden an edit, a link may count as a missing file, and a night with failed pages stays incomplete whatever `max_failed_pages` is. Later ones are read by today's rules, even if that gives an unchanged page one more edition. To have the old ones read anew, `rebuild` them and `archive` them into a new folder.
+
+Don't run an earlier version's `archive` on an archive that uses `gone_pages`, `redirects` or `max_failed_pages`. It would drop those rules from the catalog, with the redirects and the failed pages' addresses.
 
 On four cores, 1,100 nights of 2,000 pages (21 GB) became 820 MB in a minute and a half, with 51 MB of memory. Retiring them took four and a half minutes. Each core holds one whole file in memory, a few times over.
 
@@ -109,11 +129,12 @@ Each proof is about one step. Unless it says otherwise, reading that step's inpu
 |-|-|-|
 | Boilerplate | Each stretch that's set aside stands between a rule's two marks, with neither mark inside, and within `max_bytes`. No byte of its opening mark is set aside. All such text is set aside, if its opening mark is outside the boilerplate and doesn't overlap another of that rule's marks. Cutting a page there always works, and joining it again gives the same bytes | Marks that overlap, or are the same at both ends |
 | Editions | An edition's key is the SHA-256 of all that wasn't set aside, and of nothing else. Two different contents can share a key only by a collision in SHA-256 | That rewording the boilerplate leaves the rest of the page cut as it was |
-| Adding a snapshot | Every entry that was listed is recorded, and each link with its target. Each page, even one that was read through a link, is seen on that day, as an edition with its key, and with its own boilerplate. No other sighting changes, and no edition is changed or made twice | Where a link leads, that it's read as a copy would be, telling pages from failed pages and markers, and storing the editions' copies |
-| Complete days | A day is complete if and only if it has a snapshot, something vouches for that, and nothing shows a failure. Every failed page that was recognized counts | |
-| A day's answer | It's the edition that was recorded, or "not published" if none was and the day is complete, or else "unknown". With "unknown" come the nearest sightings, unless a complete snapshot is in between | Which addresses `on` lists |
+| Adding a snapshot | Every entry that was listed is recorded, and each link with its target. Each page, even one that was read through a link, is seen on that day, as an edition with its key, and with its own boilerplate. No other sighting changes, and no edition is changed or made twice | Where a link leads, that it's read as a copy would be, telling pages from failed and gone pages, redirects and markers, and storing the editions' copies |
+| Complete days | A day is complete if and only if it has a snapshot, something vouches for that, and nothing shows a failure. Every failed page that was recognized is counted, and its path is kept. A day is complete for an address if and only if it's complete and none of its failed pages leaves that address in doubt. No other day withdraws a page from it. Below, "complete" means for the address in question | |
+| Redirects | Recording one changes no other address's or day's | Finding the target, where it leads, that each is recorded, and that gone pages and redirects give the periods that missing files would |
+| A day's answer | It's the edition that was recorded, or "not published" if none was and the day is complete, or else "unknown". With "unknown" come the nearest sightings, unless a complete snapshot is in between | Which addresses `on` lists, and saying "redirects to" in place of "not published" |
 | Periods | Every sighting is in a period of its edition. A period never reaches over another edition, or a complete snapshot that lacks the page, and nothing else splits one. If a complete snapshot lacks the page before it's seen again, the first of those withdraws it, and nothing else does. The days listed for a period are just those on which it was seen | Writing those days as dates |
-| Moves | A page's history has only real periods. It changes address only to the same edition or the same title, which appeared after the page was last seen, and no later than the complete snapshot that showed the old address empty | That a move is found, which of several pages moved, that no other page had the title, and that each period is in just one history |
+| Moves | A page's history has only real periods. It changes address only after a complete snapshot showed the old one empty. If a redirect was recorded there that night, it moves only to the destination, and otherwise only to the same edition or the same title. That appeared after the page was last seen, and no later than the first night from that snapshot on that's complete for the new address | That a move is found, which of several pages moved, that no other page had the title, and that each period is in just one history |
 | Clearing a stopped run's editions | It removes only folders that are numbered beyond the catalog's editions, after checking for an outdated catalog | That this check notices one, and that all such folders are removed |
 | `retire` | It deletes nothing until it has synced the whole archive. It deletes only the entries that its latest check compared, and then their folder, if that check passed and was against the day in the folder's name. A check passes only if each entry that it listed has the archived name and kind, each link the same target, and each file the bytes that the archive rebuilds. No entry may be missing, except from what a stopped run left. A dry run renames and deletes nothing | That the listing has everything, that a file isn't deleted if it changed after the check, that a sound snapshot passes, and that `rebuild` writes what was compared |
 | `preview` | It only reads files and takes a lock | |
@@ -121,4 +142,4 @@ Each proof is about one step. Unless it says otherwise, reading that step's inpu
 
 Checked on every run: that a snapshot can be rebuilt isn't proved in advance, but is what `retire` checks before it deletes one. Each file that's rebuilt is checked against the SHA-256 of its original.
 
-The tests compare boilerplate, moves and whole histories with simple models, down to the dates in `history` and dates.txt, and sites that have links with the same sites made of copies. They also kill commands, cut the power, fail the disk, change snapshots while they're read, and run two commands at once. Nothing is proved about those failures.
+The tests compare boilerplate, moves, redirects, addresses in doubt and whole histories with simple models, down to the dates in `history` and dates.txt, and sites that have links with the same sites made of copies. They also kill commands, cut the power, fail the disk, change snapshots while they're read, and run two commands at once. Nothing is proved about those failures.
