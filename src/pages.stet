@@ -39,7 +39,7 @@ type Tracker {
 
 // The other address was filled after the page was last seen at this one, and wasn't shown to be
 // still empty once this one was.
-fn Stay.makes_way_for(self, next: Stay) -> Bool {
+spec fn Stay.makes_way_for(self, next: Stay) -> Bool {
   @period.gone_by is some(day)
     and @period.last < next.period.first
     and (next.absent_on is not some(absent) or absent < day)
@@ -177,6 +177,23 @@ fn Tracker.is_arrival(self, index: Size) -> Bool {
   previous.path != @stays[index].path or previous.period.gone_by is not none
 }
 
+fn Tracker.departure(self, index: Size) -> Change? {
+  period = @stays[index].period
+  Change { stay: index, side: :departure, after: period.last, by_day: try period.gone_by }
+}
+
+fn Tracker.arrival(self, index: Size) -> Change {
+  after: Int = @stays[index].absent_on else Int.min_value()
+  Change { stay: index, side: :arrival, after, by_day: @stays[index].period.first }
+}
+
+fn Tracker.timing_fits(self, from: Size, to: Size) -> Bool {
+  require from < @stays.size and to < @stays.size
+  claim result == @stays[from].makes_way_for(@stays[to])
+
+  @departure(from) is some(departure) and departure.overlaps(@arrival(to))
+}
+
 spec fn Tracker.allows_move(self, from: Size, to: Size) -> Bool {
   from < @stays.size and to < @stays.size and @stays[from].may_move_to(@stays[to], @titles)
 }
@@ -212,8 +229,8 @@ fn Tracker.redirected(self) -> Map<Size, List<Size>> {
 
     if not @is_arrival(to) { continue }
     edit departures = waiting.get(stay.path) else continue
-    by_arrival[to] = departures.filter(from => @stays[from].makes_way_for(stay))
-    departures.retain(from => not @stays[from].makes_way_for(stay))
+    by_arrival[to] = departures.filter(from => @timing_fits(from, to))
+    departures.retain(from => not @timing_fits(from, to))
   }
 
   by_arrival
@@ -272,15 +289,12 @@ fn Tracker.candidates(self, clue: Clue) -> Map<Likeness, List<Change>> {
       every change in changes { @is_candidate(change, likeness, clue) }
     }
 
-    if stay.period.gone_by is some(day) and stay.redirect is none and not @moved_to.has(index) {
-      departure = Change { stay: index, side: :departure, after: stay.period.last, by_day: day }
+    if @departure(index) is some(departure) and stay.redirect is none and not @moved_to.has(index) {
       alike.get_or_insert(@describe(stay, clue), []).push(departure)
     }
 
     if not @is_arrival(index) or @moved_from.has(index) { continue }
-    after: Int = stay.absent_on else Int.min_value()
-    arrival = Change { stay: index, side: :arrival, after, by_day: stay.period.first }
-    alike.get_or_insert(@describe(stay, clue), []).push(arrival)
+    alike.get_or_insert(@describe(stay, clue), []).push(@arrival(index))
   }
 
   alike
