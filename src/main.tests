@@ -623,6 +623,7 @@ test "two commands at once act as if one ran after the other" (
   first: Concurrent,
   second: Concurrent,
 ) with scenarios {
+  set_time_limit(120s)
   with_tool(() => {
     write_first_night()
     _ = succeed(archive)
