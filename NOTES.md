@@ -1,8 +1,7 @@
 # Notes
 
 ## Open questions about the spec
-- **If several pages redirect to one new page and none is chosen, can a like page that left no redirect have moved there?** It can, by the usual rules. The alternative is to read "none moved" as barring that page too.
-- **Has a page moved if it arrives late, and every complete night since has left its new address in doubt?** Yes, since it came before the next night that doesn't, whenever that is. The alternative is to call it withdrawn until that night is archived.
+None.
 
 ## Rules that must always hold
 1. Any snapshot that was retired, by this version or an earlier one, can be rebuilt byte for byte, with its links as links.
@@ -23,8 +22,8 @@
 - An edition is of one page, and not of the whole site.
 - "Byte for byte" covers every name, every file's bytes, empty folders and the targets of links. Files get back the modification times that they had when they were archived. `retire` doesn't compare those, so that snapshots can be copied in between. Owners, permissions and folders' times aren't kept.
 - Every file is a page, including pictures and PDFs, unless the rules say otherwise. Identical pages at different addresses share an edition, and editions are numbered across the site in the order they were archived.
-- A page has moved if it first appears at a new address after it was last seen at the old one, and no later than the complete snapshot that shows the old one empty. If that night leaves the new address in doubt, it has until the next complete night that doesn't. Unless it left a redirect, it has to be the same edition, or have the same `<title>`, which no other page had at the time.
-- If the night that first shows the old address empty has a redirect there, the page can have moved only to its destination. It has if the timing fits, ahead of any like page that left no redirect. If that fits several pages, edition, file name and title choose among them as usual, or else none of them moved. If the destination was filled more than once in that time, only the first counts.
+- A page has moved if it first appears at a new address after it was last seen at the old one, and no later than the complete snapshot that shows the old one empty. If that night leaves the new address in doubt, it has until the next complete night that doesn't, and has moved even if there's no such night yet. Unless it left a redirect, it has to be the same edition, or have the same `<title>`, which no other page had at the time.
+- If the night that first shows the old address empty has a redirect there, the page can have moved only to its destination. It has if the timing fits, ahead of any like page that left no redirect. If that fits several pages, edition, file name and title choose among them as usual, or else none of them moved, though a like page that left no redirect still can. If the destination was filled more than once in that time, only the first counts.
 - If several pages could be the one that moved, the file name decides, and otherwise none is said to have moved. Being missing from an incomplete snapshot doesn't rule a page out. Like pages are rivals if their timing fits the same move, directly or through other rivals. Their moves are followed only if there's just one way to pair all their old addresses with the new ones.
 - A title is the one that a browser would find, and is compared as it's written. Another page counts as having it until a snapshot that's complete for its address, an edit, or a move of the same edition or by a redirect shows otherwise. An edition's title is read once, when it's first archived.
 - A page that's withdrawn and returns to its address is the same page, with a new period. Days without evidence don't split a period, but aren't listed as seen.
