@@ -270,7 +270,7 @@ pub fn Catalog.pages(self) -> List<Page> {
   pages.follow(@addresses, @redirects, @editions.map(edition => edition.title), @coverage())
 }
 
-fn Catalog.edition_at(self, path: Str, day: Day) -> EditionId? {
+pub fn Catalog.edition_at(self, path: Str, day: Day) -> EditionId? {
   (try @addresses.get(path)).edition_on(day)
 }
 

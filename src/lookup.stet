@@ -1,8 +1,9 @@
-// The commands that answer questions from the catalog: `history` and `on`. They need no lock, since
-// the catalog is replaced in one step.
+// The commands that answer questions from the catalog: `history`, `on` and `changes`. They need no
+// lock, since the catalog is replaced in one step.
 import io
 import ./archive
 import ./catalog { Catalog }
+import ./changes
 import ./pages { Page }
 import ./problem { Problem }
 import ./redirects { Place }
@@ -34,6 +35,14 @@ pub fn published_on(archive_path: Path, day: Day, address: Str?) {
     line = report.address_line(known, path, day, coverage)
     if line.is_relevant or asked is not none { Console.print(line.text) }
   }
+}
+
+pub fn changes_between(archive_path: Path, from: Day, to: Day) {
+  known = archive.load(io.Folder.open_to_read(archive_path))
+  for day in [from, to] { Console.print(report.day_heading(known, day)) }
+  found = changes.between(known, from, to)
+  for change in found { Console.print(report.change_line(change)) }
+  Console.print("{found.size.with_noun("page", "pages")} changed.")
 }
 
 // An address may be written as in a URL, with a slash first.

@@ -19,6 +19,8 @@ type Command =
   | history(archive: cli.File, page: Text?)
   // say what was published on a day, on the whole site or on one page
   | on(archive: cli.File, date: time.Date, page: Text?)
+  // list the pages that were added, edited, moved or withdrawn between two days
+  | changes(archive: cli.File, from: time.Date, to: time.Date)
   // print a file exactly as it was in a day's snapshot
   | cat(archive: cli.File, date: time.Date, page: Text)
   // make a day's snapshot again, as INTO/DATE
@@ -51,6 +53,9 @@ fn run(command: Command) -> Bool {
     }
     :history(archive, page) => lookup.history(archive.path(), page)
     :on(archive, date, page) => lookup.published_on(archive.path(), date.day_number(), page)
+    :changes(archive, from, to) => {
+      lookup.changes_between(archive.path(), from.day_number(), to.day_number())
+    }
     :cat(archive, date, page) => rebuild.print_file(archive.path(), date.day_number(), page)
     :rebuild(archive, date, into) => rebuild.rebuild(archive.path(), date.day_number(), into.path())
     :verify(archive) => return rebuild.verify(archive.path())
@@ -61,6 +66,10 @@ fn run(command: Command) -> Bool {
 
 fn main() -> u8 {
   command = cli.read<Command>("editions") catch e { return cli.report(e) }
+  if command is :changes(_, from, to) and from > to {
+    return cli.report(cli.invalid("editions", "FROM is later than TO"))
+  }
+
   is_done = run(command) catch e {
     warn("{e}")
     return 1

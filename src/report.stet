@@ -1,6 +1,7 @@
 // Puts what the catalog knows into words.
 import printf
 import ./catalog { Catalog }
+import ./changes { Change }
 import ./coverage { Coverage }
 import ./pages { Page, Stay }
 import ./site_rules { Snapshot }
@@ -98,4 +99,20 @@ pub fn address_line(known: Catalog, path: Str, day: Day, coverage: Coverage) -> 
       AddressLine { text, is_relevant: before is not none or after is not none }
     }
   }
+}
+
+pub fn change_line(change: Change) -> Text {
+  var events = List<Text>()
+  match change {
+    :added(seen) => events.push("added, edition {seen.edition}")
+    :withdrawn(seen) => events.push("withdrawn, edition {seen.edition}")
+    :moved_or_edited(before, after) => {
+      if before.path != after.path { events.push("moved to {shown(after.path)}") }
+      if before.edition != after.edition {
+        events.push("edited, edition {before.edition} to {after.edition}")
+      }
+    }
+  }
+
+  "{shown(change.path())}: {events.join(" and ")}"
 }
