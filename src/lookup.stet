@@ -5,10 +5,10 @@ import ./archive
 import ./catalog { Catalog }
 import ./changes
 import ./pages { Page }
-import ./problem { Problem }
+import ./problem { Problem, warn }
 import ./redirects { Place }
 import ./report
-import ./timeline { Day }
+import ./timeline { Day, date_of }
 
 pub fn history(archive_path: Path, address: Str?) {
   known = archive.load(io.Folder.open_to_read(archive_path))
@@ -43,6 +43,17 @@ pub fn changes_between(archive_path: Path, from: Day, to: Day) {
   found = changes.between(known, from, to)
   for change in found { Console.print(report.change_line(change)) }
   Console.print("{found.size.with_noun("page", "pages")} changed.")
+  if from == to { return }
+  for day in [from, to] {
+    if leaves_any_unknown(known, day) {
+      warn("more may have changed: a page that's unknown on {date_of(day)} can't be compared")
+    }
+  }
+}
+
+fn leaves_any_unknown(known: Catalog, day: Day) -> Bool {
+  snapshot = known.snapshot_on(day) else return true
+  known.rules.status(snapshot) is not :complete or snapshot.failed_page_count > 0
 }
 
 // An address may be written as in a URL, with a slash first.

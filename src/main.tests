@@ -1790,3 +1790,21 @@ test "a page that moved from an address in doubt isn't added or withdrawn" with 
     expect changes_listed(0, 2) == ["a: moved to b"]
   })
 }
+
+fn warning_of_unknown(date: Str) -> Text {
+  "editions: more may have changed: a page that's unknown on {date} can't be compared\n"
+}
+
+test "a list of changes that may be short comes with a warning" with scenarios {
+  with_crawls(patchy_nights, () => {
+    allow_failed_pages(2)
+    _ = succeed(archive)
+    date = date_at(each(1, 3, 4))
+    expect run_command("changes kept 2021-03-01 {date}").stderr == warning_of_unknown(date)
+    expect succeed("changes kept {date} {date}").ends_with("\n0 pages changed.\n")
+    expect run_command("changes kept 0001-01-01 9999-12-31") == CommandResult {
+      stdout: "0001-01-01  no snapshot\n9999-12-31  no snapshot\n0 pages changed.\n",
+      stderr: warning_of_unknown("0001-01-01") + warning_of_unknown("9999-12-31"),
+    }
+  })
+}
