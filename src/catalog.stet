@@ -267,6 +267,8 @@ pub fn Catalog.pages(self) -> List<Page> {
     }
   }
 
+  claim every page in result { page.is_in_order() }
+
   pages.follow(@addresses, @redirects, @editions.map(edition => edition.title), @coverage())
 }
 

@@ -16,6 +16,12 @@ pub data Stay {
 // The stays are in order. Where the next one has another path, the page moved.
 pub data Page { stays: List<Stay> }
 
+pub spec fn Page.is_in_order(self) -> Bool {
+  @stays.size > 0
+    and every stay in @stays { stay.period.first <= stay.period.last }
+    and every i in 1..@stays.size { @stays[i - 1].period.last < @stays[i].period.first }
+}
+
 // What a page that left one address may have in common with one that arrived at another, with the
 // strongest evidence first.
 type Clue = edition_and_name | edition | title
@@ -58,7 +64,13 @@ spec fn Stay.may_move_to(self, next: Stay, titles: [Text]) -> Bool {
 }
 
 spec fn Stay.may_precede(self, next: Stay, titles: [Text]) -> Bool {
-  @path == next.path or @may_move_to(next, titles)
+  (@path == next.path and @period.last < next.period.first) or @may_move_to(next, titles)
+}
+
+spec fn is_in_order_by_address(stays: [Stay]) -> Bool {
+  every i in 1..stays.size {
+    if stays[i - 1].path == stays[i].path { stays[i - 1].period.last < stays[i].period.first }
+  }
 }
 
 spec fn Stay.is_from(
@@ -102,12 +114,23 @@ pub fn follow(
     every i in 1..page.stays.size { page.stays[i - 1].may_precede(page.stays[i], titles) }
   }
 
+  // A page has one address and one edition at a time.
+  claim every page in result { page.is_in_order() }
+
   var stays = List<Stay>()
   for path, sightings in addresses {
     invariant every stay in stays { stay.is_from(addresses, redirects, coverage) }
+    invariant is_in_order_by_address(stays)
+    invariant if stays.last() is some(stay) { not _rest.has(stay.path) }
 
     complete_days = coverage.complete_days_for(path)
-    for period in sightings.periods(complete_days) {
+    periods = sightings.periods(complete_days)
+    for at, period in periods {
+      invariant is_in_order_by_address(stays)
+      invariant if stays.last() is some(stay) and stay.path == path {
+        at > 0 and stay.period == periods[at - 1]
+      }
+
       redirect = if period.gone_by is some(day) { redirects.place_on(path, day) } else { none }
       absent_on = last_before(period.first, complete_days)
       stays.push(Stay { path, period, absent_on, redirect })
@@ -444,7 +467,8 @@ fn Tracker.next_stay(self, index: Size) -> Size? {
 }
 
 fn Tracker.pages(self) -> List<Page> {
-  claim every page in result { @is_traced(page.stays) }
+  proved require is_in_order_by_address(@stays)
+  claim every page in result { page.stays.size > 0 and @is_traced(page.stays) }
 
   var continuations = Set<Size>()
   for index in 0..@stays.size {
