@@ -199,7 +199,7 @@ fn Catalog.complete_days(self) -> List<Day> {
   @rules.complete_days(@snapshots)
 }
 
-spec fn Catalog.is_complete_for(self, address: Str, day: Day) -> Bool {
+pub spec fn Catalog.is_complete_for(self, address: Str, day: Day) -> Bool {
   @snapshot_on(day) is some(snapshot)
     and @rules.status(snapshot) is :complete
     and every failed in snapshot.failed_paths { not coverage.leaves_in_doubt(failed, address) }

@@ -38,9 +38,11 @@ pub fn published_on(archive_path: Path, day: Day, address: Str?) {
 }
 
 pub fn changes_between(archive_path: Path, from: Day, to: Day) {
+  claim never uses files except [files.read]
+
   known = archive.load(io.Folder.open_to_read(archive_path))
   for day in [from, to] { Console.print(report.day_heading(known, day)) }
-  found = changes.between(known, from, to)
+  found = changes.between(known, known.pages(), from, to)
   for change in found { Console.print(report.change_line(change)) }
   Console.print("{found.size.with_noun("page", "pages")} changed.")
   if from == to { return }
