@@ -35,9 +35,15 @@ tr -d , < archived.txt | grep -qx "$totals"
 test "$(grep -c 'moved to' history.txt)" = "$pages"
 test "$(grep -c withdrawn history.txt)" = 0
 
+# The crawl of 7 March died, so half the pages can't be compared.
+"$PROGRAM" changes kept 2015-01-01 2015-03-07 > changes.txt
+test "$(grep -c 'moved to' changes.txt)" = $((pages / 2))
+test "$(grep -c withdrawn changes.txt)" = 0
+
 "$PROGRAM" retire nights kept > retired.txt 2>&1
 test "$(grep -vc 'checked and retired$' retired.txt)" = 0
 test -z "$(ls -A nights)"
+"$PROGRAM" changes kept 2015-01-01 2015-03-07 | cmp - changes.txt
 "$PROGRAM" verify kept
 "$PROGRAM" rebuild kept 2015-03-07 out
 diff -r original out/2015-03-07

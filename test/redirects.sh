@@ -48,5 +48,10 @@ test "$(grep -c "withdrawn by 2021-03-02, redirected to merged/$pages.html" hist
 test "$(grep -c 'redirects to' on.txt)" = $((2 * pages + 2))
 test "$(grep -c unknown on.txt)" = $((pages / 2))
 
+# Half of the pages from old/ are still on their way, and those aren't withdrawn.
+"$PROGRAM" changes kept 2021-03-01 2021-03-02 > changes.txt
+test "$(grep -c '^old/.*: moved to new/.* and edited' changes.txt)" = $((pages - pages / 2))
+test "$(grep -c withdrawn changes.txt)" = "$pages"
+
 "$PROGRAM" rebuild kept 2021-03-02 out
 diff -r --no-dereference original out/2021-03-02
