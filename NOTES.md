@@ -32,7 +32,7 @@
 - In a redirect's target, a scheme is a letter, then any letters, digits, `+`, `-` or `.`, and then a colon. Slashes that are doubled after its start count as one, spaces aren't trimmed, and a link to a folder isn't a folder.
 - `on` shows a redirect only on a night that's complete for its address. On other days it answers as for a missing file, so it refuses an address that never had a page, as `history` always does.
 - For `changes`, a page that wasn't seen on a day is unknown, unless that night is complete for the address that the page had last and the one that it has next, if any. So a page that's in the middle of a move is never added or withdrawn.
-- If FROM and TO differ, `changes` warns on standard error of each that has no snapshot, isn't complete or has failed pages. The exit code is still 0.
+- `changes` warns of a missing or incomplete night, or one with failed pages, even if every known page was seen in it, but not if FROM equals TO. The exit code is still 0.
 - If an opening mark comes twice before a closing one, only the second can start boilerplate. A rule's closing mark never opens that rule's next stretch, even after one that was too long.
 - A snapshot dated yesterday (UTC) or later is left for a later run, unless its marker says that it has finished.
 - An archived snapshot is final. If its folder changes afterward, `archive` ignores that, and `retire` keeps the folder and says what differs.

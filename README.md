@@ -1,6 +1,6 @@
 # editions
 
-Condenses nightly copies of a site into one folder for each real edition of a page. It follows pages through moves, keeps declared boilerplate apart from real edits, answers what was published on any day, and deletes the copies that it can rebuild byte for byte.
+Condenses nightly copies of a site into one folder for each real edition of a page. It follows pages through moves, keeps declared boilerplate apart from real edits, answers what was published on any day and what changed between two, and deletes the copies that it can rebuild byte for byte.
 
 Build it with `stet release -o out/editions`, and put out/ on your PATH.
 
@@ -24,6 +24,7 @@ editions retire nights kept --dry-run
 editions retire nights kept                      # checks each snapshot, and then deletes it
 
 editions on kept 2021-03-02                      # what was published that day; a page may follow
+editions changes kept 2021-03-01 2021-03-03      # what differs between those two days
 editions cat kept 2021-03-02 rent.html           # that day's exact bytes
 editions rebuild kept 2021-03-02 restored        # makes restored/2021-03-02
 editions verify kept
@@ -43,6 +44,24 @@ rent.html
 ```
 
 The exit code is 1 if anything couldn't be done, and 2 for a wrong argument.
+
+## What changed between two days
+
+`editions changes ARCHIVE FROM TO` follows pages through their moves, as `history` does. Above, it prints:
+
+```text
+2021-03-01  2 pages, complete
+2021-03-03  1 page, complete
+grants.html: withdrawn, edition 1
+rent.html: moved to help/rent.html
+2 pages changed.
+```
+
+A page can also be `added, edition 12`, `edited, edition 5 to 13` or `moved to help/fees.html and edited, edition 3 to 11`. Each line starts with the page's address on FROM, or on TO if it was added. They're in order of that address, with an added page last if two share one.
+
+Just the two days are compared, so a page that moved twice gets one line, and one that came and went, or was edited and put back, gets none. FROM may equal TO, but not be later. The exit code is 0 whether or not anything changed.
+
+**For a full list, choose two complete nights with no failed pages.** A page that's unknown on either day, because the night is missing or incomplete or leaves its address in doubt, gets no line and isn't counted. A warning on standard error names such a day.
 
 ## The rules file
 
@@ -134,7 +153,8 @@ Each proof is about one step. Unless it says otherwise, reading that step's inpu
 | Redirects | Recording one changes no other address's or day's | Finding the target, where it leads, that each is recorded, and that gone pages and redirects give the periods that missing files would |
 | A day's answer | It's the edition that was recorded, or "not published" if none was and the day is complete, or else "unknown". With "unknown" come the nearest sightings, unless a complete snapshot is in between | Which addresses `on` lists, and saying "redirects to" in place of "not published" |
 | Periods | Every sighting is in a period of its edition. A period never reaches over another edition, or a complete snapshot that lacks the page, and nothing else splits one. If a complete snapshot lacks the page before it's seen again, the first of those withdraws it, and nothing else does. The days listed for a period are just those on which it was seen | Writing those days as dates |
-| Moves | A page's history has only real periods. It changes address only after a complete snapshot showed the old one empty. If a redirect was recorded there that night, it moves only to the destination, and otherwise only to the same edition or the same title. That appeared after the page was last seen, and no later than the first night from that snapshot on that's complete for the new address | That a move is found, which of several pages moved, that no other page had the title, and that each period is in just one history |
+| Moves | A page's history has only real periods, in order and never overlapping. It changes address only after a complete snapshot showed the old one empty. If a redirect was recorded there that night, it moves only to the destination, and otherwise only to the same edition or the same title. That appeared after the page was last seen, and no later than the first night from that snapshot on that's complete for the new address | That a move is found, which of several pages moved, that no other page had the title, and that each period is in just one history |
+| `changes` | It only reads files. Given the pages' histories, a change is listed if and only if a page was seen on both days with a different address or edition, or was seen on one and shown absent on the other. It's shown absent by a night outside its periods that's complete for the address that it had last and the one that it has next, if any. So a missing or incomplete night never makes a page withdrawn or added | The lines' wording, order and count, that none is repeated, the warning, and that `retire` doesn't change the answer |
 | Clearing a stopped run's editions | It removes only folders that are numbered beyond the catalog's editions, after checking for an outdated catalog | That this check notices one, and that all such folders are removed |
 | `retire` | It deletes nothing until it has synced the whole archive. It deletes only the entries that its latest check compared, and then their folder, if that check passed and was against the day in the folder's name. A check passes only if each entry that it listed has the archived name and kind, each link the same target, and each file the bytes that the archive rebuilds. No entry may be missing, except from what a stopped run left. A dry run renames and deletes nothing | That the listing has everything, that a file isn't deleted if it changed after the check, that a sound snapshot passes, and that `rebuild` writes what was compared |
 | `preview` | It only reads files and takes a lock | |
@@ -142,4 +162,4 @@ Each proof is about one step. Unless it says otherwise, reading that step's inpu
 
 Checked on every run: that a snapshot can be rebuilt isn't proved in advance, but is what `retire` checks before it deletes one. Each file that's rebuilt is checked against the SHA-256 of its original.
 
-The tests compare boilerplate, moves, redirects, addresses in doubt and whole histories with simple models, down to the dates in `history` and dates.txt, and sites that have links with the same sites made of copies. They also kill commands, cut the power, fail the disk, change snapshots while they're read, and run two commands at once. Nothing is proved about those failures.
+The tests compare boilerplate, moves, redirects, addresses in doubt, lists of changes and whole histories with simple models, down to the dates in `history` and dates.txt, and sites that have links with the same sites made of copies. They also kill commands, cut the power, fail the disk, change snapshots while they're read, and run two commands at once. Nothing is proved about those failures.
