@@ -142,24 +142,28 @@ On four cores, 1,100 nights of 2,000 pages (21 GB) became 820 MB in a minute and
 
 ## What's proved, and what's tested
 
-Each proof is about one step. Unless it says otherwise, reading that step's input from the disk, and saving or printing its answer, are only tested.
+Each proof is about one step, such as finding a page's boilerplate. Unless a row says otherwise, reading from the disk, passing one step's answer to the next, and saving or printing it are only tested. Where a row is about one address, "complete" means complete for that address.
 
 | About | Proved | Only tested |
 |-|-|-|
-| Boilerplate | Each stretch that's set aside stands between a rule's two marks, with neither mark inside, and within `max_bytes`. No byte of its opening mark is set aside. All such text is set aside, if its opening mark is outside the boilerplate and doesn't overlap another of that rule's marks. Cutting a page there always works, and joining it again gives the same bytes | Marks that overlap, or are the same at both ends |
-| Editions | An edition's key is the SHA-256 of all that wasn't set aside, and of nothing else. Two different contents can share a key only by a collision in SHA-256 | That rewording the boilerplate leaves the rest of the page cut as it was |
-| Adding a snapshot | Every entry that was listed is recorded, and each link with its target. Each page, even one that was read through a link, is seen on that day, as an edition with its key, and with its own boilerplate. No other sighting changes, and no edition is changed or made twice | Where a link leads, that it's read as a copy would be, telling pages from failed and gone pages, redirects and markers, and storing the editions' copies |
-| Complete days | A day is complete if and only if it has a snapshot, something vouches for that, and nothing shows a failure. Every failed page that was recognized is counted, and its path is kept. A day is complete for an address if and only if it's complete and none of its failed pages leaves that address in doubt. No other day withdraws a page from it. Below, "complete" means for the address in question | |
-| Redirects | Recording one changes no other address's or day's | Finding the target, where it leads, that each is recorded, and that gone pages and redirects give the periods that missing files would |
-| A day's answer | It's the edition that was recorded, or "not published" if none was and the day is complete, or else "unknown". With "unknown" come the nearest sightings, unless a complete snapshot is in between | Which addresses `on` lists, and saying "redirects to" in place of "not published" |
-| Periods | Every sighting is in a period of its edition. A period never reaches over another edition, or a complete snapshot that lacks the page, and nothing else splits one. If a complete snapshot lacks the page before it's seen again, the first of those withdraws it, and nothing else does. The days listed for a period are just those on which it was seen | Writing those days as dates |
-| Moves | A page's history has only real periods, in order and never overlapping. It changes address only after a complete snapshot showed the old one empty. If a redirect was recorded there that night, it moves only to the destination, and otherwise only to the same edition or the same title. That appeared after the page was last seen, and no later than the first night from that snapshot on that's complete for the new address | That a move is found, which of several pages moved, that no other page had the title, and that each period is in just one history |
-| `changes` | It only reads files. Given the pages' histories, a change is listed if and only if a page was seen on both days with a different address or edition, or was seen on one and shown absent on the other. It's shown absent by a night outside its periods that's complete for the address that it had last and the one that it has next, if any. So a missing or incomplete night never makes a page withdrawn or added | The lines' wording, order and count, that none is repeated, the warning, and that `retire` doesn't change the answer |
-| Clearing a stopped run's editions | It removes only folders that are numbered beyond the catalog's editions, after checking for an outdated catalog | That this check notices one, and that all such folders are removed |
-| `retire` | It deletes nothing until it has synced the whole archive. It deletes only the entries that its latest check compared, and then their folder, if that check passed and was against the day in the folder's name. A check passes only if each entry that it listed has the archived name and kind, each link the same target, and each file the bytes that the archive rebuilds. No entry may be missing, except from what a stopped run left. A dry run renames and deletes nothing | That the listing has everything, that a file isn't deleted if it changed after the check, that a sound snapshot passes, and that `rebuild` writes what was compared |
+| Boilerplate | Text counts as boilerplate only if it's between a rule's two marks, has neither mark inside, fits `max_bytes`, and its opening mark is outside all boilerplate. All such text does count, unless its opening mark overlaps another of that rule's marks. Taking the boilerplate out and putting it back gives the same bytes | Marks that overlap, or are the same at both ends |
+| Editions | Editions are told apart by a SHA-256 of all the text around the boilerplate, and of nothing else. Only a collision in SHA-256 could hide a change in that text | That rewording the boilerplate doesn't change what else counts as boilerplate |
+| Adding a snapshot | Every file, folder and link that was found is recorded, and each link with its target. Each page, even one that's read through a link, is recorded on that day with its edition and its own boilerplate. What was seen on other days and at other addresses stays as it was, and no edition is changed or made twice | Where a link leads, that it's read as a copy would be, telling pages from failed and gone pages, redirects and markers, and storing the editions' copies |
+| Complete days | A day is complete if and only if it has a snapshot, the marker or `complete` vouches for it, and there's no sign of failure. Every failed page that was recognized counts. Such a day is complete for every address but those that its failed pages leave in doubt. Only a day that's complete for an address can withdraw a page from it | |
+| Redirects | Recording a redirect doesn't change those of other addresses or days | Finding the target, where it leads, that each is recorded, and that gone pages and redirects give the periods that missing files would |
+| `on` | The answer is the edition that was seen that day. If none was, it's "not published" on a complete day, and otherwise "unknown". With "unknown" come the editions seen just before and after, unless a complete snapshot is in between | Which addresses it lists, and saying "redirects to" in place of "not published" |
+| Periods | Each day on which a page was seen is in a period of that edition, and a period lists just those days. Only another edition, or a complete snapshot that lacks the page, splits a period, and either always does. The first complete snapshot that lacks the page withdraws it from its address, and nothing else does | Writing those days as dates |
+| Moves | A page's history has only real periods, in order and never overlapping. A page moves only if a complete snapshot showed its old address empty. If that night had a redirect there, it moves only to the destination, and otherwise only to the same edition or title. It's first seen there after it was last seen at the old address, and by the first night, from that snapshot on, that's complete for the new one | That a move is found, which of several pages moved, that the new address was empty before, that no other page had the title, and that each period is in just one history |
+| `changes` | It only reads files. Going by the pages' histories, a page is listed if and only if it was seen on both days with a different address or edition, or was seen on one and absent on the other. Absent means that the day is outside its periods, and complete for any address that it had just before or just after. So no page is withdrawn unless TO is complete, or added unless FROM is | The lines' wording, order and count, that none is repeated, the warning, and that `retire` doesn't change the answer |
+| Clearing up after a stopped `archive` | It removes only edition folders that are numbered beyond the catalog's, and first checks whether the catalog is out of date | That all such folders are removed, and that the check notices an older catalog, which it can miss (see below) |
+| `retire` | It deletes nothing until the whole archive is synced to disk. It deletes only what it has just compared with that day's archived snapshot, and only if everything that it found matched: names, kinds, links' targets and files' bytes. Nothing may be missing from the folder, unless a stopped `retire` left it. A dry run renames and deletes nothing | That it finds everything in the folder, that a file isn't deleted if it changed after the check, that a sound snapshot passes, and that `rebuild` writes what was compared |
 | `preview` | It only reads files and takes a lock | |
 | `verify` | | That it counts every day in the catalog or in days/, and names each that can't be rebuilt |
 
-Checked on every run: that a snapshot can be rebuilt isn't proved in advance, but is what `retire` checks before it deletes one. Each file that's rebuilt is checked against the SHA-256 of its original.
+The proofs leave two gaps that are known to give wrong results. REVIEWS.md has examples.
+- **A move that isn't found reads as one page withdrawn and another added,** in `history` and in `changes`. An incomplete night between two complete ones can cause that, as when it has a cut-off copy of the page.
+- **With a catalog.json from an older backup, `archive` can destroy the retired nights that it has forgotten.** It misses that the catalog is old if the snapshots have a folder for each of those dates, even an empty one. After restoring a backup, run `verify` before `archive`.
+
+It isn't proved that every snapshot can be rebuilt. That's checked on every run: `retire` checks each snapshot before it deletes it, and each file that's rebuilt is checked against the SHA-256 of its original.
 
 The tests compare boilerplate, moves, redirects, addresses in doubt, lists of changes and whole histories with simple models, down to the dates in `history` and dates.txt, and sites that have links with the same sites made of copies. They also kill commands, cut the power, fail the disk, change snapshots while they're read, and run two commands at once. Nothing is proved about those failures.
