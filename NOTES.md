@@ -1,7 +1,7 @@
 # Notes
 
 ## Open questions about the spec
-- **What does `changes` say of a page that's unknown on FROM or on TO?** It gets no line and isn't counted, since by rules 3, 4 and 10 it can't be called added, withdrawn or edited. That holds even if a complete night in between showed the change, since just the two days are compared. The alternatives are a line that says "unknown", or going by the nights in between.
+None.
 
 ## Rules that must always hold
 1. Any snapshot that was retired, by this version or an earlier one, can be rebuilt byte for byte, with its links as links.
@@ -31,7 +31,7 @@
 - A page that was seen in an incomplete snapshot does count as published that day. One that was cut short there is an edition, unless a `failed_pages` rule matches it.
 - In a redirect's target, a scheme is a letter, then any letters, digits, `+`, `-` or `.`, and then a colon. Slashes that are doubled after its start count as one, spaces aren't trimmed, and a link to a folder isn't a folder.
 - `on` shows a redirect only on a night that's complete for its address. On other days it answers as for a missing file, so it refuses an address that never had a page, as `history` always does.
-- For `changes`, a page that wasn't seen on a day is unknown, unless that night is complete for the address that the page had last and the one that it has next, if any. So a page that's in the middle of a move is never added or withdrawn.
+- For `changes`, a page that wasn't seen on a day is unknown, unless that night is complete for the address that the page had last and the one that it has next, if any. So a page that's in the middle of a move is never added or withdrawn. One that's unknown on FROM or on TO gets no line and isn't counted, even if a complete night in between showed the change.
 - `changes` warns of a missing or incomplete night, or one with failed pages, even if every known page was seen in it, but not if FROM equals TO. The exit code is still 0.
 - If an opening mark comes twice before a closing one, only the second can start boilerplate. A rule's closing mark never opens that rule's next stretch, even after one that was too long.
 - A snapshot dated yesterday (UTC) or later is left for a later run, unless its marker says that it has finished.
