@@ -220,7 +220,7 @@ test "a damaged catalog is refused, and not replaced" with scenarios {
   with_tool(() => {
     write_week()
     _ = succeed(archive)
-    saved = read_file("kept/catalog.json") else panic("it was saved")
+    saved = saved_catalog()
     write_file("kept/catalog.json", each("", saved.replace("grants", "grunts")))
     before = all_files()
     expect run_command(archive) == refused("kept/catalog.json is damaged")
@@ -463,7 +463,7 @@ test "what a stopped run left is checked before it's deleted" with scenarios {
 
 test "an older catalog doesn't let a new edition replace a retired one" with scenarios {
   with_archived_week(() => {
-    older = read_file("kept/catalog.json") else panic("it was saved")
+    older = saved_catalog()
     write_night("2021-03-07", [("rent", "Pay 7 [7th]")])
     _ = succeed(archive)
     _ = succeed(retire_all)
@@ -509,7 +509,7 @@ test "verify fails if the catalog has forgotten a retired night" with scenarios 
   with_tool(() => {
     write_first_night()
     _ = succeed(archive)
-    older = read_file("kept/catalog.json") else panic("it was saved")
+    older = saved_catalog()
     write_second_night()
     _ = succeed(archive)
     _ = succeed(retire_all)
@@ -520,6 +520,60 @@ test "verify fails if the catalog has forgotten a retired night" with scenarios 
     for advice in ["older backup, restore a newer", "stopped, run it again", "running, wait"] {
       expect result.stderr.contains(advice)
     }
+  })
+}
+
+fn saved_catalog() -> Text { read_file("kept/catalog.json") else panic("it was saved") }
+
+// Retires two nights, and restores the catalog that had just the first. Returns the newer one.
+fn forget_second_night(write_it: fn()) -> Text {
+  write_night("2021-03-01", [("done", ""), ("rent.html", "Pay 5")])
+  _ = succeed(archive)
+  older = saved_catalog()
+  write_it()
+  _ = succeed(archive)
+  _ = succeed(retire_all)
+  newer = saved_catalog()
+  write_file("kept/catalog.json", older)
+  newer
+}
+
+fn write_raised_rent() {
+  write_night("2021-03-02", [("done", ""), ("rent.html", "Pay 9")])
+}
+
+test "a nearly empty folder doesn't replace a night that the catalog has forgotten" with scenarios {
+  with_tool(() => {
+    newer = forget_second_night(write_raised_rent)
+    write_night("2021-03-02", [("done", "")])
+    result = run_command("archive nights kept")
+    expect result.exit_code == 1 and result.stdout == "" and result.stderr.contains("2021-03-02")
+    write_file("kept/catalog.json", newer)
+    expect succeed("cat kept 2021-03-02 rent.html") == "Pay 9"
+  })
+}
+
+test "a night that the catalog has forgotten is archived again from a true copy" with scenarios {
+  with_tool(() => {
+    _ = forget_second_night(write_raised_rent)
+    write_raised_rent()
+    expect succeed("archive nights kept").lines() == [
+      "2021-03-02  1 page, complete",
+      "Of 5 B read, 5 B is new.",
+      "The archive holds 2 snapshots, 1 page, 2 editions.",
+    ]
+  })
+}
+
+test "verify fails if a night's record has lost a page that the catalog has" with scenarios {
+  with_tool(() => {
+    write_file("kept/catalog.json", forget_second_night(write_raised_rent))
+    write_night("2021-03-02", [("done", "")])
+    _ = succeed("archive nights other --rules rules.json")
+    write_file("kept/days/2021-03-02.json", files_in("other/days")["2021-03-02.json"])
+    result = run_command("verify kept")
+    expect result.stdout == "1 of 2 snapshots can be rebuilt byte for byte.\n"
+    expect result.exit_code == 1 and result.stderr.contains("2021-03-02 can't be rebuilt")
   })
 }
 
@@ -919,7 +973,7 @@ test "archiving changes nothing if the catalog has forgotten a retired snapshot"
     write_file("nights/.keep", "")
     write_model(nights, is_late: false)
     _ = succeed(archive)
-    older = read_file("kept/catalog.json") else panic("it was saved")
+    older = saved_catalog()
     write_model(nights, is_late: true)
     _ = succeed(archive)
     if is_retired { _ = succeed(retire_all) }
