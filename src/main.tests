@@ -1023,6 +1023,30 @@ test "whichever part is from an older backup, verify says what can be rebuilt" w
   })
 }
 
+// Even if the wording differs, the editions' numbers and folders may be the same.
+test "verify passes another archive's catalog only if it has the same pages" with scenarios {
+  with_tool(() => {
+    for top in ["nights", "others"] {
+      write_file("{top}/2021-03-01/done", "")
+      for address in Address.all {
+        text = each("", "Pay 5", "Pay 9")
+        if text != "" { write_file("{top}/2021-03-01/{address.path}", text) }
+      }
+    }
+
+    _ = succeed(archive)
+    _ = succeed("archive others other --rules rules.json")
+    write_file("kept/catalog.json", all_files()["other/catalog.json"])
+    result = run_command("verify kept")
+    if files_in("nights") == files_in("others") {
+      expect result == printed(["1 of 1 snapshot can be rebuilt byte for byte."])
+    } else {
+      expect result.stdout == "0 of 1 snapshot can be rebuilt byte for byte.\n"
+      expect result.exit_code == 1 and result.stderr.contains("2021-03-01 can't be rebuilt")
+    }
+  })
+}
+
 test "wherever a run stops, verify says what can be rebuilt, and a new run mends it"
     with scenarios {
   with_tool(() => {
@@ -1223,6 +1247,79 @@ test "a link is followed through links to files and to folders" with scenarios {
     (:marker, :link_to(:log)),
   ]
   expect_links_like_copies([Map.of_pairs(night)])
+}
+
+// What can stand at a path. The first two are one edition, and of one size.
+type Shape = monday | tuesday | link_to_copy | link_to_twin | link_to_nothing | folder | nothing
+
+fn write_shaped_night(date: Str, name: Str, shape: Shape) {
+  write_night(date, [("copy", "Pay 9 [Mon]"), ("twin", "Pay 9 [Mon]")])
+  match shape {
+    :monday => write_night(date, [(name, "Pay 9 [Mon]")])
+    :tuesday => write_night(date, [(name, "Pay 9 [Tue]")])
+    :link_to_copy => write_link(date, name, "copy")
+    :link_to_twin => write_link(date, name, "twin")
+    :link_to_nothing => write_link(date, name, "lost")
+    :folder => main_host().edit_disk(disk => disk.folders["nights/{date}/{name}"] = true)
+    :nothing => {}
+  }
+}
+
+test "a forgotten night is replaced only by a folder that retire would take for it" with scenarios {
+  with_links(() => {
+    (name, retired, found) = (each("a.html", "z.log"), each(Shape.all), each(Shape.all))
+    newer = forget_second_night(() => write_shaped_night("2021-03-02", name, retired))
+    write_shaped_night("2021-03-02", name, found)
+    before = all_files()
+    result = run_command(archive)
+    expect result.exit_code == if found == retired { 0 } else { 1 }
+    if found != retired {
+      expect result.stderr.contains("2021-03-02") and all_files() == before
+    }
+
+    write_file("kept/catalog.json", newer)
+    expect run_command(retire_all).exit_code == result.exit_code
+    expect succeed("verify kept") == "2 of 2 snapshots can be rebuilt byte for byte.\n"
+  })
+}
+
+type StandIn = file | link_to_copy | unreadable_copy
+
+test "what can't be archived doesn't stand in for a forgotten night" with scenarios {
+  with_links(() => {
+    _ = forget_second_night(write_raised_rent)
+    match each(StandIn.all) {
+      :file => write_file("nights/2021-03-02", "")
+      :link_to_copy => {
+        write_night(".copy", [("done", ""), ("rent.html", "Pay 9")])
+        expect run_command("nights/2021-03-02 .copy", program: "link") == CommandResult {}
+      }
+      :unreadable_copy => {
+        write_raised_rent()
+        main_host().edit_disk(disk => disk.denied = ["nights/2021-03-02/rent.html"])
+      }
+    }
+
+    before = all_files()
+    result = run_command(archive)
+    expect result.exit_code == 1 and result.stderr.contains("2021-03-02") and all_files() == before
+  })
+}
+
+test "a record that a power cut tore is written again, but no other damaged one is" with scenarios {
+  with_tool(() => {
+    _ = forget_second_night(write_raised_rent)
+    write_raised_rent()
+    path = "kept/days/2021-03-02.json"
+    whole = read_file(path) else panic("it was stored")
+    write_file(path, whole.replace("rent", "rant"))
+    before = all_files()
+    expect run_command(archive).exit_code == 1 and all_files() == before
+    write_file(path, each(Text(), copy whole[..200], "\u{0}".repeat(200) + whole[200..]))
+    write_file("kept/editions/000002-rent.html/page.html", "")
+    _ = succeed(archive)
+    expect succeed("cat kept 2021-03-02 rent.html") == "Pay 9"
+  })
 }
 
 test "a link that was archived unread stays so, and is still retired and rebuilt" with scenarios {
