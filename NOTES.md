@@ -4,7 +4,7 @@
 None.
 
 ## Rules that must always hold
-1. Any snapshot that was retired, by this version or an earlier one, can be rebuilt byte for byte, with its links as links.
+1. Any snapshot that was retired, by this version or an earlier one, can be rebuilt byte for byte, with its links as links, and `archive` never destroys one.
 2. Nothing is deleted until it has been checked against what the archive rebuilds, and a crash or a failing disk loses nothing.
 3. A failed or incomplete snapshot never makes a page count as withdrawn.
 4. For any day, I'm told what was really seen that day, or else that it isn't known.
@@ -39,6 +39,7 @@ None.
 - A snapshot is left out, and never deleted, if part of it can't be read, or it has a pipe, a device, or a link that isn't a plain relative path inside it, such as ./a or a/. Hard links are rebuilt as separate files.
 - `verify` and `retire` also check the archive's copy of what a link led to. `cat` needs that copy, though `rebuild` doesn't.
 - While it's deleted, a snapshot is named .retiring-DATE. The next `retire` checks and deletes what a stopped run left. What another program writes there after the check stops the deletion and stays, unless it rewrites a file just as that's removed, or keeps its size and time.
-- `archive` removes the edition folders that a stopped run didn't commit. It refuses to run if days/ has a day that's in neither the catalog nor the snapshots, as when catalog.json came from an older backup. `preview` goes by the catalog alone.
+- `archive` removes the edition folders that a stopped run didn't commit. `preview` goes by the catalog alone, and doesn't check that it's up to date.
+- Only `verify` compares a day's record with the catalog. `cat`, `rebuild` and `retire` go by the record, so that a wrong catalog keeps no bytes from you.
 - A path in the rules that no file can match is refused. If the archive's rules are already fixed, it's a warning.
 - Commands that change the same folder wait for each other.

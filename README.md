@@ -132,7 +132,9 @@ A link that leads to a folder, to nothing or round in a circle is kept and rebui
 
 After `retire` it's the only copy, so back it up as a whole, and don't edit it.
 
-`verify` counts a day that's in days/ but not in catalog.json as a snapshot that can't be rebuilt, names it, and exits with 1. If catalog.json came from an older backup, restore a newer one. An `archive` that was stopped or is still running looks the same: run it again, or wait for it.
+`verify` counts a day that's in days/ but not in catalog.json as a snapshot that can't be rebuilt, names it, and exits with 1. If catalog.json came from an older backup, restore a newer one. An `archive` that was stopped or is still running looks the same: run it again, or wait for it. `verify` also counts and names a day whose record in days/ disagrees with catalog.json about its pages or their editions.
+
+If days/ has a night that catalog.json lacks, `archive` needs that date's folder to match the record: the same names, kinds, links' targets and files' bytes. Otherwise it names the day, changes nothing and exits with 1. A record that isn't even JSON is taken for one that a power cut tore before it was committed, and then any folder of that date will do.
 
 Snapshots that an earlier version archived stay as they were recorded, and still verify, retire and rebuild. In those, a mark inside boilerplate may have hidden an edit, a link may count as a missing file, and a night with failed pages stays incomplete whatever `max_failed_pages` is. Later ones are read by today's rules, even if that gives an unchanged page one more edition. To have the old ones read anew, `rebuild` them and `archive` them into a new folder.
 
@@ -155,14 +157,12 @@ Each proof is about one step, such as finding a page's boilerplate. Unless a row
 | Periods | Each day on which a page was seen is in a period of that edition, and a period lists just those days. Only another edition, or a complete snapshot that lacks the page, splits a period, and either always does. The first complete snapshot that lacks the page withdraws it from its address, and nothing else does | Writing those days as dates |
 | Moves | A page's history has only real periods, in order and never overlapping. A page moves only if a complete snapshot showed its old address empty. If that night had a redirect there, it moves only to the destination, and otherwise only to the same edition or title. It's first seen there after it was last seen at the old address, and by the first night, from that snapshot on, that's complete for the new one | That a move is found, which of several pages moved, that the new address was empty before, that no other page had the title, and that each period is in just one history |
 | `changes` | It only reads files. Going by the pages' histories, a page is listed if and only if it was seen on both days with a different address or edition, or was seen on one and absent on the other. Absent means that the day is outside its periods, and complete for any address that it had just before or just after. So no page is withdrawn unless TO is complete, or added unless FROM is | The lines' wording, order and count, that none is repeated, the warning, and that `retire` doesn't change the answer |
-| Clearing up after a stopped `archive` | It removes only edition folders that are numbered beyond the catalog's, and first checks whether the catalog is out of date | That all such folders are removed, and that the check notices an older catalog, which it can miss (see below) |
+| Clearing up after a stopped `archive` | It removes only edition folders that are numbered beyond the catalog's, and first checks whether the catalog is out of date | That all such folders are removed, and that the check passes just the folders that match their records |
 | `retire` | It deletes nothing until the whole archive is synced to disk. It deletes only what it has just compared with that day's archived snapshot, and only if everything that it found matched: names, kinds, links' targets and files' bytes. Nothing may be missing from the folder, unless a stopped `retire` left it. A dry run renames and deletes nothing | That it finds everything in the folder, that a file isn't deleted if it changed after the check, that a sound snapshot passes, and that `rebuild` writes what was compared |
 | `preview` | It only reads files and takes a lock | |
-| `verify` | | That it counts every day in the catalog or in days/, and names each that can't be rebuilt |
+| `verify` | | That it counts every day in the catalog or in days/, and names each that can't be rebuilt or that the two disagree about |
 
-The proofs leave two gaps that are known to give wrong results. REVIEWS.md has examples.
-- **A move that isn't found reads as one page withdrawn and another added,** in `history` and in `changes`. An incomplete night between two complete ones can cause that, as when it has a cut-off copy of the page.
-- **With a catalog.json from an older backup, `archive` can destroy the retired nights that it has forgotten.** It misses that the catalog is old if the snapshots have a folder for each of those dates, even an empty one. After restoring a backup, run `verify` before `archive`.
+The proofs leave a gap that's known to give wrong results. **A move that isn't found reads as one page withdrawn and another added,** in `history` and in `changes`.
 
 It isn't proved that every snapshot can be rebuilt. That's checked on every run: `retire` checks each snapshot before it deletes it, and each file that's rebuilt is checked against the SHA-256 of its original.
 

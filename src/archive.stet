@@ -83,13 +83,31 @@ fn edition_number(folder_name: Str) -> Int? {
 // run's work is the only copy of some retired snapshots, if the catalog came from an older backup.
 fn require_up_to_date(folder: io.Folder, known: Catalog, nights: io.Folder) {
   for day in uncommitted_days(folder, known) {
-    if nights.exists("{date_of(day)}") { continue }
-    fail Problem {
-      message: "{folder.name_of(manifest_path(day))} is of a snapshot that's in neither "
-        + "{catalog_path} nor {nights.name}. If it was retired, restore a newer {catalog_path}. "
-        + "If it wasn't, a stopped run left that file, and you can delete it",
+    require_true_copy(folder, known, nights, day) catch e {
+      fail Problem {
+        message: "{folder.name_of(manifest_path(day))} is of a snapshot that isn't in "
+          + "{catalog_path}, and can't be archived again: {e}. If it was retired, restore a newer "
+          + "{catalog_path}. If it wasn't, a stopped run left that file, and you can delete it",
+      }
     }
   }
+}
+
+// Fails unless the day's folder can be read, and has just what its manifest lists.
+fn require_true_copy(folder: io.Folder, known: Catalog, nights: io.Folder, day: Day) {
+  found = snapshots.scan(nights, day, known.rules)
+  saved = folder.read(manifest_path(day)) catch io.Error { reason: :is_folder, .. } { return }
+  if is_torn(saved) { return }
+  if catalog.first_difference(load_manifest(folder, day).entries, found) is some(path) {
+    fail Problem { message: "{nights.name_of("{date_of(day)}/{path}")} isn't as it was recorded" }
+  }
+}
+
+// A power cut can leave a file empty, short or with holes, but only before it's committed. So no
+// retired snapshot relies on one that's torn.
+fn is_torn(saved: [u8]) -> Bool {
+  _ = json.parse(saved) catch _ { return true }
+  false
 }
 
 // Returns the days that have a manifest, but aren't in the catalog.

@@ -88,11 +88,42 @@ pub fn Content.as_file(self) -> read File? {
   }
 }
 
+// Returns none unless it's a page.
+pub fn Entry.edition(self) -> EditionId? {
+  if (try @content.as_file()).source is :edition(id, _) { id } else { none }
+}
+
 pub fn FoundContent.as_file(self) -> read FoundFile? {
   match self {
     :file(file) | :linked_file(_, file) => file
     :folder | :link(_) => none
   }
+}
+
+// What has to be the same in two copies of a snapshot's entry.
+type Likeness = folder | link(target: Text) | file(sha256: Text)
+
+fn Content.likeness(self) -> Likeness {
+  match self {
+    :folder => :folder
+    :link(target) | :linked_file(target, _) => :link(target)
+    :file(file) => :file(file.sha256)
+  }
+}
+
+fn FoundContent.likeness(self) -> Likeness {
+  match self {
+    :folder => :folder
+    :link(target) | :linked_file(target, _) => :link(target)
+    :file(file) => :file(file.sha256)
+  }
+}
+
+// Returns a path at which what was found isn't what was recorded.
+pub fn first_difference(recorded: [Entry], found: [Found]) -> Text? {
+  had = Set.of(recorded.map(entry => (entry.path, entry.content.likeness())))
+  has = Set.of(found.map(entry => (entry.path, entry.content.likeness())))
+  had.difference(has).union(has.difference(had)).map(((path, _)) => path).min()
 }
 
 pub fn examine(rules: Rules, path: Str, bytes: [u8], modified: FileTime) -> FoundFile {
@@ -274,6 +305,18 @@ pub fn Catalog.pages(self) -> List<Page> {
 
 pub fn Catalog.edition_at(self, path: Str, day: Day) -> EditionId? {
   (try @addresses.get(path)).edition_on(day)
+}
+
+// Whether the manifest has just the pages that were seen on its day, as the same editions.
+pub fn Catalog.agrees_with(self, manifest: Manifest) -> Bool {
+  var page_count = 0
+  for entry in manifest.entries {
+    id = entry.edition() else continue
+    if @edition_at(entry.path, manifest.day) != id { return false }
+    page_count += 1
+  }
+
+  @snapshot_on(manifest.day)?.page_count == page_count
 }
 
 spec fn Found.is_page_at(self, path: Str) -> Bool { @path == path and @reading() is some(:page(_)) }

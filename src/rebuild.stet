@@ -7,7 +7,7 @@ import ./boilerplate { Parts }
 import ./catalog { Catalog, Entry, File, Manifest, hash }
 import ./lookup
 import ./problem { Problem, warn }
-import ./timeline { Day, date_of }
+import ./timeline { Day, EditionId, date_of }
 
 // One archived snapshot.
 pub type Archived { folder: read io.Folder, known: read Catalog, pub readonly manifest: Manifest }
@@ -112,9 +112,9 @@ pub fn verify(archive_path: Path) -> Bool {
   folder = io.Folder.open_to_read(archive_path)
   known = archive.load(folder)
   uncommitted = archive.uncommitted_days(folder, known)
-  var sound_count = 0
+  var sound_count = 0, sound_editions = Set<EditionId>()
   for snapshot in known.snapshots {
-    verify_day(open_day(folder, known, snapshot.day)) catch e {
+    verify_day(open_day(folder, known, snapshot.day), edit sound_editions) catch e {
       warn("{date_of(snapshot.day)} can't be rebuilt: {e}")
       continue
     }
@@ -139,8 +139,27 @@ fn report_uncommitted(days: [Day]) {
   warn("if an `archive` was stopped, run it again. If one is still running, wait and verify again")
 }
 
-fn verify_day(archived: Archived) {
+fn verify_day(archived: Archived, edit sound_editions: Set<EditionId>) {
   _ = cores.map(archived.manifest.entries, entry => {
     if entry.content.as_file() is some(file) { _ = archived.bytes_of(file) }
   })
+
+  if not archived.known.agrees_with(archived.manifest) {
+    fail Problem { message: "days/ and catalog.json disagree about its pages" }
+  }
+
+  unchecked = archived.manifest.entries
+    .filter_map(entry => entry.edition())
+    .filter(id => not sound_editions.has(id))
+  _ = cores.map(unchecked, id => archived.verify_edition(id))
+  sound_editions.extend(unchecked)
+}
+
+// A run over an older catalog may have given this edition's number to another text.
+fn Archived.verify_edition(self, id: EditionId) {
+  edition = @edition(id)
+  bytes = @folder.read(edition.copy_path())
+  if boilerplate.cut(bytes, edition.slots)?.content_key() != edition.key {
+    fail Problem { message: "days/ and catalog.json disagree about edition {id}" }
+  }
 }
