@@ -1634,6 +1634,33 @@ test "the number of failed pages that's allowed can change for retired nights" w
   })
 }
 
+test "a failed page that's saved under a folder's name withdraws nothing in it" with scenarios {
+  rest: List<(Str, Str)> = [("home.html", "Home"), ("done", "")]
+  index = ("help/index.html", "Help")
+  first = rest + [index, ("help/tax/rates.html", "Rates"), ("helpers/list.html", "List")]
+  with_crawls([first, rest + [("help", "503")], rest + [index]], () => {
+    allow_failed_pages(3)
+    expect succeed(preview) == """
+      2021-03-01  4 pages, complete
+      2021-03-02  1 page, complete but for 1 failed page
+      2021-03-03  2 pages, complete
+      Of 32 B read, 20 B is new.
+      help/index.html
+        edition 1, seen 2021-03-01, 2021-03-03
+      help/tax/rates.html
+        edition 2, seen 2021-03-01
+        withdrawn by 2021-03-03
+      helpers/list.html
+        edition 3, seen 2021-03-01
+        withdrawn by 2021-03-02
+      home.html
+        edition 4, seen 2021-03-01 to 2021-03-03
+      The archive would hold 3 snapshots, 4 pages, 4 editions. Nothing was changed.
+
+      """
+  })
+}
+
 test "a night that was archived without its failed pages' paths stays incomplete" with scenarios {
   with_tool(() => {
     for (path, text) in old_archives.with_failed_page { write_file(path, text) }
