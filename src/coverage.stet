@@ -16,6 +16,11 @@ pub spec fn leaves_in_doubt(failed: Str, address: Str) -> Bool {
   }
 }
 
+// No snapshot can have both a file at this path and another at the address.
+spec fn crowds_out(path: Str, address: Str) -> Bool {
+  path == address or (address.starts_with(path) and address.get(path.size) == '/')
+}
+
 pub spec fn lists(failures: Map<Text, Set<Day>>, path: Str, day: Day) -> Bool {
   failures.get(path) is some(days) and days.has(day)
 }
@@ -34,6 +39,13 @@ pub fn Coverage.new(take complete_days: List<Day>, take failures: Map<Text, Set<
 pub fn Coverage.complete_days_for(self, address: Str) -> List<Day> {
   claim result.is_sorted()
   claim every day: Day { result.has(day) == @is_complete_for(address, day) }
+
+  // A page is never missed on a night when a failed one left no room for it.
+  claim every failed, failed_on in @failures {
+    if crowds_out(failed, address) {
+      every day in result { not failed_on.has(day) }
+    }
+  }
 
   var days = copy @complete_days
   relied_on = pages_relied_on(address)
