@@ -103,7 +103,7 @@ Marks can still be ambiguous:
 
 Only a complete snapshot can withdraw a page. A snapshot is complete if its marker or `complete` says so, and there's no sign of failure: being listed in `incomplete`, a marker without its text, more failed pages than `max_failed_pages`, or no pages at all.
 
-A night within that limit reads `473 pages, complete but for 2 failed pages`. Each failed page leaves its own address in doubt, and one named index.html also every address in its folder and below. For an address in doubt, that night counts as incomplete. **The crawler may have missed other pages too,** such as one that only a failed page links to. Those aren't in doubt, so they count as withdrawn that night. List such a night in `incomplete`, or keep the limit at 0.
+A night within that limit reads `473 pages, complete but for 2 failed pages`. Each failed page leaves in doubt its own address and every address below it, so a failed `help` covers help/tax.html. One named index.html also covers every address in its folder and below. For an address in doubt, that night counts as incomplete. **The crawler may have missed other pages too,** such as one that only a failed page links to. Those aren't in doubt, so they count as withdrawn that night. List such a night in `incomplete`, or keep the limit at 0.
 
 `complete`, `incomplete` and `max_failed_pages` can change at any time, and apply to nights that are already archived or retired: pass `--rules` to `archive` again. The other rules are fixed once a snapshot is archived, so try them with `preview`. To change them later, `rebuild` the snapshots, a few at a time if you like, and `archive` them into a new folder.
 

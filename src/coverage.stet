@@ -8,11 +8,13 @@ const index_name = "index.html"
 pub type Coverage { complete_days: List<Day>, failures: Map<Text, Set<Day>> }
   claim @complete_days.is_sorted()
 
-// A failed page leaves its own address in doubt, and an index.html also all in its folder and
-// below.
+// A failed page leaves in doubt its own address and all below it, and an index.html also all in its
+// folder and below.
 pub spec fn leaves_in_doubt(failed: Str, address: Str) -> Bool {
   failed == address or failed == "index.html" or any at in 0..address.size {
-    address[at] == '/' and failed.bytes == address.bytes[..at + 1] + "index.html".bytes
+    address[at] == '/'
+      and (failed.bytes == address.bytes[..at]
+        or failed.bytes == address.bytes[..at + 1] + "index.html".bytes)
   }
 }
 
@@ -68,7 +70,9 @@ fn pages_relied_on(address: Str) -> List<Text> {
 
   var paths: List<Text> = [address, index_name]
   for at, byte in address.bytes {
-    if byte == '/' { paths.push(address[..at + 1] + index_name) }
+    if byte != '/' { continue }
+    paths.push(address[..at])
+    paths.push(address[..at + 1] + index_name)
   }
 
   paths

@@ -4,10 +4,11 @@ fn days_for(address: Str, failed: Str) -> List<Day> {
   Coverage.new([1, 2, 3], failures).complete_days_for(address)
 }
 
-test "a failed page leaves just its own address in doubt" {
+test "a failed page leaves in doubt just its own address and those below it" {
   failed = each("help/a", "help/myindex.html", "help/index.htm", "help/index.html/a")
-  expect days_for(failed, failed) == [1, 3]
-  expect days_for(each("help/ab", "help/a/b", "help/my", "help/index.html"), failed) == [1, 2, 3]
+  expect days_for(failed + each("", "/b", "/é/index.html"), failed) == [1, 3]
+  expect days_for(each("help/ab", "help/ab/c", "help", "help/my", "help/index.html"), failed)
+    == [1, 2, 3]
 }
 
 test "a failed index.html leaves its folder in doubt, and all below it" {
