@@ -151,6 +151,32 @@ test "rivals are paired if doubt leaves just one way" {
   expect followed(["a=6 b=6", "b! c=6", "c=6 d=6"]) == ["a=6 c=6", "b=6 d=6"]
 }
 
+// Each way in which three crawls that died can miss a page, or see it as one of these editions, as
+// it goes along these addresses.
+fn dead_crawls(route: [Str], editions: [Int]) -> List<Text> {
+  var nights = List<Text>(), at = 0
+  for _ in 0..3 {
+    at = each(at..route.size)
+    nights.push(if each(false, true) { "? {route[at]}={each(editions)}" } else { "?" })
+  }
+
+  nights
+}
+
+fn followed_across(first: Str, between: [Text], last: Str) -> List<Text> {
+  followed([first] + between.map(night => night[..]) + [last])
+}
+
+test "no cut-off copies at either end of a move make two pages of one" {
+  last = "c={each(1, 2)} {each("", "a>c", "a>c z>c")}"
+  expect followed_across("a=1 z=6", dead_crawls(["a", "c"], [1, 2, 3, 7]), last)[1..] == ["z=6"]
+}
+
+test "no stops on the way to a redirect's destination make two pages of one" {
+  last = "a>c b>c d>c {each("c=7", "c=1 z>c")}"
+  expect followed_across("a=1 z=6", dead_crawls(["a", "b", "d", "c"], [1]), last)[1..] == ["z=6"]
+}
+
 test "titles are found" {
   expect title_of("<head><title> Rent </title>") == "Rent"
   expect title_of(each("", "<title>Rent")) == ""
