@@ -11,6 +11,11 @@ pub data Stay {
   period: Period,
   absent_on: Day?,   // the last day before it that's complete for its address
   redirect: Place?,  // what its address redirected to on the day that it was gone by
+
+  // The editions at its address on the first day from its start that's complete for it, and on the
+  // last up to its end. Each is its own if there's no such day, or the address was empty then.
+  first_sure: EditionId,
+  last_sure: EditionId,
 }
 
 // The stays are in order. Where the next one has another path, the page moved.
@@ -25,6 +30,10 @@ pub spec fn Page.is_in_order(self) -> Bool {
 // What a page that left one address may have in common with one that arrived at another, with the
 // strongest evidence first.
 type Clue = edition_and_name | edition | title
+
+// Which editions a move is judged by: those seen nearest to it, or on the nearest complete nights,
+// since an incomplete one may have a cut-off copy.
+type Basis = nearest | sure
 
 type Side = departure | arrival
 
@@ -51,15 +60,23 @@ spec fn Stay.makes_way_for(self, next: Stay) -> Bool {
     and (next.absent_on is not some(absent) or absent < day)
 }
 
-spec fn Stay.title_in(self, titles: [Text]) -> Text { titles.get(@period.edition - 1) else "" }
+spec fn title_in(titles: [Text], edition: EditionId) -> Text { titles.get(edition - 1) else "" }
+
+spec fn are_alike(a: EditionId, b: EditionId, titles: [Text]) -> Bool {
+  a == b or (title_in(titles, a) == title_in(titles, b) and title_in(titles, a) != "")
+}
+
+spec fn Stay.is_like(self, next: Stay, titles: [Text]) -> Bool {
+  are_alike(@period.edition, next.period.edition, titles)
+    or are_alike(@last_sure, next.first_sure, titles)
+}
 
 spec fn Stay.may_move_to(self, next: Stay, titles: [Text]) -> Bool {
   @makes_way_for(next)
     and if @redirect is some(place) {
       place is :destination(path) and path == next.path
     } else {
-      @period.edition == next.period.edition
-        or (@title_in(titles) == next.title_in(titles) and @title_in(titles) != "")
+      @is_like(next, titles)
     }
 }
 
@@ -83,6 +100,8 @@ spec fn Stay.is_from(
   addresses.get(@path) is some(sightings)
     and sightings.periods(complete_days).has(@period)
     and @absent_on == last_before(@period.first, complete_days)
+    and @first_sure == first_sure_edition(@period, sightings, complete_days)
+    and @last_sure == last_sure_edition(@period, sightings, complete_days)
     and @redirect
       == if @period.gone_by is some(day) { redirects.place_on(@path, day) } else { none }
 }
@@ -95,6 +114,20 @@ fn last_before(day: Day, days: [Day]) -> Day? {
   }
 
   days.get(days.partition_point(each => each < day) - 1)
+}
+
+fn first_sure_edition(period: Period, sightings: Timeline, complete_days: [Day]) -> EditionId {
+  proved require complete_days.is_sorted()
+
+  day = complete_days.get(complete_days.partition_point(each => each < period.first))
+  sightings.edition_on(day else return period.edition) else period.edition
+}
+
+fn last_sure_edition(period: Period, sightings: Timeline, complete_days: [Day]) -> EditionId {
+  proved require complete_days.is_sorted()
+
+  day = complete_days.get(complete_days.partition_point(each => each <= period.last) - 1)
+  sightings.edition_on(day else return period.edition) else period.edition
 }
 
 // `titles` has each edition's title, in order. The pages are sorted by their first address.
@@ -133,7 +166,9 @@ pub fn follow(
 
       redirect = if period.gone_by is some(day) { redirects.place_on(path, day) } else { none }
       absent_on = last_before(period.first, complete_days)
-      stays.push(Stay { path, period, absent_on, redirect })
+      first_sure = first_sure_edition(period, sightings, complete_days)
+      last_sure = last_sure_edition(period, sightings, complete_days)
+      stays.push(Stay { path, period, absent_on, redirect, first_sure, last_sure })
     }
   }
 
@@ -145,9 +180,11 @@ pub fn follow(
 
   // Redirects go first, and are tried again because a move can show that a title wasn't shared.
   redirected = tracker.redirected()
-  for clue in Clue.all {
-    tracker.follow_redirects(redirected)
-    tracker.find_moves(clue)
+  for basis in Basis.all {
+    for clue in Clue.all {
+      tracker.follow_redirects(redirected, basis)
+      tracker.find_moves(clue, basis)
+    }
   }
 
   tracker.pages()
@@ -175,23 +212,28 @@ fn Tracker.title(self, edition: EditionId) -> Str { @titles[edition - 1] }
 // What two stays have to share for this clue.
 data Likeness { edition: EditionId? = none, text: Text = "" }
 
-fn Tracker.describe(self, stay: Stay, clue: Clue) -> Likeness {
-  claim stay.has_likeness(result, clue, @titles)
-
-  (folder, name) = stay.path.cut_last('/')
-  match clue {
-    :edition_and_name => Likeness { edition: stay.period.edition, text: name else folder }
-    :edition => Likeness { edition: stay.period.edition }
-    :title => Likeness { text: @title(stay.period.edition) }
+fn Stay.edition_at(self, side: Side, basis: Basis) -> EditionId {
+  match (basis, side) {
+    (:nearest, _) => @period.edition
+    (:sure, :departure) => @last_sure
+    (:sure, :arrival) => @first_sure
   }
 }
 
-spec fn Stay.has_likeness(self, likeness: Likeness, clue: Clue, titles: [Text]) -> Bool {
-  if clue is :title {
-    likeness.text == @title_in(titles)
-  } else {
-    likeness.edition == @period.edition
+fn Tracker.describe(self, stay: Stay, side: Side, clue: Clue, basis: Basis) -> Likeness {
+  claim result.fits(stay.edition_at(side, basis), clue, @titles)
+
+  edition = stay.edition_at(side, basis)
+  (folder, name) = stay.path.cut_last('/')
+  match clue {
+    :edition_and_name => Likeness { edition, text: name else folder }
+    :edition => Likeness { edition }
+    :title => Likeness { text: @title(edition) }
   }
+}
+
+spec fn Likeness.fits(self, edition: EditionId, clue: Clue, titles: [Text]) -> Bool {
+  if clue is :title { @text == title_in(titles, edition) } else { @edition == edition }
 }
 
 fn Tracker.is_arrival(self, index: Size) -> Bool {
@@ -259,27 +301,30 @@ fn Tracker.redirected(self) -> Map<Size, List<Size>> {
   by_arrival
 }
 
-fn Tracker.follow_redirects(edit self, redirected: Map<Size, List<Size>>) {
+fn Tracker.follow_redirects(edit self, redirected: Map<Size, List<Size>>, basis: Basis) {
   proved require @lists_redirected(redirected)
   claim @stays == old @stays and @titles == old @titles
 
   var moves = List<(Size, Size)>()
   for to, departures in redirected {
-    if not @moved_from.has(to) and @choose(departures, to) is some(from) { moves.push((from, to)) }
+    if not @moved_from.has(to) and @choose(departures, to, basis) is some(from) {
+      moves.push((from, to))
+    }
   }
 
   @add_moves(moves)
 }
 
 // Returns the one that moved, of the departures that redirect to this arrival.
-fn Tracker.choose(self, departures: [Size], to: Size) -> Size? {
+fn Tracker.choose(self, departures: [Size], to: Size, basis: Basis) -> Size? {
   claim if result is some(from) { departures.has(from) }
 
   if departures is [only] { return only }
   for clue in Clue.all {
-    wanted = @describe(@stays[to], clue)
-    [from] = departures.filter(index => @describe(@stays[index], clue) == wanted) else continue
-    if clue is not :title or @has_own_title(from, to) { return from }
+    wanted = @describe(@stays[to], :arrival, clue, basis)
+    [from] = departures.filter(index => @describe(@stays[index], :departure, clue, basis) == wanted)
+      else continue
+    if clue is not :title or @has_own_title(from, to, basis) { return from }
   }
 
   none
@@ -301,31 +346,37 @@ fn Tracker.add_moves(edit self, moves: [(Size, Size)]) {
 }
 
 // Returns the departures and arrivals that are yet to be paired, by what they have for this clue.
-fn Tracker.candidates(self, clue: Clue) -> Map<Likeness, List<Change>> {
+fn Tracker.candidates(self, clue: Clue, basis: Basis) -> Map<Likeness, List<Change>> {
   claim every likeness, changes in result {
-    every change in changes { @is_candidate(change, likeness, clue) }
+    every change in changes { @is_candidate(change, likeness, clue, basis) }
   }
 
   var alike = Map<Likeness, List<Change>>()
   for index, stay in @stays {
     invariant every likeness, changes in alike {
-      every change in changes { @is_candidate(change, likeness, clue) }
+      every change in changes { @is_candidate(change, likeness, clue, basis) }
     }
 
     if @departure(index) is some(departure) and stay.redirect is none and not @moved_to.has(index) {
-      alike.get_or_insert(@describe(stay, clue), []).push(departure)
+      alike.get_or_insert(@describe(stay, :departure, clue, basis), []).push(departure)
     }
 
     if not @is_arrival(index) or @moved_from.has(index) { continue }
-    alike.get_or_insert(@describe(stay, clue), []).push(@arrival(index))
+    alike.get_or_insert(@describe(stay, :arrival, clue, basis), []).push(@arrival(index))
   }
 
   alike
 }
 
-spec fn Tracker.is_candidate(self, change: Change, likeness: Likeness, clue: Clue) -> Bool {
+spec fn Tracker.is_candidate(
+  self,
+  change: Change,
+  likeness: Likeness,
+  clue: Clue,
+  basis: Basis,
+) -> Bool {
   stay = @stays.get(change.stay) else return false
-  stay.has_likeness(likeness, clue, @titles) and match change.side {
+  likeness.fits(stay.edition_at(change.side, basis), clue, @titles) and match change.side {
     :departure => stay.redirect is none
       and stay.period.last == change.after
       and stay.period.gone_by is some(day)
@@ -335,14 +386,14 @@ spec fn Tracker.is_candidate(self, change: Change, likeness: Likeness, clue: Clu
   }
 }
 
-fn Tracker.find_moves(edit self, clue: Clue) {
+fn Tracker.find_moves(edit self, clue: Clue, basis: Basis) {
   claim @stays == old @stays and @titles == old @titles
 
   var moves = List<(Size, Size)>()
-  for _, changes in @candidates(clue) {
+  for _, changes in @candidates(clue, basis) {
     for rivals in groups_of_rivals(changes) {
       for (from, to) in sure_pairs(rivals) {
-        if clue is :title and not @has_own_title(from.stay, to.stay) { continue }
+        if clue is :title and not @has_own_title(from.stay, to.stay, basis) { continue }
         moves.push((from.stay, to.stay))
       }
     }
@@ -433,17 +484,26 @@ fn Change.first_choices(self, arrivals: [Change]) -> List<Size> {
   positions
 }
 
-// A title that other pages had at the time, such as the site's name, doesn't identify a page.
-fn Tracker.has_own_title(self, from: Size, to: Size) -> Bool {
-  claim if result { @stays[from].title_in(@titles) != "" }
+// A title that other pages had at the time, such as the site's name, doesn't identify a page. That
+// time runs between the two editions that are compared, across any cut-off copies.
+fn Tracker.has_own_title(self, from: Size, to: Size, basis: Basis) -> Bool {
+  claim if result {
+    title_in(@titles, @stays[from].edition_at(:departure, basis)) != ""
+  }
 
-  title = @title(@stays[from].period.edition)
+  left_as = @stays[from].edition_at(:departure, basis)
+  came_as = @stays[to].edition_at(:arrival, basis)
+  var start = from, end = to
+  while @stays[start].period.edition != left_as { start -= 1 }
+  while @stays[end].period.edition != came_as { end += 1 }
+
+  title = @title(left_as)
   sharers = @stays_by_title.get(title) else panic("every stay is listed under its title")
   not title.is_empty() and sharers.all(index => {
-    index == from
-      or index == to
-      or @is_over_by(index, @stays[from].period.last)
-      or @begins_after(index, @stays[to].period.first)
+    start <= index <= from
+      or to <= index <= end
+      or @is_over_by(index, @stays[start].period.last)
+      or @begins_after(index, @stays[end].period.first)
   })
 }
 

@@ -151,6 +151,24 @@ test "rivals are paired if doubt leaves just one way" {
   expect followed(["a=6 b=6", "b! c=6", "c=6 d=6"]) == ["a=6 c=6", "b=6 d=6"]
 }
 
+test "pages that are left over are matched by their editions on complete nights" {
+  expect followed(["a=6", "? a=7", "? b=3", "b=6"]) == ["a=6 a=7 b=3 b=6"]
+  expect followed(["? a=6", "? b=7", "b=6"]) == ["a=6 b=7 b=6"]
+  expect followed(["a=6", "? a=7", "b=6 c=7"]) == ["a=6 a=7 c=7", "b=6"]
+  expect followed(["a=6 b=6", "? a=7 b=3", "c=6"]) == ["a=6 a=7", "b=6 b=3", "c=6"]
+  expect followed(["x/a=6", "x/a=7 x/index.html!", "b=6"]) == ["x/a=6 x/a=7 b=6"]
+}
+
+test "an edition beyond another complete night doesn't count" {
+  expect followed(["a=6", each("", "a=7"), "? a=7", "b=6"]) == ["a=6 a=7", "b=6"]
+  expect followed(["a=6", "? b=7", each("", "b=7"), "b=6"]) == ["a=6", "b=7 b=6"]
+}
+
+test "cut-off copies don't make a shared title a page's own" {
+  expect followed(["a=3 c=5", "? a=6 c=7", "? b=1 c=7", "b=4 c=5"])
+    == ["a=3 a=6", "b=1 b=4", "c=5 c=7 c=5"]
+}
+
 // Each way in which three crawls that died can miss a page, or see it as one of these editions, as
 // it goes along these addresses.
 fn dead_crawls(route: [Str], editions: [Int]) -> List<Text> {
@@ -251,12 +269,40 @@ fn Site.stays(self) -> List<Stay> {
     for period in sightings.periods(@days_for(path)) {
       absent_on = @days_for(path).filter(day => day < period.first).max()
       redirect = if period.gone_by is some(day) { @redirects.place_on(path, day) } else { none }
-      stays.push(Stay { path, period, absent_on, redirect })
+      (first_sure, last_sure) = (period.edition, period.edition)
+      stays.push(Stay { path, period, absent_on, redirect, first_sure, last_sure })
     }
   }
 
-  stays
+  stays.map(stay => Stay {
+    ..stay,
+    first_sure: stay.witness(:arrival, stays, self).period.edition,
+    last_sure: stay.witness(:departure, stays, self).period.edition,
+  })
 }
+
+// Goes away from a move, a stay at a time, to one that was seen on a complete night.
+fn Stay.witness(self, side: Side, stays: [Stay], site: Site) -> Stay {
+  days = site.days_for(@path)
+  here = stays.filter(stay => stay.path == @path)
+  at = here.find(self) else panic("it's one of them")
+  onward: List<Stay> = if side is :arrival { here[at..] } else { here[..at + 1].reversed() }
+  for stay in onward {
+    if side is :departure and stay != self and stay.period.gone_by is not none { break }
+    if days.any(day => stay.period.first <= day <= stay.period.last) { return stay }
+    if side is :arrival and stay.period.gone_by is not none { break }
+  }
+
+  self
+}
+
+// Returns the two stays whose editions are compared.
+fn Move.judged_by(self, basis: Basis, stays: [Stay], site: Site) -> Move {
+  if basis is :nearest { return self }
+  Move { from: @from.witness(:departure, stays, site), to: @to.witness(:arrival, stays, site) }
+}
+
+fn Move.is_alike(self, clue: Clue) -> Bool { @from.likeness(clue) == @to.likeness(clue) }
 
 fn could_be_move(stays: [Stay], site: Site, from: Stay, to: Stay) -> Bool {
   gone_by = from.period.gone_by else return false
@@ -300,11 +346,16 @@ fn Stay.is_ruled_out(self, day: Day, stays: [Stay], site: Site, moves: Set<Move>
   evidence.any(seen => day <= seen < @period.first or @period.last < seen <= day)
 }
 
-fn is_title_shared(stays: [Stay], site: Site, moves: Set<Move>, move: Move) -> Bool {
-  if move.to.title() == "" { return true }
-  for day in move.from.period.last..=move.to.period.first {
-    for stay in stays {
-      if stay == move.from or stay == move.to or stay.title() != move.from.title() { continue }
+fn Stay.is_between(self, first: Stay, last: Stay) -> Bool {
+  @path == first.path and first.period.first <= @period.first <= last.period.first
+}
+
+fn is_title_shared(stays: [Stay], site: Site, moves: Set<Move>, move: Move, basis: Basis) -> Bool {
+  judged = move.judged_by(basis, stays, site)
+  if judged.to.title() == "" { return true }
+  for day in judged.from.period.last..=judged.to.period.first {
+    for stay in stays.filter(other => other.title() == judged.from.title()) {
+      if stay.is_between(judged.from, move.from) or stay.is_between(move.to, judged.to) { continue }
       if not stay.is_ruled_out(day, stays, site, moves) { return true }
     }
   }
@@ -312,7 +363,7 @@ fn is_title_shared(stays: [Stay], site: Site, moves: Set<Move>, move: Move) -> B
   false
 }
 
-fn model_redirected_moves(stays: [Stay], site: Site, known: Set<Move>) -> List<Move> {
+fn model_redirected_moves(stays: [Stay], site: Site, known: Set<Move>, basis: Basis) -> List<Move> {
   possible = stays.filter_map(from => {
     to = try stays.first_where(stay => {
       from.redirect == Place.destination(stay.path) and could_be_move(stays, site, from, stay)
@@ -324,34 +375,42 @@ fn model_redirected_moves(stays: [Stay], site: Site, known: Set<Move>) -> List<M
   possible.filter(move => {
     rivals = possible.filter(other => other.to == move.to and other != move)
     rivals.is_empty() or Clue.all.any(clue => {
-      wanted = move.to.likeness(clue)
-      move.from.likeness(clue) == wanted
-        and rivals.all(other => other.from.likeness(clue) != wanted)
-        and not (clue is :title and is_title_shared(stays, site, known, move))
+      move.judged_by(basis, stays, site).is_alike(clue)
+        and not rivals.any(other => other.judged_by(basis, stays, site).is_alike(clue))
+        and not (clue is :title and is_title_shared(stays, site, known, move, basis))
     })
+  })
+}
+
+fn model_like_moves(
+  stays: [Stay],
+  site: Site,
+  known: Set<Move>,
+  clue: Clue,
+  basis: Basis,
+) -> List<Move> {
+  possible = stays.flat_map(from => stays.map(to => Move { from, to })).filter(move => {
+    could_be_move(stays, site, move.from, move.to)
+      and move.from.redirect is none
+      and move.judged_by(basis, stays, site).is_alike(clue)
+      and known.all(other => other.from != move.from and other.to != move.to)
+  })
+
+  possible.filter(move => {
+    rivals = rivals_of(move, possible)
+    leaving = Set.of(rivals.map(rival => rival.from)).keys()
+    pairings(rivals, leaving, Set.of(rivals.map(rival => rival.to)).keys()) is [only]
+      and only.has(move)
+      and not (clue is :title and is_title_shared(stays, site, known, move, basis))
   })
 }
 
 fn model_moves(stays: [Stay], site: Site) -> Set<Move> {
   var moves = Set<Move>()
-  for clue in [Clue.edition_and_name, :edition, :title] {
-    moves.extend(model_redirected_moves(stays, site, moves))
-    surer_moves = copy moves
-    possible = stays.flat_map(from => stays.map(to => Move { from, to })).filter(move => {
-      could_be_move(stays, site, move.from, move.to)
-        and move.from.redirect is none
-        and move.from.likeness(clue) == move.to.likeness(clue)
-        and moves.all(known => known.from != move.from and known.to != move.to)
-    })
-
-    for candidate in possible {
-      rivals = rivals_of(candidate, possible)
-      leaving = Set.of(rivals.map(move => move.from)).keys()
-      [only] = pairings(rivals, leaving, Set.of(rivals.map(move => move.to)).keys()) else continue
-      for move in only {
-        if clue is :title and is_title_shared(stays, site, surer_moves, move) { continue }
-        moves.add(move)
-      }
+  for basis in [Basis.nearest, :sure] {
+    for clue in [Clue.edition_and_name, :edition, :title] {
+      moves.extend(model_redirected_moves(stays, site, moves, basis))
+      moves.extend(model_like_moves(stays, site, moves, clue, basis))
     }
   }
 
