@@ -111,9 +111,20 @@ A night within that limit reads `473 pages, complete but for 2 failed pages`. Ea
 
 A target is cut at its first `?` or `#`, and nothing is decoded. It starts from the snapshot's top if it begins with `/`, and otherwise from the redirect's folder, honoring `.` and `..`. If it ends in `/`, or names a folder of that snapshot, it means its index.html. Further redirects in that snapshot are followed, and the destination is the address where that ends, whatever is there. There's none if the chain circles, or a target is empty, climbs above the top, or begins with `//` or a scheme such as `https:`. Below, PLACE is the destination, or else the first target as written.
 
-If the night that first shows a page's address empty has a redirect there, the page can have moved only to the destination, and it needn't keep its text or title. NOTES.md has the timing, and the choice among several pages. If it didn't move, `history` and `preview` say `withdrawn by DATE, redirected to PLACE`.
+If the night that first shows a page's address empty has a redirect there, the page can have moved only to the destination, and it needn't keep its text or title. On the way, it may have stopped, with the same edition or title, at another address that redirects there that night. NOTES.md has the timing, and the choice among several pages. If it didn't move, `history` and `preview` say `withdrawn by DATE, redirected to PLACE`.
 
 Where `on` would say "not published", it says `old.html: redirects to PLACE`, even in the list of the whole site, and for an address that never had a page. Asked about one redirect, it gives the destination's line next, if a page was ever seen there.
+
+## Moves that aren't followed
+
+A page is followed by its redirect, its edition or a title of its own, even if an incomplete night has a cut-off copy at either address. **A move that isn't found reads as one page withdrawn and another added,** in `history` and in `changes`, with no warning. That happens if:
+- The page was seen at both addresses on one night, even an incomplete one, or at neither on a complete night in between.
+- Another page was at the new address, and no complete night showed it empty, as when pages are renumbered. That reads as an edit there.
+- It left no redirect, was edited as it moved, and has no title of its own that it kept. A title that's all boilerplate doesn't count. Moving into or out of a boilerplate rule's `files` can count as an edit.
+- Several like pages fit the move, and their file names don't tell them apart.
+- Its redirect leads elsewhere or has no destination. That includes the site's own full URL, `b%20c` for "b c", and a target that's read differently because a later redirect or its folder failed that night.
+- Between two complete nights it was seen at a third address. The page can be split there if that copy was cut off, or it was edited at both moves. If its first address was matched straight to its last, the stop reads as a page of its own.
+- A cut-off copy is the same as another page, as two empty files are. The nearest editions are compared first, so those two are joined instead.
 
 ## Links
 
@@ -161,8 +172,6 @@ Each proof is about one step, such as finding a page's boilerplate. Unless a row
 | `retire` | It deletes nothing until the whole archive is synced to disk. It deletes only what it has just compared with that day's archived snapshot, and only if everything that it found matched: names, kinds, links' targets and files' bytes. Nothing may be missing from the folder, unless a stopped `retire` left it. A dry run renames and deletes nothing | That it finds everything in the folder, that a file isn't deleted if it changed after the check, that a sound snapshot passes, and that `rebuild` writes what was compared |
 | `preview` | It only reads files and takes a lock | |
 | `verify` | | That it counts every day in the catalog or in days/, and names each that can't be rebuilt or that the two disagree about |
-
-The proofs leave a gap that's known to give wrong results. **A move that isn't found reads as one page withdrawn and another added,** in `history` and in `changes`.
 
 It isn't proved that every snapshot can be rebuilt. That's checked on every run: `retire` checks each snapshot before it deletes it, and each file that's rebuilt is checked against the SHA-256 of its original.
 

@@ -44,12 +44,15 @@ data Change { stay: Size, side: Side, after: Int, by_day: Int }
 type Tracker {
   stays: List<Stay>,
   titles: [Text],
+  redirects: read Redirects,
   stays_by_title: Map<Text, List<Size>> = Map(),
   moved_to: Map<Size, Size> = Map(),
   moved_from: Map<Size, Size> = Map(),
 }
   claim every from, to in @moved_to {
-    from < @stays.size and to < @stays.size and @stays[from].may_move_to(@stays[to], @titles)
+    from < @stays.size
+      and to < @stays.size
+      and @stays[from].may_move_to(@stays[to], @titles, @redirects)
   }
 
 // The other address was filled after the page was last seen at this one, and wasn't shown to be
@@ -71,17 +74,23 @@ spec fn Stay.is_like(self, next: Stay, titles: [Text]) -> Bool {
     or are_alike(@last_sure, next.first_sure, titles)
 }
 
-spec fn Stay.may_move_to(self, next: Stay, titles: [Text]) -> Bool {
-  @makes_way_for(next)
-    and if @redirect is some(place) {
-      place is :destination(path) and path == next.path
-    } else {
-      @is_like(next, titles)
-    }
+// The other stay began before the night of this one's redirect, when both addresses led to the same
+// destination.
+spec fn Stay.may_stop_at(self, next: Stay, redirects: Redirects) -> Bool {
+  @redirect is some(:destination(_))
+    and @period.gone_by is some(day)
+    and next.period.first < day
+    and redirects.place_on(next.path, day) == @redirect
 }
 
-spec fn Stay.may_precede(self, next: Stay, titles: [Text]) -> Bool {
-  (@path == next.path and @period.last < next.period.first) or @may_move_to(next, titles)
+spec fn Stay.may_move_to(self, next: Stay, titles: [Text], redirects: Redirects) -> Bool {
+  @makes_way_for(next)
+    and ((@redirect is some(:destination(path)) and path == next.path)
+      or (@is_like(next, titles) and (@redirect is none or @may_stop_at(next, redirects))))
+}
+
+spec fn Stay.may_precede(self, next: Stay, titles: [Text], redirects: Redirects) -> Bool {
+  (@path == next.path and @period.last < next.period.first) or @may_move_to(next, titles, redirects)
 }
 
 spec fn is_in_order_by_address(stays: [Stay]) -> Bool {
@@ -144,7 +153,9 @@ pub fn follow(
 
   // Unrelated pages are never joined, and it takes a complete snapshot to show a move.
   claim every page in result {
-    every i in 1..page.stays.size { page.stays[i - 1].may_precede(page.stays[i], titles) }
+    every i in 1..page.stays.size {
+      page.stays[i - 1].may_precede(page.stays[i], titles, redirects)
+    }
   }
 
   // A page has one address and one edition at a time.
@@ -172,22 +183,45 @@ pub fn follow(
     }
   }
 
-  var tracker = Tracker { stays, titles }
+  var tracker = Tracker { stays, titles, redirects }
   for index in 0..tracker.stays.size {
     title = copy titles[tracker.stays[index].period.edition - 1]
     tracker.stays_by_title.get_or_insert(title, []).push(index)
   }
 
-  // Redirects go first, and are tried again because a move can show that a title wasn't shared.
-  redirected = tracker.redirected()
+  tracker.find_all_moves()
+  tracker.pages()
+}
+
+// Each step pairs only what those before it have left.
+fn Tracker.find_all_moves(edit self) {
+  claim @has_same_site(old self)
+
+  redirected = @redirected()
+  @find_direct_moves(redirected, :nearest)
+  stopovers = @stopovers()
   for basis in Basis.all {
-    for clue in Clue.all {
-      tracker.follow_redirects(redirected, basis)
-      tracker.find_moves(clue, basis)
-    }
+    for clue in Clue.all { @find_moves(stopovers, clue, basis) }
+    @follow_redirects(redirected, basis)
   }
 
-  tracker.pages()
+  @find_direct_moves(redirected, :sure)
+}
+
+fn Tracker.find_direct_moves(edit self, redirected: Map<Size, List<Size>>, basis: Basis) {
+  proved require @lists_redirected(redirected)
+  claim @has_same_site(old self)
+
+  // Redirects go first, and are tried again because a move can show that a title wasn't shared.
+  pools = [@unredirected()]
+  for clue in Clue.all {
+    @follow_redirects(redirected, basis)
+    @find_moves(pools, clue, basis)
+  }
+}
+
+spec fn Tracker.has_same_site(self, other: Tracker) -> Bool {
+  @stays == other.stays and @titles == other.titles and identical(@redirects, other.redirects)
 }
 
 // Returns the page's <title> as it's written, or "" if it has none.
@@ -260,7 +294,9 @@ fn Tracker.timing_fits(self, from: Size, to: Size) -> Bool {
 }
 
 spec fn Tracker.allows_move(self, from: Size, to: Size) -> Bool {
-  from < @stays.size and to < @stays.size and @stays[from].may_move_to(@stays[to], @titles)
+  from < @stays.size
+    and to < @stays.size
+    and @stays[from].may_move_to(@stays[to], @titles, @redirects)
 }
 
 spec fn Tracker.lists_redirected(self, by_arrival: Map<Size, List<Size>>) -> Bool {
@@ -303,13 +339,13 @@ fn Tracker.redirected(self) -> Map<Size, List<Size>> {
 
 fn Tracker.follow_redirects(edit self, redirected: Map<Size, List<Size>>, basis: Basis) {
   proved require @lists_redirected(redirected)
-  claim @stays == old @stays and @titles == old @titles
+  claim @has_same_site(old self)
 
   var moves = List<(Size, Size)>()
   for to, departures in redirected {
-    if not @moved_from.has(to) and @choose(departures, to, basis) is some(from) {
-      moves.push((from, to))
-    }
+    if @moved_from.has(to) { continue }
+    unpaired = departures.filter(from => not @moved_to.has(from))
+    if @choose(unpaired, to, basis) is some(from) { moves.push((from, to)) }
   }
 
   @add_moves(moves)
@@ -337,7 +373,7 @@ spec fn Tracker.allows(self, moves: [(Size, Size)]) -> Bool {
 // A step adds its moves together, so that they don't depend on the order of the addresses.
 fn Tracker.add_moves(edit self, moves: [(Size, Size)]) {
   proved require @allows(moves)
-  claim @stays == old @stays and @titles == old @titles
+  claim @has_same_site(old self)
 
   for (from, to) in moves {
     @moved_to[from] = to
@@ -345,57 +381,116 @@ fn Tracker.add_moves(edit self, moves: [(Size, Size)]) {
   }
 }
 
-// Returns the departures and arrivals that are yet to be paired, by what they have for this clue.
-fn Tracker.candidates(self, clue: Clue, basis: Basis) -> Map<Likeness, List<Change>> {
-  claim every likeness, changes in result {
-    every change in changes { @is_candidate(change, likeness, clue, basis) }
-  }
-
-  var alike = Map<Likeness, List<Change>>()
-  for index, stay in @stays {
-    invariant every likeness, changes in alike {
-      every change in changes { @is_candidate(change, likeness, clue, basis) }
-    }
-
-    if @departure(index) is some(departure) and stay.redirect is none and not @moved_to.has(index) {
-      alike.get_or_insert(@describe(stay, :departure, clue, basis), []).push(departure)
-    }
-
-    if not @is_arrival(index) or @moved_from.has(index) { continue }
-    alike.get_or_insert(@describe(stay, :arrival, clue, basis), []).push(@arrival(index))
-  }
-
-  alike
-}
-
-spec fn Tracker.is_candidate(
-  self,
-  change: Change,
-  likeness: Likeness,
-  clue: Clue,
-  basis: Basis,
-) -> Bool {
+spec fn Tracker.has_change(self, change: Change) -> Bool {
   stay = @stays.get(change.stay) else return false
-  likeness.fits(stay.edition_at(change.side, basis), clue, @titles) and match change.side {
-    :departure => stay.redirect is none
-      and stay.period.last == change.after
-      and stay.period.gone_by is some(day)
-      and day == change.by_day
+  match change.side {
+    :departure =>
+      stay.period.last == change.after and stay.period.gone_by is some(day) and day == change.by_day
     :arrival => (stay.absent_on is not some(day) or day == change.after)
       and stay.period.first == change.by_day
   }
 }
 
-fn Tracker.find_moves(edit self, clue: Clue, basis: Basis) {
-  claim @stays == old @stays and @titles == old @titles
+// One night's redirects to one destination.
+data Route { day: Day, place: Place }
+
+// Changes that can be paired if they're alike. With a route, they're the departures that left one
+// of its redirects, and the earlier arrivals at its addresses. Without, no departure left a
+// redirect.
+data Pool { route: Route?, changes: List<Change> }
+
+spec fn Tracker.belongs(self, change: Change, route: Route?) -> Bool {
+  stay = @stays.get(change.stay) else return false
+  some(way) =
+    route else return @has_change(change) and (change.side is :arrival or stay.redirect is none)
+  @has_change(change) and way.place is :destination(_) and match change.side {
+    :departure => change.by_day == way.day and stay.redirect == way.place
+    :arrival => change.by_day < way.day and @redirects.place_on(stay.path, way.day) == way.place
+  }
+}
+
+spec fn Tracker.has_pool(self, pool: Pool) -> Bool {
+  every change in pool.changes { @belongs(change, pool.route) }
+}
+
+fn Tracker.unredirected(self) -> Pool {
+  claim @has_pool(result)
+
+  var changes = List<Change>()
+  for index, stay in @stays {
+    if stay.redirect is none and @departure(index) is some(departure) { changes.push(departure) }
+    if @is_arrival(index) { changes.push(@arrival(index)) }
+  }
+
+  Pool { route: none, changes }
+}
+
+// A page that left a redirect may first have moved to another address on the same route.
+fn Tracker.stopovers(self) -> List<Pool> {
+  claim every pool in result { @has_pool(pool) }
+
+  var by_route = Map<Route, List<Change>>(), spans = Set<(Day, Day)>()
+  for index, stay in @stays {
+    if stay.redirect is some(place)
+        and place is :destination(_)
+        and stay.period.gone_by is some(day)
+        and @departure(index) is some(departure) {
+      by_route.get_or_insert(Route { day, place }, []).push(departure)
+      spans.add((stay.period.last, day))
+    }
+  }
+
+  for index, stay in @stays {
+    if not @is_arrival(index) or not @redirects.runs.has(stay.path) { continue }
+    around = spans.filter(((last, gone_by)) => last < stay.period.first < gone_by)
+    for day in Set.of(around.map(span => span.1)) {
+      place = @redirects.place_on(stay.path, day) else continue
+      edit changes = by_route.get(Route { day, place }) else continue
+      changes.push(@arrival(index))
+    }
+  }
+
+  by_route.map((route, changes) => Pool { route, changes })
+}
+
+fn Tracker.is_paired(self, change: Change) -> Bool {
+  match change.side {
+    :departure => @moved_to.has(change.stay)
+    :arrival => @moved_from.has(change.stay)
+  }
+}
+
+// Groups the changes that are yet to be paired, by what they have for this clue and by their
+// timing.
+fn Tracker.rivals_in(self, pool: Pool, clue: Clue, basis: Basis) -> List<List<Change>> {
+  var alike = Map<Likeness, List<Change>>()
+  for change in pool.changes {
+    if @is_paired(change) { continue }
+    alike.get_or_insert(@describe(@stays[change.stay], change.side, clue, basis), []).push(change)
+  }
+
+  var groups = List<List<Change>>()
+  for _, changes in alike { groups.append(groups_of_rivals(changes)) }
+  groups
+}
+
+fn Tracker.find_moves(edit self, pools: [Pool], clue: Clue, basis: Basis) {
+  proved require every pool in pools { @has_pool(pool) }
+  claim @has_same_site(old self)
+
+  groups = pools.flat_map(pool => @rivals_in(pool, clue, basis))
+  var group_counts = Map<Change, Int>()
+  for rivals in groups {
+    for change in rivals { group_counts.increment(change) }
+  }
 
   var moves = List<(Size, Size)>()
-  for _, changes in @candidates(clue, basis) {
-    for rivals in groups_of_rivals(changes) {
-      for (from, to) in sure_pairs(rivals) {
-        if clue is :title and not @has_own_title(from.stay, to.stay, basis) { continue }
-        moves.push((from.stay, to.stay))
-      }
+  for rivals in groups {
+    // An arrival can be on the routes of two nights, and nothing says which one its page came by.
+    if rivals.any(change => group_counts[change] > 1) { continue }
+    for (from, to) in sure_pairs(rivals) {
+      if clue is :title and not @has_own_title(from.stay, to.stay, basis) { continue }
+      moves.push((from.stay, to.stay))
     }
   }
 
@@ -555,5 +650,5 @@ fn Tracker.pages(self) -> List<Page> {
 
 spec fn Tracker.is_traced(self, stays: [Stay]) -> Bool {
   every stay in stays { @stays.has(stay) }
-    and every i in 1..stays.size { stays[i - 1].may_precede(stays[i], @titles) }
+    and every i in 1..stays.size { stays[i - 1].may_precede(stays[i], @titles, @redirects) }
 }

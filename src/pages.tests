@@ -169,6 +169,19 @@ test "cut-off copies don't make a shared title a page's own" {
     == ["a=3 a=6", "b=1 b=4", "c=5 c=7 c=5"]
 }
 
+test "a page can stop only where the same night redirects to the same destination" {
+  expect followed(["a=1", "? b={each(1, 2)}", "a>c b>c c=6"]).size == 1
+  expect followed(["a=6", "? a=7", "? b=6", "a>c b>c c=6"]) == ["a=6 a=7 b=6 c=6"]
+  expect followed(["a=1", "? b=6", "a>c b>c c=7"]) == ["a=1", "b=6", "c=7"]
+  last = each("a>c", "a>c b>d", "a> b>")
+  expect followed(["a=1", "? b=1", last, "a>c b>c"]) == ["a=1", "b=1"]
+}
+
+test "no page stops where a like one could have, even if their redirects came on other nights" {
+  first = each("a>d b>d c>d", "a>d b! c>d")
+  expect followed(["a=6 b=6", "? c=6", first, "a>d b>d c>d"]) == ["a=6", "b=6", "c=6"]
+}
+
 // Each way in which three crawls that died can miss a page, or see it as one of these editions, as
 // it goes along these addresses.
 fn dead_crawls(route: [Str], editions: [Int]) -> List<Text> {
@@ -369,7 +382,7 @@ fn model_redirected_moves(stays: [Stay], site: Site, known: Set<Move>, basis: Ba
       from.redirect == Place.destination(stay.path) and could_be_move(stays, site, from, stay)
     })
 
-    if known.any(move => move.to == to) { none } else { Move { from, to } }
+    if known.any(move => move.from == from or move.to == to) { none } else { Move { from, to } }
   })
 
   possible.filter(move => {
@@ -382,17 +395,23 @@ fn model_redirected_moves(stays: [Stay], site: Site, known: Set<Move>, basis: Ba
   })
 }
 
+fn Move.is_stopover(self, site: Site) -> Bool {
+  @from.redirect is some(:destination(_))
+    and @from.period.gone_by is some(night)
+    and @to.period.first < night
+    and site.redirects.place_on(@to.path, night) == site.redirects.place_on(@from.path, night)
+}
+
 fn model_like_moves(
+  allowed: [Move],
   stays: [Stay],
   site: Site,
   known: Set<Move>,
   clue: Clue,
   basis: Basis,
 ) -> List<Move> {
-  possible = stays.flat_map(from => stays.map(to => Move { from, to })).filter(move => {
-    could_be_move(stays, site, move.from, move.to)
-      and move.from.redirect is none
-      and move.judged_by(basis, stays, site).is_alike(clue)
+  possible = allowed.filter(move => {
+    move.judged_by(basis, stays, site).is_alike(clue)
       and known.all(other => other.from != move.from and other.to != move.to)
   })
 
@@ -401,17 +420,37 @@ fn model_like_moves(
     leaving = Set.of(rivals.map(rival => rival.from)).keys()
     pairings(rivals, leaving, Set.of(rivals.map(rival => rival.to)).keys()) is [only]
       and only.has(move)
+      and leaving.all(
+        from => from.redirect is none or from.period.gone_by == move.from.period.gone_by
+      )
       and not (clue is :title and is_title_shared(stays, site, known, move, basis))
   })
 }
 
 fn model_moves(stays: [Stay], site: Site) -> Set<Move> {
+  timely = stays
+    .flat_map(from => stays.map(to => Move { from, to }))
+    .filter(move => could_be_move(stays, site, move.from, move.to))
+  direct = timely.filter(move => move.from.redirect is none)
+  stopovers = timely.filter(move => move.is_stopover(site))
+  clues = [Clue.edition_and_name, :edition, :title]
   var moves = Set<Move>()
+  for clue in clues {
+    moves.extend(model_redirected_moves(stays, site, moves, :nearest))
+    moves.extend(model_like_moves(direct, stays, site, moves, clue, :nearest))
+  }
+
   for basis in [Basis.nearest, :sure] {
-    for clue in [Clue.edition_and_name, :edition, :title] {
-      moves.extend(model_redirected_moves(stays, site, moves, basis))
-      moves.extend(model_like_moves(stays, site, moves, clue, basis))
+    for clue in clues {
+      moves.extend(model_like_moves(stopovers, stays, site, moves, clue, basis))
     }
+
+    moves.extend(model_redirected_moves(stays, site, moves, basis))
+  }
+
+  for clue in clues {
+    moves.extend(model_redirected_moves(stays, site, moves, :sure))
+    moves.extend(model_like_moves(direct, stays, site, moves, clue, :sure))
   }
 
   moves
@@ -439,7 +478,7 @@ fn random_nights(edit rng: random.Rng, has_redirects: Bool, has_doubts: Bool) ->
 
 test "the moves are the model's, and otherwise a page keeps its address" {
   (has_redirects, has_doubts) = (each(false, true), each(false, true))
-  var rng = random.new(1), move_count = 0
+  var rng = random.new(1), move_count = 0, sure_count = 0, stopover_count = 0
   for _ in 0..5000 {
     nights = random_nights(edit rng, has_redirects, has_doubts)
     site = site_of(nights.map(night => night[..]))
@@ -462,7 +501,12 @@ test "the moves are the model's, and otherwise a page keeps its address" {
 
     expect (nights, links) == (nights, expected)
     move_count += moves.size
+    sure_count += moves.count(move => move.from.redirect is none and not move.is_alike(:title))
+    stopover_count += moves.count(
+      move => move.is_stopover(site) and move.from.redirect != Place.destination(move.to.path)
+    )
   }
 
-  expect move_count > 1000
+  expect move_count > 1000 and sure_count > 20
+  expect stopover_count > 20 or not has_redirects
 }
