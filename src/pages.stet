@@ -127,6 +127,13 @@ fn last_before(day: Day, days: [Day]) -> Day? {
 
 fn first_sure_edition(period: Period, sightings: Timeline, complete_days: [Day]) -> EditionId {
   proved require complete_days.is_sorted()
+  claim if every other in complete_days { other < period.first } { result == period.edition }
+  claim every first in complete_days {
+    if period.first <= first
+        and every other in complete_days { other < period.first or first <= other } {
+      result == (sightings.edition_on(first) else period.edition)
+    }
+  }
 
   day = complete_days.get(complete_days.partition_point(each => each < period.first))
   sightings.edition_on(day else return period.edition) else period.edition
@@ -134,6 +141,13 @@ fn first_sure_edition(period: Period, sightings: Timeline, complete_days: [Day])
 
 fn last_sure_edition(period: Period, sightings: Timeline, complete_days: [Day]) -> EditionId {
   proved require complete_days.is_sorted()
+  claim if every other in complete_days { period.last < other } { result == period.edition }
+  claim every last in complete_days {
+    if last <= period.last
+        and every other in complete_days { other <= last or period.last < other } {
+      result == (sightings.edition_on(last) else period.edition)
+    }
+  }
 
   day = complete_days.get(complete_days.partition_point(each => each <= period.last) - 1)
   sightings.edition_on(day else return period.edition) else period.edition
@@ -392,7 +406,7 @@ spec fn Tracker.has_change(self, change: Change) -> Bool {
 }
 
 // One night's redirects to one destination.
-data Route { day: Day, place: Place }
+data Route { day: Day, destination: Text }
 
 // Changes that can be paired if they're alike. With a route, they're the departures that left one
 // of its redirects, and the earlier arrivals at its addresses. Without, no departure left a
@@ -403,9 +417,10 @@ spec fn Tracker.belongs(self, change: Change, route: Route?) -> Bool {
   stay = @stays.get(change.stay) else return false
   some(way) =
     route else return @has_change(change) and (change.side is :arrival or stay.redirect is none)
-  @has_change(change) and way.place is :destination(_) and match change.side {
-    :departure => change.by_day == way.day and stay.redirect == way.place
-    :arrival => change.by_day < way.day and @redirects.place_on(stay.path, way.day) == way.place
+  place = Place.destination(way.destination)
+  @has_change(change) and match change.side {
+    :departure => change.by_day == way.day and stay.redirect == place
+    :arrival => change.by_day < way.day and @redirects.place_on(stay.path, way.day) == place
   }
 }
 
@@ -425,27 +440,38 @@ fn Tracker.unredirected(self) -> Pool {
   Pool { route: none, changes }
 }
 
+spec fn Tracker.lists_by_route(self, by_route: Map<Route, List<Change>>) -> Bool {
+  every route, changes in by_route {
+    every change in changes { @belongs(change, route) }
+  }
+}
+
 // A page that left a redirect may first have moved to another address on the same route.
 fn Tracker.stopovers(self) -> List<Pool> {
   claim every pool in result { @has_pool(pool) }
 
+  // Each span is the last day on which such a page was seen, and the day of its redirect.
   var by_route = Map<Route, List<Change>>(), spans = Set<(Day, Day)>()
   for index, stay in @stays {
-    if stay.redirect is some(place)
-        and place is :destination(_)
-        and stay.period.gone_by is some(day)
-        and @departure(index) is some(departure) {
-      by_route.get_or_insert(Route { day, place }, []).push(departure)
-      spans.add((stay.period.last, day))
-    }
+    invariant @lists_by_route(by_route)
+
+    (some(day), some(:destination(destination))) =
+      (stay.period.gone_by, stay.redirect) else continue
+    departure = @departure(index) else panic("it has a `gone_by`")
+    by_route.get_or_insert(Route { day, destination }, []).push(departure)
+    spans.add((stay.period.last, day))
   }
 
   for index, stay in @stays {
+    invariant @lists_by_route(by_route)
+
     if not @is_arrival(index) or not @redirects.runs.has(stay.path) { continue }
     around = spans.filter(((last, gone_by)) => last < stay.period.first < gone_by)
     for day in Set.of(around.map(span => span.1)) {
-      place = @redirects.place_on(stay.path, day) else continue
-      edit changes = by_route.get(Route { day, place }) else continue
+      invariant @lists_by_route(by_route)
+
+      some(:destination(destination)) = @redirects.place_on(stay.path, day) else continue
+      edit changes = by_route.get(Route { day, destination }) else continue
       changes.push(@arrival(index))
     }
   }
@@ -460,41 +486,77 @@ fn Tracker.is_paired(self, change: Change) -> Bool {
   }
 }
 
-// Groups the changes that are yet to be paired, by what they have for this clue and by their
-// timing.
-fn Tracker.rivals_in(self, pool: Pool, clue: Clue, basis: Basis) -> List<List<Change>> {
-  var alike = Map<Likeness, List<Change>>()
-  for change in pool.changes {
-    if @is_paired(change) { continue }
-    alike.get_or_insert(@describe(@stays[change.stay], change.side, clue, basis), []).push(change)
+spec fn Tracker.is_candidate(
+  self,
+  change: Change,
+  route: Route?,
+  likeness: Likeness,
+  clue: Clue,
+  basis: Basis,
+) -> Bool {
+  stay = @stays.get(change.stay) else return false
+  @belongs(change, route) and likeness.fits(stay.edition_at(change.side, basis), clue, @titles)
+}
+
+// Returns the changes that are yet to be paired, by their routes and what they have for this clue.
+fn Tracker.candidates(
+  self,
+  pools: [Pool],
+  clue: Clue,
+  basis: Basis,
+) -> Map<(Route?, Likeness), List<Change>> {
+  proved require every pool in pools { @has_pool(pool) }
+  claim every key, changes in result {
+    every change in changes { @is_candidate(change, key.0, key.1, clue, basis) }
   }
 
-  var groups = List<List<Change>>()
-  for _, changes in alike { groups.append(groups_of_rivals(changes)) }
-  groups
+  var alike = Map<(Route?, Likeness), List<Change>>()
+  for pool in pools {
+    for change in pool.changes {
+      invariant every key, changes in alike {
+        every each in changes { @is_candidate(each, key.0, key.1, clue, basis) }
+      }
+
+      if @is_paired(change) { continue }
+      likeness = @describe(@stays[change.stay], change.side, clue, basis)
+      alike.get_or_insert((pool.route, likeness), []).push(change)
+    }
+  }
+
+  alike
 }
 
 fn Tracker.find_moves(edit self, pools: [Pool], clue: Clue, basis: Basis) {
   proved require every pool in pools { @has_pool(pool) }
   claim @has_same_site(old self)
 
-  groups = pools.flat_map(pool => @rivals_in(pool, clue, basis))
-  var group_counts = Map<Change, Int>()
-  for rivals in groups {
-    for change in rivals { group_counts.increment(change) }
-  }
-
+  alike = @candidates(pools, clue, basis)
+  contested = contested_arrivals(alike)
   var moves = List<(Size, Size)>()
-  for rivals in groups {
-    // An arrival can be on the routes of two nights, and nothing says which one its page came by.
-    if rivals.any(change => group_counts[change] > 1) { continue }
-    for (from, to) in sure_pairs(rivals) {
-      if clue is :title and not @has_own_title(from.stay, to.stay, basis) { continue }
-      moves.push((from.stay, to.stay))
+  for _, changes in alike {
+    for rivals in groups_of_rivals(changes) {
+      if rivals.any(change => contested.has(change)) { continue }
+      for (from, to) in sure_pairs(rivals) {
+        if clue is :title and not @has_own_title(from.stay, to.stay, basis) { continue }
+        moves.push((from.stay, to.stay))
+      }
     }
   }
 
   @add_moves(moves)
+}
+
+// Returns the arrivals that a page could have reached by the routes of several nights.
+fn contested_arrivals(alike: Map<(Route?, Likeness), List<Change>>) -> Set<Change> {
+  var reached = Set<Change>(), contested = Set<Change>()
+  for (route, _), changes in alike {
+    if route is none { continue }
+    for change in groups_of_rivals(changes).join([]) {
+      if reached.has(change) { contested.add(change) } else { reached.add(change) }
+    }
+  }
+
+  contested
 }
 
 // A departure and an arrival can be one move if they may have happened at the same time.
