@@ -41,7 +41,8 @@ None.
 - A snapshot is left out, and never deleted, if part of it can't be read, or it has a pipe, a device, or a link that isn't a plain relative path inside it, such as ./a or a/. Hard links are rebuilt as separate files.
 - `verify` and `retire` also check the archive's copy of what a link led to. `cat` needs that copy, though `rebuild` doesn't.
 - While it's deleted, a snapshot is named .retiring-DATE. The next `retire` checks and deletes what a stopped run left. What another program writes there after the check stops the deletion and stays, unless it rewrites a file just as that's removed, or keeps its size and time.
-- `archive` removes the edition folders that a stopped run didn't commit. `preview` goes by the catalog alone, and doesn't check that it's up to date.
+- `archive` removes the edition folders and boilerplate that a stopped run didn't commit. `preview` goes by the catalog alone, and doesn't check that it's up to date.
+- Boilerplate is shared only if a whole piece repeats, so a date inside a menu stores that menu every night. If a file in boilerplate/ is missing or cut short, `archive` warns, and new nights store its pieces again. Other damage there is found by `verify` and `retire`.
 - Only `verify` compares a day's record with the catalog. `cat`, `rebuild` and `retire` go by the record, so that a wrong catalog keeps no bytes from you.
 - A path in the rules that no file can match is refused. If the archive's rules are already fixed, it's a warning.
 - Commands that change the same folder wait for each other.

@@ -137,7 +137,8 @@ A link that leads to a folder, to nothing or round in a circle is kept and rebui
 | Path | What it holds |
 |-|-|
 | editions/000002-rent.html/ | The page as it was first archived, and dates.txt, with a line for each period of publication |
-| days/2021-03-02.json | That snapshot's list of files, and its boilerplate |
+| days/2021-03-02.json | That snapshot's record: its list of files, its short boilerplate, and where the rest is |
+| boilerplate/2021-03-02.bin | Each piece of boilerplate over 32 bytes that this night was the first to bring. Other nights share it. The .json beside it lists the pieces |
 | other/ | Markers, logs, failed and gone pages and redirects, once each |
 | catalog.json | The rules, and what was seen where and when. Days are counted from 1970-01-01 |
 
@@ -149,7 +150,7 @@ If days/ has a night that catalog.json lacks, `archive` needs that date's folder
 
 Snapshots that an earlier version archived stay as they were recorded, and still verify, retire and rebuild. In those, a mark inside boilerplate may have hidden an edit, a link may count as a missing file, and a night with failed pages stays incomplete whatever `max_failed_pages` is. Later ones are read by today's rules, even if that gives an unchanged page one more edition. To have the old ones read anew, `rebuild` them and `archive` them into a new folder.
 
-Don't run an earlier version's `archive` on an archive that uses `gone_pages`, `redirects` or `max_failed_pages`. It would drop those rules from the catalog, with the redirects and the failed pages' addresses.
+Don't run an earlier version's `archive` on an archive that uses `gone_pages`, `redirects` or `max_failed_pages`. It would drop those rules from the catalog, with the redirects and the failed pages' addresses. No earlier version can rebuild, verify or retire a night that this one archived.
 
 On four cores, 1,100 nights of 2,000 pages (21 GB) became 820 MB in a minute and a half, with 51 MB of memory. Retiring them took four and a half minutes. Each core holds one whole file in memory, a few times over.
 

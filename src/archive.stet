@@ -3,8 +3,9 @@
 import file_trees
 import io
 import json { Json }
-import ./catalog { Addition, Catalog, Manifest, hash }
-import ./problem { Problem }
+import ./catalog { Addition, Catalog, Entry, Manifest, hash }
+import ./packs { Kept, Label, Span }
+import ./problem { Problem, warn }
 import ./snapshots
 import ./timeline { Day, date_of }
 
@@ -14,6 +15,21 @@ const catalog_path = "catalog.json"
 data Sealed { sha256: Text, record: json.RawJson }
 
 Sealed is Json { is_saved = true }
+
+// A manifest as it's saved. Its list of boilerplate is the pieces in `boilerplate`, where earlier
+// versions put them all, and then those in `kept`.
+pub data SavedManifest {
+  day: Day,
+  entries: List<Entry> = [],
+  boilerplate: List<List<u8>> = [],
+  kept: List<Kept> = [],
+}
+
+SavedManifest is Json { is_saved = true }
+
+data PackLabels { labels: List<Label> }
+
+PackLabels is Json { is_saved = true }
 
 fn seal<T: Json>(record: T) -> Text {
   raw = json.encode_raw(record)
@@ -35,6 +51,21 @@ pub fn damaged(folder: io.Folder, path: Str) -> Problem {
 
 fn manifest_path(day: Day) -> Text { "days/{date_of(day)}.json" }
 
+pub fn pack_path(day: Day) -> Text { "boilerplate/{date_of(day)}.bin" }
+
+fn labels_path(day: Day) -> Text { "boilerplate/{date_of(day)}.json" }
+
+// Takes the path of a pack or of its labels.
+fn pack_day(path: Str) -> Day? {
+  (date, some("bin" | "json")) = (try path.strip_prefix("boilerplate/")).cut('.') else return none
+  snapshots.day_named(date)
+}
+
+// The archive's folders are made as they're needed.
+fn names_in(folder: io.Folder, path: Str) -> List<Text> {
+  folder.list_names(path) catch io.Error { reason: :missing, .. } { [] }
+}
+
 pub fn load(folder: io.Folder) -> Catalog {
   if not folder.exists(catalog_path) {
     fail Problem { message: "{folder.name} isn't an archive: it has no {catalog_path}" }
@@ -49,28 +80,89 @@ pub fn load_if_started(path: Path) -> Catalog? {
   if folder.list_names().all(name => file_trees.is_unfinished(name)) { none } else { load(folder) }
 }
 
-pub fn load_manifest(folder: io.Folder, day: Day) -> Manifest {
-  manifest = unseal<Manifest>(folder, manifest_path(day))
+pub fn load_manifest(folder: io.Folder, day: Day) -> SavedManifest {
+  manifest = unseal<SavedManifest>(folder, manifest_path(day))
   if manifest.day != day { fail damaged(folder, manifest_path(day)) }
   manifest
 }
 
-// Removes the editions that a stopped run didn't commit, since their numbers will be used again.
+// A piece of a day's boilerplate. It has no bytes if its pack is missing or cut short.
+pub data Piece { bytes: List<u8>?, pack: Day? = none }
+
+pub fn load_boilerplate(folder: io.Folder, manifest: SavedManifest) -> List<Piece> {
+  var pieces = manifest.boilerplate.map(bytes => Piece { bytes })
+  for kept in manifest.kept {
+    match kept {
+      :inline(bytes) => pieces.push(Piece { bytes })
+      :packed(span) => {
+        packed = read_span(folder, span)
+        var at = 0
+        for size in span.sizes {
+          pieces.push(Piece { bytes: packed.map(all => copy all[at..at + size]), pack: span.day })
+          at += size
+        }
+      }
+    }
+  }
+
+  pieces
+}
+
+fn read_span(folder: io.Folder, span: Span) -> List<u8>? {
+  pack = folder.open(pack_path(span.day)) catch io.Error { reason: :missing, .. } { return none }
+  pack.read_exact(span.start, span.sizes.sum())
+}
+
+// Returns what's in the packs of the catalog's days. Any other may be torn.
+pub fn load_index(folder: io.Folder, known: Catalog) -> packs.Index {
+  var index = packs.Index.new()
+  for day in days_listed(folder, "boilerplate") {
+    if known.snapshot_on(day) is none { continue }
+    labels = load_labels(folder, day) catch Problem(e) {
+      warn("{e}, so new snapshots won't use that boilerplate")
+      continue
+    }
+
+    index.add_pack(day, labels)
+  }
+
+  index
+}
+
+fn load_labels(folder: io.Folder, day: Day) -> List<Label> {
+  labels = unseal<PackLabels>(folder, labels_path(day)).labels
+  if folder.stat(pack_path(day))?.size != labels.sum(label => label.size) {
+    fail damaged(folder, pack_path(day))
+  }
+
+  labels
+}
+
+// Removes the editions and packs that a stopped run didn't commit, since their numbers and days
+// will be used again.
 pub fn clear_leftovers(folder: io.Folder, known: Catalog, nights: io.Folder) {
-  // It removes no edition that the catalog has, or that a retired snapshot may need.
+  // It removes no edition or pack that the catalog has, or that a retired snapshot may need.
   claim before io.Folder.remove_tree(_, removed, _) {
     require_up_to_date returned _
-      and edition_number(removed) is some(id)
-      and id > known.editions.size
+      and ((removed.strip_prefix("editions/") is some(name)
+          and edition_number(name) is some(id)
+          and id > known.editions.size)
+        or (pack_day(removed) is some(day) and known.snapshot_on(day) is none))
   }
 
   require_up_to_date(folder, known, nights)
-  editions = folder.subfolder("editions") catch io.Error { reason: :missing, .. } { return }
-  for name in editions.list_names() {
-    if edition_number(name) is some(id) and id > known.editions.size {
-      editions.remove_tree(name, durable: false)
-    }
-  }
+  for path in leftovers(folder, known) { folder.remove_tree(path, durable: false) }
+}
+
+fn leftovers(folder: io.Folder, known: Catalog) -> List<Text> {
+  paths =
+    ["editions", "boilerplate"].flat_map(top => names_in(folder, top).map(name => "{top}/{name}"))
+  paths.filter(path => {
+    if pack_day(path) is some(day) { return known.snapshot_on(day) is none }
+    path.strip_prefix("editions/") is some(name)
+      and edition_number(name) is some(id)
+      and id > known.editions.size
+  })
 }
 
 fn edition_number(folder_name: Str) -> Int? {
@@ -112,21 +204,36 @@ fn is_torn(saved: [u8]) -> Bool {
 
 // Returns the days that have a manifest, but aren't in the catalog.
 pub fn uncommitted_days(folder: io.Folder, known: Catalog) -> List<Day> {
-  names = folder.list_names("days") catch io.Error { reason: :missing, .. } { return [] }
-  names
-    .filter_map(name => snapshots.day_named(try name.strip_suffix(".json")))
-    .filter(day => known.snapshot_on(day) is none)
+  days_listed(folder, "days").filter(day => known.snapshot_on(day) is none)
+}
+
+fn days_listed(folder: io.Folder, path: Str) -> List<Day> {
+  names_in(folder, path).filter_map(name => snapshots.day_named(try name.strip_suffix(".json")))
+}
+
+// Returns the path and bytes of each file that holds the manifest or its new boilerplate.
+fn files_of(manifest: Manifest, edit index: packs.Index) -> List<(Text, List<u8>)> {
+  day = manifest.day
+  (kept, pack) = index.keep(day, manifest.boilerplate)
+  var files = List<(Text, List<u8>)>()
+  if not pack.labels.is_empty() {
+    files.push((pack_path(day), pack.bytes))
+    files.push((labels_path(day), seal(PackLabels { labels: pack.labels }).into_bytes()))
+  }
+
+  saved = SavedManifest { day, entries: manifest.entries, kept }
+  files + [(manifest_path(day), seal(saved).into_bytes())]
 }
 
 // Copies a snapshot's new files, and writes its manifest. None of it counts until `commit`.
-pub fn store(folder: io.Folder, addition: Addition, snapshot: io.Folder) {
+pub fn store(folder: io.Folder, addition: Addition, snapshot: io.Folder, edit index: packs.Index) {
   for file in addition.new_files {
     bytes = snapshot.read(file.path)
     if hash(bytes) != file.sha256 { fail snapshot.error(file.path, :changed) }
     write(folder, file.stored_at, bytes)
   }
 
-  write(folder, manifest_path(addition.manifest.day), seal(addition.manifest))
+  for (path, bytes) in files_of(addition.manifest, edit index) { write(folder, path, bytes) }
 }
 
 // Writes a note for people. The program never relies on one.

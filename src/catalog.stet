@@ -39,7 +39,6 @@ pub data File { sha256: Text, modified: FileTime, source: Source }
 pub type Source = edition(id: EditionId, boilerplate: List<Size>) | other_file
 
 pub Catalog is Json { is_saved = true }
-pub Manifest is Json { is_saved = true }
 
 // An entry of a snapshot that has been read, and is yet to be added.
 pub data Found { path: Text, content: FoundContent }
@@ -307,16 +306,16 @@ pub fn Catalog.edition_at(self, path: Str, day: Day) -> EditionId? {
   (try @addresses.get(path)).edition_on(day)
 }
 
-// Whether the manifest has just the pages that were seen on its day, as the same editions.
-pub fn Catalog.agrees_with(self, manifest: Manifest) -> Bool {
+// Whether the entries have just the pages that were seen that day, as the same editions.
+pub fn Catalog.agrees_with(self, day: Day, entries: [Entry]) -> Bool {
   var page_count = 0
-  for entry in manifest.entries {
+  for entry in entries {
     id = entry.edition() else continue
-    if @edition_at(entry.path, manifest.day) != id { return false }
+    if @edition_at(entry.path, day) != id { return false }
     page_count += 1
   }
 
-  @snapshot_on(manifest.day)?.page_count == page_count
+  @snapshot_on(day)?.page_count == page_count
 }
 
 spec fn Found.is_page_at(self, path: Str) -> Bool { @path == path and @reading() is some(:page(_)) }

@@ -44,8 +44,10 @@ pub fn add_to_archive(nights_path: Path, archive_path: Path, rules_path: Path?) 
 
   // The catalog comes first, so that a later run can tell this folder from one of the user's own.
   if saved is none { archive.commit(folder, known) }
+  var packed = archive.load_index(folder, known)
   has_read_all = take_in(nights, edit known, (so_far, addition) => {
-    archive.store(folder, addition, nights.subfolder("{date_of(addition.manifest.day)}"))
+    snapshot = nights.subfolder("{date_of(addition.manifest.day)}")
+    archive.store(folder, addition, snapshot, edit packed)
     if so_far.snapshots.size % snapshots_per_commit == 0 { archive.commit(folder, so_far) }
   })
 

@@ -1025,6 +1025,54 @@ test "wherever and whenever boilerplate repeats, it takes no more room" (nights:
   })
 }
 
+const menu = "Home, Benefits, Housing, Tax and Contact us"
+
+fn write_menu_night(date: Str) {
+  write_night(date, [("form", "Sign"), ("rent", "[{menu}] Pay 5")])
+}
+
+test "a damaged pack is reported, and spoils only the pages that need it" with scenarios {
+  with_tool(() => {
+    for index in 0..2 { write_menu_night(date_at(index)) }
+    _ = succeed(archive)
+    pack = "kept/boilerplate/2021-03-01.bin"
+    kind = each(Damage.all)
+    match kind {
+      :removed => remove_file(pack)
+      :emptied => write_file(pack, "")
+      :edited => write_file(pack, menu.upper_ascii())
+    }
+
+    before = files_in("nights")
+    for command in ["verify kept", retire_all, "cat kept 2021-03-02 rent"] {
+      result = run_command(command)
+      expect result.exit_code == 1 and result.stderr.contains("{pack} is damaged")
+    }
+
+    expect files_in("nights") == before and succeed("cat kept 2021-03-02 form") == "Sign"
+    if kind is :edited { return }  // Like an edition's copy, it isn't read by `archive`.
+    write_menu_night("2021-03-03")
+    expect run_command(archive).stderr.contains("{pack} is damaged")
+    expect succeed("cat kept 2021-03-03 rent") == "[{menu}] Pay 5"
+  })
+}
+
+test "wherever a run stops, no later night relies on a pack that it left" with scenarios {
+  with_tool(() => {
+    write_menu_night("2021-03-02")
+    _ = simulate(() => run_command(archive))
+    power_loss()
+    for date in ["2021-03-01", "2021-03-03"] {
+      write_menu_night(date)
+      _ = succeed(archive)
+    }
+
+    power_loss()
+    expect files_in("kept/boilerplate").keys().count(name => name.ends_with(".bin")) == 1
+    expect succeed("verify kept") == "3 of 3 snapshots can be rebuilt byte for byte.\n"
+  })
+}
+
 type Bulk = text | boilerplate | log
 type Past = nothing | finished_run | stopped_run
 

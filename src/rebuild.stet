@@ -2,15 +2,20 @@
 import cores
 import file_details
 import io
-import ./archive
+import ./archive { Piece, SavedManifest }
 import ./boilerplate { Parts }
-import ./catalog { Catalog, Entry, File, Manifest, hash }
+import ./catalog { Catalog, Entry, File, hash }
 import ./lookup
 import ./problem { Problem, warn }
 import ./timeline { Day, EditionId, date_of }
 
 // One archived snapshot.
-pub type Archived { folder: read io.Folder, known: read Catalog, pub readonly manifest: Manifest }
+pub type Archived {
+  folder: read io.Folder,
+  known: read Catalog,
+  pub readonly manifest: SavedManifest,
+  pieces: List<Piece>,
+}
 
 pub fn open_day(folder: io.Folder, known: Catalog, day: Day) -> Archived {
   claim if succeeds {
@@ -21,7 +26,9 @@ pub fn open_day(folder: io.Folder, known: Catalog, day: Day) -> Archived {
     fail Problem { message: "the archive has no snapshot of {date_of(day)}" }
   }
 
-  Archived { folder, known, manifest: archive.load_manifest(folder, day) }
+  manifest = archive.load_manifest(folder, day)
+  pieces = archive.load_boilerplate(folder, manifest)
+  Archived { folder, known, manifest, pieces }
 }
 
 // Every command gets its bytes here, so the check before retiring covers what `rebuild` writes.
@@ -36,13 +43,25 @@ pub fn Archived.bytes_of(self, file: File) -> List<u8> {
   var bytes = @folder.read(path)
   if file.source is :edition(id, indexes) {
     stored = boilerplate.cut(bytes, @edition(id).slots) else fail archive.damaged(@folder, path)
-    pieces = indexes.map(index => @manifest.boilerplate[index][..])
+    pieces = indexes.map(index => { (@pieces[index].bytes else fail @damaged(path, file))[..] })
     bytes = Parts { content: stored.content, boilerplate: pieces }.join()
       else fail archive.damaged(@folder, path)
   }
 
-  if hash(bytes) != file.sha256 { fail archive.damaged(@folder, path) }
+  if hash(bytes) != file.sha256 { fail @damaged(path, file) }
   bytes
+}
+
+// Names the file's stored copy, and any packs that have its boilerplate.
+fn Archived.damaged(self, path: Str, file: File) -> Problem {
+  var suspects: List<Text> = [path]
+  if file.source is :edition(_, indexes) {
+    for day in indexes.filter_map(index => @pieces[index].pack) {
+      suspects.push_unique(archive.pack_path(day))
+    }
+  }
+
+  Problem { message: "{suspects.map(each => @folder.name_of(each)).join(" or ")} is damaged" }
 }
 
 // The id may be unknown if the catalog and the manifest were restored from different backups.
@@ -144,7 +163,7 @@ fn verify_day(archived: Archived, edit sound_editions: Set<EditionId>) {
     if entry.content.as_file() is some(file) { _ = archived.bytes_of(file) }
   })
 
-  if not archived.known.agrees_with(archived.manifest) {
+  if not archived.known.agrees_with(archived.manifest.day, archived.manifest.entries) {
     fail Problem { message: "days/ and catalog.json disagree about its pages" }
   }
 

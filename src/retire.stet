@@ -1,8 +1,8 @@
 // The command that deletes snapshots: `retire`.
 import cores
 import io
-import ./archive
-import ./catalog { Catalog, Content, Manifest }
+import ./archive { SavedManifest }
+import ./catalog { Catalog, Content }
 import ./problem { Problem, warn }
 import ./rebuild { Archived }
 import ./snapshots
@@ -186,7 +186,7 @@ fn check(nights: io.Folder, name: Str, archived: Archived, extent: Extent) -> Li
 spec fn has_compared_all(
   folder: Str,
   entries: [io.Entry],
-  manifest: Manifest,
+  manifest: SavedManifest,
   extent: Extent,
 ) -> Bool {
   any snapshots.list(listed) returned all {
