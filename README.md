@@ -142,6 +142,8 @@ A link that leads to a folder, to nothing or round in a circle is kept and rebui
 | other/ | Markers, logs, failed and gone pages and redirects, once each |
 | catalog.json | The rules, and what was seen where and when. Days are counted from 1970-01-01 |
 
+If the archive's files would grow by over 1 MB in all, `preview` says so just before its last line, as in `The archive would grow by about 7.1 MB.` The "is new" line counts only the new copies in editions/ and other/.
+
 After `retire` it's the only copy, so back it up as a whole, and don't edit it.
 
 `verify` counts a day that's in days/ but not in catalog.json as a snapshot that can't be rebuilt, names it, and exits with 1. If catalog.json came from an older backup, restore a newer one. An `archive` that was stopped or is still running looks the same: run it again, or wait for it. `verify` also counts and names a day whose record in days/ disagrees with catalog.json about its pages or their editions.
@@ -162,16 +164,16 @@ Each proof is about one step, such as finding a page's boilerplate. Unless a row
 |-|-|-|
 | Boilerplate | Text counts as boilerplate only if it's between a rule's two marks, has neither mark inside, fits `max_bytes`, and its opening mark is outside all boilerplate. All such text does count, unless its opening mark overlaps another of that rule's marks. Taking the boilerplate out and putting it back gives the same bytes | Marks that overlap, or are the same at both ends |
 | Editions | Editions are told apart by a SHA-256 of all the text around the boilerplate, and of nothing else. Only a collision in SHA-256 could hide a change in that text | That rewording the boilerplate doesn't change what else counts as boilerplate |
-| Adding a snapshot | Every file, folder and link that was found is recorded, and each link with its target. Each page, even one that's read through a link, is recorded on that day with its edition and its own boilerplate. What was seen on other days and at other addresses stays as it was, and no edition is changed or made twice | Where a link leads, that it's read as a copy would be, telling pages from failed and gone pages, redirects and markers, and storing the editions' copies |
+| Adding a snapshot | Every file, folder and link that was found is recorded, and each link with its target. Each page, even one that's read through a link, is recorded on that day with its edition and its own boilerplate. What was seen on other days and at other addresses stays as it was, and no edition is changed or made twice | Where a link leads, that it's read as a copy would be, telling pages from failed and gone pages, redirects and markers, storing the editions' copies, and that repeated boilerplate is stored once and found again |
 | Complete days | A day is complete if and only if it has a snapshot, the marker or `complete` vouches for it, and there's no sign of failure. Every failed page that was recognized counts. Such a day is complete for every address but those that its failed pages leave in doubt. Only a day that's complete for an address can withdraw a page from it | |
 | Redirects | Recording a redirect doesn't change those of other addresses or days | Finding the target, where it leads, that each is recorded, and that gone pages and redirects give the periods that missing files would |
 | `on` | The answer is the edition that was seen that day. If none was, it's "not published" on a complete day, and otherwise "unknown". With "unknown" come the editions seen just before and after, unless a complete snapshot is in between | Which addresses it lists, and saying "redirects to" in place of "not published" |
 | Periods | Each day on which a page was seen is in a period of that edition, and a period lists just those days. Only another edition, or a complete snapshot that lacks the page, splits a period, and either always does. The first complete snapshot that lacks the page withdraws it from its address, and nothing else does | Writing those days as dates |
 | Moves | A page's history has only real periods, in order and never overlapping. A page moves only if a complete snapshot showed its old address empty. If that night had no redirect there, it moves only to the same edition or title, going by the nearest editions or by those on the nearest complete nights. If it had one, it moves only to the destination, or to such a like page at an address that redirected there too. It's first seen there after it was last seen at the old address, and by the first night, from that snapshot on, that's complete for the new one | That a move is found, which of several pages moved, that the new address was empty before, that no other page had the title, and that each period is in just one history |
 | `changes` | It only reads files. Going by the pages' histories, a page is listed if and only if it was seen on both days with a different address or edition, or was seen on one and absent on the other. Absent means that the day is outside its periods, and complete for any address that it had just before or just after. So no page is withdrawn unless TO is complete, or added unless FROM is | The lines' wording, order and count, that none is repeated, the warning, and that `retire` doesn't change the answer |
-| Clearing up after a stopped `archive` | It removes only edition folders that are numbered beyond the catalog's, and first checks whether the catalog is out of date | That all such folders are removed, and that the check passes just the folders that match their records |
+| Clearing up after a stopped `archive` | It removes only edition folders that are numbered beyond the catalog's, and boilerplate/ files of days that it lacks, and first checks whether the catalog is out of date | That all such folders are removed, and that the check passes just the folders that match their records |
 | `retire` | It deletes nothing until the whole archive is synced to disk. It deletes only what it has just compared with that day's archived snapshot, and only if everything that it found matched: names, kinds, links' targets and files' bytes. Nothing may be missing from the folder, unless a stopped `retire` left it. A dry run renames and deletes nothing | That it finds everything in the folder, that a file isn't deleted if it changed after the check, that a sound snapshot passes, and that `rebuild` writes what was compared |
-| `preview` | It only reads files and takes a lock | |
+| `preview` | It only reads files and takes a lock | The growth that it gives |
 | `verify` | | That it counts every day in the catalog or in days/, and names each that can't be rebuilt or that the two disagree about |
 
 It isn't proved that every snapshot can be rebuilt. That's checked on every run: `retire` checks each snapshot before it deletes it, and each file that's rebuilt is checked against the SHA-256 of its original.

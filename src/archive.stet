@@ -1,9 +1,10 @@
 // The archive's folder. Saving catalog.json is what commits a change. A file that the saved catalog
 // doesn't lead to is left from a run that was stopped, unless `require_up_to_date` says otherwise.
+import cores
 import file_trees
 import io
 import json { Json }
-import ./catalog { Addition, Catalog, Entry, Manifest, hash }
+import ./catalog { Addition, Catalog, Edition, Entry, Manifest, hash }
 import ./packs { Kept, Label, Span }
 import ./problem { Problem, warn }
 import ./snapshots
@@ -50,6 +51,8 @@ pub fn damaged(folder: io.Folder, path: Str) -> Problem {
 }
 
 fn manifest_path(day: Day) -> Text { "days/{date_of(day)}.json" }
+
+fn note_path(edition: Edition) -> Text { "{edition.folder}/dates.txt" }
 
 pub fn pack_path(day: Day) -> Text { "boilerplate/{date_of(day)}.bin" }
 
@@ -237,7 +240,8 @@ pub fn store(folder: io.Folder, addition: Addition, snapshot: io.Folder, edit in
 }
 
 // Writes a note for people. The program never relies on one.
-pub fn refresh_note(folder: io.Folder, path: Str, text: Str) {
+pub fn refresh_note(folder: io.Folder, edition: Edition, text: Str) {
+  path = note_path(edition)
   if not folder.exists(path) or folder.read(path) != text.bytes { write(folder, path, text) }
 }
 
@@ -253,6 +257,44 @@ pub fn commit(folder: io.Folder, known: Catalog) {
 
   folder.sync_tree()
   folder.save(catalog_path, seal(known))
+}
+
+// The size of each file that a run would write, by its path.
+pub type Plan { packed: packs.Index, sizes: Map<Text, Size> = Map() }
+
+// `folder` is none if the archive hasn't been started.
+pub fn Plan.new(folder: read io.Folder?, known: Catalog) -> Plan {
+  existing = folder else return Plan { packed: packs.Index.new() }
+  var plan = Plan { packed: load_index(existing, known) }
+  for path in leftovers(existing, known) {
+    // A preview takes no lock, so a running `archive` may remove these as they're listed.
+    names = existing.list_names(path) catch io.Error { reason: :missing | :not_folder, .. } { [] }
+    plan.sizes[path] = 0
+    for name in names { plan.sizes["{path}/{name}"] = 0 }
+  }
+
+  plan
+}
+
+pub fn Plan.store(edit self, addition: Addition) {
+  for file in addition.new_files { @sizes[file.stored_at] = file.size }
+  for (path, bytes) in files_of(addition.manifest, edit @packed) { @sizes[path] = bytes.size }
+}
+
+pub fn Plan.refresh_note(edit self, edition: Edition, text: Str) {
+  @sizes[note_path(edition)] = text.size
+}
+
+pub fn Plan.commit(edit self, known: Catalog) { @sizes[catalog_path] = seal(known).size }
+
+pub fn Plan.growth(self, folder: read io.Folder?) -> Int {
+  written = @sizes.values().sum()
+  existing = folder else return written
+  replaced = cores.map(@sizes.keys(), path => {
+    if existing.stat(path) is some(stat) and stat.kind is :file { stat.size } else { 0 }
+  })
+
+  written - replaced.sum()
 }
 
 pub fn require_apart(archive_path: Path, other: Path) {

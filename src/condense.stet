@@ -14,6 +14,8 @@ import ./timeline { Day, date_of }
 // A first run may take hours. If it's stopped, the next one repeats at most this many snapshots.
 const snapshots_per_commit = 50
 
+const max_unmentioned_growth = 1_000_000  // bytes
+
 // Prints what the archive would hold after `add_to_archive`. Returns false if any snapshot couldn't
 // be read.
 pub fn preview(nights_path: Path, archive_path: Path, rules_path: Path?) -> Bool {
@@ -22,10 +24,23 @@ pub fn preview(nights_path: Path, archive_path: Path, rules_path: Path?) -> Bool
   archive.require_apart(archive_path, nights_path)
   nights = io.Folder.open_to_read(nights_path)
   _nights_lock = nights.lock(shared: true)
-  var known = with_rules(archive.load_if_started(archive_path), read_rules(rules_path))
-  has_read_all = take_in(nights, edit known, (_, _) => {})
+  saved = archive.load_if_started(archive_path)
+  folder: io.Folder? = if saved is none { none } else { io.Folder.open_to_read(archive_path) }
+  var known = with_rules(saved, read_rules(rules_path))
+  var plan = archive.Plan.new(folder, known)
+  has_read_all = take_in(nights, edit known, (_, addition) => plan.store(addition))
   followed = known.pages()
   for page in followed { Console.print(report.page_history(known, page)) }
+  for index, note in report.edition_notes(known, followed) {
+    plan.refresh_note(known.editions[index], note)
+  }
+
+  plan.commit(known)
+  growth = plan.growth(folder)
+  if growth > max_unmentioned_growth {
+    Console.print("The archive would grow by about {size(growth)}.")
+  }
+
   Console.print("The archive would hold {report.totals(known, followed)}. Nothing was changed.")
   has_read_all
 }
@@ -53,7 +68,7 @@ pub fn add_to_archive(nights_path: Path, archive_path: Path, rules_path: Path?) 
 
   followed = known.pages()
   for index, note in report.edition_notes(known, followed) {
-    archive.refresh_note(folder, "{known.editions[index].folder}/dates.txt", note)
+    archive.refresh_note(folder, known.editions[index], note)
   }
 
   archive.commit(folder, known)
