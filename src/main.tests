@@ -1712,6 +1712,48 @@ test "a page that a dead crawl saw on its way is followed to its destination" wi
   })
 }
 
+test "a rule that swallows the end of a comment doesn't hide the title" with scenarios {
+  with_tool(() => {
+    write_file(
+      "rules.json",
+      `{"finished_marker": {"file": "done"}, "boilerplate": [{"from": "Saved on ", "to": "\n"}]}`,
+    )
+    icon = "<svg><!-- icon --><title>Warning</title></svg>"
+    write_night("2021-03-01", [
+      ("grants.html", "<!-- Saved on 1 March -->\n<title>Grants</title>{icon}About Grants"),
+      ("rent.html", "<!-- Saved on 1 March -->\n<title>Rent</title>Pay 5"),
+      ("tax.html", "<title>Tax. Saved on 1 March\n</title>Rate 1"),
+      ("done", ""),
+    ])
+    write_night("2021-03-02", [
+      ("housing.html", "<!-- Saved on 2 March -->\n<title>Rent</title>Pay 9"),
+      ("jobs.html", "<!-- Saved on 2 March -->\n<title>Jobs</title>{icon}About Jobs"),
+      ("rates.html", "<title>Tax. Saved on 2 March\n</title>Rate 2"),
+      ("done", ""),
+    ])
+    expect succeed(preview) == """
+      2021-03-01  3 pages, complete
+      2021-03-02  3 pages, complete
+      Of 392 B read, 392 B is new.
+      grants.html
+        edition 1, seen 2021-03-01
+        withdrawn by 2021-03-02
+      jobs.html
+        edition 5, seen 2021-03-02
+      rent.html
+        edition 2, seen 2021-03-01
+        moved to housing.html
+        edition 4, seen 2021-03-02
+      tax.html
+        edition 3, seen 2021-03-01
+        moved to rates.html
+        edition 6, seen 2021-03-02
+      The archive would hold 2 snapshots, 4 pages, 6 editions. Nothing was changed.
+
+      """
+  })
+}
+
 fn allow_failed_pages(count: Int) {
   write_file("rules.json", crawl_rules.replace(`]}`, "], \"max_failed_pages\": {count}}"))
 }
