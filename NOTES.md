@@ -28,7 +28,7 @@ None.
 - If several pages could be the one that moved, the file name decides, and otherwise none is said to have moved. Being missing from an incomplete snapshot doesn't rule a page out. Like pages are rivals if their timing fits the same move, directly or through other rivals. Their moves are followed only if there's just one way to pair all their old addresses with the new ones.
 - If those rules leave a redirected page unmatched, it may first have moved, by edition or title, to an address that was filled before the night of its redirect, and redirects to the same destination that night. It can move on from there. This is tried by the nearest editions and then by those of the next rule, ahead of that rule's other moves. Rivals that left their redirects on different nights aren't paired.
 - Pages that are still unmatched are matched again by the same rules, going by the edition last seen at the old address on a night complete for it, and the first so seen at the new one. That never looks past a night that showed the address empty, and with no such sighting it goes by the nearest edition. A title then has to be the page's own for the whole time between the two editions.
-- A title is the one that a browser would find, and is compared as it's written. Another page counts as having it until a snapshot that's complete for its address, an edit, or a move that an earlier step of matching found shows otherwise. An edition's title is read once, when it's first archived.
+- A title is the one that a browser would find in the whole page, less any boilerplate in it, and is compared as it's written. If nothing's left, there's none. Another page counts as having it until a snapshot that's complete for its address, an edit, or a move that an earlier step of matching found shows otherwise. An edition's title is read once, when it's first archived.
 - A page that's withdrawn and returns to its address is the same page, with a new period. Days without evidence don't split a period, but aren't listed as seen.
 - A page that was seen in an incomplete snapshot does count as published that day. One that was cut short there is an edition, unless a `failed_pages` rule matches it.
 - In a redirect's target, a scheme is a letter, then any letters, digits, `+`, `-` or `.`, and then a colon. Slashes that are doubled after its start count as one, spaces aren't trimmed, and a link to a folder isn't a folder.

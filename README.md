@@ -150,7 +150,7 @@ After `retire` it's the only copy, so back it up as a whole, and don't edit it.
 
 If days/ has a night that catalog.json lacks, `archive` needs that date's folder to match the record: the same names, kinds, links' targets and files' bytes. Otherwise it names the day, changes nothing and exits with 1. A record that isn't even JSON is taken for one that a power cut tore before it was committed, and then any folder of that date will do.
 
-Snapshots that an earlier version archived stay as they were recorded, and still verify, retire and rebuild. In those, a mark inside boilerplate may have hidden an edit, a link may count as a missing file, and a night with failed pages stays incomplete whatever `max_failed_pages` is. Later ones are read by today's rules, even if that gives an unchanged page one more edition. To have the old ones read anew, `rebuild` them and `archive` them into a new folder.
+Snapshots that an earlier version archived stay as they were recorded, and still verify, retire and rebuild. In those, a mark inside boilerplate may have hidden an edit, an edition keeps its title even if boilerplate made that wrong, a link may count as a missing file, and a night with failed pages stays incomplete whatever `max_failed_pages` is. Later ones are read by today's rules, even if that gives an unchanged page one more edition. To have the old ones read anew, `rebuild` them and `archive` them into a new folder.
 
 Don't run an earlier version's `archive` on an archive that uses `gone_pages`, `redirects` or `max_failed_pages`. It would drop those rules from the catalog, with the redirects and the failed pages' addresses. No earlier version can rebuild, verify or retire a night that this one archived.
 
@@ -169,7 +169,7 @@ Each proof is about one step, such as finding a page's boilerplate. Unless a row
 | Redirects | Recording a redirect doesn't change those of other addresses or days | Finding the target, where it leads, that each is recorded, and that gone pages and redirects give the periods that missing files would |
 | `on` | The answer is the edition that was seen that day. If none was, it's "not published" on a complete day, and otherwise "unknown". With "unknown" come the editions seen just before and after, unless a complete snapshot is in between | Which addresses it lists, and saying "redirects to" in place of "not published" |
 | Periods | Each day on which a page was seen is in a period of that edition, and a period lists just those days. Only another edition, or a complete snapshot that lacks the page, splits a period, and either always does. The first complete snapshot that lacks the page withdraws it from its address, and nothing else does | Writing those days as dates |
-| Moves | A page's history has only real periods, in order and never overlapping. A page moves only if a complete snapshot showed its old address empty. If that night had no redirect there, it moves only to the same edition or title, going by the nearest editions or by those on the nearest complete nights. If it had one, it moves only to the destination, or to such a like page at an address that redirected there too. It's first seen there after it was last seen at the old address, and by the first night, from that snapshot on, that's complete for the new one | That a move is found, which of several pages moved, that the new address was empty before, that no other page had the title, and that each period is in just one history |
+| Moves | A page's history has only real periods, in order and never overlapping. A page moves only if a complete snapshot showed its old address empty. If that night had no redirect there, it moves only to the same edition or title, going by the nearest editions or by those on the nearest complete nights. If it had one, it moves only to the destination, or to such a like page at an address that redirected there too. It's first seen there after it was last seen at the old address, and by the first night, from that snapshot on, that's complete for the new one | Finding a title, that a move is found, which of several pages moved, that the new address was empty before, that no other page had the title, and that each period is in just one history |
 | `changes` | It only reads files. Going by the pages' histories, a page is listed if and only if it was seen on both days with a different address or edition, or was seen on one and absent on the other. Absent means that the day is outside its periods, and complete for any address that it had just before or just after. So no page is withdrawn unless TO is complete, or added unless FROM is | The lines' wording, order and count, that none is repeated, the warning, and that `retire` doesn't change the answer |
 | Clearing up after a stopped `archive` | It removes only edition folders that are numbered beyond the catalog's, and boilerplate/ files of days that it lacks, and first checks whether the catalog is out of date | That all such folders are removed, and that the check passes just the folders that match their records |
 | `retire` | It deletes nothing until the whole archive is synced to disk. It deletes only what it has just compared with that day's archived snapshot, and only if everything that it found matched: names, kinds, links' targets and files' bytes. Nothing may be missing from the folder, unless a stopped `retire` left it. A dry run renames and deletes nothing | That it finds everything in the folder, that a file isn't deleted if it changed after the check, that a sound snapshot passes, and that `rebuild` writes what was compared |

@@ -160,7 +160,7 @@ fn examine_page(rules: Rules, path: Str, bytes: [u8]) -> FoundPage {
   FoundPage {
     key: parts.content_key(),
     slots,
-    title: pages.title_of(parts.content.join("".bytes)),
+    title: pages.title_of(bytes, slots),
     boilerplate: parts.boilerplate.map(piece => copy piece),
   }
 }

@@ -209,8 +209,8 @@ test "no stops on the way to a redirect's destination make two pages of one" {
 }
 
 test "titles are found" {
-  expect title_of("<head><title> Rent </title>") == "Rent"
-  expect title_of(each("", "<title>Rent")) == ""
+  expect title_of("<head><title> Rent </title>", []) == "Rent"
+  expect title_of(each("", "<title>Rent"), []) == ""
 }
 
 test "a page's title is the one that a browser shows, however it's marked up" {
@@ -223,13 +223,14 @@ test "a page's title is the one that a browser shows, however it's marked up" {
   )
   (opening, closing) =
     each(("<title>", "</title>"), ("<TITLE>", "</TITLE>"), (`<title lang="en">`, "</title >"))
-  expect title_of("{decoy}{opening} Rent &amp; café {closing}<svg><title>Warning</title></svg>")
+  expect title_of("{decoy}{opening} Rent &amp; café {closing}<svg><title>Warning</title></svg>", [])
     == "Rent &amp; café"
-  expect title_of(decoy) == ""
+  expect title_of(decoy, []) == ""
 }
 
 test "titles that aren't UTF-8 are told apart" {
-  titles_read = List.filled_by(128, i => title_of(concat(["<title>", [u8(128 + i)], "</title>"])))
+  titles_read =
+    List.filled_by(128, i => title_of(concat(["<title>", [u8(128 + i)], "</title>"]), []))
   expect Set.of(titles_read).size == 128
 }
 
