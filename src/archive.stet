@@ -93,12 +93,13 @@ pub fn load_manifest(folder: io.Folder, day: Day) -> SavedManifest {
 pub data Piece { bytes: List<u8>?, pack: Day? = none }
 
 pub fn load_boilerplate(folder: io.Folder, manifest: SavedManifest) -> List<Piece> {
+  by_span = read_spans(folder, manifest.kept)
   var pieces = manifest.boilerplate.map(bytes => Piece { bytes })
   for kept in manifest.kept {
     match kept {
       :inline(bytes) => pieces.push(Piece { bytes })
       :packed(span) => {
-        packed = read_span(folder, span)
+        packed = by_span.get(span)
         var at = 0
         for size in span.sizes {
           pieces.push(Piece { bytes: packed.map(all => copy all[at..at + size]), pack: span.day })
@@ -111,9 +112,18 @@ pub fn load_boilerplate(folder: io.Folder, manifest: SavedManifest) -> List<Piec
   pieces
 }
 
-fn read_span(folder: io.Folder, span: Span) -> List<u8>? {
-  pack = folder.open(pack_path(span.day)) catch io.Error { reason: :missing, .. } { return none }
-  pack.read_exact(span.start, span.sizes.sum())
+// Opens each pack once, and leaves out any span that isn't there.
+fn read_spans(folder: io.Folder, kept: [Kept]) -> Map<Span, List<u8>> {
+  wanted = kept.filter_map(each => if each is :packed(span) { copy span } else { none })
+  var by_span = Map<Span, List<u8>>()
+  for day, spans in wanted.group_by(span => span.day) {
+    pack = folder.open(pack_path(day)) catch io.Error { reason: :missing, .. } { continue }
+    for span in spans {
+      if pack.read_exact(span.start, span.sizes.sum()) is some(bytes) { by_span[span] = bytes }
+    }
+  }
+
+  by_span
 }
 
 // Returns what's in the packs of the catalog's days. Any other may be torn.
