@@ -148,7 +148,7 @@ After `retire` it's the only copy, so back it up as a whole, and don't edit it.
 
 `verify` counts a day that's in days/ but not in catalog.json as a snapshot that can't be rebuilt, names it, and exits with 1. If catalog.json came from an older backup, restore a newer one. An `archive` that was stopped or is still running looks the same: run it again, or wait for it. `verify` also counts and names a day whose record in days/ disagrees with catalog.json about its pages or their editions.
 
-If days/ has a night that catalog.json lacks, `archive` needs that date's folder to match the record: the same names, kinds, links' targets and files' bytes. Otherwise it names the day, changes nothing and exits with 1. A record that isn't even JSON is taken for one that a power cut tore before it was committed, and then any folder of that date will do.
+If days/ has a night that catalog.json lacks, `archive` needs that date's folder to match the record: the same names, kinds, links' targets and files' bytes. Otherwise it names the day, changes nothing and exits with 1. A record that isn't even JSON is taken for one that a power cut tore before it was committed, and the folder then needs only the files that can still be read in it. So an emptied record protects nothing.
 
 Snapshots that an earlier version archived stay as they were recorded, and still verify, retire and rebuild. In those, a mark inside boilerplate may have hidden an edit, an edition keeps its title even if boilerplate made that wrong, a link may count as a missing file, and a night with failed pages stays incomplete whatever `max_failed_pages` is. Later ones are read by today's rules, even if that gives an unchanged page one more edition. To have the old ones read anew, `rebuild` them and `archive` them into a new folder.
 

@@ -1,5 +1,6 @@
 // The archive's folder. Saving catalog.json is what commits a change. A file that the saved catalog
 // doesn't lead to is left from a run that was stopped, unless `require_up_to_date` says otherwise.
+import codec
 import cores
 import file_trees
 import io
@@ -202,17 +203,28 @@ fn require_up_to_date(folder: io.Folder, known: Catalog, nights: io.Folder) {
 fn require_true_copy(folder: io.Folder, known: Catalog, nights: io.Folder, day: Day) {
   found = snapshots.scan(nights, day, known.rules)
   saved = folder.read(manifest_path(day)) catch io.Error { reason: :is_folder, .. } { return }
-  if is_torn(saved) { return }
-  if catalog.first_difference(load_manifest(folder, day).entries, found) is some(path) {
-    fail Problem { message: "{nights.name_of("{date_of(day)}/{path}")} isn't as it was recorded" }
+  name = nights.name_of("{date_of(day)}")
+  if is_torn(saved) {
+    hashes = Set.of(found.filter_map(entry => entry.content.as_file()?.sha256))
+    if not hashes.has_all(hashes_left_in(saved)) {
+      fail Problem { message: "{name} lacks a file that was recorded" }
+    }
+  } else if catalog.first_difference(load_manifest(folder, day).entries, found) is some(path) {
+    fail Problem { message: "{name}/{path} isn't as it was recorded" }
   }
 }
 
-// A power cut can leave a file empty, short or with holes, but only before it's committed. So no
-// retired snapshot relies on one that's torn.
+// A power cut can leave a file empty, short or with holes, but only before it's committed.
 fn is_torn(saved: [u8]) -> Bool {
   _ = json.parse(saved) catch _ { return true }
   false
+}
+
+// Returns the files' hashes that can still be read in a torn manifest.
+fn hashes_left_in(torn: [u8]) -> Set<Text> {
+  text = torn.utf8_lossy()
+  starts = text.split_text(`{"file":{"sha256":"`).map(rest => copy rest.first_bytes(64))
+  Set.of(starts[1..].filter(digits => codec.from_hex(digits)?.size == 32))
 }
 
 // Returns the days that have a manifest, but aren't in the catalog.

@@ -1441,6 +1441,21 @@ test "a record that a power cut tore is written again, but no other damaged one 
   })
 }
 
+test "a folder has to have the files that a torn record still shows" with scenarios {
+  with_tool(() => {
+    _ = forget_second_night(write_raised_rent)
+    write_night("2021-03-02", [("done", "")])
+    path = "kept/days/2021-03-02.json"
+    whole = read_file(path) else panic("it was stored")
+    write_file(path, whole[..whole.size - 50])
+    before = all_files()
+    expect run_command(archive).exit_code == 1 and all_files() == before
+    write_file(path, whole[..each(0..20) * 20])
+    write_raised_rent()
+    _ = succeed(archive)
+  })
+}
+
 test "a link that was archived unread stays so, and is still retired and rebuilt" with scenarios {
   with_links(() => {
     for (path, text) in old_archives.with_unread_link { write_file(path, text) }
