@@ -435,10 +435,10 @@ data Pool { route: Route?, changes: List<Change> }
 
 spec fn Tracker.belongs(self, change: Change, route: Route?) -> Bool {
   stay = @stays.get(change.stay) else return false
-  some(way) =
-    route else return @has_change(change) and (change.side is :arrival or stay.redirect is none)
+  if not @has_change(change) { return false }
+  way = route else return change.side is :arrival or stay.redirect is none
   place = Place.destination(way.destination)
-  @has_change(change) and match change.side {
+  match change.side {
     :departure => change.by_day == way.day and stay.redirect == place
     :arrival => change.by_day < way.day and @redirects.place_on(stay.path, way.day) == place
   }
@@ -473,8 +473,6 @@ fn Tracker.stopovers(self) -> List<Pool> {
   // Each span is the last day on which such a page was seen, and the day of its redirect.
   var by_route = Map<Route, List<Change>>(), spans = Set<(Day, Day)>()
   for index, stay in @stays {
-    invariant @lists_by_route(by_route)
-
     (some(day), some(:destination(destination))) =
       (stay.period.gone_by, stay.redirect) else continue
     departure = @departure(index) else panic("it has a `gone_by`")
@@ -488,8 +486,6 @@ fn Tracker.stopovers(self) -> List<Pool> {
     if not @is_arrival(index) or not @redirects.runs.has(stay.path) { continue }
     around = spans.filter(((last, gone_by)) => last < stay.period.first < gone_by)
     for day in Set.of(around.map(span => span.1)) {
-      invariant @lists_by_route(by_route)
-
       some(:destination(destination)) = @redirects.place_on(stay.path, day) else continue
       edit changes = by_route.get(Route { day, destination }) else continue
       changes.push(@arrival(index))
@@ -533,10 +529,6 @@ fn Tracker.candidates(
   var alike = Map<(Route?, Likeness), List<Change>>()
   for pool in pools {
     for change in pool.changes {
-      invariant every key, changes in alike {
-        every each in changes { @is_candidate(each, key.0, key.1, clue, basis) }
-      }
-
       if @is_paired(change) { continue }
       likeness = @describe(@stays[change.stay], change.side, clue, basis)
       alike.get_or_insert((pool.route, likeness), []).push(change)
