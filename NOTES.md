@@ -24,9 +24,9 @@ None.
 - "Byte for byte" covers every name, every file's bytes, empty folders and the targets of links. Files get back the modification times that they had when they were archived. `retire` doesn't compare those, so that snapshots can be copied in between. Owners, permissions and folders' times aren't kept.
 - Every file is a page, including pictures and PDFs, unless the rules say otherwise. Identical pages at different addresses share an edition, and editions are numbered across the site in the order they were archived.
 - A page has moved if it first appears at a new address after it was last seen at the old one, and no later than the complete snapshot that shows the old one empty. If that night leaves the new address in doubt, it has until the next complete night that doesn't, and has moved even if there's no such night yet. Unless it left a redirect, it has to be the same edition, or have the same `<title>`, which no other page had at the time.
-- If the night that first shows the old address empty has a redirect there, the page can have moved only to its destination, or by a stop on the way (below). It has if the timing fits, ahead of any like page that left no redirect. If that fits several pages, edition, file name and title choose among them as usual, or else none of them moved, though a like page that left no redirect still can. If the destination was filled more than once in that time, only the first counts.
+- If the night that first shows the old address empty has a redirect there, the page can have moved only to its destination, but for the next rule. It has if the timing fits, ahead of any like page that left no redirect. If that fits several pages, edition, file name and title choose among them as usual, or else none of them moved, though a like page that left no redirect still can. If the destination was filled more than once in that time, only the first counts.
 - If several pages could be the one that moved, the file name decides, and otherwise none is said to have moved. Being missing from an incomplete snapshot doesn't rule a page out. Like pages are rivals if their timing fits the same move, directly or through other rivals. Their moves are followed only if there's just one way to pair all their old addresses with the new ones.
-- If those rules leave a redirected page unmatched, it may first have moved, by edition or title, to an address that was filled before the night of its redirect, and redirects to the same destination that night. It can move on from there. This is tried by the nearest editions and then by those of the next rule, ahead of that rule's other moves. Rivals that left their redirects on different nights aren't paired.
+- If those rules leave a redirected page unmatched, it may first have moved, by edition or title, to an address that was filled before the night of its redirect, and redirects to the same destination that night. It can move on from there. This is tried by the nearest editions and then by those of the next rule, ahead of that rule's other moves. Like pages that left no redirect aren't its rivals, and rivals that left theirs on different nights aren't paired.
 - Pages that are still unmatched are matched again by the same rules, going by the edition last seen at the old address on a night complete for it, and the first so seen at the new one. That never looks past a night that showed the address empty, and with no such sighting it goes by the nearest edition. A title then has to be the page's own for the whole time between the two editions.
 - A title is the one that a browser would find in the whole page, less any boilerplate in it, and is compared as it's written. If nothing's left, there's none. Another page counts as having it until a snapshot that's complete for its address, an edit, or a move that an earlier step of matching found shows otherwise. An edition's title is read once, when it's first archived.
 - A page that's withdrawn and returns to its address is the same page, with a new period. Days without evidence don't split a period, but aren't listed as seen.

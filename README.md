@@ -164,7 +164,7 @@ Each proof is about one step, such as finding a page's boilerplate. Unless a row
 |-|-|-|
 | Boilerplate | Text counts as boilerplate only if it's between a rule's two marks, has neither mark inside, fits `max_bytes`, and its opening mark is outside all boilerplate. All such text does count, unless its opening mark overlaps another of that rule's marks. Taking the boilerplate out and putting it back gives the same bytes | Marks that overlap, or are the same at both ends |
 | Editions | Editions are told apart by a SHA-256 of all the text around the boilerplate, and of nothing else. Only a collision in SHA-256 could hide a change in that text | That rewording the boilerplate doesn't change what else counts as boilerplate |
-| Adding a snapshot | Every file, folder and link that was found is recorded, and each link with its target. Each page, even one that's read through a link, is recorded on that day with its edition and its own boilerplate. What was seen on other days and at other addresses stays as it was, and no edition is changed or made twice | Where a link leads, that it's read as a copy would be, telling pages from failed and gone pages, redirects and markers, storing the editions' copies, and that repeated boilerplate is stored once and found again |
+| Adding a snapshot | Every file, folder and link that was found is recorded, and each link with its target. Each page, even one that's read through a link, is recorded on that day with its edition and its own boilerplate, before that's packed. What was seen on other days and at other addresses stays as it was, and no edition is changed or made twice | Where a link leads, that it's read as a copy would be, telling pages from failed and gone pages, redirects and markers, storing the editions' copies, and that repeated boilerplate is stored once and found again |
 | Complete days | A day is complete if and only if it has a snapshot, the marker or `complete` vouches for it, and there's no sign of failure. Every failed page that was recognized counts. Such a day is complete for every address but those that its failed pages leave in doubt. Only a day that's complete for an address can withdraw a page from it | |
 | Redirects | Recording a redirect doesn't change those of other addresses or days | Finding the target, where it leads, that each is recorded, and that gone pages and redirects give the periods that missing files would |
 | `on` | The answer is the edition that was seen that day. If none was, it's "not published" on a complete day, and otherwise "unknown". With "unknown" come the editions seen just before and after, unless a complete snapshot is in between | Which addresses it lists, and saying "redirects to" in place of "not published" |
