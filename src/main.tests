@@ -1,4 +1,4 @@
-// These tests run the real main on a simulated machine.
+// These tests, and those in end_to_end/, run the real main on a simulated machine.
 import file_details
 import glob
 import io
@@ -10,61 +10,23 @@ import server/scenarios {
 }
 import ./catalog
 import ./old_archives
+import ./end_to_end/helpers {
+  Damage, all_files, archive, date_at, expect_verify_like_rebuild, files_in, preview, printed,
+  refused, retire_all, saved_catalog, succeed, warning_of_unknown, write_night,
+}
+import ./end_to_end/sites {
+  allow_failed_pages, menu, patchy_nights, week, week_history, week_snapshots, with_archived_week,
+  with_crawls, write_first_night, write_menu_night, write_second_night, write_week,
+}
 
 const rules = `{"boilerplate": [{"from": "[", "to": "]"}], "finished_marker": {"file": "done"}, "failed_pages": [{"contains": "Error 503"}]}`
 
 const footer_rules =
   `{"boilerplate": [{"from": "<footer>", "to": "</footer>"}, {"from": "Saved on ", "to": "</p>"}]}`
 
-const preview = "preview nights kept --rules rules.json"
-const archive = "archive nights kept --rules rules.json"
-
-fn with_tool(scene: fn()) {
+pub fn with_tool(scene: fn()) {
   scenarios.run(main, autostart: false, files: [("rules.json", rules)], scene)
 }
-
-fn write_night(date: Str, files: [(Str, Str)]) {
-  for (path, text) in files { write_file("nights/{date}/{path}", text) }
-}
-
-// Rent changes and changes back, and then moves. The crawl of the 2nd dies, the 4th has no
-// snapshot, and the page on grants is withdrawn.
-fn write_week() {
-  write_night("2021-03-01", [("done", ""), ("grants", "Apply [1st]"), ("rent", "Pay 5 [1st]")])
-  write_night("2021-03-02", [("rent", "Pay 5 [2nd]")])
-  write_night("2021-03-03", [("done", ""), ("grants", "Apply [3rd]"), ("rent", "Pay 6 [3rd]")])
-  write_night("2021-03-05", [("done", ""), ("grants", "Error 503"), ("rent", "Pay 5 [5th]")])
-  write_night("2021-03-06", [("done", ""), ("help/rent", "Pay 5 [6th]")])
-}
-
-const week_snapshots = """
-  2021-03-01  2 pages, complete
-  2021-03-02  1 page, unconfirmed: nothing says that the crawl finished
-  2021-03-03  2 pages, complete
-  2021-03-05  1 page, incomplete: it has pages that failed to download
-  2021-03-06  1 page, complete
-  Of 86 B read, 42 B is new.
-  """
-
-const week_history = """
-  grants
-    edition 1, seen 2021-03-01, 2021-03-03
-    withdrawn by 2021-03-06
-  rent
-    edition 2, seen 2021-03-01 to 2021-03-02
-    edition 3, seen 2021-03-03
-    edition 2, seen 2021-03-05
-    moved to help/rent
-    edition 2, seen 2021-03-06
-  """
-
-fn printed(lines: [Str]) -> CommandResult { CommandResult { stdout: lines.join("\n") + "\n" } }
-
-fn refused(message: Str) -> CommandResult {
-  CommandResult { exit_code: 1, stderr: "editions: {message}\n" }
-}
-
-fn all_files() -> Map<Text, List<u8>> { main_host().edit_disk(disk => copy disk.files) }
 
 test "a preview lists each page's editions, and changes nothing" with scenarios {
   with_tool(() => {
@@ -156,12 +118,6 @@ test "a path in the rules is accepted if and only if some file could match it" w
   })
 }
 
-fn succeed(command: Str) -> Text {
-  result = run_command(command)
-  expect result.exit_code == 0 and result.stderr == ""
-  result.stdout
-}
-
 test "each edition has a folder, with a copy and the dates it was seen" with scenarios {
   with_tool(() => {
     write_week()
@@ -228,14 +184,6 @@ test "a damaged catalog is refused, and not replaced" with scenarios {
   })
 }
 
-fn with_archived_week(scene: fn()) {
-  with_tool(() => {
-    write_week()
-    _ = succeed(archive)
-    scene()
-  })
-}
-
 test "a page's history is found by any address that it had" with scenarios {
   with_archived_week(() => {
     expect run_command("history kept") == printed([week_history])
@@ -294,18 +242,6 @@ test "a page's name can't forge a line" with scenarios {
   })
 }
 
-const week = ["2021-03-01", "2021-03-02", "2021-03-03", "2021-03-05", "2021-03-06"]
-
-// The files below a folder, by their paths from there.
-fn files_in(folder: Str) -> Map<Text, List<u8>> {
-  var files = Map<Text, List<u8>>()
-  for path, bytes in all_files() {
-    if path.strip_prefix("{folder}/") is some(below) { files[below] = bytes }
-  }
-
-  files
-}
-
 test "every snapshot is rebuilt exactly, even one that failed" with scenarios {
   with_archived_week(() => {
     for date in week {
@@ -340,8 +276,6 @@ table Stored | path: Text {
   error_page | "kept/other/{catalog.hash("Error 503")}"
 }
 
-type Damage = removed | emptied | edited
-
 fn damage(stored: Stored, kind: Damage) {
   text = read_file(stored.path) else panic("it was stored")
   match kind {
@@ -369,8 +303,6 @@ test "one day's list of files isn't taken for another's" with scenarios {
       == refused("kept/days/2021-03-03.json is damaged")
   })
 }
-
-const retire_all = "retire nights kept"
 
 test "retired snapshots are gone, and can be rebuilt" with scenarios {
   with_archived_week(() => {
@@ -496,15 +428,6 @@ test "nights that were archived with an edit hidden stay as they were recorded" 
   })
 }
 
-// The tests below repeat each command many times, so they use a small site.
-fn write_first_night() {
-  write_night("2021-03-01", [("done", ""), ("rent", "Pay 5 [1st]")])
-}
-
-fn write_second_night() {
-  write_night("2021-03-02", [("rent", "Pay 5 [2nd]"), ("help/tax", "Owe 1 [2nd]")])
-}
-
 test "verify fails if the catalog has forgotten a retired night" with scenarios {
   with_tool(() => {
     write_first_night()
@@ -522,8 +445,6 @@ test "verify fails if the catalog has forgotten a retired night" with scenarios 
     }
   })
 }
-
-fn saved_catalog() -> Text { read_file("kept/catalog.json") else panic("it was saved") }
 
 // Retires two nights, and restores the catalog that had just the first. Returns the newer one.
 fn forget_second_night(write_it: fn()) -> Text {
@@ -821,8 +742,6 @@ type Nights = List<Night> where it.size <= 7
 
 fn Night.is_complete(self) -> Bool { @has_finished and not @pages.is_empty() }
 
-fn date_at(index: Int) -> Text { "2021-03-0{index + 1}" }
-
 fn write_model(nights: [Night], is_late: Bool) {
   for index, night in nights {
     if night.is_late != is_late { continue }
@@ -1025,12 +944,6 @@ test "wherever and whenever boilerplate repeats, it takes no more room" (nights:
   })
 }
 
-const menu = "Home, Benefits, Housing, Tax and Contact us"
-
-fn write_menu_night(date: Str) {
-  write_night(date, [("form", "Sign"), ("rent", "[{menu}] Pay 5")])
-}
-
 test "a damaged pack is reported, and spoils only the pages that need it" with scenarios {
   with_tool(() => {
     for index in 0..2 { write_menu_night(date_at(index)) }
@@ -1108,16 +1021,6 @@ test "a preview gives the archive's growth, just if that's over 1 MB" with scena
       expect not lines.any(line => line.contains("grow"))
     }
   })
-}
-
-// `verify` has to count each of these days, and name just those that `rebuild` can't make.
-fn expect_verify_like_rebuild(dates: [Text]) {
-  lost = dates.filter(date => run_command("rebuild kept {date} out").exit_code != 0)
-  result = run_command("verify kept")
-  total = dates.size.with_noun("snapshot", "snapshots")
-  expect result.stdout == "{dates.size - lost.size} of {total} can be rebuilt byte for byte.\n"
-  expect result.exit_code == if lost.is_empty() { 0 } else { 1 }
-  expect dates.filter(date => result.stderr.contains(date)) == lost
 }
 
 test "whichever part is from an older backup, verify says what can be rebuilt" with scenarios {
@@ -1488,17 +1391,6 @@ test "damage to an edition that only a link has is reported, and keeps the snaps
   })
 }
 
-const crawl_rules = `{"finished_marker": {"file": "done"}, "failed_pages": [{"contains": "503"}], "gone_pages": [{"contains": "Not found"}], "redirects": [{"from": "url=", "to": "\""}]}`
-
-// Writes a night for each list of files, from 2021-03-01 on.
-fn with_crawls(nights: [List<(Str, Str)>], scene: fn()) {
-  with_tool(() => {
-    write_file("rules.json", crawl_rules)
-    for index, files in nights { write_night(date_at(index), files) }
-    scene()
-  })
-}
-
 test "a gone page counts as missing, and is kept once" with scenarios {
   nights: List<List<(Str, Str)>> = [
     [("done", ""), ("a", "A"), ("b", "B"), ("dead", "Not found")],
@@ -1768,44 +1660,6 @@ test "a rule that swallows the end of a comment doesn't hide the title" with sce
       """
   })
 }
-
-fn allow_failed_pages(count: Int) {
-  write_file("rules.json", crawl_rules.replace(`]}`, "], \"max_failed_pages\": {count}}"))
-}
-
-const patchy_nights: List<List<(Str, Str)>> = [
-  [
-    ("a.html", "A"),
-    ("b.html", "B"),
-    ("help/index.html", "Help"),
-    ("help/tax.html", "Tax"),
-    ("home.html", "Home"),
-    ("done", ""),
-  ],
-  [
-    ("a.html", `<meta content="0; url=new.html">`),
-    ("help/index.html", "503"),
-    ("home.html", "Home"),
-    ("new.html", "503"),
-    ("short.html", `<meta content="0; url=/home.html">`),
-    ("done", ""),
-  ],
-  [
-    ("a.html", `<meta content="0; url=new.html">`),
-    ("help/index.html", "Help"),
-    ("help/tax.html", "Tax"),
-    ("home.html", "Home"),
-    ("new.html", "New"),
-    ("done", ""),
-  ],
-  [
-    ("help/index.html", "503"),
-    ("help/tax.html", "503"),
-    ("new.html", "503"),
-    ("x.html", "X"),
-    ("done", ""),
-  ],
-]
 
 const patchy_history = """
   a.html
@@ -2204,10 +2058,6 @@ test "a page that moved from an address in doubt isn't added or withdrawn" with 
   })
 }
 
-fn warning_of_unknown(date: Str) -> Text {
-  "editions: more may have changed: a page that's unknown on {date} can't be compared\n"
-}
-
 test "a list of changes that may be short comes with a warning" with scenarios {
   with_crawls(patchy_nights, () => {
     allow_failed_pages(2)
@@ -2222,7 +2072,6 @@ test "a list of changes that may be short comes with a warning" with scenarios {
   })
 }
 
-// The rest is a slow model of `changes`. It takes from `history` which sightings are of one page.
 data Seen { day: Int, spot: Spot, edition: Text }
 
 fn sightings_by_page(history: Str, day_count: Int) -> List<List<Seen>> {

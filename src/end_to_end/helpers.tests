@@ -1,0 +1,54 @@
+// Runs commands on the simulated machine, and reads and writes its files.
+import server/scenarios { CommandResult, main_host, read_file, run_command, write_file }
+
+pub const preview = "preview nights kept --rules rules.json"
+pub const archive = "archive nights kept --rules rules.json"
+pub const retire_all = "retire nights kept"
+
+pub fn printed(lines: [Str]) -> CommandResult { CommandResult { stdout: lines.join("\n") + "\n" } }
+
+pub fn refused(message: Str) -> CommandResult {
+  CommandResult { exit_code: 1, stderr: "editions: {message}\n" }
+}
+
+pub fn succeed(command: Str) -> Text {
+  result = run_command(command)
+  expect result.exit_code == 0 and result.stderr == ""
+  result.stdout
+}
+
+pub fn date_at(index: Int) -> Text { "2021-03-0{index + 1}" }
+
+pub fn write_night(date: Str, files: [(Str, Str)]) {
+  for (path, text) in files { write_file("nights/{date}/{path}", text) }
+}
+
+pub fn all_files() -> Map<Text, List<u8>> { main_host().edit_disk(disk => copy disk.files) }
+
+// The files below a folder, by their paths from there.
+pub fn files_in(folder: Str) -> Map<Text, List<u8>> {
+  var files = Map<Text, List<u8>>()
+  for path, bytes in all_files() {
+    if path.strip_prefix("{folder}/") is some(below) { files[below] = bytes }
+  }
+
+  files
+}
+
+pub fn saved_catalog() -> Text { read_file("kept/catalog.json") else panic("it was saved") }
+
+pub type Damage = removed | emptied | edited
+
+// `verify` has to count each of these days, and name just those that `rebuild` can't make.
+pub fn expect_verify_like_rebuild(dates: [Text]) {
+  lost = dates.filter(date => run_command("rebuild kept {date} out").exit_code != 0)
+  result = run_command("verify kept")
+  total = dates.size.with_noun("snapshot", "snapshots")
+  expect result.stdout == "{dates.size - lost.size} of {total} can be rebuilt byte for byte.\n"
+  expect result.exit_code == if lost.is_empty() { 0 } else { 1 }
+  expect dates.filter(date => result.stderr.contains(date)) == lost
+}
+
+pub fn warning_of_unknown(date: Str) -> Text {
+  "editions: more may have changed: a page that's unknown on {date} can't be compared\n"
+}
