@@ -1,6 +1,5 @@
 // These tests, and those in end_to_end/, run the real main on a simulated machine.
 import file_details
-import glob
 import io
 import sim
 import time
@@ -15,57 +14,14 @@ import ./end_to_end/helpers {
   refused, retire_all, saved_catalog, succeed, warning_of_unknown, write_night,
 }
 import ./end_to_end/sites {
-  allow_failed_pages, menu, patchy_nights, week, week_history, week_snapshots, with_archived_week,
-  with_crawls, write_first_night, write_menu_night, write_second_night, write_week,
+  allow_failed_pages, menu, patchy_nights, week, week_history, with_archived_week, with_crawls,
+  write_first_night, write_menu_night, write_second_night, write_week,
 }
 
-const rules = `{"boilerplate": [{"from": "[", "to": "]"}], "finished_marker": {"file": "done"}, "failed_pages": [{"contains": "Error 503"}]}`
-
-const footer_rules =
-  `{"boilerplate": [{"from": "<footer>", "to": "</footer>"}, {"from": "Saved on ", "to": "</p>"}]}`
+pub const rules = `{"boilerplate": [{"from": "[", "to": "]"}], "finished_marker": {"file": "done"}, "failed_pages": [{"contains": "Error 503"}]}`
 
 pub fn with_tool(scene: fn()) {
   scenarios.run(main, autostart: false, files: [("rules.json", rules)], scene)
-}
-
-test "a preview lists each page's editions, and changes nothing" with scenarios {
-  with_tool(() => {
-    write_week()
-    before = all_files()
-    ending = "The archive would hold 5 snapshots, 2 pages, 3 editions. Nothing was changed."
-    expect run_command(preview) == printed([week_snapshots, week_history, ending])
-    expect all_files() == before
-  })
-}
-
-test "a snapshot that can't be read whole is left out, and withdraws nothing" with scenarios {
-  with_tool(() => {
-    write_night("2021-03-01", [("done", ""), ("a", "1"), ("help/b", "2")])
-    write_night("2021-03-02", [("done", ""), ("a", "1"), ("help/b", "2")])
-    path = each("nights/2021-03-02/help", "nights/2021-03-02/help/b")
-    main_host().edit_disk(disk => disk.denied = [path])
-    result = run_command(preview)
-    expect result.exit_code == 1 and result.stderr.starts_with("editions: 2021-03-02 was left out")
-    expect result.stdout.contains("hold 1 snapshot,") and not result.stdout.contains("withdrawn")
-  })
-}
-
-test "a crawl that may still be running is left for later" with scenarios {
-  with_tool(() => {
-    date = "{time.date(Clock.now() - each(24h, 0s, -2400h))}"
-    write_night(date, [("a", "1")])
-    expect run_command(preview).stdout.starts_with("{date}  left for later")
-    write_night(date, [("done", "")])
-    expect run_command(preview).stdout.starts_with("{date}  1 page")
-  })
-}
-
-test "what isn't a snapshot is mentioned and left alone" with scenarios {
-  with_tool(() => {
-    write_night("2021-03-01.partial", [("a", "1")])
-    expect run_command(preview).stderr
-      == "editions: ignoring nights/2021-03-01.partial, which isn't a folder named YYYY-MM-DD\n"
-  })
 }
 
 test "mistakes in the arguments and the rules are reported" with scenarios {
@@ -76,169 +32,6 @@ test "mistakes in the arguments and the rules are reported" with scenarios {
     write_file("rules.json", `{"boilerplate": [{"from": "", "to": "]"}]}`)
     expect run_command(preview)
       == refused(`in the rules file, "boilerplate[0].from": can't be empty`)
-  })
-}
-
-test "a misspelled path in the rules doesn't let a failed snapshot withdraw a page" with scenarios {
-  with_tool(() => {
-    write_file("rules.json", rules.replace(`{"contains"`, `{"files": "/help/*", "contains"`))
-    write_night("2021-03-01", [("done", ""), ("help/index", "See rent"), ("help/rent", "Pay 5")])
-    write_night("2021-03-02", [("done", ""), ("help/index", "Error 503")])
-    result = run_command(preview)
-    expect not result.stdout.contains("withdrawn")
-    expect result.exit_code == 1 and result.stderr.contains(`"/help/*" can't match any file`)
-  })
-}
-
-// Every text of up to `size` of these characters.
-fn texts_of(characters: [Str], size: Int) -> List<Text> {
-  if size == 0 { return [""] }
-  [Text()] + texts_of(characters, size - 1).flat_map(text => characters.map(last => text + last))
-}
-
-test "a path in the rules is accepted if and only if some file could match it" with scenarios {
-  with_tool(() => {
-    write_file("nights/.keep", "")
-    names = texts_of(["a", "."], 3).filter(name => name is not "" | "." | "..")
-    paths = names + names.flat_map(folder => names.map(name => "{folder}/{name}"))
-    template = each(
-      `{"boilerplate": [{"from": "[", "to": "]", "files": "PATH"}]}`,
-      `{"failed_pages": [{"contains": "503", "files": "PATH"}]}`,
-      `{"gone_pages": [{"contains": "404", "files": "PATH"}]}`,
-      `{"redirects": [{"from": "url=", "to": ";", "files": "PATH"}]}`,
-      `{"not_pages": ["a", "PATH"]}`,
-      `{"finished_marker": {"file": "PATH"}}`,
-    )
-
-    for pattern in texts_of(["a", ".", "/", "*"], 3) {
-      write_file("rules.json", template.replace("PATH", pattern))
-      can_match = paths.any(path => glob.matches_wildcard(pattern, path))
-      expect (pattern, run_command(preview).exit_code) == (pattern, if can_match { 0 } else { 1 })
-    }
-  })
-}
-
-test "each edition has a folder, with a copy and the dates it was seen" with scenarios {
-  with_tool(() => {
-    write_week()
-    expect run_command(archive)
-      == printed([week_snapshots, "The archive holds 5 snapshots, 2 pages, 3 editions."])
-    expect all_files().keys().count(path => path.starts_with("kept/editions/")) == 6
-    expect read_file("kept/editions/000002-rent/page") == "Pay 5 [1st]"
-    expect read_file("kept/editions/000002-rent/dates.txt") == """
-      rent, seen 2021-03-01 to 2021-03-02
-      rent, seen 2021-03-05
-      help/rent, seen 2021-03-06
-
-      """
-  })
-}
-
-test "a later run adds only what's new, by the archive's own rules" with scenarios {
-  with_tool(() => {
-    write_week()
-    _ = succeed(archive)
-    before = all_files()
-    expect succeed(archive) == "The archive holds 5 snapshots, 2 pages, 3 editions.\n"
-    expect all_files() == before
-    write_night("2021-03-04", [("done", ""), ("grants", "Apply [4th]"), ("rent", "Pay 6 [4th]")])
-    expect succeed("archive nights kept").ends_with("6 snapshots, 2 pages, 3 editions.\n")
-    expect read_file("kept/editions/000003-rent/dates.txt")
-      == "rent, seen 2021-03-03 to 2021-03-04\n"
-  })
-}
-
-test "a snapshot can be declared incomplete later, but other rules can't change" with scenarios {
-  with_tool(() => {
-    write_week()
-    expect run_command("archive nights kept") == refused("a new archive needs --rules")
-    _ = succeed(archive)
-    write_file("rules.json", rules.replace(`]}`, `], "incomplete": ["2021-03-06"]}`))
-    _ = succeed(archive)
-    expect not succeed("preview nights kept").contains("withdrawn")
-    write_file("rules.json", `{}`)
-    expect run_command(archive).stderr.contains("this archive was made with other rules")
-  })
-}
-
-test "an archive isn't made among the snapshots, or over other files" with scenarios {
-  with_tool(() => {
-    write_week()
-    write_file("mine/notes", "x")
-    before = all_files()
-    place = each("nights", "nights/kept", "nights/2021-03-01/kept", ".", "mine")
-    expect run_command("archive nights {place} --rules rules.json").exit_code == 1
-    expect all_files() == before
-  })
-}
-
-test "a damaged catalog is refused, and not replaced" with scenarios {
-  with_tool(() => {
-    write_week()
-    _ = succeed(archive)
-    saved = saved_catalog()
-    write_file("kept/catalog.json", each("", saved.replace("grants", "grunts")))
-    before = all_files()
-    expect run_command(archive) == refused("kept/catalog.json is damaged")
-    expect all_files() == before
-  })
-}
-
-test "a page's history is found by any address that it had" with scenarios {
-  with_archived_week(() => {
-    expect run_command("history kept") == printed([week_history])
-    expect run_command("history kept {each("rent", "help/rent", "/help/rent")}")
-      == printed(week_history.lines()[3..])
-    expect run_command("history kept tax") == refused("no page was ever seen at tax")
-    expect run_command("history nights")
-      == refused("nights isn't an archive: it has no catalog.json")
-  })
-}
-
-test "a day's answer is what was seen, or says that it's unknown" with scenarios {
-  with_archived_week(() => {
-    expect succeed("on kept 2021-03-02").lines() == [
-      "2021-03-02  1 page, unconfirmed: nothing says that the crawl finished",
-      "grants: unknown; edition 1 before, on 2021-03-01; edition 1 after, on 2021-03-03",
-      "rent: edition 2, in editions/000002-rent",
-    ]
-    expect succeed("on kept 2021-03-04").lines() == [
-      "2021-03-04  no snapshot",
-      "grants: unknown; edition 1 before, on 2021-03-03",
-      "help/rent: unknown; edition 2 after, on 2021-03-06",
-      "rent: unknown; edition 3 before, on 2021-03-03; edition 2 after, on 2021-03-05",
-    ]
-    expect succeed("on kept 9999-12-31").lines()
-      == ["9999-12-31  no snapshot", "help/rent: unknown; edition 2 before, on 2021-03-06"]
-    expect succeed("on kept 2021-03-06 grants").lines()[1..] == ["grants: not published"]
-  })
-}
-
-test "asking about an address also finds where its page was that day" with scenarios {
-  with_archived_week(() => {
-    expect succeed("on kept 2021-03-03 help/rent").lines()[1..]
-      == ["help/rent: not published", "rent: edition 3, in editions/000003-rent"]
-  })
-}
-
-test "a mark in the footer doesn't hide an edit after the footer" with scenarios {
-  with_tool(() => {
-    write_file("rules.json", footer_rules)
-    write_night("2021-03-01", [("r.html", "<footer>Saved on 1 May</footer><p>Pay 5</p>")])
-    write_night("2021-03-02", [("r.html", "<footer>Saved on 2 May</footer><p>Pay 9</p>")])
-    write_night("2021-03-03", [("r.html", "<footer>3 May</footer><p>Pay 9</p>")])
-    expect succeed(archive).lines()[3..]
-      == ["Of 120 B read, 86 B is new.", "The archive holds 3 snapshots, 1 page, 2 editions."]
-    expect succeed("history kept").lines()
-      == ["r.html", "  edition 1, seen 2021-03-01", "  edition 2, seen 2021-03-02 to 2021-03-03"]
-  })
-}
-
-test "a page's name can't forge a line" with scenarios {
-  with_tool(() => {
-    write_night("2021-03-01", [("a\nb", "1")])
-    _ = succeed(archive)
-    expect succeed(each("history kept", "on kept 2021-03-01")).lines().size == 2
   })
 }
 
