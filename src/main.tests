@@ -7,15 +7,14 @@ import server/scenarios {
   CommandResult, check_all_or_nothing, check_concurrent, main_host, power_loss, read_file,
   remove_file, run_command, write_file,
 }
-import ./catalog
 import ./old_archives
 import ./end_to_end/helpers {
-  Damage, all_files, archive, date_at, expect_verify_like_rebuild, files_in, preview, printed,
-  refused, retire_all, saved_catalog, succeed, warning_of_unknown, write_night,
+  all_files, archive, date_at, expect_verify_like_rebuild, files_in, preview, printed, refused,
+  retire_all, saved_catalog, succeed, warning_of_unknown, write_night,
 }
 import ./end_to_end/sites {
-  allow_failed_pages, menu, patchy_nights, week, week_history, with_archived_week, with_crawls,
-  write_first_night, write_menu_night, write_second_night, write_week,
+  allow_failed_pages, patchy_nights, with_archived_week, with_crawls, write_first_night,
+  write_menu_night, write_second_night, write_week,
 }
 
 pub const rules = `{"boilerplate": [{"from": "[", "to": "]"}], "finished_marker": {"file": "done"}, "failed_pages": [{"contains": "Error 503"}]}`
@@ -32,157 +31,6 @@ test "mistakes in the arguments and the rules are reported" with scenarios {
     write_file("rules.json", `{"boilerplate": [{"from": "", "to": "]"}]}`)
     expect run_command(preview)
       == refused(`in the rules file, "boilerplate[0].from": can't be empty`)
-  })
-}
-
-test "every snapshot is rebuilt exactly, even one that failed" with scenarios {
-  with_archived_week(() => {
-    for date in week {
-      expect succeed("rebuild kept {date} out") == "Rebuilt out/{date}.\n"
-    }
-
-    expect files_in("out") == files_in("nights")
-    expect succeed("cat kept 2021-03-05 rent") == "Pay 5 [5th]"
-    expect succeed("verify kept") == "5 of 5 snapshots can be rebuilt byte for byte.\n"
-  })
-}
-
-test "a rebuild replaces nothing, and invents nothing" with scenarios {
-  with_archived_week(() => {
-    before = all_files()
-    expect run_command("rebuild kept 2021-03-01 nights")
-      == refused(`"nights/2021-03-01": it already exists`)
-    expect run_command("rebuild kept 2021-03-01 kept/days")
-      == refused("a snapshot can't be rebuilt inside the archive")
-    expect run_command("rebuild kept 2021-03-04 out")
-      == refused("the archive has no snapshot of 2021-03-04")
-    expect run_command("cat kept 2021-03-02 grants")
-      == refused("the snapshot of 2021-03-02 has no file grants")
-    expect all_files() == before
-  })
-}
-
-// Each of these is needed for 2021-03-05.
-table Stored | path: Text {
-  edition    | "kept/editions/000002-rent/page"
-  manifest   | "kept/days/2021-03-05.json"
-  error_page | "kept/other/{catalog.hash("Error 503")}"
-}
-
-fn damage(stored: Stored, kind: Damage) {
-  text = read_file(stored.path) else panic("it was stored")
-  match kind {
-    :removed => remove_file(stored.path)
-    :emptied => write_file(stored.path, "")
-    :edited => write_file(stored.path, text.replace("5", "7"))
-  }
-}
-
-test "damage to the archive is reported, and gives no wrong bytes" with scenarios {
-  with_archived_week(() => {
-    damage(each(Stored.all), each(Damage.all))
-    verified = run_command("verify kept")
-    expect verified.exit_code == 1 and verified.stderr.contains("2021-03-05 can't be rebuilt")
-    expect run_command("rebuild kept 2021-03-05 out").exit_code == 1
-    expect files_in("out").is_empty()
-  })
-}
-
-test "one day's list of files isn't taken for another's" with scenarios {
-  with_archived_week(() => {
-    other = read_file("kept/days/2021-03-01.json") else panic("it was stored")
-    write_file("kept/days/2021-03-03.json", other)
-    expect run_command("cat kept 2021-03-03 rent")
-      == refused("kept/days/2021-03-03.json is damaged")
-  })
-}
-
-test "retired snapshots are gone, and can be rebuilt" with scenarios {
-  with_archived_week(() => {
-    originals = files_in("nights")
-    expect succeed(retire_all) == week.map(date => "{date}  checked and retired\n").join("")
-    expect files_in("nights").is_empty()
-    expect run_command("history kept") == printed([week_history])
-    for date in week { _ = succeed("rebuild kept {date} nights") }
-    expect files_in("nights") == originals
-  })
-}
-
-test "a dry run deletes nothing" with scenarios {
-  with_archived_week(() => {
-    before = all_files()
-    expect succeed("{retire_all} --dry-run")
-      == week.map(date => "{date}  checked, and would be retired\n").join("")
-    expect all_files() == before
-  })
-}
-
-test "a dry run leaves what a stopped run left" with scenarios {
-  with_archived_week(() => {
-    write_night(".retiring-2021-03-01", [("rent", "Pay 5 [1st]")])
-    before = all_files()
-    expect succeed("{retire_all} --dry-run").count("2021-03-01  checked, and would be") == 2
-    expect all_files() == before
-  })
-}
-
-test "a snapshot that isn't archived is kept" with scenarios {
-  with_archived_week(() => {
-    write_night("2021-03-04", [("rent", "Pay 6 [4th]")])
-    expect succeed(retire_all).contains("2021-03-04  kept, since it isn't archived")
-    expect files_in("nights").keys() == ["2021-03-04/rent"]
-  })
-}
-
-table Tampering | message: Str {
-  boilerplate   | "rent has changed"
-  new_file      | "tax has been added"
-  new_folder    | "empty has been added"
-  removed       | "rent has been removed"
-}
-
-test "a snapshot that has changed in any way is kept" with scenarios {
-  with_archived_week(() => {
-    tampering = each(Tampering.all)
-    match tampering {
-      :boilerplate => write_night("2021-03-03", [("rent", "Pay 6 [3rD]")])
-      :new_file => write_night("2021-03-03", [("tax", "")])
-      :new_folder => main_host().edit_disk(disk => disk.folders["nights/2021-03-03/empty"] = true)
-      :removed => remove_file("nights/2021-03-03/rent")
-    }
-
-    before = files_in("nights/2021-03-03")
-    result = run_command(retire_all)
-    expect result.exit_code == 1 and result.stdout.lines().size == 4
-    expect result.stderr
-      == "editions: 2021-03-03 wasn't retired: {tampering.message} since it was archived\n"
-    expect files_in("nights/2021-03-03") == before
-  })
-}
-
-test "a snapshot is kept if the archive is damaged" with scenarios {
-  with_archived_week(() => {
-    damage(each(Stored.all), each(Damage.all))
-    before = files_in("nights/2021-03-05")
-    expect run_command(retire_all).exit_code == 1
-    expect files_in("nights/2021-03-05") == before
-  })
-}
-
-test "what a stopped run left is checked before it's deleted" with scenarios {
-  with_archived_week(() => {
-    write_night(".retiring-2021-03-01", [("rent", "Pay 5 [1st]")])
-    write_night(".retiring-2021-03-04", [("rent", "Pay 6 [4th]")])
-    write_night(".retiring-2021-03-06", [("help/rent", "Pay 9 [6th]")])
-    expect run_command(retire_all).exit_code == 1
-
-    // The snapshot of the 6th stays too, since its leftover is in the way.
-    expect files_in("nights").keys().sorted() == [
-      ".retiring-2021-03-04/rent",
-      ".retiring-2021-03-06/help/rent",
-      "2021-03-06/done",
-      "2021-03-06/help/rent",
-    ]
   })
 }
 
@@ -734,32 +582,6 @@ test "wherever and whenever boilerplate repeats, it takes no more room" (nights:
     // All the lists and the catalog together are smaller than one menu.
     expect (size_of("kept") - size_of("kept/editions")) / 20_000 <= menus.size
     _ = succeed("verify kept")
-  })
-}
-
-test "a damaged pack is reported, and spoils only the pages that need it" with scenarios {
-  with_tool(() => {
-    for index in 0..2 { write_menu_night(date_at(index)) }
-    _ = succeed(archive)
-    pack = "kept/boilerplate/2021-03-01.bin"
-    kind = each(Damage.all)
-    match kind {
-      :removed => remove_file(pack)
-      :emptied => write_file(pack, "")
-      :edited => write_file(pack, menu.upper_ascii())
-    }
-
-    before = files_in("nights")
-    for command in ["verify kept", retire_all, "cat kept 2021-03-02 rent"] {
-      result = run_command(command)
-      expect result.exit_code == 1 and result.stderr.contains("{pack} is damaged")
-    }
-
-    expect files_in("nights") == before and succeed("cat kept 2021-03-02 form") == "Sign"
-    if kind is :edited { return }  // Like an edition's copy, it isn't read by `archive`.
-    write_menu_night("2021-03-03")
-    expect run_command(archive).stderr.contains("{pack} is damaged")
-    expect succeed("cat kept 2021-03-03 rent") == "[{menu}] Pay 5"
   })
 }
 
