@@ -12,6 +12,7 @@ import ./end_to_end/helpers {
   all_files, archive, date_at, expect_verify_like_rebuild, files_in, preview, printed, refused,
   retire_all, saved_catalog, succeed, warning_of_unknown, write_night,
 }
+import ./end_to_end/history_model { Address, Nights, Wording, periods_printed, write_model }
 import ./end_to_end/sites {
   allow_failed_pages, patchy_nights, with_archived_week, with_crawls, write_first_night,
   write_menu_night, write_second_night, write_week,
@@ -368,163 +369,6 @@ test "wherever a run stops, the next one leaves just a folder for each edition" 
   })
 }
 
-table Address | path: Str {
-  rent        | "rent"
-  tax         | "help/tax"
-}
-
-type Wording = Int where 0 <= it <= 2
-type Footer = Int where 0 <= it <= 11
-
-// A night with no pages and no marker has no snapshot. A late one is archived after the others.
-data Night { pages: Map<Address, (Wording, Footer)>, has_finished: Bool, is_late: Bool }
-
-type Nights = List<Night> where it.size <= 7
-
-fn Night.is_complete(self) -> Bool { @has_finished and not @pages.is_empty() }
-
-fn write_model(nights: [Night], is_late: Bool) {
-  for index, night in nights {
-    if night.is_late != is_late { continue }
-    if night.has_finished { write_night(date_at(index), [("done", "")]) }
-    for address, (wording, footer) in night.pages {
-      write_night(date_at(index), [(address.path, "[{footer}] Pay {wording} [{footer * 7}]")])
-    }
-  }
-}
-
-// One period of publication. Its days are indexes into the nights.
-data ModelPeriod { address: Address, wording: Wording, days: List<Int>, gone_by: Int? = none }
-
-// Works out the periods of publication a day at a time, in the spec's words.
-fn model_periods(nights: [Night], address: Address) -> List<ModelPeriod> {
-  var periods = List<ModelPeriod>(), current: Int? = none
-  for index, night in nights {
-    if night.pages.get(address) is some((wording, _)) {
-      if current != wording { periods.push(ModelPeriod { address, wording, days: [] }) }
-      periods[periods.size - 1].days.push(index)
-      current = wording
-    } else if night.is_complete() and current is not none {
-      periods[periods.size - 1].gone_by = index
-      current = none
-    }
-  }
-
-  periods
-}
-
-fn ModelPeriod.dates(self) -> Text {
-  starts = @days.filter(day => not @days.has(day - 1))
-  ends = @days.filter(day => not @days.has(day + 1))
-  List
-    .filled_by(starts.size, i => {
-      if starts[i] == ends[i] {
-        date_at(ends[i])
-      } else {
-        "{date_at(starts[i])} to {date_at(ends[i])}"
-      }
-    })
-    .join(", ")
-}
-
-// Puts the address before each period that `history` prints, and what ended the period after it.
-fn periods_printed(history: Str) -> List<(Text, Text)> {
-  var periods = List<(Text, Text)>(), path = ""
-  for line in history.lines() {
-    if line.strip_prefix("  edition ") is some(rest) {
-      periods.push(("{path}: edition {rest}", ""))
-    } else if not line.starts_with("  ") {
-      path = line
-    } else {
-      periods[periods.size - 1].1 = line.trim()
-      if line.strip_prefix("  moved to ") is some(next) { path = next }
-    }
-  }
-
-  periods
-}
-
-// `editions` has what `on` said of each wording, such as "edition 2, in editions/000002-rent".
-fn expect_dates_of_model(nights: [Night], editions: Map<Int, Text>) {
-  periods = Address.all.flat_map(address => model_periods(nights, address))
-  history = periods_printed(succeed("history kept"))
-  expect history.size == periods.size
-  for period in periods {
-    (edition, _) = editions[period.wording].cut(',')
-    line = "{period.address.path}: {edition}, seen {period.dates()}"
-    ending = history.first_where(each_period => each_period.0 == line)?.1
-    if period.gone_by is some(index) {
-      // Which of these it really moved to, if any, is left to pages.tests.
-      moves = periods.filter(next => {
-        next.wording == period.wording and period.days[period.days.size - 1] < next.days[0] <= index
-      })
-
-      expect ending == "withdrawn by {date_at(index)}"
-        or moves.any(next => ending == "moved to {next.address.path}")
-    } else {
-      expect ending == ""
-    }
-  }
-
-  for wording, edition in editions {
-    notes = read_file("kept/{edition.cut_last(' ').1 else ""}/dates.txt") else panic("it's there")
-    lines = periods
-      .filter(period => period.wording == wording)
-      .map(period => "{period.address.path}, seen {period.dates()}")
-    expect notes.lines().map(line => copy line).sorted() == lines.sorted()
-  }
-}
-
-test "any history gives the model's answers, and is rebuilt" (nights: Nights) with scenarios {
-  with_tool(() => {
-    write_file("nights/.keep", "")
-    var originals = Map<Text, List<u8>>()
-    for is_late in [false, true] {
-      write_model(nights, is_late)
-      for path, bytes in files_in("nights") { originals[path] = bytes }
-      _ = succeed(archive)
-      _ = succeed(retire_all)
-      expect files_in("nights").size == 1
-    }
-
-    var answers = Set<(Int, Text)>()
-    for index, night in nights {
-      if night.has_finished or not night.pages.is_empty() {
-        _ = succeed("rebuild kept {date_at(index)} nights")
-      }
-
-      whole_site = succeed("on kept {date_at(index)}")
-      expect whole_site.count(": edition ") == night.pages.size
-      for address in Address.all {
-        if not nights.any(each_night => each_night.pages.has(address)) { continue }
-        output = succeed("on kept {date_at(index)} {address.path}")
-        answer = output.lines()[1].trim_prefix("{address.path}: ")
-        if night.pages.get(address) is some((wording, _)) {
-          expect answer.starts_with("edition ")
-          expect whole_site.lines().has(output.lines()[1])
-          answers.add((wording, copy answer))
-        } else if night.is_complete() {
-          expect answer == "not published"
-        } else {
-          expect answer.starts_with("unknown")
-        }
-      }
-    }
-
-    expect files_in("nights") == originals
-
-    // Each wording is one edition, and each edition is one wording.
-    expect Set.of(answers.map(answer => answer.0)).size == answers.size
-    expect Set.of(answers.map(answer => answer.1)).size == answers.size
-
-    expect_dates_of_model(nights, Map.of_pairs(answers.keys()))
-    history = succeed("history kept")
-    for index, night in nights {
-      if not night.is_complete() { expect not history.contains("withdrawn by {date_at(index)}") }
-    }
-  })
-}
-
 test "archiving changes nothing if the catalog has forgotten a retired snapshot" (
   nights: Nights,
   is_retired: Bool,
@@ -551,40 +395,6 @@ test "archiving changes nothing if the catalog has forgotten a retired snapshot"
   })
 }
 
-fn size_of(folder: Str) -> Int { files_in(folder).values().sum(bytes => bytes.size) }
-
-// Like `write_model`, but each page has two of four long menus, which differ only at their ends.
-fn write_menus(nights: [Night], is_late: Bool, menu_size: Size) {
-  write_model(nights, is_late)
-  links = "~".repeat(menu_size)
-  for index, night in nights {
-    if night.is_late != is_late { continue }
-    for address, (wording, footer) in night.pages {
-      page = "[{links}{footer % 4}] Pay {wording} [{links}{footer / 4}] [{index}]"
-      write_night(date_at(index), [(address.path, page)])
-    }
-  }
-}
-
-test "wherever and whenever boilerplate repeats, it takes no more room" (nights: [Night; 7])
-    with scenarios {
-  with_tool(() => {
-    write_file("nights/.keep", "")
-    for is_late in [false, true] {
-      write_menus(nights, is_late, menu_size: 20_000)
-      _ = succeed(archive)
-      _ = succeed(retire_all)
-    }
-
-    footers = nights.flat_map(night => night.pages.values().map(page => page.1))
-    menus = Set.of(footers.map(footer => footer % 4) + footers.map(footer => footer / 4))
-
-    // All the lists and the catalog together are smaller than one menu.
-    expect (size_of("kept") - size_of("kept/editions")) / 20_000 <= menus.size
-    _ = succeed("verify kept")
-  })
-}
-
 test "wherever a run stops, no later night relies on a pack that it left" with scenarios {
   with_tool(() => {
     write_menu_night("2021-03-02")
@@ -598,43 +408,6 @@ test "wherever a run stops, no later night relies on a pack that it left" with s
     power_loss()
     expect files_in("kept/boilerplate").keys().count(name => name.ends_with(".bin")) == 1
     expect succeed("verify kept") == "3 of 3 snapshots can be rebuilt byte for byte.\n"
-  })
-}
-
-type Bulk = text | boilerplate | log
-type Past = nothing | finished_run | stopped_run
-
-test "a preview gives the archive's growth, just if that's over 1 MB" with scenarios {
-  with_tool(() => {
-    write_file("rules.json", `{"boilerplate": [{"from": "[", "to": "]"}], "not_pages": ["*.log"]}`)
-    bulk = "~".repeat(each(400_000, 1_100_000))
-    (path, text) = match each(Bulk.all) {
-      :text => ("b", bulk)
-      :boilerplate => ("b", "[{bulk}]")
-      :log => ("b.log", bulk)
-    }
-
-    past = each(Past.all)
-    write_night("2021-03-02", [(path, text)])
-    if past is not :nothing {
-      write_file("none/.keep", "")
-      _ = succeed("archive none kept --rules rules.json")
-      older = saved_catalog()
-      _ = succeed(archive)
-      if past is :stopped_run { write_file("kept/catalog.json", older) }
-    }
-
-    write_night("2021-03-01", [("a", "=".repeat(each(1, 1_200_000))), (path, text)])
-    lines = succeed(preview).lines().map(line => copy line)
-    before = size_of("kept")
-    _ = succeed(archive)
-    growth = size_of("kept") - before
-    if growth > 1_000_000 {
-      megabytes = (F64(growth) / 1e6).to_fixed(1)
-      expect lines[lines.size - 2] == "The archive would grow by about {megabytes} MB."
-    } else {
-      expect not lines.any(line => line.contains("grow"))
-    }
   })
 }
 

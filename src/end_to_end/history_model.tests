@@ -1,0 +1,161 @@
+// Generated sites, and a slow model of their periods of publication.
+import server/scenarios { read_file, write_file }
+import ../main { with_tool }
+import ./helpers { archive, date_at, files_in, retire_all, succeed, write_night }
+
+pub table Address | path: Str {
+  rent            | "rent"
+  tax             | "help/tax"
+}
+
+pub type Wording = Int where 0 <= it <= 2
+type Footer = Int where 0 <= it <= 11
+
+// A night with no pages and no marker has no snapshot. A late one is archived after the others.
+pub data Night { pages: Map<Address, (Wording, Footer)>, has_finished: Bool, is_late: Bool }
+
+pub type Nights = List<Night> where it.size <= 7
+
+fn Night.is_complete(self) -> Bool { @has_finished and not @pages.is_empty() }
+
+pub fn write_model(nights: [Night], is_late: Bool) {
+  for index, night in nights {
+    if night.is_late != is_late { continue }
+    if night.has_finished { write_night(date_at(index), [("done", "")]) }
+    for address, (wording, footer) in night.pages {
+      write_night(date_at(index), [(address.path, "[{footer}] Pay {wording} [{footer * 7}]")])
+    }
+  }
+}
+
+// One period of publication. Its days are indexes into the nights.
+data ModelPeriod { address: Address, wording: Wording, days: List<Int>, gone_by: Int? = none }
+
+// Works out the periods of publication a day at a time, in the spec's words.
+fn model_periods(nights: [Night], address: Address) -> List<ModelPeriod> {
+  var periods = List<ModelPeriod>(), current: Int? = none
+  for index, night in nights {
+    if night.pages.get(address) is some((wording, _)) {
+      if current != wording { periods.push(ModelPeriod { address, wording, days: [] }) }
+      periods[periods.size - 1].days.push(index)
+      current = wording
+    } else if night.is_complete() and current is not none {
+      periods[periods.size - 1].gone_by = index
+      current = none
+    }
+  }
+
+  periods
+}
+
+fn ModelPeriod.dates(self) -> Text {
+  starts = @days.filter(day => not @days.has(day - 1))
+  ends = @days.filter(day => not @days.has(day + 1))
+  List
+    .filled_by(starts.size, i => {
+      if starts[i] == ends[i] {
+        date_at(ends[i])
+      } else {
+        "{date_at(starts[i])} to {date_at(ends[i])}"
+      }
+    })
+    .join(", ")
+}
+
+// Puts the address before each period that `history` prints, and what ended the period after it.
+pub fn periods_printed(history: Str) -> List<(Text, Text)> {
+  var periods = List<(Text, Text)>(), path = ""
+  for line in history.lines() {
+    if line.strip_prefix("  edition ") is some(rest) {
+      periods.push(("{path}: edition {rest}", ""))
+    } else if not line.starts_with("  ") {
+      path = line
+    } else {
+      periods[periods.size - 1].1 = line.trim()
+      if line.strip_prefix("  moved to ") is some(next) { path = next }
+    }
+  }
+
+  periods
+}
+
+// `editions` has what `on` said of each wording, such as "edition 2, in editions/000002-rent".
+fn expect_dates_of_model(nights: [Night], editions: Map<Int, Text>) {
+  periods = Address.all.flat_map(address => model_periods(nights, address))
+  history = periods_printed(succeed("history kept"))
+  expect history.size == periods.size
+  for period in periods {
+    (edition, _) = editions[period.wording].cut(',')
+    line = "{period.address.path}: {edition}, seen {period.dates()}"
+    ending = history.first_where(each_period => each_period.0 == line)?.1
+    if period.gone_by is some(index) {
+      // Which of these it really moved to, if any, is left to pages.tests.
+      moves = periods.filter(next => {
+        next.wording == period.wording and period.days[period.days.size - 1] < next.days[0] <= index
+      })
+
+      expect ending == "withdrawn by {date_at(index)}"
+        or moves.any(next => ending == "moved to {next.address.path}")
+    } else {
+      expect ending == ""
+    }
+  }
+
+  for wording, edition in editions {
+    notes = read_file("kept/{edition.cut_last(' ').1 else ""}/dates.txt") else panic("it's there")
+    lines = periods
+      .filter(period => period.wording == wording)
+      .map(period => "{period.address.path}, seen {period.dates()}")
+    expect notes.lines().map(line => copy line).sorted() == lines.sorted()
+  }
+}
+
+test "any history gives the model's answers, and is rebuilt" (nights: Nights) with scenarios {
+  with_tool(() => {
+    write_file("nights/.keep", "")
+    var originals = Map<Text, List<u8>>()
+    for is_late in [false, true] {
+      write_model(nights, is_late)
+      for path, bytes in files_in("nights") { originals[path] = bytes }
+      _ = succeed(archive)
+      _ = succeed(retire_all)
+      expect files_in("nights").size == 1
+    }
+
+    var answers = Set<(Int, Text)>()
+    for index, night in nights {
+      if night.has_finished or not night.pages.is_empty() {
+        _ = succeed("rebuild kept {date_at(index)} nights")
+      }
+
+      whole_site = succeed("on kept {date_at(index)}")
+      expect whole_site.count(": edition ") == night.pages.size
+      for address in Address.all {
+        if not nights.any(each_night => each_night.pages.has(address)) { continue }
+        output = succeed("on kept {date_at(index)} {address.path}")
+        answer = output.lines()[1].trim_prefix("{address.path}: ")
+        if night.pages.get(address) is some((wording, _)) {
+          expect answer.starts_with("edition ")
+          expect whole_site.lines().has(output.lines()[1])
+          answers.add((wording, copy answer))
+        } else if night.is_complete() {
+          expect answer == "not published"
+        } else {
+          expect answer.starts_with("unknown")
+        }
+      }
+    }
+
+    expect files_in("nights") == originals
+
+    // Each wording is one edition, and each edition is one wording.
+    expect Set.of(answers.map(answer => answer.0)).size == answers.size
+    expect Set.of(answers.map(answer => answer.1)).size == answers.size
+
+    expect_dates_of_model(nights, Map.of_pairs(answers.keys()))
+    history = succeed("history kept")
+    for index, night in nights {
+      if not night.is_complete() { expect not history.contains("withdrawn by {date_at(index)}") }
+    }
+  })
+}
