@@ -1,5 +1,4 @@
 // These tests, and those in end_to_end/, run the real main on a simulated machine.
-import file_details
 import io
 import sim
 import time
@@ -10,18 +9,13 @@ import server/scenarios {
 import ./old_archives
 import ./end_to_end/helpers {
   all_files, archive, date_at, expect_verify_like_rebuild, files_in, preview, printed, refused,
-  retire_all, saved_catalog, succeed, warning_of_unknown, write_night,
+  retire_all, rules, saved_catalog, succeed, warning_of_unknown, with_tool, write_night,
 }
 import ./end_to_end/history_model { Address, Nights, Wording, periods_printed, write_model }
+import ./end_to_end/link_helpers { with_links, write_link }
 import ./end_to_end/sites {
   allow_failed_pages, patchy_nights, with_archived_week, with_crawls, write_first_night,
   write_menu_night, write_second_night, write_week,
-}
-
-pub const rules = `{"boilerplate": [{"from": "[", "to": "]"}], "finished_marker": {"file": "done"}, "failed_pages": [{"contains": "Error 503"}]}`
-
-pub fn with_tool(scene: fn()) {
-  scenarios.run(main, autostart: false, files: [("rules.json", rules)], scene)
 }
 
 test "mistakes in the arguments and the rules are reported" with scenarios {
@@ -478,187 +472,6 @@ test "wherever a run stops, verify says what can be rebuilt, and a new run mends
   })
 }
 
-// Each of these rules gives some paths a meaning that others don't have.
-const rules_by_path = """
-  \{
-    "boilerplate": [\{"from": "[", "to": "]", "files": "*.html"}],
-    "failed_pages": [\{"contains": "DIED", "files": "help/*"}],
-    "not_pages": ["*.log"],
-    "finished_marker": \{"file": "done", "contains": "OK"},
-    "complete": [\{"from": "2021-01-01", "to": "2021-12-31"}]
-  }
-  """
-
-// A test can only make or follow a link by running a program on its machine.
-fn link_program(program: Str) -> u8 {
-  {
-    here = io.Folder.open_to_edit(".")
-    if Env.args() is [path, target] {
-      here.make_folders(path.cut_last('/').0)
-      file_details.make_symlink_below(here, path, target)
-    } else if program == "list" {
-      print_nights(here.subfolder("nights"))
-    } else {
-      copy_through_links(here.subfolder("nights"), io.Folder.open_or_create("copies"))
-    }
-  } catch e {
-    return io.report(1, "{e}")
-  }
-
-  0
-}
-
-fn print_nights(nights: io.Folder) {
-  for entry in nights.walk(enter: _ => true) {
-    content: List<u8> = match entry.stat.kind {
-      :file => nights.read(entry.name)
-      :link => file_details.link_target_in(nights, entry.name)
-      else => []
-    }
-
-    Console.print("{entry.name} {entry.stat.kind} {content.utf8_lossy()}")
-  }
-}
-
-// Puts a copy in place of each link that the disk itself follows to a file, and drops the others.
-fn copy_through_links(nights: io.Folder, copies: io.Folder) {
-  top: Path = "nights"
-  for entry in nights.walk(enter: _ => true) {
-    if entry.stat.kind is :folder {
-      copies.make_folders(entry.name)
-      continue
-    }
-
-    path = top.inside(entry.name) else panic("it was listed")
-    bytes = io.read(path.any_links()) catch _ { continue }
-    copies.save(entry.name, bytes)
-  }
-}
-
-fn with_links(scene: fn()) {
-  files: List<(Str, [u8])> = [("rules.json", rules_by_path)]
-  scenarios.run(main, autostart: false, files: files, other_programs: link_program, scene)
-}
-
-fn write_link(date: Str, path: Str, target: Str) {
-  expect run_command("nights/{date}/{path} {target}", program: "link") == CommandResult {}
-}
-
-test "a page that's replaced by a link to a copy is still published" with scenarios {
-  with_links(() => {
-    write_night("2021-03-01", [("rates.html", "Pay 5")])
-    write_night("2021-03-02", [("rates-2021.html", "Pay 5")])
-    write_link("2021-03-02", "rates.html", "rates-2021.html")
-    expect succeed(archive).lines()[1] == "2021-03-02  2 pages, complete"
-    expect succeed("history kept rates.html").lines()
-      == ["rates.html", "  edition 1, seen 2021-03-01 to 2021-03-02"]
-    expect succeed("on kept 2021-03-02 rates.html").lines()[1..]
-      == ["rates.html: edition 1, in editions/000001-rates.html"]
-    expect succeed("cat kept 2021-03-02 rates.html") == "Pay 5"
-  })
-}
-
-test "a marker that's a link to a failed crawl's log withdraws nothing" with scenarios {
-  with_links(() => {
-    write_night("2021-03-01", [("done", "OK"), ("a", "1"), ("b", "2")])
-    write_night("2021-03-02", [("crawl.log", "DIED"), ("a", "1")])
-    write_link("2021-03-02", "done", "crawl.log")
-    expect succeed(archive).lines()[1]
-      == "2021-03-02  1 page, incomplete: its marker doesn't say that the crawl finished"
-    expect not succeed("history kept").contains("withdrawn")
-  })
-}
-
-table Place | path: Str {
-  page      | "a.html"
-  plain     | "b"
-  marker    | "done"
-  log       | "crawl.log"
-  help_page | "help/a.html"
-  help_more | "help/b"
-}
-
-table Body | text: Str {
-  monday   | "Pay 5 [Mon]"
-  tuesday  | "Pay 5 [Tue]"
-  finished | "OK"
-  died     | "DIED"
-}
-
-// `link_through` goes on to a.html, so it leads to a file if that place is a link to a folder.
-type Item = file(Body) | link_to(Place) | link_through(Place) | link_to_folder
-
-fn write_item(date: Str, place: Place, item: Item) {
-  is_below = place.path.has('/')
-  up = if is_below { "../" } else { "" }
-  match item {
-    :file(body) => write_night(date, [(place.path, body.text)])
-    :link_to(other) => write_link(date, place.path, up + other.path)
-    :link_through(other) => write_link(date, place.path, "{up}{other.path}/a.html")
-    :link_to_folder => write_link(date, place.path, if is_below { ".." } else { "help" })
-  }
-}
-
-// All that the commands say about these snapshots.
-fn answers_about(snapshots: Str, kept: Str, night_count: Int) -> List<CommandResult> {
-  var commands = ["preview", "archive"].map(name => "{name} {snapshots} {kept} --rules rules.json")
-  commands += ["history {kept}", "verify {kept}"]
-  for index in 0..night_count {
-    commands.push("on {kept} {date_at(index)}")
-    for place in Place.all { commands.push("cat {kept} {date_at(index)} {place.path}") }
-  }
-
-  commands.map(command => run_command(command))
-}
-
-fn expect_links_like_copies(nights: [Map<Place, Item>]) {
-  with_links(() => {
-    write_file("nights/.keep", "")
-    for index, night in nights {
-      write_night(date_at(index), [("start.log", "")])
-      for place, item in night { write_item(date_at(index), place, item) }
-    }
-
-    expect run_command("", program: "copy") == CommandResult {}
-    expect answers_about("nights", "kept", nights.size)
-      == answers_about("copies", "kept-copies", nights.size)
-
-    originals = run_command("", program: "list")
-    _ = succeed(retire_all)
-    expect run_command("", program: "list") == printed([".keep file "])
-    for index in 0..nights.size { _ = succeed("rebuild kept {date_at(index)} nights") }
-    expect run_command("", program: "list") == originals
-  })
-}
-
-// An item is drawn for each place, since a drawn Map seldom has both a link and its target.
-test "any links give the answers that copies would, and are rebuilt as links" (
-  nights: [[Item?; 6]; 3],
-) with scenarios {
-  expect_links_like_copies(nights.map(items => {
-    Map.of_pairs(Place.all.filter_map(place => (place, try items[Int(place)])))
-  }))
-}
-
-test "a link is read by the rules for its own path, and not its target's" with scenarios {
-  (link, target) = (each(Place.all), each(Place.all))
-  expect_links_like_copies(Body.all.map(body => {
-    Map.of_pairs([(target, Item.file(body)), (link, Item.link_to(target))])
-  }))
-}
-
-test "a link is followed through links to files and to folders" with scenarios {
-  night: List<(Place, Item)> = [
-    (:help_page, :file(:finished)),
-    (:plain, :link_to_folder),
-    (:page, :link_through(:plain)),
-    (:help_more, :link_to_folder),
-    (:log, :link_through(:help_more)),
-    (:marker, :link_to(:log)),
-  ]
-  expect_links_like_copies([Map.of_pairs(night)])
-}
-
 // What can stand at a path. The first two are one edition, and of one size.
 type Shape = monday | tuesday | link_to_copy | link_to_twin | link_to_nothing | folder | nothing
 
@@ -763,19 +576,6 @@ test "a link that was archived unread stays so, and is still retired and rebuilt
     _ = succeed(retire_all)
     for date in dates { _ = succeed("rebuild kept {date} nights") }
     expect run_command("", program: "list") == originals
-  })
-}
-
-test "damage to an edition that only a link has is reported, and keeps the snapshot"
-    with scenarios {
-  with_links(() => {
-    write_night("2021-03-01", [("crawl.log", "Pay 5")])
-    write_link("2021-03-01", "a", "crawl.log")
-    _ = succeed(archive)
-    write_file("kept/editions/000001-a/page", "Pay 7")
-    result = run_command(each("verify kept", retire_all, "cat kept 2021-03-01 a"))
-    expect result.exit_code == 1 and result.stderr.contains("000001-a/page is damaged")
-    expect read_file("nights/2021-03-01/crawl.log") == "Pay 5"
   })
 }
 

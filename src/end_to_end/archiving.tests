@@ -1,9 +1,8 @@
 // What `preview` and `archive` take in, and what they make of it.
 import time
 import server/scenarios { main_host, read_file, run_command, write_file }
-import ../main { with_tool }
 import ./helpers {
-  all_files, archive, preview, printed, refused, saved_catalog, succeed, write_night,
+  all_files, archive, preview, printed, refused, saved_catalog, succeed, with_tool, write_night,
 }
 import ./sites { week_history, week_snapshots, write_week }
 

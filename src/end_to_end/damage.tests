@@ -1,8 +1,7 @@
 // An archive whose files were removed, emptied or edited.
 import server/scenarios { read_file, remove_file, run_command, write_file }
 import ../catalog
-import ../main { with_tool }
-import ./helpers { Damage, archive, date_at, files_in, refused, retire_all, succeed }
+import ./helpers { Damage, archive, date_at, files_in, refused, retire_all, succeed, with_tool }
 import ./sites { menu, with_archived_week, write_menu_night }
 
 // Each of these is needed for 2021-03-05.

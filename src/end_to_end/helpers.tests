@@ -1,9 +1,16 @@
 // Runs commands on the simulated machine, and reads and writes its files.
 import server/scenarios { CommandResult, main_host, read_file, run_command, write_file }
+import ../main
+
+pub const rules = `{"boilerplate": [{"from": "[", "to": "]"}], "finished_marker": {"file": "done"}, "failed_pages": [{"contains": "Error 503"}]}`
 
 pub const preview = "preview nights kept --rules rules.json"
 pub const archive = "archive nights kept --rules rules.json"
 pub const retire_all = "retire nights kept"
+
+pub fn with_tool(scene: fn()) {
+  scenarios.run(main.main, autostart: false, files: [("rules.json", rules)], scene)
+}
 
 pub fn printed(lines: [Str]) -> CommandResult { CommandResult { stdout: lines.join("\n") + "\n" } }
 

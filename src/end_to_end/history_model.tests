@@ -1,7 +1,6 @@
 // Generated sites, and a slow model of their periods of publication.
 import server/scenarios { read_file, write_file }
-import ../main { with_tool }
-import ./helpers { archive, date_at, files_in, retire_all, succeed, write_night }
+import ./helpers { archive, date_at, files_in, retire_all, succeed, with_tool, write_night }
 
 pub table Address | path: Str {
   rent            | "rent"

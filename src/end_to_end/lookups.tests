@@ -1,7 +1,6 @@
 // What `history` and `on` answer.
 import server/scenarios { run_command }
-import ../main { with_tool }
-import ./helpers { archive, printed, refused, succeed, write_night }
+import ./helpers { archive, printed, refused, succeed, with_tool, write_night }
 import ./sites { week_history, with_archived_week }
 
 test "a page's history is found by any address that it had" with scenarios {

@@ -1,8 +1,7 @@
 // How the rules file is checked and applied, and when it can change.
 import glob
 import server/scenarios { run_command, write_file }
-import ../main { rules, with_tool }
-import ./helpers { archive, preview, refused, succeed, write_night }
+import ./helpers { archive, preview, refused, rules, succeed, with_tool, write_night }
 import ./sites { write_week }
 
 test "a misspelled path in the rules doesn't let a failed snapshot withdraw a page" with scenarios {

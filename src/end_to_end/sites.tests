@@ -1,7 +1,6 @@
 // The sample sites that tests of several subjects use.
 import server/scenarios { write_file }
-import ../main { with_tool }
-import ./helpers { archive, date_at, succeed, write_night }
+import ./helpers { archive, date_at, succeed, with_tool, write_night }
 
 // Rent changes and changes back, and then moves. The crawl of the 2nd dies, the 4th has no
 // snapshot, and the page on grants is withdrawn.

@@ -1,8 +1,7 @@
 // How much room the archive takes, and what `preview` says of that.
 import server/scenarios { write_file }
-import ../main { with_tool }
 import ./helpers {
-  archive, date_at, files_in, preview, retire_all, saved_catalog, succeed, write_night,
+  archive, date_at, files_in, preview, retire_all, saved_catalog, succeed, with_tool, write_night,
 }
 import ./history_model { Night, write_model }
 
