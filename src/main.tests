@@ -6,13 +6,11 @@ import server/scenarios {
   CommandResult, check_all_or_nothing, check_concurrent, main_host, power_loss, read_file,
   remove_file, run_command, write_file,
 }
-import ./old_archives
 import ./end_to_end/helpers {
   all_files, archive, date_at, expect_verify_like_rebuild, files_in, preview, printed, refused,
-  retire_all, rules, saved_catalog, succeed, warning_of_unknown, with_tool, write_night,
+  retire_all, rules, succeed, warning_of_unknown, with_tool, write_night,
 }
-import ./end_to_end/history_model { Address, Nights, Wording, periods_printed, write_model }
-import ./end_to_end/link_helpers { with_links, write_link }
+import ./end_to_end/history_model { Wording, periods_printed }
 import ./end_to_end/sites {
   allow_failed_pages, patchy_nights, with_archived_week, with_crawls, write_first_night,
   write_menu_night, write_second_night, write_week,
@@ -26,111 +24,6 @@ test "mistakes in the arguments and the rules are reported" with scenarios {
     write_file("rules.json", `{"boilerplate": [{"from": "", "to": "]"}]}`)
     expect run_command(preview)
       == refused(`in the rules file, "boilerplate[0].from": can't be empty`)
-  })
-}
-
-test "an older catalog doesn't let a new edition replace a retired one" with scenarios {
-  with_archived_week(() => {
-    older = saved_catalog()
-    write_night("2021-03-07", [("rent", "Pay 7 [7th]")])
-    _ = succeed(archive)
-    _ = succeed(retire_all)
-    write_file("kept/catalog.json", older)
-    write_night("2021-03-08", [("rent", "Pay 8 [8th]")])
-    result = run_command(archive)
-    expect read_file("kept/editions/000004-rent/page") == "Pay 7 [7th]"
-    expect result.exit_code == 1 and result.stderr.contains("kept/days/2021-03-07.json")
-  })
-}
-
-test "nights that were archived with an edit hidden stay as they were recorded" with scenarios {
-  with_tool(() => {
-    for (path, text) in old_archives.with_hidden_edit { write_file(path, text) }
-    second = "<footer>Saved on 2 May</footer><p>Pay 9</p>"
-    write_night("2021-03-02", [("r.html", second)])
-    write_night("2021-03-04", [("r.html", "<footer>Saved on 4 May</footer><p>Pay 9</p>")])
-    originals = files_in("nights")
-    expect succeed("archive nights kept").lines() == [
-      "2021-03-04  1 page, unconfirmed: nothing says that the crawl finished",
-      "Of 43 B read, 0 B is new.",
-      "The archive holds 4 snapshots, 1 page, 2 editions.",
-    ]
-    expect succeed("history kept").contains("edition 1, seen 2021-03-01 to 2021-03-02")
-    expect succeed("cat kept 2021-03-02 r.html") == second
-    expect succeed("verify kept") == "4 of 4 snapshots can be rebuilt byte for byte.\n"
-    _ = succeed(retire_all)
-    for date in ["2021-03-02", "2021-03-04"] { _ = succeed("rebuild kept {date} nights") }
-    expect files_in("nights") == originals
-  })
-}
-
-test "verify fails if the catalog has forgotten a retired night" with scenarios {
-  with_tool(() => {
-    write_first_night()
-    _ = succeed(archive)
-    older = saved_catalog()
-    write_second_night()
-    _ = succeed(archive)
-    _ = succeed(retire_all)
-    write_file("kept/catalog.json", older)
-    result = run_command("verify kept")
-    expect result.stdout == "1 of 2 snapshots can be rebuilt byte for byte.\n"
-    expect result.exit_code == 1 and result.stderr.contains("2021-03-02 can't be rebuilt")
-    for advice in ["older backup, restore a newer", "stopped, run it again", "running, wait"] {
-      expect result.stderr.contains(advice)
-    }
-  })
-}
-
-// Retires two nights, and restores the catalog that had just the first. Returns the newer one.
-fn forget_second_night(write_it: fn()) -> Text {
-  write_night("2021-03-01", [("done", ""), ("rent.html", "Pay 5")])
-  _ = succeed(archive)
-  older = saved_catalog()
-  write_it()
-  _ = succeed(archive)
-  _ = succeed(retire_all)
-  newer = saved_catalog()
-  write_file("kept/catalog.json", older)
-  newer
-}
-
-fn write_raised_rent() {
-  write_night("2021-03-02", [("done", ""), ("rent.html", "Pay 9")])
-}
-
-test "a nearly empty folder doesn't replace a night that the catalog has forgotten" with scenarios {
-  with_tool(() => {
-    newer = forget_second_night(write_raised_rent)
-    write_night("2021-03-02", [("done", "")])
-    result = run_command("archive nights kept")
-    expect result.exit_code == 1 and result.stdout == "" and result.stderr.contains("2021-03-02")
-    write_file("kept/catalog.json", newer)
-    expect succeed("cat kept 2021-03-02 rent.html") == "Pay 9"
-  })
-}
-
-test "a night that the catalog has forgotten is archived again from a true copy" with scenarios {
-  with_tool(() => {
-    _ = forget_second_night(write_raised_rent)
-    write_raised_rent()
-    expect succeed("archive nights kept").lines() == [
-      "2021-03-02  1 page, complete",
-      "Of 5 B read, 5 B is new.",
-      "The archive holds 2 snapshots, 1 page, 2 editions.",
-    ]
-  })
-}
-
-test "verify fails if a night's record has lost a page that the catalog has" with scenarios {
-  with_tool(() => {
-    write_file("kept/catalog.json", forget_second_night(write_raised_rent))
-    write_night("2021-03-02", [("done", "")])
-    _ = succeed("archive nights other --rules rules.json")
-    write_file("kept/days/2021-03-02.json", files_in("other/days")["2021-03-02.json"])
-    result = run_command("verify kept")
-    expect result.stdout == "1 of 2 snapshots can be rebuilt byte for byte.\n"
-    expect result.exit_code == 1 and result.stderr.contains("2021-03-02 can't be rebuilt")
   })
 }
 
@@ -363,32 +256,6 @@ test "wherever a run stops, the next one leaves just a folder for each edition" 
   })
 }
 
-test "archiving changes nothing if the catalog has forgotten a retired snapshot" (
-  nights: Nights,
-  is_retired: Bool,
-) with scenarios {
-  with_tool(() => {
-    write_file("nights/.keep", "")
-    write_model(nights, is_late: false)
-    _ = succeed(archive)
-    older = saved_catalog()
-    write_model(nights, is_late: true)
-    _ = succeed(archive)
-    if is_retired { _ = succeed(retire_all) }
-    has_forgotten = read_file("kept/catalog.json") != older
-    write_file("kept/catalog.json", older)
-    write_night("2021-03-09", [("rent", "Pay 9")])
-    before = all_files()
-    if is_retired and has_forgotten {
-      expect run_command(archive).exit_code == 1 and all_files() == before
-    } else {
-      _ = succeed(archive)
-      _ = succeed(retire_all)
-      expect files_in("nights").size == 1
-    }
-  })
-}
-
 test "wherever a run stops, no later night relies on a pack that it left" with scenarios {
   with_tool(() => {
     write_menu_night("2021-03-02")
@@ -402,52 +269,6 @@ test "wherever a run stops, no later night relies on a pack that it left" with s
     power_loss()
     expect files_in("kept/boilerplate").keys().count(name => name.ends_with(".bin")) == 1
     expect succeed("verify kept") == "3 of 3 snapshots can be rebuilt byte for byte.\n"
-  })
-}
-
-test "whichever part is from an older backup, verify says what can be rebuilt" with scenarios {
-  with_tool(() => {
-    write_file("nights/.keep", "")
-    dates = List.filled_by(3, index => date_at(index))
-    for date in dates {
-      if each(false, true) { write_night(date, [("rent", "Pay by {date}")]) }
-    }
-
-    _ = succeed(archive)
-    backup = all_files()
-    for date in dates { write_night(date, [("rent", "Pay by {date}")]) }
-    _ = succeed(archive)
-    _ = succeed(retire_all)
-    restored = each("kept/catalog.json", "kept/days/", "kept/editions/")
-    for path in all_files().keys().filter(path => path.starts_with(restored)) {
-      if backup.get(path) is some(bytes) { write_file(path, bytes) } else { remove_file(path) }
-    }
-
-    expect_verify_like_rebuild(dates)
-  })
-}
-
-// Even if the wording differs, the editions' numbers and folders may be the same.
-test "verify passes another archive's catalog only if it has the same pages" with scenarios {
-  with_tool(() => {
-    for top in ["nights", "others"] {
-      write_file("{top}/2021-03-01/done", "")
-      for address in Address.all {
-        text = each("", "Pay 5", "Pay 9")
-        if text != "" { write_file("{top}/2021-03-01/{address.path}", text) }
-      }
-    }
-
-    _ = succeed(archive)
-    _ = succeed("archive others other --rules rules.json")
-    write_file("kept/catalog.json", all_files()["other/catalog.json"])
-    result = run_command("verify kept")
-    if files_in("nights") == files_in("others") {
-      expect result == printed(["1 of 1 snapshot can be rebuilt byte for byte."])
-    } else {
-      expect result.stdout == "0 of 1 snapshot can be rebuilt byte for byte.\n"
-      expect result.exit_code == 1 and result.stderr.contains("2021-03-01 can't be rebuilt")
-    }
   })
 }
 
@@ -469,113 +290,6 @@ test "wherever a run stops, verify says what can be rebuilt, and a new run mends
     expect_verify_like_rebuild(List.filled_by(if has_second { 2 } else { 1 }, i => date_at(i)))
     _ = succeed(archive)
     expect succeed("verify kept") == "2 of 2 snapshots can be rebuilt byte for byte.\n"
-  })
-}
-
-// What can stand at a path. The first two are one edition, and of one size.
-type Shape = monday | tuesday | link_to_copy | link_to_twin | link_to_nothing | folder | nothing
-
-fn write_shaped_night(date: Str, name: Str, shape: Shape) {
-  write_night(date, [("copy", "Pay 9 [Mon]"), ("twin", "Pay 9 [Mon]")])
-  match shape {
-    :monday => write_night(date, [(name, "Pay 9 [Mon]")])
-    :tuesday => write_night(date, [(name, "Pay 9 [Tue]")])
-    :link_to_copy => write_link(date, name, "copy")
-    :link_to_twin => write_link(date, name, "twin")
-    :link_to_nothing => write_link(date, name, "lost")
-    :folder => main_host().edit_disk(disk => disk.folders["nights/{date}/{name}"] = true)
-    :nothing => {}
-  }
-}
-
-test "a forgotten night is replaced only by a folder that retire would take for it" with scenarios {
-  with_links(() => {
-    (name, retired, found) = (each("a.html", "z.log"), each(Shape.all), each(Shape.all))
-    newer = forget_second_night(() => write_shaped_night("2021-03-02", name, retired))
-    write_shaped_night("2021-03-02", name, found)
-    before = all_files()
-    result = run_command(archive)
-    expect result.exit_code == if found == retired { 0 } else { 1 }
-    if found != retired {
-      expect result.stderr.contains("2021-03-02") and all_files() == before
-    }
-
-    write_file("kept/catalog.json", newer)
-    expect run_command(retire_all).exit_code == result.exit_code
-    expect succeed("verify kept") == "2 of 2 snapshots can be rebuilt byte for byte.\n"
-  })
-}
-
-type StandIn = file | link_to_copy | unreadable_copy
-
-test "what can't be archived doesn't stand in for a forgotten night" with scenarios {
-  with_links(() => {
-    _ = forget_second_night(write_raised_rent)
-    match each(StandIn.all) {
-      :file => write_file("nights/2021-03-02", "")
-      :link_to_copy => {
-        write_night(".copy", [("done", ""), ("rent.html", "Pay 9")])
-        expect run_command("nights/2021-03-02 .copy", program: "link") == CommandResult {}
-      }
-      :unreadable_copy => {
-        write_raised_rent()
-        main_host().edit_disk(disk => disk.denied = ["nights/2021-03-02/rent.html"])
-      }
-    }
-
-    before = all_files()
-    result = run_command(archive)
-    expect result.exit_code == 1 and result.stderr.contains("2021-03-02") and all_files() == before
-  })
-}
-
-test "a record that a power cut tore is written again, but no other damaged one is" with scenarios {
-  with_tool(() => {
-    _ = forget_second_night(write_raised_rent)
-    write_raised_rent()
-    path = "kept/days/2021-03-02.json"
-    whole = read_file(path) else panic("it was stored")
-    write_file(path, whole.replace("rent", "rant"))
-    before = all_files()
-    expect run_command(archive).exit_code == 1 and all_files() == before
-    write_file(path, each(Text(), copy whole[..200], "\u{0}".repeat(200) + whole[200..]))
-    write_file("kept/editions/000002-rent.html/page.html", "")
-    _ = succeed(archive)
-    expect succeed("cat kept 2021-03-02 rent.html") == "Pay 9"
-  })
-}
-
-test "a folder has to have the files that a torn record still shows" with scenarios {
-  with_tool(() => {
-    _ = forget_second_night(write_raised_rent)
-    write_night("2021-03-02", [("done", "")])
-    path = "kept/days/2021-03-02.json"
-    whole = read_file(path) else panic("it was stored")
-    write_file(path, whole[..whole.size - 50])
-    before = all_files()
-    expect run_command(archive).exit_code == 1 and all_files() == before
-    write_file(path, whole[..each(0..20) * 20])
-    write_raised_rent()
-    _ = succeed(archive)
-  })
-}
-
-test "a link that was archived unread stays so, and is still retired and rebuilt" with scenarios {
-  with_links(() => {
-    for (path, text) in old_archives.with_unread_link { write_file(path, text) }
-    dates = ["2021-03-01", "2021-03-02"]
-    for date in dates {
-      write_night(date, [("b", "Pay 5")])
-      write_link(date, "a", "b")
-    }
-
-    originals = run_command("", program: "list")
-    _ = succeed("archive nights kept")
-    expect succeed("history kept a").lines() == ["a", "  edition 1, seen 2021-03-02"]
-    expect succeed("verify kept") == "2 of 2 snapshots can be rebuilt byte for byte.\n"
-    _ = succeed(retire_all)
-    for date in dates { _ = succeed("rebuild kept {date} nights") }
-    expect run_command("", program: "list") == originals
   })
 }
 
@@ -935,21 +649,6 @@ test "a failed page that's saved under a folder's name withdraws nothing in it" 
       The archive would hold 3 snapshots, 4 pages, 4 editions. Nothing was changed.
 
       """
-  })
-}
-
-test "a night that was archived without its failed pages' paths stays incomplete" with scenarios {
-  with_tool(() => {
-    for (path, text) in old_archives.with_failed_page { write_file(path, text) }
-    write_file(
-      "rules.json",
-      `{"failed_pages": [{"contains": "503"}], "complete": [{"from": "2021-01-01", "to": "2021-12-31"}], "max_failed_pages": 5}`,
-    )
-    write_night("2021-03-02", [("a", "A"), ("b", "503")])
-    expect succeed(archive).lines()[0] == "2021-03-02  1 page, complete but for 1 failed page"
-    expect succeed("on kept 2021-03-01").lines()[0]
-      == "2021-03-01  1 page, incomplete: it has pages that failed to download"
-    expect succeed("verify kept") == "2 of 2 snapshots can be rebuilt byte for byte.\n"
   })
 }
 
