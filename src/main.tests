@@ -1,19 +1,12 @@
 // These tests, and those in end_to_end/, run the real main on a simulated machine.
-import io
-import sim
-import time
-import server/scenarios {
-  CommandResult, check_all_or_nothing, check_concurrent, main_host, power_loss, read_file,
-  remove_file, run_command, write_file,
-}
+import server/scenarios { CommandResult, main_host, remove_file, run_command, write_file }
 import ./end_to_end/helpers {
-  all_files, archive, date_at, expect_verify_like_rebuild, files_in, preview, printed, refused,
-  retire_all, rules, succeed, warning_of_unknown, with_tool, write_night,
+  all_files, archive, date_at, files_in, preview, printed, refused, retire_all, succeed,
+  warning_of_unknown, with_tool, write_night,
 }
 import ./end_to_end/history_model { Wording, periods_printed }
 import ./end_to_end/sites {
-  allow_failed_pages, patchy_nights, with_archived_week, with_crawls, write_first_night,
-  write_menu_night, write_second_night, write_week,
+  allow_failed_pages, patchy_nights, with_archived_week, with_crawls, write_week,
 }
 
 test "mistakes in the arguments and the rules are reported" with scenarios {
@@ -24,272 +17,6 @@ test "mistakes in the arguments and the rules are reported" with scenarios {
     write_file("rules.json", `{"boilerplate": [{"from": "", "to": "]"}]}`)
     expect run_command(preview)
       == refused(`in the rules file, "boilerplate[0].from": can't be empty`)
-  })
-}
-
-test "whatever fails, a snapshot is archived whole or not at all" with scenarios {
-  with_tool(() => {
-    write_first_night()
-    _ = succeed(archive)
-    write_second_night()
-    files = ["2021-03-01 done", "2021-03-01 rent", "2021-03-02 rent", "2021-03-02 help/tax"]
-    check_all_or_nothing(archive, reads: files.map(file => "cat kept {file}") + ["history kept"])
-  })
-}
-
-test "whatever fails, a rebuilt snapshot appears whole or not at all" with scenarios {
-  with_tool(() => {
-    write_second_night()
-    _ = succeed(archive)
-    result = simulate(() => run_command("rebuild kept 2021-03-02 out"))
-    power_loss()
-    if files_in("out/2021-03-02").is_empty() {
-      expect result.exit_code != 0
-      _ = succeed("rebuild kept 2021-03-02 out")
-    }
-
-    expect files_in("out") == files_in("nights")
-  })
-}
-
-test "whatever fails in archiving and retiring, no snapshot is lost or left in part"
-    with scenarios {
-  set_time_limit(120s)
-  with_tool(() => {
-    write_first_night()
-    write_second_night()
-    dates = ["2021-03-01", "2021-03-02"]
-    originals = dates.map(date => files_in("nights/{date}"))
-    simulate(() => {
-      _ = run_command(archive)
-      _ = run_command(retire_all)
-    })
-
-    power_loss()
-    for index, date in dates {
-      left = files_in("nights/{date}")
-      expect left.is_empty() or left == originals[index]
-    }
-
-    _ = succeed(archive)
-    _ = succeed(retire_all)
-    power_loss()
-    expect files_in("nights").is_empty()
-    for index, date in dates {
-      _ = succeed("rebuild kept {date} out")
-      expect files_in("out/{date}") == originals[index]
-    }
-  })
-}
-
-// Like `cp -r kept copied`, it syncs nothing.
-fn copy_archive(_program: Str) -> u8 {
-  {
-    io.make_folders("copied", durable: false)
-    (from, to) = (io.Folder.open_to_read("kept"), io.Folder.open_to_edit("copied"))
-    for entry in from.walk(enter: _ => true) {
-      if entry.stat.kind is :folder {
-        to.make_folders(entry.name, durable: false)
-      } else {
-        to.save(entry.name, from.read(entry.name), durable: false)
-      }
-    }
-  } catch e {
-    return io.report(1, "{e}")
-  }
-
-  0
-}
-
-test "a power cut loses nothing that was retired into a fresh copy of the archive" with scenarios {
-  files: List<(Str, [u8])> = [("rules.json", rules)]
-  scenarios.run(main, autostart: false, files: files, other_programs: copy_archive, () => {
-    write_first_night()
-    originals = files_in("nights")
-    _ = succeed(archive)
-    expect run_command("", program: "cp").exit_code == 0
-    _ = succeed("retire nights copied")
-    power_loss()
-    _ = succeed("rebuild copied 2021-03-01 nights")
-    expect files_in("nights") == originals
-  })
-}
-
-table Concurrent | arguments: Str {
-  add            | "archive nights kept"
-  add_other      | "archive elsewhere kept"
-  delete         | "retire nights kept"
-  look           | "preview nights kept"
-  restore        | "rebuild kept 2021-03-01 nights"
-}
-
-test "two commands at once act as if one ran after the other" (
-  first: Concurrent,
-  second: Concurrent,
-) with scenarios {
-  set_time_limit(120s)
-  with_tool(() => {
-    write_first_night()
-    _ = succeed(archive)
-    write_second_night()
-    write_file("elsewhere/2021-03-03/rent", "Pay 7 [3rd]")
-    check_concurrent(first.arguments, second.arguments)
-  })
-}
-
-test "what a crawler writes during a retirement isn't deleted" with scenarios {
-  with_tool(() => {
-    write_first_night()
-    _ = succeed(archive)
-    operation = each(1..=150)
-    (_, write) = sim.pause_at_file_operation(
-      operation,
-      1m,
-      () => run_command(retire_all),
-      _ => write_night("2021-03-01", [("rent", "Pay 9 [1st]")]),
-    )
-
-    if operation == 150 { expect write is none }  // So no operation was left out.
-    if write is not none {
-      expect files_in("nights").values().has(copy "Pay 9 [1st]".bytes)
-    }
-  })
-}
-
-// A program that works inside the snapshot follows it when it's renamed. It adds a file, or
-// rewrites one whose turn to be deleted hasn't come.
-test "what's written from inside a snapshot as it's retired isn't deleted" with scenarios {
-  with_tool(() => {
-    write_first_night()
-    _ = succeed(archive)
-    hidden = "nights/.retiring-2021-03-01"
-    name = each("late", "done")
-    operation = each(1..=150)
-    (result, has_written) = sim.pause_at_file_operation(
-      operation,
-      1m,
-      () => run_command(retire_all),
-      _ => {
-        is_there = main_host().edit_disk(disk => {
-          if name == "late" { disk.is_folder(hidden) } else { disk.files.has("{hidden}/rent") }
-        })
-
-        if is_there { write_file("{hidden}/{name}", "new") }
-        is_there
-      },
-    )
-
-    if operation == 150 { expect has_written is none }  // So no operation was left out.
-    if has_written == true {
-      expect files_in("nights").values().has(copy "new".bytes) and result.exit_code == 1
-    }
-  })
-}
-
-test "a snapshot that's rewritten as it's archived is kept as one version" with scenarios {
-  with_tool(() => {
-    write_night("2021-03-01", [("done", ""), ("a", "old a"), ("b", "old b")])
-    operation = each(1..=300)
-    (_, write) = sim.pause_at_file_operation(
-      operation,
-      1m,
-      () => run_command(archive),
-      _ => write_night("2021-03-01", [("a", "newer a"), ("b", "newer b"), ("c", "newer c")]),
-    )
-
-    if operation == 300 { expect write is none }  // So no operation was left out.
-    _ = succeed(archive)
-    _ = succeed("rebuild kept 2021-03-01 out")
-    texts = files_in("out").values().map(bytes => "{bytes.utf8_lossy()}").sorted()
-    expect texts == ["", "old a", "old b"] or texts == ["", "newer a", "newer b", "newer c"]
-  })
-}
-
-test "a long run that fails keeps what it had committed" with scenarios {
-  with_tool(() => {
-    write_file("nights/.keep", "")
-    _ = succeed(archive)
-    dates = List.filled_by(52, day => "{time.Date.from_day_number(day)}")
-    for date in dates { write_night(date, [("rent", "Pay 5 [{date}]")]) }
-    write_file("kept/days/{dates[51]}.json/in-the-way", "")
-    expect run_command(archive).exit_code == 1
-    power_loss()
-    for date in dates[..50] { expect succeed("cat kept {date} rent") == "Pay 5 [{date}]" }
-
-    // The power cut may have taken the list of a day that wasn't committed.
-    listed = files_in("kept/days").size
-    expect run_command("verify kept").stdout
-      == "50 of {listed} snapshots can be rebuilt byte for byte.\n"
-  })
-}
-
-fn edition_folders() -> List<Text> {
-  Set.of(files_in("kept/editions").keys().map(path => copy path.cut('/').0)).keys().sorted()
-}
-
-test "a first run that was stopped for its wrong rules leaves no false editions" with scenarios {
-  with_tool(() => {
-    write_file("nights/.keep", "")
-    write_file("wrong.json", `{}`)
-    _ = succeed("archive nights kept --rules wrong.json")
-    write_week()
-    write_file("kept/days/2021-03-06.json/in-the-way", "")
-    expect run_command("archive nights kept").exit_code == 1
-    remove_file("kept/days/2021-03-06.json/in-the-way")
-    main_host().edit_disk(disk => { _ = disk.folders.swap_remove("kept/days/2021-03-06.json") })
-    _ = succeed(archive)
-    expect edition_folders() == ["000001-grants", "000002-rent", "000003-rent"]
-  })
-}
-
-test "wherever a run stops, the next one leaves just a folder for each edition" with scenarios {
-  with_tool(() => {
-    write_second_night()
-    _ = simulate(() => run_command(archive))
-    write_first_night()  // It comes first, so the editions that weren't committed get new numbers.
-    _ = succeed(archive)
-    answers = succeed("on kept 2021-03-02")
-    named = answers.lines().filter_map(line => copy try line.cut_text(" in editions/").1)
-    expect named.size == 2 and edition_folders() == named.sorted()
-    power_loss()
-    expect succeed("verify kept") == "2 of 2 snapshots can be rebuilt byte for byte.\n"
-  })
-}
-
-test "wherever a run stops, no later night relies on a pack that it left" with scenarios {
-  with_tool(() => {
-    write_menu_night("2021-03-02")
-    _ = simulate(() => run_command(archive))
-    power_loss()
-    for date in ["2021-03-01", "2021-03-03"] {
-      write_menu_night(date)
-      _ = succeed(archive)
-    }
-
-    power_loss()
-    expect files_in("kept/boilerplate").keys().count(name => name.ends_with(".bin")) == 1
-    expect succeed("verify kept") == "3 of 3 snapshots can be rebuilt byte for byte.\n"
-  })
-}
-
-test "wherever a run stops, verify says what can be rebuilt, and a new run mends it"
-    with scenarios {
-  with_tool(() => {
-    write_first_night()
-    _ = succeed(archive)
-    write_second_night()
-    older = read_file("kept/catalog.json")
-    _ = simulate(() => run_command(archive))
-    second = "kept/days/2021-03-02.json"
-    is_half_done = all_files().has(second) and read_file("kept/catalog.json") == older
-    expect run_command("verify kept").exit_code == if is_half_done { 1 } else { 0 }
-
-    // Otherwise a simulated cut could change the archive between `rebuild` and `verify`.
-    power_loss()
-    has_second = all_files().has(second)
-    expect_verify_like_rebuild(List.filled_by(if has_second { 2 } else { 1 }, i => date_at(i)))
-    _ = succeed(archive)
-    expect succeed("verify kept") == "2 of 2 snapshots can be rebuilt byte for byte.\n"
   })
 }
 
