@@ -1,8 +1,8 @@
 // These tests, and those in end_to_end/, run the real main on a simulated machine.
 import server/scenarios { CommandResult, main_host, remove_file, run_command, write_file }
 import ./end_to_end/helpers {
-  all_files, archive, date_at, files_in, preview, printed, refused, retire_all, succeed,
-  warning_of_unknown, with_tool, write_night,
+  all_files, archive, date_at, files_in, preview, refused, retire_all, succeed, warning_of_unknown,
+  with_tool,
 }
 import ./end_to_end/history_model { Wording, periods_printed }
 import ./end_to_end/sites {
@@ -17,365 +17,6 @@ test "mistakes in the arguments and the rules are reported" with scenarios {
     write_file("rules.json", `{"boilerplate": [{"from": "", "to": "]"}]}`)
     expect run_command(preview)
       == refused(`in the rules file, "boilerplate[0].from": can't be empty`)
-  })
-}
-
-test "a gone page counts as missing, and is kept once" with scenarios {
-  nights: List<List<(Str, Str)>> = [
-    [("done", ""), ("a", "A"), ("b", "B"), ("dead", "Not found")],
-    [("done", ""), ("a", "A"), ("b", "Not found"), ("dead", "Not found")],
-  ]
-  with_crawls(nights, () => {
-    expect succeed(archive).lines() == [
-      "2021-03-01  2 pages, complete",
-      "2021-03-02  1 page, complete",
-      "Of 30 B read, 11 B is new.",
-      "The archive holds 2 snapshots, 2 pages, 2 editions.",
-    ]
-    expect succeed("history kept b").lines()
-      == ["b", "  edition 2, seen 2021-03-01", "  withdrawn by 2021-03-02"]
-    expect succeed("cat kept 2021-03-02 b") == "Not found"
-  })
-}
-
-test "gone pages and redirects are neither pages nor signs of failure" with scenarios {
-  dead = ("dead.html", "Not found")
-  nights: List<List<(Str, Str)>> = [
-    [("a.html", "Pay 5"), ("b.html", "Apply"), dead, ("done", "")],
-    [("a.html", "Pay 5"), ("b.html", "Not found"), dead],
-    [("a.html", "Pay 5"), ("b.html", "503 Not found"), dead, ("done", "")],
-    [("a.html", "Not found"), ("b.html", `<meta content="0; url=a.html">`), dead, ("done", "")],
-    [("a.html", "Not found"), ("b.html", "Not found"), ("c.html", "Pay 5"), dead, ("done", "")],
-  ]
-  with_crawls(nights, () => {
-    expect succeed(preview) == """
-      2021-03-01  2 pages, complete
-      2021-03-02  1 page, unconfirmed: nothing says that the crawl finished
-      2021-03-03  1 page, incomplete: it has pages that failed to download
-      2021-03-04  0 pages, incomplete: it has no pages
-      2021-03-05  1 page, complete
-      Of 149 B read, 62 B is new.
-      a.html
-        edition 1, seen 2021-03-01 to 2021-03-03
-        moved to c.html
-        edition 1, seen 2021-03-05
-      b.html
-        edition 2, seen 2021-03-01
-        withdrawn by 2021-03-05
-      The archive would hold 5 snapshots, 2 pages, 2 editions. Nothing was changed.
-
-      """
-    originals = files_in("nights")
-    _ = succeed(archive)
-    _ = succeed(retire_all)
-    for index in 0..nights.size { _ = succeed("rebuild kept {date_at(index)} nights") }
-    expect files_in("nights") == originals
-  })
-}
-
-test "a complete night's answer gives its redirects, and their destinations" with scenarios {
-  night: List<(Str, Str)> = [
-    ("away", "url=https://x/\n\""),
-    ("broken", `url=lost"`),
-    ("new", "A"),
-    ("old", `url=short"`),
-    ("short", `url=/new"`),
-  ]
-  with_crawls([[("old", "A"), ("done", "")], night + [("done", "")], night], () => {
-    _ = succeed(archive)
-    _ = succeed(retire_all)
-    page = "new: edition 1, in editions/000001-old"
-    expect succeed("on kept 2021-03-02").lines()[1..] == [
-      "away: redirects to https://x/\u{fffd}",
-      "broken: redirects to lost",
-      page,
-      "old: redirects to new",
-      "short: redirects to new",
-    ]
-    for path in ["old", "short"] {
-      expect succeed("on kept 2021-03-02 /{path}").lines()[1..]
-        == ["{path}: redirects to new", page]
-    }
-
-    expect succeed("on kept 2021-03-02 broken").lines()[1..] == ["broken: redirects to lost"]
-    expect succeed("on kept 2021-03-03").lines()[1..] == [page]
-    expect succeed("on kept 2021-03-03 old").lines()[1..] == ["old: unknown", page]
-    for date in ["2021-03-01", "2021-03-03"] {
-      expect run_command("on kept {date} short") == refused("no page was ever seen at short")
-    }
-  })
-}
-
-test "a page is followed through the redirects that it leaves" with scenarios {
-  second: List<(Str, Str)> = [
-    ("copy.html", "Pay 5"),
-    ("costs/index.html", "Costs"),
-    ("help/rent/index.html", "Pay 9"),
-    ("old/fees.html", `<meta content="0; url=../step.html?x=1">`),
-    ("rent.html", `<meta content="0; url=/help/rent#top">`),
-    ("step.html", `<meta content="0; url=costs/">`),
-    ("done", ""),
-  ]
-  with_crawls([[("old/fees.html", "Fees"), ("rent.html", "Pay 5"), ("done", "")], second], () => {
-    expect succeed(preview) == """
-      2021-03-01  2 pages, complete
-      2021-03-02  3 pages, complete
-      Of 132 B read, 127 B is new.
-      copy.html
-        edition 2, seen 2021-03-02
-      old/fees.html
-        edition 1, seen 2021-03-01
-        moved to costs/index.html
-        edition 3, seen 2021-03-02
-      rent.html
-        edition 2, seen 2021-03-01
-        moved to help/rent/index.html
-        edition 4, seen 2021-03-02
-      The archive would hold 2 snapshots, 3 pages, 4 editions. Nothing was changed.
-
-      """
-  })
-}
-
-test "a redirected page that didn't move is withdrawn, with its place" with scenarios {
-  both: List<(Str, Str)> = [("home.html", "Home"), ("done", "")]
-  with_crawls([both, both + [("new.html", "New"), ("z.html", "G")]], () => {
-    for (name, target) in [
-      ("a", "/home.html"),
-      ("b", "https://elsewhere.example/b?x=1"),
-      ("c", "/c.html#top"),
-      ("d", "new.html"),
-      ("e", "new.html"),
-      ("f", "z.html"),
-      ("g", "z.html"),
-    ] {
-      write_night("2021-03-01", [("{name}.html", name.upper_ascii())])
-      write_night("2021-03-02", [("{name}.html", "<meta content=\"0; url={target}\">")])
-    }
-
-    expect succeed(preview) == """
-      2021-03-01  8 pages, complete
-      2021-03-02  3 pages, complete
-      Of 267 B read, 200 B is new.
-      a.html
-        edition 1, seen 2021-03-01
-        withdrawn by 2021-03-02, redirected to home.html
-      b.html
-        edition 2, seen 2021-03-01
-        withdrawn by 2021-03-02, redirected to https://elsewhere.example/b?x=1
-      c.html
-        edition 3, seen 2021-03-01
-        withdrawn by 2021-03-02, redirected to /c.html#top
-      d.html
-        edition 4, seen 2021-03-01
-        withdrawn by 2021-03-02, redirected to new.html
-      e.html
-        edition 5, seen 2021-03-01
-        withdrawn by 2021-03-02, redirected to new.html
-      f.html
-        edition 6, seen 2021-03-01
-        withdrawn by 2021-03-02, redirected to z.html
-      g.html
-        edition 7, seen 2021-03-01
-        moved to z.html
-        edition 7, seen 2021-03-02
-      home.html
-        edition 8, seen 2021-03-01 to 2021-03-02
-      new.html
-        edition 9, seen 2021-03-02
-      The archive would hold 2 snapshots, 9 pages, 9 editions. Nothing was changed.
-
-      """
-  })
-}
-
-test "a cut-off copy in a crawl that died doesn't hide a move" with scenarios {
-  nights: List<List<(Str, Str)>> = [
-    [("form.pdf", "whole form"), ("guide.pdf", "full guide"), ("old.pdf", "old notes")],
-    [("form.pdf", "who"), ("help/guide.pdf", "ful"), ("old.pdf", "old")],
-    [("help/form.pdf", "whole form"), ("help/guide.pdf", "full guide"), ("new.pdf", "new notes")],
-  ]
-  with_crawls(nights, () => {
-    for index in [0, 2] { write_night(date_at(index), [("done", "")]) }
-    expect succeed(preview) == """
-      2021-03-01  3 pages, complete
-      2021-03-02  3 pages, unconfirmed: nothing says that the crawl finished
-      2021-03-03  3 pages, complete
-      Of 67 B read, 47 B is new.
-      form.pdf
-        edition 1, seen 2021-03-01
-        edition 4, seen 2021-03-02
-        moved to help/form.pdf
-        edition 1, seen 2021-03-03
-      guide.pdf
-        edition 2, seen 2021-03-01
-        moved to help/guide.pdf
-        edition 5, seen 2021-03-02
-        edition 2, seen 2021-03-03
-      new.pdf
-        edition 7, seen 2021-03-03
-      old.pdf
-        edition 3, seen 2021-03-01
-        edition 6, seen 2021-03-02
-        withdrawn by 2021-03-03
-      The archive would hold 3 snapshots, 4 pages, 7 editions. Nothing was changed.
-
-      """
-  })
-}
-
-test "a page that a dead crawl saw on its way is followed to its destination" with scenarios {
-  nights: List<List<(Str, Str)>> = [
-    [("a.html", "Pay 5"), ("done", "")],
-    [("b.html", "Pay 5")],
-    [("a.html", `url=c.html"`), ("b.html", `url=c.html"`), ("c.html", "Pay 5"), ("done", "")],
-  ]
-  with_crawls(nights, () => {
-    expect succeed(preview) == """
-      2021-03-01  1 page, complete
-      2021-03-02  1 page, unconfirmed: nothing says that the crawl finished
-      2021-03-03  1 page, complete
-      Of 37 B read, 16 B is new.
-      a.html
-        edition 1, seen 2021-03-01
-        moved to b.html
-        edition 1, seen 2021-03-02
-        moved to c.html
-        edition 1, seen 2021-03-03
-      The archive would hold 3 snapshots, 1 page, 1 edition. Nothing was changed.
-
-      """
-  })
-}
-
-test "a rule that swallows the end of a comment doesn't hide the title" with scenarios {
-  with_tool(() => {
-    write_file(
-      "rules.json",
-      `{"finished_marker": {"file": "done"}, "boilerplate": [{"from": "Saved on ", "to": "\n"}]}`,
-    )
-    icon = "<svg><!-- icon --><title>Warning</title></svg>"
-    write_night("2021-03-01", [
-      ("grants.html", "<!-- Saved on 1 March -->\n<title>Grants</title>{icon}About Grants"),
-      ("rent.html", "<!-- Saved on 1 March -->\n<title>Rent</title>Pay 5"),
-      ("tax.html", "<title>Tax. Saved on 1 March\n</title>Rate 1"),
-      ("done", ""),
-    ])
-    write_night("2021-03-02", [
-      ("housing.html", "<!-- Saved on 2 March -->\n<title>Rent</title>Pay 9"),
-      ("jobs.html", "<!-- Saved on 2 March -->\n<title>Jobs</title>{icon}About Jobs"),
-      ("rates.html", "<title>Tax. Saved on 2 March\n</title>Rate 2"),
-      ("done", ""),
-    ])
-    expect succeed(preview) == """
-      2021-03-01  3 pages, complete
-      2021-03-02  3 pages, complete
-      Of 392 B read, 392 B is new.
-      grants.html
-        edition 1, seen 2021-03-01
-        withdrawn by 2021-03-02
-      jobs.html
-        edition 5, seen 2021-03-02
-      rent.html
-        edition 2, seen 2021-03-01
-        moved to housing.html
-        edition 4, seen 2021-03-02
-      tax.html
-        edition 3, seen 2021-03-01
-        moved to rates.html
-        edition 6, seen 2021-03-02
-      The archive would hold 2 snapshots, 4 pages, 6 editions. Nothing was changed.
-
-      """
-  })
-}
-
-const patchy_history = """
-  a.html
-    edition 1, seen 2021-03-01
-    moved to new.html
-    edition 6, seen 2021-03-03
-  b.html
-    edition 2, seen 2021-03-01
-    withdrawn by 2021-03-02
-  help/index.html
-    edition 3, seen 2021-03-01, 2021-03-03
-  help/tax.html
-    edition 4, seen 2021-03-01, 2021-03-03
-  home.html
-    edition 5, seen 2021-03-01 to 2021-03-03
-  x.html
-    edition 7, seen 2021-03-04
-  """
-
-test "a night with a few failed pages is complete, but for the addresses in doubt" with scenarios {
-  with_crawls(patchy_nights, () => {
-    allow_failed_pages(2)
-    heading = "2021-03-02  1 page, complete but for 2 failed pages"
-    expect succeed(archive).lines() == [
-      "2021-03-01  5 pages, complete",
-      heading,
-      "2021-03-03  4 pages, complete",
-      "2021-03-04  1 page, incomplete: it has pages that failed to download",
-      "Of 145 B read, 86 B is new.",
-      "The archive holds 4 snapshots, 6 pages, 7 editions.",
-    ]
-    expect run_command("history kept") == printed([patchy_history])
-    home = "home.html: edition 5, in editions/000005-home.html"
-    expect succeed("on kept 2021-03-02").lines() == [
-      heading,
-      "a.html: redirects to new.html",
-      "help/index.html: unknown; edition 3 before, on 2021-03-01; edition 3 after, on 2021-03-03",
-      "help/tax.html: unknown; edition 4 before, on 2021-03-01; edition 4 after, on 2021-03-03",
-      home,
-      "new.html: unknown; edition 6 after, on 2021-03-03",
-      "short.html: redirects to home.html",
-    ]
-    expect succeed("on kept 2021-03-02 short.html").lines()
-      == [heading, "short.html: redirects to home.html", home]
-  })
-}
-
-test "the number of failed pages that's allowed can change for retired nights" with scenarios {
-  with_crawls(patchy_nights, () => {
-    allow_failed_pages(each(0, 2, 9))
-    _ = succeed(archive)
-    _ = succeed(retire_all)
-    allow_failed_pages(3)
-    expect run_command(preview) == printed([
-      patchy_history.replace("\nx.html", "\n  withdrawn by 2021-03-04\nx.html"),
-      "The archive would hold 4 snapshots, 6 pages, 7 editions. Nothing was changed.",
-    ])
-    allow_failed_pages(2)
-    _ = succeed(archive)
-    expect run_command("history kept") == printed([patchy_history])
-  })
-}
-
-test "a failed page that's saved under a folder's name withdraws nothing in it" with scenarios {
-  rest: List<(Str, Str)> = [("home.html", "Home"), ("done", "")]
-  index = ("help/index.html", "Help")
-  first = rest + [index, ("help/tax/rates.html", "Rates"), ("helpers/list.html", "List")]
-  with_crawls([first, rest + [("help", "503")], rest + [index]], () => {
-    allow_failed_pages(3)
-    expect succeed(preview) == """
-      2021-03-01  4 pages, complete
-      2021-03-02  1 page, complete but for 1 failed page
-      2021-03-03  2 pages, complete
-      Of 32 B read, 20 B is new.
-      help/index.html
-        edition 1, seen 2021-03-01, 2021-03-03
-      help/tax/rates.html
-        edition 2, seen 2021-03-01
-        withdrawn by 2021-03-03
-      helpers/list.html
-        edition 3, seen 2021-03-01
-        withdrawn by 2021-03-02
-      home.html
-        edition 4, seen 2021-03-01 to 2021-03-03
-      The archive would hold 3 snapshots, 4 pages, 4 editions. Nothing was changed.
-
-      """
   })
 }
 
