@@ -1,0 +1,108 @@
+// A slow model of `changes`. It takes from `history` which sightings are of one page.
+import server/scenarios { CommandResult, run_command }
+import ./crawl_model { Crawl, Spot }
+import ./helpers { archive, date_at, retire_all, succeed, warning_of_unknown, with_tool }
+import ./sites { allow_failed_pages }
+
+data Seen { day: Int, spot: Spot, edition: Text }
+
+fn sightings_by_page(history: Str, day_count: Int) -> List<List<Seen>> {
+  var pages = List<List<Seen>>(), path = ""
+  for line in history.lines() {
+    if not line.starts_with("  ") {
+      pages.push([])
+      path = line
+    }
+
+    if line.strip_prefix("  moved to ") is some(next) { path = next }
+    (edition, some(dates)) = line.trim_prefix("  edition ").cut_text(", seen ") else continue
+    spot = Spot.all.first_where(each_spot => each_spot.path == path) else panic("it was crawled")
+    for day in 0..day_count {
+      date = date_at(day)
+      if dates.split_text(", ").any(span => span.first_bytes(10) <= date <= span.last_bytes(10)) {
+        pages[pages.size - 1].push(Seen { day, spot, edition })
+      }
+    }
+  }
+
+  pages
+}
+
+fn is_shown_absent(page: [Seen], day: Int, crawls: [Crawl], max_failed: Int) -> Bool {
+  crawl = crawls.get(day) else return false
+  nearest = page.filter(seen => seen.day <= day).last_items(1)
+    + page.filter(seen => seen.day > day).first_items(1)
+  nearest.all(seen => seen.day != day and crawl.is_complete_for(seen.spot, max_failed))
+}
+
+fn model_changes(
+  pages: [List<Seen>],
+  from: Int,
+  to: Int,
+  is_absent: fn([Seen], Int) -> Bool,
+) -> List<Text> {
+  var lines = List<Text>()
+  for spot in Spot.all.sorted_by(each_spot => each_spot.path) {
+    for page in pages {
+      before = page.first_where(seen => seen.day == from and seen.spot == spot) else continue
+      if is_absent(page, to) {
+        lines.push("{spot.path}: withdrawn, edition {before.edition}")
+      }
+
+      after = page.first_where(seen => seen.day == to) else continue
+      edited = "edited, edition {before.edition} to {after.edition}"
+      match (after.spot != spot, after.edition != before.edition) {
+        (true, true) => lines.push("{spot.path}: moved to {after.spot.path} and {edited}")
+        (true, false) => lines.push("{spot.path}: moved to {after.spot.path}")
+        (false, true) => lines.push("{spot.path}: {edited}")
+        (false, false) => {}
+      }
+    }
+
+    for page in pages {
+      after = page.first_where(seen => seen.day == to and seen.spot == spot) else continue
+      if is_absent(page, from) { lines.push("{spot.path}: added, edition {after.edition}") }
+    }
+  }
+
+  lines
+}
+
+// Tries every pair of days. The last day has no snapshot.
+fn expect_changes_of_model(pages: [List<Seen>], crawls: [Crawl], max_failed: Int) {
+  headings =
+    List.filled_by(crawls.size + 1, day => { copy succeed("on kept {date_at(day)}").lines()[0] })
+
+  for to in 0..headings.size {
+    for from in 0..=to {
+      lines = model_changes(pages, from, to, (page, day) => {
+        is_shown_absent(page, day, crawls, max_failed)
+      })
+
+      total: Text = if lines.size == 1 { "1 page changed." } else { "{lines.size} pages changed." }
+      doubtful = [from, to].filter(day => {
+        from != to
+          and Spot.all.any(spot => crawls.get(day)?.is_complete_for(spot, max_failed) != true)
+      })
+
+      expect run_command("changes kept {date_at(from)} {date_at(to)}") == CommandResult {
+        stdout: ([headings[from], headings[to]] + lines + [total]).join("\n") + "\n",
+        stderr: doubtful.map(day => warning_of_unknown(date_at(day))).join(""),
+      }
+    }
+  }
+}
+
+test "any downloads give the model's changes, before and after they're retired" (crawls: [Crawl; 5])
+    with scenarios {
+  with_tool(() => {
+    max_failed = each(0, 3)
+    allow_failed_pages(max_failed)
+    for index, crawl in crawls { crawl.write(date_at(index)) }
+    _ = succeed(archive)
+    pages = sightings_by_page(succeed("history kept"), crawls.size)
+    expect_changes_of_model(pages, crawls, max_failed)
+    _ = succeed(retire_all)
+    expect_changes_of_model(pages, crawls, max_failed)
+  })
+}

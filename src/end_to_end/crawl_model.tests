@@ -1,0 +1,124 @@
+// Generated crawls with failed pages, gone pages and redirects, and a slow model of what `on` and
+// `history` say of them.
+import server/scenarios { main_host, remove_file, run_command, write_file }
+import ./helpers { archive, date_at, files_in, refused, succeed, with_tool }
+import ./history_model { Wording, periods_printed }
+import ./sites { allow_failed_pages }
+
+pub table Spot | path: Str {
+  top_page     | "a"
+  top_index    | "index.html"
+  help_page    | "help/a"
+  help_index   | "help/index.html"
+}
+
+type Download = page(Wording) | failed | gone | redirect(Spot) | missing
+
+pub data Crawl { downloads: [Download; 4], has_died: Bool, is_late: Bool }
+
+fn Crawl.at(self, spot: Spot) -> Download { @downloads[Int(spot)] }
+
+pub fn Crawl.is_complete_for(self, spot: Spot, max_failed: Int) -> Bool {
+  is_in_doubt = @at(spot) is :failed
+    or @at(:top_index) is :failed
+    or (spot is :help_page and @at(:help_index) is :failed)
+  not @has_died
+    and @downloads.any(download => download is :page(_))
+    and @downloads.count(download => download is :failed) <= max_failed
+    and not is_in_doubt
+}
+
+// Returns the place of a redirect to this target.
+fn Crawl.place_of(self, target: Spot) -> Text {
+  var end = target
+  for _ in Spot.all {
+    :redirect(next) = @at(end) else return end.path
+    end = next
+  }
+
+  "/{target.path}"
+}
+
+// Writes it in nights/, and without its gone pages and redirects in bare/.
+pub fn Crawl.write(self, date: Str) {
+  for top in ["nights", "bare"] {
+    write_file("{top}/{date}/done", "")
+    if @has_died { remove_file("{top}/{date}/done") }
+    main_host().edit_disk(disk => disk.folders["{top}/{date}"] = true)
+    for spot in Spot.all {
+      path = "{top}/{date}/{spot.path}"
+      match @at(spot) {
+        :page(wording) => write_file(path, "Pay {wording}")
+        :failed => write_file(path, "503")
+        :gone if top == "nights" => write_file(path, "Not found")
+        :redirect(target) if top == "nights" => write_file(path, "url=/{target.path}\"")
+        else => {}
+      }
+    }
+  }
+}
+
+// Each line of each edition's copy and dates.txt. Their order can depend on moves.
+fn edition_lines(kept: Str) -> List<Text> {
+  files_in("{kept}/editions")
+    .entry_list()
+    .flat_map(file => file.value.utf8_lossy().lines().map(line => "{file.key}: {line}"))
+    .sorted()
+}
+
+fn expect_answers_of_crawls(crawls: [Crawl], spot: Spot, max_failed: Int) {
+  was_seen = crawls.any(crawl => crawl.at(spot) is :page(_))
+  var withdrawals = List<Text>(), is_published = false
+  for index, crawl in crawls {
+    answer = run_command("on kept {date_at(index)} {spot.path}")
+    line = answer.stdout.lines().get(1)?.trim_prefix("{spot.path}: ") else ""
+    is_complete = crawl.is_complete_for(spot, max_failed)
+    var withdrawal = "withdrawn by {date_at(index)}"
+    match crawl.at(spot) {
+      :page(_) => expect line.starts_with("edition ")
+      :redirect(target) if is_complete => {
+        expect line == "redirects to {crawl.place_of(target)}"
+        withdrawal.add(", redirected to {crawl.place_of(target)}")
+      }
+      _ if not was_seen => expect answer == refused("no page was ever seen at {spot.path}")
+      _ if is_complete => expect line == "not published"
+      else => expect line.starts_with("unknown")
+    }
+
+    if crawl.at(spot) is :page(_) {
+      is_published = true
+    } else if is_complete and is_published {
+      withdrawals.push(withdrawal)
+      is_published = false
+    }
+  }
+
+  // Which of these were really moves is left to pages.tests.
+  endings = periods_printed(succeed("history kept"))
+    .filter(((period, ending)) => period.starts_with("{spot.path}: ") and ending != "")
+  expect endings.size == withdrawals.size
+  for (_, ending) in endings {
+    expect withdrawals.has(ending) or ending.starts_with("moved to ")
+  }
+}
+
+test "any downloads give the model's answers, and the periods that missing files would" (
+  crawls: [Crawl; 5],
+) with scenarios {
+  with_tool(() => {
+    max_failed = each(0, 1, 3)
+    allow_failed_pages(max_failed)
+    for top in ["nights", "bare"] { write_file("{top}/.keep", "") }
+    for is_late in [false, true] {
+      for index, crawl in crawls {
+        if crawl.is_late == is_late { crawl.write(date_at(index)) }
+      }
+
+      _ = succeed(archive)
+      _ = succeed("archive bare kept-bare --rules rules.json")
+    }
+
+    expect edition_lines("kept") == edition_lines("kept-bare")
+    for spot in Spot.all { expect_answers_of_crawls(crawls, spot, max_failed) }
+  })
+}
