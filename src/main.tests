@@ -1,6 +1,6 @@
 // These tests, and those in end_to_end/, run the real main on a simulated machine.
-import server/scenarios { run_command, write_file }
-import ./end_to_end/helpers { preview, refused, with_tool }
+import server/scenarios { run_command }
+import ./end_to_end/helpers { preview, refused, with_tool, write_rules }
 import ./end_to_end/sites { write_week }
 
 test "mistakes in the arguments and the rules are reported" with scenarios {
@@ -8,7 +8,7 @@ test "mistakes in the arguments and the rules are reported" with scenarios {
     expect run_command("preview").exit_code == 2
     expect run_command(preview) == refused(`"nights": no such file or folder`)
     write_week()
-    write_file("rules.json", `{"boilerplate": [{"from": "", "to": "]"}]}`)
+    write_rules(`{"boilerplate": [{"from": "", "to": "]"}]}`)
     expect run_command(preview)
       == refused(`in the rules file, "boilerplate[0].from": can't be empty`)
   })

@@ -1,6 +1,8 @@
 // What `changes` lists between two days.
-import server/scenarios { CommandResult, run_command, write_file }
-import ./helpers { all_files, archive, date_at, retire_all, succeed, warning_of_unknown, with_tool }
+import server/scenarios { CommandResult, run_command }
+import ./helpers {
+  all_files, archive, date_at, retire_all, succeed, warning_of_unknown, with_tool, write_rules,
+}
 import ./sites { allow_failed_pages, patchy_nights, with_archived_week, with_crawls }
 
 const changing_nights: List<List<(Str, Str)>> = [
@@ -50,9 +52,8 @@ const changing_nights: List<List<(Str, Str)>> = [
 
 fn with_changing_site(scene: fn()) {
   with_crawls(changing_nights, () => {
-    write_file(
-      "rules.json",
-      `{"boilerplate": [{"from": "<footer>", "to": "</footer>"}], "finished_marker": {"file": "done"}, "gone_pages": [{"contains": "Not found"}], "redirects": [{"from": "url=", "to": "\""}]}`,
+    write_rules(
+      `{"boilerplate": [{"from": "<footer>", "to": "</footer>"}], "finished_marker": {"file": "done"}, "gone_pages": [{"contains": "Not found"}], "redirects": [{"from": "url=", "to": "\""}]}`
     )
     expect succeed(archive).lines() == [
       "2021-03-01  6 pages, complete",

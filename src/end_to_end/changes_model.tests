@@ -1,8 +1,10 @@
 // A slow model of `changes`. It takes from `history` which sightings are of one page.
 import server/scenarios { CommandResult, run_command }
 import ./crawl_model { Crawl, Spot }
-import ./helpers { archive, date_at, retire_all, succeed, warning_of_unknown, with_tool }
-import ./sites { allow_failed_pages }
+import ./helpers {
+  archive, date_at, retire_all, succeed, warning_of_unknown, with_tool, write_rules,
+}
+import ./sites { allow_failed_pages, crawl_rules }
 
 data Seen { day: Int, spot: Spot, edition: Text }
 
@@ -97,6 +99,7 @@ test "any downloads give the model's changes, before and after they're retired" 
     with scenarios {
   with_tool(() => {
     max_failed = each(0, 3)
+    write_rules(crawl_rules)
     allow_failed_pages(max_failed)
     for index, crawl in crawls { crawl.write(date_at(index)) }
     _ = succeed(archive)

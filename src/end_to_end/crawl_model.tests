@@ -1,9 +1,9 @@
 // Generated crawls with failed pages, gone pages and redirects, and a slow model of what `on` and
 // `history` say of them.
 import server/scenarios { main_host, remove_file, run_command, write_file }
-import ./helpers { archive, date_at, files_in, refused, succeed, with_tool }
+import ./helpers { archive, date_at, files_in, refused, succeed, with_tool, write_rules }
 import ./history_model { Wording, periods_printed }
-import ./sites { allow_failed_pages }
+import ./sites { allow_failed_pages, crawl_rules }
 
 pub table Spot | path: Str {
   top_page     | "a"
@@ -107,6 +107,7 @@ test "any downloads give the model's answers, and the periods that missing files
 ) with scenarios {
   with_tool(() => {
     max_failed = each(0, 1, 3)
+    write_rules(crawl_rules)
     allow_failed_pages(max_failed)
     for top in ["nights", "bare"] { write_file("{top}/.keep", "") }
     for is_late in [false, true] {

@@ -1,7 +1,7 @@
 // Archives that earlier versions wrote still open, grow, retire and rebuild.
 import server/scenarios { run_command, write_file }
 import ../old_archives
-import ./helpers { archive, files_in, retire_all, succeed, with_tool, write_night }
+import ./helpers { archive, files_in, retire_all, succeed, with_tool, write_night, write_rules }
 import ./link_helpers { with_links, write_link }
 
 test "nights that were archived with an edit hidden stay as they were recorded" with scenarios {
@@ -47,9 +47,8 @@ test "a link that was archived unread stays so, and is still retired and rebuilt
 test "a night that was archived without its failed pages' paths stays incomplete" with scenarios {
   with_tool(() => {
     for (path, text) in old_archives.with_failed_page { write_file(path, text) }
-    write_file(
-      "rules.json",
-      `{"failed_pages": [{"contains": "503"}], "complete": [{"from": "2021-01-01", "to": "2021-12-31"}], "max_failed_pages": 5}`,
+    write_rules(
+      `{"failed_pages": [{"contains": "503"}], "complete": [{"from": "2021-01-01", "to": "2021-12-31"}], "max_failed_pages": 5}`
     )
     write_night("2021-03-02", [("a", "A"), ("b", "503")])
     expect succeed(archive).lines()[0] == "2021-03-02  1 page, complete but for 1 failed page"

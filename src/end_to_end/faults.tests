@@ -6,8 +6,8 @@ import server/scenarios {
 }
 import ../main
 import ./helpers {
-  all_files, archive, date_at, expect_verify_like_rebuild, files_in, retire_all, rules, succeed,
-  with_tool, write_night,
+  all_files, archive, date_at, default_rules, expect_verify_like_rebuild, files_in, retire_all,
+  succeed, with_tool, write_night,
 }
 import ./sites { write_first_night, write_menu_night, write_second_night, write_week }
 
@@ -86,7 +86,7 @@ fn copy_archive(_program: Str) -> u8 {
 }
 
 test "a power cut loses nothing that was retired into a fresh copy of the archive" with scenarios {
-  files: List<(Str, [u8])> = [("rules.json", rules)]
+  files: List<(Str, [u8])> = [("rules.json", default_rules)]
   scenarios.run(main.main, autostart: false, files: files, other_programs: copy_archive, () => {
     write_first_night()
     originals = files_in("nights")

@@ -1,15 +1,17 @@
 // Runs commands on the simulated machine, and reads and writes its files.
+import json
 import server/scenarios { CommandResult, main_host, read_file, run_command, write_file }
 import ../main
 
-pub const rules = `{"boilerplate": [{"from": "[", "to": "]"}], "finished_marker": {"file": "done"}, "failed_pages": [{"contains": "Error 503"}]}`
+// `with_tool` starts each test with these in rules.json.
+pub const default_rules = `{"boilerplate": [{"from": "[", "to": "]"}], "finished_marker": {"file": "done"}, "failed_pages": [{"contains": "Error 503"}]}`
 
 pub const preview = "preview nights kept --rules rules.json"
 pub const archive = "archive nights kept --rules rules.json"
 pub const retire_all = "retire nights kept"
 
 pub fn with_tool(scene: fn()) {
-  scenarios.run(main.main, autostart: false, files: [("rules.json", rules)], scene)
+  scenarios.run(main.main, autostart: false, files: [("rules.json", default_rules)], scene)
 }
 
 pub fn printed(lines: [Str]) -> CommandResult { CommandResult { stdout: lines.join("\n") + "\n" } }
@@ -22,6 +24,15 @@ pub fn succeed(command: Str) -> Text {
   result = run_command(command)
   expect result.exit_code == 0 and result.stderr == ""
   result.stdout
+}
+
+pub fn write_rules(text: Str) { write_file("rules.json", text) }
+
+// Sets one key of rules.json, and keeps the others. The value is JSON.
+pub fn set_rule(key: Str, value: Str) {
+  var rules = json.decode<json.Tree>(read_file("rules.json") else panic("every test has rules"))
+  expect rules.put(key, json.decode<json.Tree>(value))
+  write_rules(rules.json())
 }
 
 pub fn date_at(index: Int) -> Text { "2021-03-0{index + 1}" }

@@ -1,6 +1,6 @@
 // Moves that a crawl that died, or a boilerplate rule, could hide.
-import server/scenarios { write_file }
-import ./helpers { date_at, preview, succeed, with_tool, write_night }
+import server/scenarios
+import ./helpers { date_at, preview, succeed, with_tool, write_night, write_rules }
 import ./sites { with_crawls }
 
 test "a cut-off copy in a crawl that died doesn't hide a move" with scenarios {
@@ -64,9 +64,8 @@ test "a page that a dead crawl saw on its way is followed to its destination" wi
 
 test "a rule that swallows the end of a comment doesn't hide the title" with scenarios {
   with_tool(() => {
-    write_file(
-      "rules.json",
-      `{"finished_marker": {"file": "done"}, "boilerplate": [{"from": "Saved on ", "to": "\n"}]}`,
+    write_rules(
+      `{"finished_marker": {"file": "done"}, "boilerplate": [{"from": "Saved on ", "to": "\n"}]}`
     )
     icon = "<svg><!-- icon --><title>Warning</title></svg>"
     write_night("2021-03-01", [

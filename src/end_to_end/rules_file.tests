@@ -1,12 +1,14 @@
 // How the rules file is checked and applied, and when it can change.
 import glob
 import server/scenarios { run_command, write_file }
-import ./helpers { archive, preview, refused, rules, succeed, with_tool, write_night }
+import ./helpers {
+  archive, preview, refused, set_rule, succeed, with_tool, write_night, write_rules,
+}
 import ./sites { write_week }
 
 test "a misspelled path in the rules doesn't let a failed snapshot withdraw a page" with scenarios {
   with_tool(() => {
-    write_file("rules.json", rules.replace(`{"contains"`, `{"files": "/help/*", "contains"`))
+    set_rule("failed_pages", `[{"files": "/help/*", "contains": "Error 503"}]`)
     write_night("2021-03-01", [("done", ""), ("help/index", "See rent"), ("help/rent", "Pay 5")])
     write_night("2021-03-02", [("done", ""), ("help/index", "Error 503")])
     result = run_command(preview)
@@ -36,7 +38,7 @@ test "a path in the rules is accepted if and only if some file could match it" w
     )
 
     for pattern in texts_of(["a", ".", "/", "*"], 3) {
-      write_file("rules.json", template.replace("PATH", pattern))
+      write_rules(template.replace("PATH", pattern))
       can_match = paths.any(path => glob.matches_wildcard(pattern, path))
       expect (pattern, run_command(preview).exit_code) == (pattern, if can_match { 0 } else { 1 })
     }
@@ -48,10 +50,10 @@ test "a snapshot can be declared incomplete later, but other rules can't change"
     write_week()
     expect run_command("archive nights kept") == refused("a new archive needs --rules")
     _ = succeed(archive)
-    write_file("rules.json", rules.replace(`]}`, `], "incomplete": ["2021-03-06"]}`))
+    set_rule("incomplete", `["2021-03-06"]`)
     _ = succeed(archive)
     expect not succeed("preview nights kept").contains("withdrawn")
-    write_file("rules.json", `{}`)
+    write_rules(`{}`)
     expect run_command(archive).stderr.contains("this archive was made with other rules")
   })
 }
@@ -61,7 +63,7 @@ const footer_rules =
 
 test "a mark in the footer doesn't hide an edit after the footer" with scenarios {
   with_tool(() => {
-    write_file("rules.json", footer_rules)
+    write_rules(footer_rules)
     write_night("2021-03-01", [("r.html", "<footer>Saved on 1 May</footer><p>Pay 5</p>")])
     write_night("2021-03-02", [("r.html", "<footer>Saved on 2 May</footer><p>Pay 9</p>")])
     write_night("2021-03-03", [("r.html", "<footer>3 May</footer><p>Pay 9</p>")])

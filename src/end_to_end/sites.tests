@@ -1,6 +1,5 @@
 // The sample sites that tests of several subjects use.
-import server/scenarios { write_file }
-import ./helpers { archive, date_at, succeed, with_tool, write_night }
+import ./helpers { archive, date_at, set_rule, succeed, with_tool, write_night, write_rules }
 
 // Rent changes and changes back, and then moves. The crawl of the 2nd dies, the 4th has no
 // snapshot, and the page on grants is withdrawn.
@@ -58,21 +57,20 @@ pub fn write_menu_night(date: Str) {
   write_night(date, [("form", "Sign"), ("rent", "[{menu}] Pay 5")])
 }
 
-const crawl_rules = `{"finished_marker": {"file": "done"}, "failed_pages": [{"contains": "503"}], "gone_pages": [{"contains": "Not found"}], "redirects": [{"from": "url=", "to": "\""}]}`
+pub const crawl_rules = `{"finished_marker": {"file": "done"}, "failed_pages": [{"contains": "503"}], "gone_pages": [{"contains": "Not found"}], "redirects": [{"from": "url=", "to": "\""}]}`
 
 // Writes a night for each list of files, from 2021-03-01 on.
 pub fn with_crawls(nights: [List<(Str, Str)>], scene: fn()) {
   with_tool(() => {
-    write_file("rules.json", crawl_rules)
+    write_rules(crawl_rules)
     for index, files in nights { write_night(date_at(index), files) }
     scene()
   })
 }
 
-pub fn allow_failed_pages(count: Int) {
-  write_file("rules.json", crawl_rules.replace(`]}`, "], \"max_failed_pages\": {count}}"))
-}
+pub fn allow_failed_pages(count: Int) { set_rule("max_failed_pages", "{count}") }
 
+// Two pages fail on the 2nd, and a.html redirects to one of them. Three fail on the 4th.
 pub const patchy_nights: List<List<(Str, Str)>> = [
   [
     ("a.html", "A"),

@@ -2,6 +2,7 @@
 import server/scenarios { write_file }
 import ./helpers {
   archive, date_at, files_in, preview, retire_all, saved_catalog, succeed, with_tool, write_night,
+  write_rules,
 }
 import ./history_model { Night, write_model }
 
@@ -44,7 +45,7 @@ type Past = nothing | finished_run | stopped_run
 
 test "a preview gives the archive's growth, just if that's over 1 MB" with scenarios {
   with_tool(() => {
-    write_file("rules.json", `{"boilerplate": [{"from": "[", "to": "]"}], "not_pages": ["*.log"]}`)
+    write_rules(`{"boilerplate": [{"from": "[", "to": "]"}], "not_pages": ["*.log"]}`)
     bulk = "~".repeat(each(400_000, 1_100_000))
     (path, text) = match each(Bulk.all) {
       :text => ("b", bulk)
