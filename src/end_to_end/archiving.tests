@@ -2,7 +2,8 @@
 import time
 import server/scenarios { main_host, read_file, run_command, write_file }
 import ./helpers {
-  all_files, archive, preview, printed, refused, saved_catalog, succeed, with_tool, write_night,
+  all_files, archive, files_in, preview, printed, refused, retire_all, saved_catalog, succeed,
+  with_tool, write_night,
 }
 import ./sites { week_history, week_snapshots, write_week }
 
@@ -73,6 +74,15 @@ test "what isn't a snapshot is mentioned and left alone" with scenarios {
     write_night("2021-03-01.partial", [("a", "1")])
     expect run_command(preview).stderr
       == "editions: ignoring nights/2021-03-01.partial, which isn't a folder named YYYY-MM-DD\n"
+  })
+}
+
+test "a hidden file among the snapshots is left alone, and isn't mentioned" with scenarios {
+  with_tool(() => {
+    write_week()
+    write_file("nights/.notes", "")
+    for command in [preview, archive, retire_all] { _ = succeed(command) }
+    expect files_in("nights").keys() == [".notes"]
   })
 }
 

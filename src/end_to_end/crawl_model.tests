@@ -1,7 +1,9 @@
 // Generated crawls with failed pages, gone pages and redirects, and a slow model of what `on` and
 // `history` say of them.
-import server/scenarios { main_host, remove_file, run_command, write_file }
-import ./helpers { archive, date_at, files_in, refused, succeed, with_tool, write_rules }
+import server/scenarios { run_command, write_file }
+import ./helpers {
+  archive, date_at, files_in, make_folder, refused, succeed, with_tool, write_rules,
+}
 import ./history_model { Wording, periods_printed }
 import ./sites { allow_failed_pages, crawl_rules }
 
@@ -42,9 +44,8 @@ fn Crawl.place_of(self, target: Spot) -> Text {
 // Writes it in nights/, and without its gone pages and redirects in bare/.
 pub fn Crawl.write(self, date: Str) {
   for top in ["nights", "bare"] {
-    write_file("{top}/{date}/done", "")
-    if @has_died { remove_file("{top}/{date}/done") }
-    main_host().edit_disk(disk => disk.folders["{top}/{date}"] = true)
+    make_folder("{top}/{date}")
+    if not @has_died { write_file("{top}/{date}/done", "") }
     for spot in Spot.all {
       path = "{top}/{date}/{spot.path}"
       match @at(spot) {
@@ -109,7 +110,7 @@ test "any downloads give the model's answers, and the periods that missing files
     max_failed = each(0, 1, 3)
     write_rules(crawl_rules)
     allow_failed_pages(max_failed)
-    for top in ["nights", "bare"] { write_file("{top}/.keep", "") }
+    for top in ["nights", "bare"] { make_folder("{top}") }
     for is_late in [false, true] {
       for index, crawl in crawls {
         if crawl.is_late == is_late { crawl.write(date_at(index)) }

@@ -6,8 +6,8 @@ import server/scenarios {
 }
 import ../main
 import ./helpers {
-  all_files, archive, date_at, default_rules, expect_verify_like_rebuild, files_in, retire_all,
-  succeed, with_tool, write_night,
+  all_files, archive, date_at, default_rules, expect_verify_like_rebuild, files_in, make_folder,
+  retire_all, succeed, with_tool, write_night,
 }
 import ./sites { write_first_night, write_menu_night, write_second_night, write_week }
 
@@ -101,7 +101,7 @@ test "a power cut loses nothing that was retired into a fresh copy of the archiv
 
 test "a long run that fails keeps what it had committed" with scenarios {
   with_tool(() => {
-    write_file("nights/.keep", "")
+    make_folder("nights")
     _ = succeed(archive)
     dates = List.filled_by(52, day => "{time.Date.from_day_number(day)}")
     for date in dates { write_night(date, [("rent", "Pay 5 [{date}]")]) }
@@ -123,7 +123,7 @@ fn edition_folders() -> List<Text> {
 
 test "a first run that was stopped for its wrong rules leaves no false editions" with scenarios {
   with_tool(() => {
-    write_file("nights/.keep", "")
+    make_folder("nights")
     write_file("wrong.json", `{}`)
     _ = succeed("archive nights kept --rules wrong.json")
     write_week()

@@ -41,6 +41,10 @@ pub fn write_night(date: Str, files: [(Str, Str)]) {
   for (path, text) in files { write_file("nights/{date}/{path}", text) }
 }
 
+// Writing a file makes its folders, so this is for one that may stay empty. The commands refuse a
+// folder of snapshots that isn't there.
+pub fn make_folder(path: Str) { main_host().edit_disk(disk => disk.folders[path] = true) }
+
 pub fn all_files() -> Map<Text, List<u8>> { main_host().edit_disk(disk => copy disk.files) }
 
 // The files below a folder, by their paths from there.

@@ -1,6 +1,8 @@
 // Generated sites, and a slow model of their periods of publication.
-import server/scenarios { read_file, write_file }
-import ./helpers { archive, date_at, files_in, retire_all, succeed, with_tool, write_night }
+import server/scenarios { read_file }
+import ./helpers {
+  archive, date_at, files_in, make_folder, retire_all, succeed, with_tool, write_night,
+}
 
 pub table Address | path: Str {
   rent            | "rent"
@@ -111,14 +113,14 @@ fn expect_dates_of_model(nights: [Night], editions: Map<Int, Text>) {
 
 test "any history gives the model's answers, and is rebuilt" (nights: Nights) with scenarios {
   with_tool(() => {
-    write_file("nights/.keep", "")
+    make_folder("nights")
     var originals = Map<Text, List<u8>>()
     for is_late in [false, true] {
       write_model(nights, is_late)
       for path, bytes in files_in("nights") { originals[path] = bytes }
       _ = succeed(archive)
       _ = succeed(retire_all)
-      expect files_in("nights").size == 1
+      expect files_in("nights").is_empty()
     }
 
     var answers = Set<(Int, Text)>()

@@ -1,6 +1,6 @@
 // Snapshots that have symbolic links.
 import server/scenarios { CommandResult, read_file, run_command, write_file }
-import ./helpers { archive, date_at, printed, retire_all, succeed, write_night }
+import ./helpers { archive, date_at, make_folder, retire_all, succeed, write_night }
 import ./link_helpers { with_links, write_link }
 
 test "a page that's replaced by a link to a copy is still published" with scenarios {
@@ -72,7 +72,7 @@ fn answers_about(snapshots: Str, kept: Str, night_count: Int) -> List<CommandRes
 
 fn expect_links_like_copies(nights: [Map<Place, Item>]) {
   with_links(() => {
-    write_file("nights/.keep", "")
+    make_folder("nights")
     for index, night in nights {
       write_night(date_at(index), [("start.log", "")])
       for place, item in night { write_item(date_at(index), place, item) }
@@ -84,7 +84,7 @@ fn expect_links_like_copies(nights: [Map<Place, Item>]) {
 
     originals = run_command("", program: "list")
     _ = succeed(retire_all)
-    expect run_command("", program: "list") == printed([".keep file "])
+    expect run_command("", program: "list") == CommandResult {}
     for index in 0..nights.size { _ = succeed("rebuild kept {date_at(index)} nights") }
     expect run_command("", program: "list") == originals
   })

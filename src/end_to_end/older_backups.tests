@@ -3,8 +3,8 @@ import server/scenarios {
   CommandResult, main_host, read_file, remove_file, run_command, write_file,
 }
 import ./helpers {
-  all_files, archive, date_at, expect_verify_like_rebuild, files_in, printed, retire_all,
-  saved_catalog, succeed, with_tool, write_night,
+  all_files, archive, date_at, expect_verify_like_rebuild, files_in, make_folder, printed,
+  retire_all, saved_catalog, succeed, with_tool, write_night,
 }
 import ./history_model { Address, Nights, write_model }
 import ./link_helpers { with_links, write_link }
@@ -46,7 +46,7 @@ test "archiving changes nothing if the catalog has forgotten a retired snapshot"
   is_retired: Bool,
 ) with scenarios {
   with_tool(() => {
-    write_file("nights/.keep", "")
+    make_folder("nights")
     write_model(nights, is_late: false)
     _ = succeed(archive)
     older = saved_catalog()
@@ -62,7 +62,7 @@ test "archiving changes nothing if the catalog has forgotten a retired snapshot"
     } else {
       _ = succeed(archive)
       _ = succeed(retire_all)
-      expect files_in("nights").size == 1
+      expect files_in("nights").is_empty()
     }
   })
 }
@@ -101,7 +101,7 @@ fn write_shaped_night(date: Str, name: Str, shape: Shape) {
     :link_to_copy => write_link(date, name, "copy")
     :link_to_twin => write_link(date, name, "twin")
     :link_to_nothing => write_link(date, name, "lost")
-    :folder => main_host().edit_disk(disk => disk.folders["nights/{date}/{name}"] = true)
+    :folder => make_folder("nights/{date}/{name}")
     :nothing => {}
   }
 }
@@ -210,7 +210,7 @@ test "verify fails if a night's record has lost a page that the catalog has" wit
 
 test "whichever part is from an older backup, verify says what can be rebuilt" with scenarios {
   with_tool(() => {
-    write_file("nights/.keep", "")
+    make_folder("nights")
     dates = List.filled_by(3, index => date_at(index))
     for date in dates {
       if each(false, true) { write_night(date, [("rent", "Pay by {date}")]) }

@@ -1,6 +1,6 @@
 // What `retire` deletes, and what it keeps.
-import server/scenarios { main_host, remove_file, run_command }
-import ./helpers { all_files, files_in, printed, retire_all, succeed, write_night }
+import server/scenarios { remove_file, run_command }
+import ./helpers { all_files, files_in, make_folder, printed, retire_all, succeed, write_night }
 import ./sites { week, week_history, with_archived_week }
 
 test "retired snapshots are gone, and can be rebuilt" with scenarios {
@@ -53,7 +53,7 @@ test "a snapshot that has changed in any way is kept" with scenarios {
     match tampering {
       :boilerplate => write_night("2021-03-03", [("rent", "Pay 6 [3rD]")])
       :new_file => write_night("2021-03-03", [("tax", "")])
-      :new_folder => main_host().edit_disk(disk => disk.folders["nights/2021-03-03/empty"] = true)
+      :new_folder => make_folder("nights/2021-03-03/empty")
       :removed => remove_file("nights/2021-03-03/rent")
     }
 

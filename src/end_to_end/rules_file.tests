@@ -1,8 +1,8 @@
 // How the rules file is checked and applied, and when it can change.
 import glob
-import server/scenarios { run_command, write_file }
+import server/scenarios { run_command }
 import ./helpers {
-  archive, preview, refused, set_rule, succeed, with_tool, write_night, write_rules,
+  archive, make_folder, preview, refused, set_rule, succeed, with_tool, write_night, write_rules,
 }
 import ./sites { write_week }
 
@@ -25,7 +25,7 @@ fn texts_of(characters: [Str], size: Int) -> List<Text> {
 
 test "a path in the rules is accepted if and only if some file could match it" with scenarios {
   with_tool(() => {
-    write_file("nights/.keep", "")
+    make_folder("nights")
     names = texts_of(["a", "."], 3).filter(name => name is not "" | "." | "..")
     paths = names + names.flat_map(folder => names.map(name => "{folder}/{name}"))
     template = each(

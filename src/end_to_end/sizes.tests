@@ -1,8 +1,8 @@
 // How much room the archive takes, and what `preview` says of that.
 import server/scenarios { write_file }
 import ./helpers {
-  archive, date_at, files_in, preview, retire_all, saved_catalog, succeed, with_tool, write_night,
-  write_rules,
+  archive, date_at, files_in, make_folder, preview, retire_all, saved_catalog, succeed, with_tool,
+  write_night, write_rules,
 }
 import ./history_model { Night, write_model }
 
@@ -24,7 +24,7 @@ fn write_menus(nights: [Night], is_late: Bool, menu_size: Size) {
 test "wherever and whenever boilerplate repeats, it takes no more room" (nights: [Night; 7])
     with scenarios {
   with_tool(() => {
-    write_file("nights/.keep", "")
+    make_folder("nights")
     for is_late in [false, true] {
       write_menus(nights, is_late, menu_size: 20_000)
       _ = succeed(archive)
@@ -56,7 +56,7 @@ test "a preview gives the archive's growth, just if that's over 1 MB" with scena
     past = each(Past.all)
     write_night("2021-03-02", [(path, text)])
     if past is not :nothing {
-      write_file("none/.keep", "")
+      make_folder("none")
       _ = succeed("archive none kept --rules rules.json")
       older = saved_catalog()
       _ = succeed(archive)
