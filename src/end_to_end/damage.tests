@@ -1,7 +1,7 @@
 // An archive whose files were removed, emptied or edited.
 import server/scenarios { read_file, remove_file, run_command, write_file }
 import ../catalog
-import ./helpers { Damage, archive, date_at, files_in, refused, retire_all, succeed, with_tool }
+import ./helpers { archive, date_at, files_in, refused, retire_all, succeed, with_tool }
 import ./sites { menu, with_archived_week, write_menu_night }
 
 // Each of these is needed for 2021-03-05.
@@ -10,6 +10,8 @@ table Stored | path: Text {
   manifest   | "kept/days/2021-03-05.json"
   error_page | "kept/other/{catalog.hash("Error 503")}"
 }
+
+type Damage = removed | emptied | edited
 
 fn damage(stored: Stored, kind: Damage) {
   text = read_file(stored.path) else panic("it was stored")

@@ -59,7 +59,14 @@ pub fn files_in(folder: Str) -> Map<Text, List<u8>> {
 
 pub fn saved_catalog() -> Text { read_file("kept/catalog.json") else panic("it was saved") }
 
-pub type Damage = removed | emptied | edited
+// Does the work, and then restores the catalog from before it. Returns the newer one.
+pub fn forget_in_catalog(work: fn()) -> Text {
+  older = saved_catalog()
+  work()
+  newer = saved_catalog()
+  write_file("kept/catalog.json", older)
+  newer
+}
 
 // `verify` has to count each of these days, and name just those that `rebuild` can't make.
 pub fn expect_verify_like_rebuild(dates: [Text]) {

@@ -3,24 +3,28 @@ import server/scenarios {
   CommandResult, main_host, read_file, remove_file, run_command, write_file,
 }
 import ./helpers {
-  all_files, archive, date_at, expect_verify_like_rebuild, files_in, make_folder, printed,
-  retire_all, saved_catalog, succeed, with_tool, write_night,
+  all_files, archive, date_at, expect_verify_like_rebuild, files_in, forget_in_catalog, make_folder,
+  printed, retire_all, saved_catalog, succeed, with_tool, write_night,
 }
 import ./history_model { Address, Nights, write_model }
 import ./link_helpers { with_links, write_link }
-import ./sites { with_archived_week, write_first_night, write_second_night }
+import ./sites { with_archived_week, write_second_night }
+
+// Archives and retires the snapshots, and then restores the catalog from before that. Returns the
+// newer one.
+fn retire_and_forget() -> Text {
+  forget_in_catalog(() => {
+    _ = succeed(archive)
+    _ = succeed(retire_all)
+  })
+}
 
 // Retires two nights, and restores the catalog that had just the first. Returns the newer one.
 fn forget_second_night(write_it: fn()) -> Text {
   write_night("2021-03-01", [("done", ""), ("rent.html", "Pay 5")])
   _ = succeed(archive)
-  older = saved_catalog()
   write_it()
-  _ = succeed(archive)
-  _ = succeed(retire_all)
-  newer = saved_catalog()
-  write_file("kept/catalog.json", older)
-  newer
+  retire_and_forget()
 }
 
 fn write_raised_rent() {
@@ -29,11 +33,8 @@ fn write_raised_rent() {
 
 test "an older catalog doesn't let a new edition replace a retired one" with scenarios {
   with_archived_week(() => {
-    older = saved_catalog()
     write_night("2021-03-07", [("rent", "Pay 7 [7th]")])
-    _ = succeed(archive)
-    _ = succeed(retire_all)
-    write_file("kept/catalog.json", older)
+    _ = retire_and_forget()
     write_night("2021-03-08", [("rent", "Pay 8 [8th]")])
     result = run_command(archive)
     expect read_file("kept/editions/000004-rent/page") == "Pay 7 [7th]"
@@ -49,12 +50,13 @@ test "archiving changes nothing if the catalog has forgotten a retired snapshot"
     make_folder("nights")
     write_model(nights, is_late: false)
     _ = succeed(archive)
-    older = saved_catalog()
     write_model(nights, is_late: true)
-    _ = succeed(archive)
-    if is_retired { _ = succeed(retire_all) }
-    has_forgotten = read_file("kept/catalog.json") != older
-    write_file("kept/catalog.json", older)
+    newer = forget_in_catalog(() => {
+      _ = succeed(archive)
+      if is_retired { _ = succeed(retire_all) }
+    })
+
+    has_forgotten = saved_catalog() != newer
     write_night("2021-03-09", [("rent", "Pay 9")])
     before = all_files()
     if is_retired and has_forgotten {
@@ -180,13 +182,7 @@ test "a folder has to have the files that a torn record still shows" with scenar
 
 test "verify fails if the catalog has forgotten a retired night" with scenarios {
   with_tool(() => {
-    write_first_night()
-    _ = succeed(archive)
-    older = saved_catalog()
-    write_second_night()
-    _ = succeed(archive)
-    _ = succeed(retire_all)
-    write_file("kept/catalog.json", older)
+    _ = forget_second_night(write_second_night)
     result = run_command("verify kept")
     expect result.stdout == "1 of 2 snapshots can be rebuilt byte for byte.\n"
     expect result.exit_code == 1 and result.stderr.contains("2021-03-02 can't be rebuilt")

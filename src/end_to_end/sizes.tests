@@ -1,8 +1,8 @@
 // How much room the archive takes, and what `preview` says of that.
-import server/scenarios { write_file }
+import server/scenarios
 import ./helpers {
-  archive, date_at, files_in, make_folder, preview, retire_all, saved_catalog, succeed, with_tool,
-  write_night, write_rules,
+  archive, date_at, files_in, forget_in_catalog, make_folder, preview, retire_all, succeed,
+  with_tool, write_night, write_rules,
 }
 import ./history_model { Night, write_model }
 
@@ -58,9 +58,12 @@ test "a preview gives the archive's growth, just if that's over 1 MB" with scena
     if past is not :nothing {
       make_folder("none")
       _ = succeed("archive none kept --rules rules.json")
-      older = saved_catalog()
-      _ = succeed(archive)
-      if past is :stopped_run { write_file("kept/catalog.json", older) }
+    }
+
+    match past {
+      :nothing => {}
+      :finished_run => _ = succeed(archive)
+      :stopped_run => _ = forget_in_catalog(() => { _ = succeed(archive) })
     }
 
     write_night("2021-03-01", [("a", "=".repeat(each(1, 1_200_000))), (path, text)])
