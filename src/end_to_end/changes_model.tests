@@ -4,30 +4,23 @@ import ./crawl_model { Crawl, Spot }
 import ./helpers {
   archive, date_at, retire_all, succeed, warning_of_unknown, with_tool, write_rules,
 }
+import ./printed_history { PrintedPeriod, read_history }
 import ./sites { allow_failed_pages, crawl_rules }
 
 data Seen { day: Int, spot: Spot, edition: Text }
 
-fn sightings_by_page(history: Str, day_count: Int) -> List<List<Seen>> {
-  var pages = List<List<Seen>>(), path = ""
-  for line in history.lines() {
-    if not line.starts_with("  ") {
-      pages.push([])
-      path = line
-    }
-
-    if line.strip_prefix("  moved to ") is some(next) { path = next }
-    (edition, some(dates)) = line.trim_prefix("  edition ").cut_text(", seen ") else continue
-    spot = Spot.all.first_where(each_spot => each_spot.path == path) else panic("it was crawled")
+fn sightings_of(page: [PrintedPeriod], day_count: Int) -> List<Seen> {
+  var sightings = List<Seen>()
+  for period in page {
+    spot = Spot.all.first_where(known => known.path == period.path) else panic("it was crawled")
     for day in 0..day_count {
-      date = date_at(day)
-      if dates.split_text(", ").any(span => span.first_bytes(10) <= date <= span.last_bytes(10)) {
-        pages[pages.size - 1].push(Seen { day, spot, edition })
+      if period.includes(date_at(day)) {
+        sightings.push(Seen { day, spot, edition: period.edition })
       }
     }
   }
 
-  pages
+  sightings
 }
 
 fn is_shown_absent(page: [Seen], day: Int, crawls: [Crawl], max_failed: Int) -> Bool {
@@ -103,7 +96,7 @@ test "any downloads give the model's changes, before and after they're retired" 
     allow_failed_pages(max_failed)
     for index, crawl in crawls { crawl.write(date_at(index)) }
     _ = succeed(archive)
-    pages = sightings_by_page(succeed("history kept"), crawls.size)
+    pages = read_history().map(page => sightings_of(page, crawls.size))
     expect_changes_of_model(pages, crawls, max_failed)
     _ = succeed(retire_all)
     expect_changes_of_model(pages, crawls, max_failed)

@@ -4,7 +4,8 @@ import server/scenarios { run_command, write_file }
 import ./helpers {
   archive, date_at, files_in, make_folder, refused, succeed, with_tool, write_rules,
 }
-import ./history_model { Wording, periods_printed }
+import ./history_model { Wording }
+import ./printed_history { read_history }
 import ./sites { allow_failed_pages, crawl_rules }
 
 pub table Spot | path: Str {
@@ -95,11 +96,10 @@ fn expect_answers_of_crawls(crawls: [Crawl], spot: Spot, max_failed: Int) {
   }
 
   // Which of these were really moves is left to pages.tests.
-  endings = periods_printed(succeed("history kept"))
-    .filter(((period, ending)) => period.starts_with("{spot.path}: ") and ending != "")
-  expect endings.size == withdrawals.size
-  for (_, ending) in endings {
-    expect withdrawals.has(ending) or ending.starts_with("moved to ")
+  ended = read_history().join([]).filter(period => period.path == spot.path and period.ending != "")
+  expect ended.size == withdrawals.size
+  for period in ended {
+    expect withdrawals.has(period.ending) or period.ending.starts_with("moved to ")
   }
 }
 

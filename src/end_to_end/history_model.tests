@@ -3,6 +3,7 @@ import server/scenarios { read_file }
 import ./helpers {
   archive, date_at, files_in, make_folder, retire_all, succeed, with_tool, write_night,
 }
+import ./printed_history { read_history }
 
 pub table Address | path: Str {
   rent            | "rent"
@@ -63,32 +64,17 @@ fn ModelPeriod.dates(self) -> Text {
     .join(", ")
 }
 
-// Puts the address before each period that `history` prints, and what ended the period after it.
-pub fn periods_printed(history: Str) -> List<(Text, Text)> {
-  var periods = List<(Text, Text)>(), path = ""
-  for line in history.lines() {
-    if line.strip_prefix("  edition ") is some(rest) {
-      periods.push(("{path}: edition {rest}", ""))
-    } else if not line.starts_with("  ") {
-      path = line
-    } else {
-      periods[periods.size - 1].1 = line.trim()
-      if line.strip_prefix("  moved to ") is some(next) { path = next }
-    }
-  }
-
-  periods
-}
-
 // `editions` has what `on` said of each wording, such as "edition 2, in editions/000002-rent".
 fn expect_dates_of_model(nights: [Night], editions: Map<Int, Text>) {
   periods = Address.all.flat_map(address => model_periods(nights, address))
-  history = periods_printed(succeed("history kept"))
+  history = read_history().join([])
   expect history.size == periods.size
   for period in periods {
     (edition, _) = editions[period.wording].cut(',')
-    line = "{period.address.path}: {edition}, seen {period.dates()}"
-    ending = history.first_where(each_period => each_period.0 == line)?.1
+    expected = (period.address.path, edition, period.dates())
+    ending = history.first_where(
+      shown => (shown.path, "edition {shown.edition}", shown.dates) == expected
+    )?.ending
     if period.gone_by is some(index) {
       // Which of these it really moved to, if any, is left to pages.tests.
       moves = periods.filter(next => {
