@@ -1,21 +1,22 @@
 // A slow model of `changes`. It takes from `history` which sightings are of one page.
 import server/scenarios { CommandResult, run_command }
-import ./crawl_model { Crawl, Spot }
+import ./crawl_model { Crawl, CrawlAddress }
 import ./helpers {
   archive, date_at, retire_all, succeed, warning_of_unknown, with_tool, write_rules,
 }
 import ./printed_history { PrintedPeriod, read_history }
 import ./sites { allow_failed_pages, crawl_rules }
 
-data Seen { day: Int, spot: Spot, edition: Text }
+data Seen { day: Int, address: CrawlAddress, edition: Text }
 
 fn sightings_of(page: [PrintedPeriod], day_count: Int) -> List<Seen> {
   var sightings = List<Seen>()
   for period in page {
-    spot = Spot.all.first_where(known => known.path == period.path) else panic("it was crawled")
+    address =
+      CrawlAddress.all.first_where(known => known.path == period.path) else panic("it was crawled")
     for day in 0..day_count {
       if period.includes(date_at(day)) {
-        sightings.push(Seen { day, spot, edition: period.edition })
+        sightings.push(Seen { day, address, edition: period.edition })
       }
     }
   }
@@ -27,7 +28,7 @@ fn is_shown_absent(page: [Seen], day: Int, crawls: [Crawl], max_failed: Int) -> 
   crawl = crawls.get(day) else return false
   nearest = page.filter(seen => seen.day <= day).last_items(1)
     + page.filter(seen => seen.day > day).first_items(1)
-  nearest.all(seen => seen.day != day and crawl.is_complete_for(seen.spot, max_failed))
+  nearest.all(seen => seen.day != day and crawl.is_complete_for(seen.address, max_failed))
 }
 
 fn model_changes(
@@ -37,26 +38,26 @@ fn model_changes(
   is_absent: fn([Seen], Int) -> Bool,
 ) -> List<Text> {
   var lines = List<Text>()
-  for spot in Spot.all.sorted_by(each_spot => each_spot.path) {
+  for address in CrawlAddress.all.sorted_by(known => known.path) {
     for page in pages {
-      before = page.first_where(seen => seen.day == from and seen.spot == spot) else continue
+      before = page.first_where(seen => seen.day == from and seen.address == address) else continue
       if is_absent(page, to) {
-        lines.push("{spot.path}: withdrawn, edition {before.edition}")
+        lines.push("{address.path}: withdrawn, edition {before.edition}")
       }
 
       after = page.first_where(seen => seen.day == to) else continue
       edited = "edited, edition {before.edition} to {after.edition}"
-      match (after.spot != spot, after.edition != before.edition) {
-        (true, true) => lines.push("{spot.path}: moved to {after.spot.path} and {edited}")
-        (true, false) => lines.push("{spot.path}: moved to {after.spot.path}")
-        (false, true) => lines.push("{spot.path}: {edited}")
+      match (after.address != address, after.edition != before.edition) {
+        (true, true) => lines.push("{address.path}: moved to {after.address.path} and {edited}")
+        (true, false) => lines.push("{address.path}: moved to {after.address.path}")
+        (false, true) => lines.push("{address.path}: {edited}")
         (false, false) => {}
       }
     }
 
     for page in pages {
-      after = page.first_where(seen => seen.day == to and seen.spot == spot) else continue
-      if is_absent(page, from) { lines.push("{spot.path}: added, edition {after.edition}") }
+      after = page.first_where(seen => seen.day == to and seen.address == address) else continue
+      if is_absent(page, from) { lines.push("{address.path}: added, edition {after.edition}") }
     }
   }
 
@@ -77,7 +78,9 @@ fn expect_changes_of_model(pages: [List<Seen>], crawls: [Crawl], max_failed: Int
       total: Text = if lines.size == 1 { "1 page changed." } else { "{lines.size} pages changed." }
       doubtful = [from, to].filter(day => {
         from != to
-          and Spot.all.any(spot => crawls.get(day)?.is_complete_for(spot, max_failed) != true)
+          and CrawlAddress.all.any(
+            address => crawls.get(day)?.is_complete_for(address, max_failed) != true
+          )
       })
 
       expect run_command("changes kept {date_at(from)} {date_at(to)}") == CommandResult {

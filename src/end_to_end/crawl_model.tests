@@ -8,23 +8,24 @@ import ./history_model { Wording }
 import ./printed_history { read_history }
 import ./sites { allow_failed_pages, crawl_rules }
 
-pub table Spot | path: Str {
-  top_page     | "a"
-  top_index    | "index.html"
-  help_page    | "help/a"
-  help_index   | "help/index.html"
+// A page and an index at each level, since a failed index leaves more addresses in doubt.
+pub table CrawlAddress | path: Str {
+  top_page             | "a"
+  top_index            | "index.html"
+  help_page            | "help/a"
+  help_index           | "help/index.html"
 }
 
-type Download = page(Wording) | failed | gone | redirect(Spot) | missing
+type Download = page(Wording) | failed | gone | redirect(CrawlAddress) | missing
 
 pub data Crawl { downloads: [Download; 4], has_died: Bool, is_late: Bool }
 
-fn Crawl.at(self, spot: Spot) -> Download { @downloads[Int(spot)] }
+fn Crawl.at(self, address: CrawlAddress) -> Download { @downloads[Int(address)] }
 
-pub fn Crawl.is_complete_for(self, spot: Spot, max_failed: Int) -> Bool {
-  is_in_doubt = @at(spot) is :failed
+pub fn Crawl.is_complete_for(self, address: CrawlAddress, max_failed: Int) -> Bool {
+  is_in_doubt = @at(address) is :failed
     or @at(:top_index) is :failed
-    or (spot is :help_page and @at(:help_index) is :failed)
+    or (address is :help_page and @at(:help_index) is :failed)
   not @has_died
     and @downloads.any(download => download is :page(_))
     and @downloads.count(download => download is :failed) <= max_failed
@@ -32,9 +33,9 @@ pub fn Crawl.is_complete_for(self, spot: Spot, max_failed: Int) -> Bool {
 }
 
 // Returns the place of a redirect to this target.
-fn Crawl.place_of(self, target: Spot) -> Text {
+fn Crawl.place_of(self, target: CrawlAddress) -> Text {
   var end = target
-  for _ in Spot.all {
+  for _ in CrawlAddress.all {
     :redirect(next) = @at(end) else return end.path
     end = next
   }
@@ -47,9 +48,9 @@ pub fn Crawl.write(self, date: Str) {
   for top in ["nights", "bare"] {
     make_folder("{top}/{date}")
     if not @has_died { write_file("{top}/{date}/done", "") }
-    for spot in Spot.all {
-      path = "{top}/{date}/{spot.path}"
-      match @at(spot) {
+    for address in CrawlAddress.all {
+      path = "{top}/{date}/{address.path}"
+      match @at(address) {
         :page(wording) => write_file(path, "Pay {wording}")
         :failed => write_file(path, "503")
         :gone if top == "nights" => write_file(path, "Not found")
@@ -68,26 +69,26 @@ fn edition_lines(kept: Str) -> List<Text> {
     .sorted()
 }
 
-fn expect_answers_of_crawls(crawls: [Crawl], spot: Spot, max_failed: Int) {
-  was_seen = crawls.any(crawl => crawl.at(spot) is :page(_))
+fn expect_answers_of_crawls(crawls: [Crawl], address: CrawlAddress, max_failed: Int) {
+  was_seen = crawls.any(crawl => crawl.at(address) is :page(_))
   var withdrawals = List<Text>(), is_published = false
   for index, crawl in crawls {
-    answer = run_command("on kept {date_at(index)} {spot.path}")
-    line = answer.stdout.lines().get(1)?.trim_prefix("{spot.path}: ") else ""
-    is_complete = crawl.is_complete_for(spot, max_failed)
+    answer = run_command("on kept {date_at(index)} {address.path}")
+    line = answer.stdout.lines().get(1)?.trim_prefix("{address.path}: ") else ""
+    is_complete = crawl.is_complete_for(address, max_failed)
     var withdrawal = "withdrawn by {date_at(index)}"
-    match crawl.at(spot) {
+    match crawl.at(address) {
       :page(_) => expect line.starts_with("edition ")
       :redirect(target) if is_complete => {
         expect line == "redirects to {crawl.place_of(target)}"
         withdrawal.add(", redirected to {crawl.place_of(target)}")
       }
-      _ if not was_seen => expect answer == refused("no page was ever seen at {spot.path}")
+      _ if not was_seen => expect answer == refused("no page was ever seen at {address.path}")
       _ if is_complete => expect line == "not published"
       else => expect line.starts_with("unknown")
     }
 
-    if crawl.at(spot) is :page(_) {
+    if crawl.at(address) is :page(_) {
       is_published = true
     } else if is_complete and is_published {
       withdrawals.push(withdrawal)
@@ -96,7 +97,8 @@ fn expect_answers_of_crawls(crawls: [Crawl], spot: Spot, max_failed: Int) {
   }
 
   // Which of these were really moves is left to pages.tests.
-  ended = read_history().join([]).filter(period => period.path == spot.path and period.ending != "")
+  ended =
+    read_history().join([]).filter(period => period.path == address.path and period.ending != "")
   expect ended.size == withdrawals.size
   for period in ended {
     expect withdrawals.has(period.ending) or period.ending.starts_with("moved to ")
@@ -121,6 +123,6 @@ test "any downloads give the model's answers, and the periods that missing files
     }
 
     expect edition_lines("kept") == edition_lines("kept-bare")
-    for spot in Spot.all { expect_answers_of_crawls(crawls, spot, max_failed) }
+    for address in CrawlAddress.all { expect_answers_of_crawls(crawls, address, max_failed) }
   })
 }

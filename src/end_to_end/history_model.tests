@@ -5,36 +5,49 @@ import ./helpers {
 }
 import ./printed_history { read_history }
 
-pub table Address | path: Str {
-  rent            | "rent"
-  tax             | "help/tax"
+// Two addresses are enough for a page to move, or to be copied.
+pub table HistoryAddress | path: Str {
+  rent                   | "rent"
+  tax                    | "help/tax"
 }
 
 pub type Wording = Int where 0 <= it <= 2
-type Footer = Int where 0 <= it <= 11
+pub type Footer = Int where 0 <= it <= 11
 
 // A night with no pages and no marker has no snapshot. A late one is archived after the others.
-pub data Night { pages: Map<Address, (Wording, Footer)>, has_finished: Bool, is_late: Bool }
+pub data Night { pages: Map<HistoryAddress, (Wording, Footer)>, has_finished: Bool, is_late: Bool }
 
 pub type Nights = List<Night> where it.size <= 7
 
 fn Night.is_complete(self) -> Bool { @has_finished and not @pages.is_empty() }
 
-pub fn write_model(nights: [Night], is_late: Bool) {
+// Writes the nights that are late, or the others. `text_of` takes the night's index first.
+pub fn write_model_as(nights: [Night], is_late: Bool, text_of: fn(Int, Wording, Footer) -> Text) {
   for index, night in nights {
     if night.is_late != is_late { continue }
     if night.has_finished { write_night(date_at(index), [("done", "")]) }
     for address, (wording, footer) in night.pages {
-      write_night(date_at(index), [(address.path, "[{footer}] Pay {wording} [{footer * 7}]")])
+      write_night(date_at(index), [(address.path, text_of(index, wording, footer))])
     }
   }
 }
 
+pub fn write_model(nights: [Night], is_late: Bool) {
+  write_model_as(nights, is_late, (_, wording, footer) => {
+    "[{footer}] Pay {wording} [{footer * 7}]"
+  })
+}
+
 // One period of publication. Its days are indexes into the nights.
-data ModelPeriod { address: Address, wording: Wording, days: List<Int>, gone_by: Int? = none }
+data ModelPeriod {
+  address: HistoryAddress,
+  wording: Wording,
+  days: List<Int>,
+  gone_by: Int? = none,
+}
 
 // Works out the periods of publication a day at a time, in the spec's words.
-fn model_periods(nights: [Night], address: Address) -> List<ModelPeriod> {
+fn model_periods(nights: [Night], address: HistoryAddress) -> List<ModelPeriod> {
   var periods = List<ModelPeriod>(), current: Int? = none
   for index, night in nights {
     if night.pages.get(address) is some((wording, _)) {
@@ -66,7 +79,7 @@ fn ModelPeriod.dates(self) -> Text {
 
 // `editions` has what `on` said of each wording, such as "edition 2, in editions/000002-rent".
 fn expect_dates_of_model(nights: [Night], editions: Map<Int, Text>) {
-  periods = Address.all.flat_map(address => model_periods(nights, address))
+  periods = HistoryAddress.all.flat_map(address => model_periods(nights, address))
   history = read_history().join([])
   expect history.size == periods.size
   for period in periods {
@@ -117,7 +130,7 @@ test "any history gives the model's answers, and is rebuilt" (nights: Nights) wi
 
       whole_site = succeed("on kept {date_at(index)}")
       expect whole_site.count(": edition ") == night.pages.size
-      for address in Address.all {
+      for address in HistoryAddress.all {
         if not nights.any(each_night => each_night.pages.has(address)) { continue }
         output = succeed("on kept {date_at(index)} {address.path}")
         answer = output.lines()[1].trim_prefix("{address.path}: ")

@@ -28,13 +28,14 @@ test "a marker that's a link to a failed crawl's log withdraws nothing" with sce
   })
 }
 
-table Place | path: Str {
-  page      | "a.html"
-  plain     | "b"
-  marker    | "done"
-  log       | "crawl.log"
-  help_page | "help/a.html"
-  help_more | "help/b"
+// Where a file or a link can be. `rules_by_path` reads each of these in a different way.
+table LinkAddress | path: Str {
+  page            | "a.html"
+  plain           | "b"
+  marker          | "done"
+  log             | "crawl.log"
+  help_page       | "help/a.html"
+  help_more       | "help/b"
 }
 
 table Body | text: Str {
@@ -44,17 +45,17 @@ table Body | text: Str {
   died     | "DIED"
 }
 
-// `link_through` goes on to a.html, so it leads to a file if that place is a link to a folder.
-type Item = file(Body) | link_to(Place) | link_through(Place) | link_to_folder
+// `link_through` goes on to a.html, so it leads to a file if that address is a link to a folder.
+type Item = file(Body) | link_to(LinkAddress) | link_through(LinkAddress) | link_to_folder
 
-fn write_item(date: Str, place: Place, item: Item) {
-  is_below = place.path.has('/')
+fn write_item(date: Str, address: LinkAddress, item: Item) {
+  is_below = address.path.has('/')
   up = if is_below { "../" } else { "" }
   match item {
-    :file(body) => write_night(date, [(place.path, body.text)])
-    :link_to(other) => write_link(date, place.path, up + other.path)
-    :link_through(other) => write_link(date, place.path, "{up}{other.path}/a.html")
-    :link_to_folder => write_link(date, place.path, if is_below { ".." } else { "help" })
+    :file(body) => write_night(date, [(address.path, body.text)])
+    :link_to(other) => write_link(date, address.path, up + other.path)
+    :link_through(other) => write_link(date, address.path, "{up}{other.path}/a.html")
+    :link_to_folder => write_link(date, address.path, if is_below { ".." } else { "help" })
   }
 }
 
@@ -64,18 +65,18 @@ fn answers_about(snapshots: Str, kept: Str, night_count: Int) -> List<CommandRes
   commands += ["history {kept}", "verify {kept}"]
   for index in 0..night_count {
     commands.push("on {kept} {date_at(index)}")
-    for place in Place.all { commands.push("cat {kept} {date_at(index)} {place.path}") }
+    for address in LinkAddress.all { commands.push("cat {kept} {date_at(index)} {address.path}") }
   }
 
   commands.map(command => run_command(command))
 }
 
-fn expect_links_like_copies(nights: [Map<Place, Item>]) {
+fn expect_links_like_copies(nights: [Map<LinkAddress, Item>]) {
   with_links(() => {
     make_folder("nights")
     for index, night in nights {
       write_night(date_at(index), [("start.log", "")])
-      for place, item in night { write_item(date_at(index), place, item) }
+      for address, item in night { write_item(date_at(index), address, item) }
     }
 
     expect run_command("", program: "copy") == CommandResult {}
@@ -90,24 +91,24 @@ fn expect_links_like_copies(nights: [Map<Place, Item>]) {
   })
 }
 
-// An item is drawn for each place, since a drawn Map seldom has both a link and its target.
+// An item is drawn for each address, since a drawn Map seldom has both a link and its target.
 test "any links give the answers that copies would, and are rebuilt as links" (
   nights: [[Item?; 6]; 3],
 ) with scenarios {
   expect_links_like_copies(nights.map(items => {
-    Map.of_pairs(Place.all.filter_map(place => (place, try items[Int(place)])))
+    Map.of_pairs(LinkAddress.all.filter_map(address => (address, try items[Int(address)])))
   }))
 }
 
 test "a link is read by the rules for its own path, and not its target's" with scenarios {
-  (link, target) = (each(Place.all), each(Place.all))
+  (link, target) = (each(LinkAddress.all), each(LinkAddress.all))
   expect_links_like_copies(Body.all.map(body => {
     Map.of_pairs([(target, Item.file(body)), (link, Item.link_to(target))])
   }))
 }
 
 test "a link is followed through links to files and to folders" with scenarios {
-  night: List<(Place, Item)> = [
+  night: List<(LinkAddress, Item)> = [
     (:help_page, :file(:finished)),
     (:plain, :link_to_folder),
     (:page, :link_through(:plain)),

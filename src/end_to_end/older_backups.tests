@@ -6,7 +6,7 @@ import ./helpers {
   all_files, archive, date_at, expect_verify_like_rebuild, files_in, forget_in_catalog, make_folder,
   printed, retire_all, saved_catalog, succeed, with_tool, write_night,
 }
-import ./history_model { Address, Nights, write_model }
+import ./history_model { HistoryAddress, Nights, write_model }
 import ./link_helpers { with_links, write_link }
 import ./sites { with_archived_week, write_second_night }
 
@@ -231,7 +231,7 @@ test "verify passes another archive's catalog only if it has the same pages" wit
   with_tool(() => {
     for top in ["nights", "others"] {
       write_file("{top}/2021-03-01/done", "")
-      for address in Address.all {
+      for address in HistoryAddress.all {
         text = each("", "Pay 5", "Pay 9")
         if text != "" { write_file("{top}/2021-03-01/{address.path}", text) }
       }

@@ -1,24 +1,19 @@
 // How much room the archive takes, and what `preview` says of that.
 import server/scenarios
 import ./helpers {
-  archive, date_at, files_in, forget_in_catalog, make_folder, preview, retire_all, succeed,
-  with_tool, write_night, write_rules,
+  archive, files_in, forget_in_catalog, make_folder, preview, retire_all, succeed, with_tool,
+  write_night, write_rules,
 }
-import ./history_model { Night, write_model }
+import ./history_model { Night, write_model_as }
 
 fn size_of(folder: Str) -> Int { files_in(folder).values().sum(bytes => bytes.size) }
 
 // Like `write_model`, but each page has two of four long menus, which differ only at their ends.
 fn write_menus(nights: [Night], is_late: Bool, menu_size: Size) {
-  write_model(nights, is_late)
   links = "~".repeat(menu_size)
-  for index, night in nights {
-    if night.is_late != is_late { continue }
-    for address, (wording, footer) in night.pages {
-      page = "[{links}{footer % 4}] Pay {wording} [{links}{footer / 4}] [{index}]"
-      write_night(date_at(index), [(address.path, page)])
-    }
-  }
+  write_model_as(nights, is_late, (index, wording, footer) => {
+    "[{links}{footer % 4}] Pay {wording} [{links}{footer / 4}] [{index}]"
+  })
 }
 
 test "wherever and whenever boilerplate repeats, it takes no more room" (nights: [Night; 7])
