@@ -1,6 +1,6 @@
-// These tests, and those in end_to_end/, run the real main on a simulated machine.
+// The command line. The tests of what the commands do are in end_to_end/, by subject.
 import server/scenarios { run_command }
-import ./end_to_end/helpers { preview, refused, with_tool, write_rules }
+import ./end_to_end/helpers { preview, refused, succeed, with_tool, write_rules }
 import ./end_to_end/sites { write_week }
 
 test "mistakes in the arguments and the rules are reported" with scenarios {
@@ -12,4 +12,8 @@ test "mistakes in the arguments and the rules are reported" with scenarios {
     expect run_command(preview)
       == refused(`in the rules file, "boilerplate[0].from": can't be empty`)
   })
+}
+
+test "the help shows how to ask for changes" with scenarios {
+  with_tool(() => { expect succeed("--help").contains("changes ARCHIVE FROM TO") })
 }

@@ -1,7 +1,7 @@
 // What `changes` lists between two days.
 import server/scenarios { CommandResult, run_command }
 import ./helpers {
-  all_files, archive, date_at, retire_all, succeed, warning_of_unknown, with_tool, write_rules,
+  all_files, archive, date_at, retire_all, succeed, warning_of_unknown, write_rules,
 }
 import ./sites { allow_failed_pages, patchy_nights, with_archived_week, with_crawls }
 
@@ -127,10 +127,6 @@ test "FROM may equal TO, but not be later" with scenarios {
     expect run_command("changes {each("kept", "missing")} 2021-03-03 2021-03-01")
       == CommandResult { exit_code: 2, stderr: "editions: FROM is later than TO (see --help)\n" }
   })
-}
-
-test "the help shows how to ask for changes" with scenarios {
-  with_tool(() => { expect succeed("--help").contains("changes ARCHIVE FROM TO") })
 }
 
 // Returns the lines between the headings and the count. The days are indexes, as for `date_at`.

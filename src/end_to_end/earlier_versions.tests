@@ -1,6 +1,6 @@
 // Archives that earlier versions wrote still open, grow, retire and rebuild.
 import server/scenarios { run_command, write_file }
-import ../old_archives
+import ./old_archives
 import ./helpers { archive, files_in, retire_all, succeed, with_tool, write_night, write_rules }
 import ./link_helpers { with_links, write_link }
 

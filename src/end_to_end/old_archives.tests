@@ -1,6 +1,6 @@
 // The files of archives that earlier versions wrote.
 
-// Three nights by `footer_rules`, from when a mark in the footer could open more boilerplate.
+// Three nights of one page, from when a mark in the footer could open more boilerplate.
 pub const with_hidden_edit: List<(Text, Text)> = [
   (
     "kept/catalog.json",
