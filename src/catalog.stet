@@ -9,6 +9,7 @@ import ./pages { Page }
 import ./redirects { Place, Redirects }
 import ./site_rules { MarkerState, Rules, Snapshot }
 import ./timeline { Day, EditionId, Timeline }
+import ./titles
 
 // One text of a page, boilerplate aside. The archive keeps a whole copy as it was first archived,
 // and `slots` says where that copy has its boilerplate.
@@ -148,7 +149,7 @@ pub fn examine(rules: Rules, path: Str, bytes: [u8], modified: FileTime) -> Foun
   FoundFile { real_path: path, sha256: hash(bytes), size: bytes.size, modified, reading }
 }
 
-fn examine_page(rules: Rules, path: Str, bytes: [u8]) -> FoundPage {
+pub fn examine_page(rules: Rules, path: Str, bytes: [u8]) -> FoundPage {
   // The key is that of what's around the slots, and the boilerplate is what's in them.
   claim result.slots == boilerplate.find_slots(rules.boilerplate, path, bytes)
   claim boilerplate.cut(bytes, result.slots) is some(parts)
@@ -160,7 +161,7 @@ fn examine_page(rules: Rules, path: Str, bytes: [u8]) -> FoundPage {
   FoundPage {
     key: parts.content_key(),
     slots,
-    title: pages.title_of(bytes, slots),
+    title: titles.title_of(bytes, slots),
     boilerplate: parts.boilerplate.map(piece => copy piece),
   }
 }

@@ -53,45 +53,3 @@ test "any path gives a plain name" {
   expect catalog.add_files(0, [("v1.2/é?q=\n", "1"), ("x".repeat(255), "2")]).stored()
     == ["editions/000001-v1.2---q--/page", "editions/000002-{"x".repeat(80)}/page"]
 }
-
-// The boilerplate is any run of the pieces. The title is pieces 7 and 8, with any marks beside
-// them.
-test "wherever the boilerplate lies, the title is what's left of the page's own" {
-  accent = each(copy "é".bytes, List.filled(1, u8(0xe9)))
-  pieces: List<[u8]> = [
-    "<!--",
-    accent,
-    "<title>Old</title>",
-    "-->",
-    `<meta content="`,
-    `">`,
-    "<title>",
-    "Caf",
-    accent,
-    "</title>",
-    "<svg>",
-    "<!-- -->",
-    "<title>Icon</title>",
-    "</svg>",
-    "<title>Second</title>",
-  ]
-  from = each(0..pieces.size)
-  to = each(from + 1..=pieces.size)
-  var page = List<u8>(), title = List<u8>()
-  for at in 0..=pieces.size {
-    mark = if at == from { "[" } else if at == to { "]" } else { "" }
-    page.extend(mark)
-    if at is 7..=9 { title.extend(mark) }
-    piece = pieces.get(at) else break
-    page.extend(piece)
-    if at is 7..=8 and not (from <= at < to) { title.extend(piece) }
-  }
-
-  expect examine_page(new_catalog().rules, "a", page).title == system.decode_file_name(title)
-}
-
-test "a title that's all boilerplate is none, and no later one takes its place" {
-  (from, to) = each(("<head>", "</head>"), ("<title> ", " </title>"))
-  page = "<head><title> Rent </title></head><title>Second</title>"
-  expect examine_page(Rules { boilerplate: [boilerplate.Rule { from, to }] }, "a", page).title == ""
-}

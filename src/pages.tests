@@ -208,32 +208,6 @@ test "no stops on the way to a redirect's destination make two pages of one" {
   expect followed_across("a=1 z=6", dead_crawls(["a", "b", "d", "c"], [1]), last)[1..] == ["z=6"]
 }
 
-test "titles are found" {
-  expect title_of("<head><title> Rent </title>", []) == "Rent"
-  expect title_of(each("", "<title>Rent"), []) == ""
-}
-
-test "a page's title is the one that a browser shows, however it's marked up" {
-  decoy = each(
-    "",
-    "\u{feff}<!DOCTYPE html>",
-    "<!-- <title>Old</title> -->",
-    "<script>write('<title>Print</title>')</script>",
-    "<svg><title>Logo</title></svg>",
-  )
-  (opening, closing) =
-    each(("<title>", "</title>"), ("<TITLE>", "</TITLE>"), (`<title lang="en">`, "</title >"))
-  expect title_of("{decoy}{opening} Rent &amp; café {closing}<svg><title>Warning</title></svg>", [])
-    == "Rent &amp; café"
-  expect title_of(decoy, []) == ""
-}
-
-test "titles that aren't UTF-8 are told apart" {
-  titles_read =
-    List.filled_by(128, i => title_of(concat(["<title>", [u8(128 + i)], "</title>"]), []))
-  expect Set.of(titles_read).size == 128
-}
-
 type Address = a | b | c
 type Edition = Int where 1 <= it <= 3
 
