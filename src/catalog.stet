@@ -101,9 +101,9 @@ pub fn FoundContent.as_file(self) -> read FoundFile? {
 }
 
 // What has to be the same in two copies of a snapshot's entry.
-type Likeness = folder | link(target: Text) | file(sha256: Text)
+type Fingerprint = folder | link(target: Text) | file(sha256: Text)
 
-fn Content.likeness(self) -> Likeness {
+fn Content.fingerprint(self) -> Fingerprint {
   match self {
     :folder => :folder
     :link(target) | :linked_file(target, _) => :link(target)
@@ -111,7 +111,7 @@ fn Content.likeness(self) -> Likeness {
   }
 }
 
-fn FoundContent.likeness(self) -> Likeness {
+fn FoundContent.fingerprint(self) -> Fingerprint {
   match self {
     :folder => :folder
     :link(target) | :linked_file(target, _) => :link(target)
@@ -121,8 +121,8 @@ fn FoundContent.likeness(self) -> Likeness {
 
 // Returns a path at which what was found isn't what was recorded.
 pub fn first_difference(recorded: [Entry], found: [Found]) -> Text? {
-  had = Set.of(recorded.map(entry => (entry.path, entry.content.likeness())))
-  has = Set.of(found.map(entry => (entry.path, entry.content.likeness())))
+  had = Set.of(recorded.map(entry => (entry.path, entry.content.fingerprint())))
+  has = Set.of(found.map(entry => (entry.path, entry.content.fingerprint())))
   had.difference(has).union(has.difference(had)).map(((path, _)) => path).min()
 }
 

@@ -12,8 +12,8 @@ pub data Stay {
 
   // The editions at its address on the first day from its start that's complete for it, and on the
   // last up to its end. Each is its own if there's no such day, or the address was empty then.
-  first_sure: EditionId,
-  last_sure: EditionId,
+  first_complete: EditionId,
+  last_complete: EditionId,
 }
 
 // The stays are in order. Where the next one has another path, the page moved.
@@ -31,12 +31,12 @@ type Clue = edition_and_name | edition | title
 
 // Which editions a move is judged by: those seen nearest to it, or on the nearest complete nights,
 // since an incomplete one may have a cut-off copy.
-type Basis = nearest | sure
+type Basis = nearest | complete_nights
 
 type Side = departure | arrival
 
 // A stay ended or began, later than the day `after` and no later than the day `by_day`.
-data Change { stay: Size, side: Side, after: Int, by_day: Int }
+data Event { stay: Size, side: Side, after: Int, by_day: Int }
 
 // Stays are known by their indexes. Those of one address are together and in order.
 type Tracker {
@@ -69,7 +69,7 @@ spec fn are_alike(a: EditionId, b: EditionId, titles: [Text]) -> Bool {
 
 spec fn Stay.is_like(self, next: Stay, titles: [Text]) -> Bool {
   are_alike(@period.edition, next.period.edition, titles)
-    or are_alike(@last_sure, next.first_sure, titles)
+    or are_alike(@last_complete, next.first_complete, titles)
 }
 
 // The other stay began before the night of this one's redirect, when both addresses led to the same
@@ -107,8 +107,8 @@ spec fn Stay.is_from(
   addresses.get(@path) is some(sightings)
     and sightings.periods(complete_days).has(@period)
     and @absent_on == last_before(@period.first, complete_days)
-    and @first_sure == first_sure_edition(@period, sightings, complete_days)
-    and @last_sure == last_sure_edition(@period, sightings, complete_days)
+    and @first_complete == first_complete_edition(@period, sightings, complete_days)
+    and @last_complete == last_complete_edition(@period, sightings, complete_days)
     and @redirect
       == if @period.gone_by is some(day) { redirects.place_on(@path, day) } else { none }
 }
@@ -123,7 +123,7 @@ fn last_before(day: Day, days: [Day]) -> Day? {
   days.get(days.partition_point(each => each < day) - 1)
 }
 
-fn first_sure_edition(period: Period, sightings: Timeline, complete_days: [Day]) -> EditionId {
+fn first_complete_edition(period: Period, sightings: Timeline, complete_days: [Day]) -> EditionId {
   proved require complete_days.is_sorted()
   claim if every other in complete_days { other < period.first } { result == period.edition }
   claim every first in complete_days {
@@ -137,7 +137,7 @@ fn first_sure_edition(period: Period, sightings: Timeline, complete_days: [Day])
   sightings.edition_on(day else return period.edition) else period.edition
 }
 
-fn last_sure_edition(period: Period, sightings: Timeline, complete_days: [Day]) -> EditionId {
+fn last_complete_edition(period: Period, sightings: Timeline, complete_days: [Day]) -> EditionId {
   proved require complete_days.is_sorted()
   claim if every other in complete_days { period.last < other } { result == period.edition }
   claim every last in complete_days {
@@ -189,9 +189,9 @@ pub fn follow(
 
       redirect = if period.gone_by is some(day) { redirects.place_on(path, day) } else { none }
       absent_on = last_before(period.first, complete_days)
-      first_sure = first_sure_edition(period, sightings, complete_days)
-      last_sure = last_sure_edition(period, sightings, complete_days)
-      stays.push(Stay { path, period, absent_on, redirect, first_sure, last_sure })
+      first_complete = first_complete_edition(period, sightings, complete_days)
+      last_complete = last_complete_edition(period, sightings, complete_days)
+      stays.push(Stay { path, period, absent_on, redirect, first_complete, last_complete })
     }
   }
 
@@ -217,7 +217,7 @@ fn Tracker.find_all_moves(edit self) {
     @follow_redirects(redirected, basis)
   }
 
-  @find_direct_moves(redirected, :sure)
+  @find_direct_moves(redirected, :complete_nights)
 }
 
 fn Tracker.find_direct_moves(edit self, redirected: Map<Size, List<Size>>, basis: Basis) {
@@ -241,18 +241,18 @@ fn Tracker.title(self, edition: EditionId) -> Str { @titles[edition - 1] }
 // What two stays have to share for this clue.
 data Likeness { edition: EditionId? = none, text: Text = "" }
 
-fn Stay.edition_at(self, side: Side, basis: Basis) -> EditionId {
+fn Stay.compared_edition(self, side: Side, basis: Basis) -> EditionId {
   match (basis, side) {
     (:nearest, _) => @period.edition
-    (:sure, :departure) => @last_sure
-    (:sure, :arrival) => @first_sure
+    (:complete_nights, :departure) => @last_complete
+    (:complete_nights, :arrival) => @first_complete
   }
 }
 
 fn Tracker.describe(self, stay: Stay, side: Side, clue: Clue, basis: Basis) -> Likeness {
-  claim result.fits(stay.edition_at(side, basis), clue, @titles)
+  claim result.fits(stay.compared_edition(side, basis), clue, @titles)
 
-  edition = stay.edition_at(side, basis)
+  edition = stay.compared_edition(side, basis)
   (folder, name) = stay.path.cut_last('/')
   match clue {
     :edition_and_name => Likeness { edition, text: name else folder }
@@ -271,14 +271,14 @@ fn Tracker.is_arrival(self, index: Size) -> Bool {
   previous.path != @stays[index].path or previous.period.gone_by is not none
 }
 
-fn Tracker.departure(self, index: Size) -> Change? {
+fn Tracker.departure(self, index: Size) -> Event? {
   period = @stays[index].period
-  Change { stay: index, side: :departure, after: period.last, by_day: try period.gone_by }
+  Event { stay: index, side: :departure, after: period.last, by_day: try period.gone_by }
 }
 
-fn Tracker.arrival(self, index: Size) -> Change {
+fn Tracker.arrival(self, index: Size) -> Event {
   after: Int = @stays[index].absent_on else Int.min_value()
-  Change { stay: index, side: :arrival, after, by_day: @stays[index].period.first }
+  Event { stay: index, side: :arrival, after, by_day: @stays[index].period.first }
 }
 
 fn Tracker.timing_fits(self, from: Size, to: Size) -> Bool {
@@ -376,54 +376,54 @@ fn Tracker.add_moves(edit self, moves: [(Size, Size)]) {
   }
 }
 
-spec fn Tracker.has_change(self, change: Change) -> Bool {
-  stay = @stays.get(change.stay) else return false
-  match change.side {
+spec fn Tracker.has_event(self, event: Event) -> Bool {
+  stay = @stays.get(event.stay) else return false
+  match event.side {
     :departure =>
-      stay.period.last == change.after and stay.period.gone_by is some(day) and day == change.by_day
-    :arrival => (stay.absent_on is not some(day) or day == change.after)
-      and stay.period.first == change.by_day
+      stay.period.last == event.after and stay.period.gone_by is some(day) and day == event.by_day
+    :arrival =>
+      (stay.absent_on is not some(day) or day == event.after) and stay.period.first == event.by_day
   }
 }
 
 // One night's redirects to one destination.
 data Route { day: Day, destination: Text }
 
-// Changes that can be paired if they're alike. With a route, they're the departures that left one
+// Events that can be paired if they're alike. With a route, they're the departures that left one
 // of its redirects, and the earlier arrivals at its addresses. Without, no departure left a
 // redirect.
-data Pool { route: Route?, changes: List<Change> }
+data Pool { route: Route?, events: List<Event> }
 
-spec fn Tracker.belongs(self, change: Change, route: Route?) -> Bool {
-  stay = @stays.get(change.stay) else return false
-  if not @has_change(change) { return false }
-  way = route else return change.side is :arrival or stay.redirect is none
+spec fn Tracker.belongs(self, event: Event, route: Route?) -> Bool {
+  stay = @stays.get(event.stay) else return false
+  if not @has_event(event) { return false }
+  way = route else return event.side is :arrival or stay.redirect is none
   place = Place.destination(way.destination)
-  match change.side {
-    :departure => change.by_day == way.day and stay.redirect == place
-    :arrival => change.by_day < way.day and @redirects.place_on(stay.path, way.day) == place
+  match event.side {
+    :departure => event.by_day == way.day and stay.redirect == place
+    :arrival => event.by_day < way.day and @redirects.place_on(stay.path, way.day) == place
   }
 }
 
 spec fn Tracker.has_pool(self, pool: Pool) -> Bool {
-  every change in pool.changes { @belongs(change, pool.route) }
+  every event in pool.events { @belongs(event, pool.route) }
 }
 
 fn Tracker.unredirected(self) -> Pool {
   claim @has_pool(result)
 
-  var changes = List<Change>()
+  var events = List<Event>()
   for index, stay in @stays {
-    if stay.redirect is none and @departure(index) is some(departure) { changes.push(departure) }
-    if @is_arrival(index) { changes.push(@arrival(index)) }
+    if stay.redirect is none and @departure(index) is some(departure) { events.push(departure) }
+    if @is_arrival(index) { events.push(@arrival(index)) }
   }
 
-  Pool { route: none, changes }
+  Pool { route: none, events }
 }
 
-spec fn Tracker.lists_by_route(self, by_route: Map<Route, List<Change>>) -> Bool {
-  every route, changes in by_route {
-    every change in changes { @belongs(change, route) }
+spec fn Tracker.lists_by_route(self, by_route: Map<Route, List<Event>>) -> Bool {
+  every route, events in by_route {
+    every event in events { @belongs(event, route) }
   }
 }
 
@@ -432,7 +432,7 @@ fn Tracker.stopovers(self) -> List<Pool> {
   claim every pool in result { @has_pool(pool) }
 
   // Each span is the last day on which such a page was seen, and the day of its redirect.
-  var by_route = Map<Route, List<Change>>(), spans = Set<(Day, Day)>()
+  var by_route = Map<Route, List<Event>>(), spans = Set<(Day, Day)>()
   for index, stay in @stays {
     (some(day), some(:destination(destination))) =
       (stay.period.gone_by, stay.redirect) else continue
@@ -448,51 +448,51 @@ fn Tracker.stopovers(self) -> List<Pool> {
     around = spans.filter(((last, gone_by)) => last < stay.period.first < gone_by)
     for day in Set.of(around.map(span => span.1)) {
       some(:destination(destination)) = @redirects.place_on(stay.path, day) else continue
-      edit changes = by_route.get(Route { day, destination }) else continue
-      changes.push(@arrival(index))
+      edit events = by_route.get(Route { day, destination }) else continue
+      events.push(@arrival(index))
     }
   }
 
-  by_route.map((route, changes) => Pool { route, changes })
+  by_route.map((route, events) => Pool { route, events })
 }
 
-fn Tracker.is_paired(self, change: Change) -> Bool {
-  match change.side {
-    :departure => @moved_to.has(change.stay)
-    :arrival => @moved_from.has(change.stay)
+fn Tracker.is_paired(self, event: Event) -> Bool {
+  match event.side {
+    :departure => @moved_to.has(event.stay)
+    :arrival => @moved_from.has(event.stay)
   }
 }
 
 spec fn Tracker.is_candidate(
   self,
-  change: Change,
+  event: Event,
   route: Route?,
   likeness: Likeness,
   clue: Clue,
   basis: Basis,
 ) -> Bool {
-  stay = @stays.get(change.stay) else return false
-  @belongs(change, route) and likeness.fits(stay.edition_at(change.side, basis), clue, @titles)
+  stay = @stays.get(event.stay) else return false
+  @belongs(event, route) and likeness.fits(stay.compared_edition(event.side, basis), clue, @titles)
 }
 
-// Returns the changes that are yet to be paired, by their routes and what they have for this clue.
+// Returns the events that are yet to be paired, by their routes and what they have for this clue.
 fn Tracker.candidates(
   self,
   pools: [Pool],
   clue: Clue,
   basis: Basis,
-) -> Map<(Route?, Likeness), List<Change>> {
+) -> Map<(Route?, Likeness), List<Event>> {
   proved require every pool in pools { @has_pool(pool) }
-  claim every key, changes in result {
-    every change in changes { @is_candidate(change, key.0, key.1, clue, basis) }
+  claim every key, events in result {
+    every event in events { @is_candidate(event, key.0, key.1, clue, basis) }
   }
 
-  var alike = Map<(Route?, Likeness), List<Change>>()
+  var alike = Map<(Route?, Likeness), List<Event>>()
   for pool in pools {
-    for change in pool.changes {
-      if @is_paired(change) { continue }
-      likeness = @describe(@stays[change.stay], change.side, clue, basis)
-      alike.get_or_insert((pool.route, likeness), []).push(change)
+    for event in pool.events {
+      if @is_paired(event) { continue }
+      likeness = @describe(@stays[event.stay], event.side, clue, basis)
+      alike.get_or_insert((pool.route, likeness), []).push(event)
     }
   }
 
@@ -506,10 +506,10 @@ fn Tracker.find_moves(edit self, pools: [Pool], clue: Clue, basis: Basis) {
   alike = @candidates(pools, clue, basis)
   contested = contested_arrivals(alike)
   var moves = List<(Size, Size)>()
-  for _, changes in alike {
-    for rivals in groups_of_rivals(changes) {
-      if rivals.any(change => contested.has(change)) { continue }
-      for (from, to) in sure_pairs(rivals) {
+  for _, events in alike {
+    for rivals in groups_of_rivals(events) {
+      if rivals.any(event => contested.has(event)) { continue }
+      for (from, to) in only_pairing(rivals) {
         if clue is :title and not @has_own_title(from.stay, to.stay, basis) { continue }
         moves.push((from.stay, to.stay))
       }
@@ -520,12 +520,12 @@ fn Tracker.find_moves(edit self, pools: [Pool], clue: Clue, basis: Basis) {
 }
 
 // Returns the arrivals that a page could have reached by the routes of several nights.
-fn contested_arrivals(alike: Map<(Route?, Likeness), List<Change>>) -> Set<Change> {
-  var reached = Set<Change>(), contested = Set<Change>()
-  for (route, _), changes in alike {
+fn contested_arrivals(alike: Map<(Route?, Likeness), List<Event>>) -> Set<Event> {
+  var reached = Set<Event>(), contested = Set<Event>()
+  for (route, _), events in alike {
     if route is none { continue }
-    for change in groups_of_rivals(changes).join([]) {
-      if reached.has(change) { contested.add(change) } else { reached.add(change) }
+    for event in groups_of_rivals(events).join([]) {
+      if reached.has(event) { contested.add(event) } else { reached.add(event) }
     }
   }
 
@@ -533,33 +533,33 @@ fn contested_arrivals(alike: Map<(Route?, Likeness), List<Change>>) -> Set<Chang
 }
 
 // A departure and an arrival can be one move if they may have happened at the same time.
-fn Change.overlaps(self, other: Change) -> Bool { @after < other.by_day and other.after < @by_day }
+fn Event.overlaps(self, other: Event) -> Bool { @after < other.by_day and other.after < @by_day }
 
-spec fn is_among(part: [Change], whole: [Change]) -> Bool {
-  every change in part { whole.has(change) }
+spec fn is_among(part: [Event], whole: [Event]) -> Bool {
+  every event in part { whole.has(event) }
 }
 
-// Puts each departure in one group with the arrivals that it overlaps, and leaves out a change that
+// Puts each departure in one group with the arrivals that it overlaps, and leaves out an event that
 // overlaps none of the other side. It doesn't try every pair, since a whole site may share a title.
-fn groups_of_rivals(changes: [Change]) -> List<List<Change>> {
-  claim every group in result { is_among(group, changes) }
+fn groups_of_rivals(events: [Event]) -> List<List<Event>> {
+  claim every group in result { is_among(group, events) }
 
-  // For each side, the changes that have overlapped nothing yet, and the last group's latest day.
-  var groups = List<List<Change>>()
-  var waiting = [List<Change>(), List<Change>()], reach = [Int.min_value(); 2]
-  for change in changes.sorted_by(each => each.after) {
-    invariant every group in groups { is_among(group, changes) }
-    invariant is_among(waiting[0], changes) and is_among(waiting[1], changes)
+  // For each side, the events that have overlapped nothing yet, and the last group's latest day.
+  var groups = List<List<Event>>()
+  var waiting = [List<Event>(), List<Event>()], reach = [Int.min_value(); 2]
+  for event in events.sorted_by(each => each.after) {
+    invariant every group in groups { is_among(group, events) }
+    invariant is_among(waiting[0], events) and is_among(waiting[1], events)
 
-    (own, other) = (Int(change.side), 1 - Int(change.side))
-    partners = replace(edit waiting[other], []).filter(each => each.overlaps(change))
-    if partners.is_empty() and reach[other] <= change.after {
-      waiting[own].push(change)
+    (own, other) = (Int(event.side), 1 - Int(event.side))
+    partners = replace(edit waiting[other], []).filter(each => each.overlaps(event))
+    if partners.is_empty() and reach[other] <= event.after {
+      waiting[own].push(event)
       continue
     }
 
-    if reach[other] <= change.after { groups.push([]) }
-    for joined in partners + [change] {
+    if reach[other] <= event.after { groups.push([]) }
+    for joined in partners + [event] {
       groups[groups.size - 1].push(joined)
       reach[Int(joined.side)] = max(reach[Int(joined.side)], joined.by_day)
     }
@@ -568,7 +568,7 @@ fn groups_of_rivals(changes: [Change]) -> List<List<Change>> {
   groups
 }
 
-spec fn is_pair_among(from: Change, to: Change, rivals: [Change]) -> Bool {
+spec fn is_pair_among(from: Event, to: Event, rivals: [Event]) -> Bool {
   rivals.has(from)
     and from.side is :departure
     and rivals.has(to)
@@ -579,7 +579,7 @@ spec fn is_pair_among(from: Change, to: Change, rivals: [Change]) -> Bool {
 // Returns nothing unless there's just one way to pair all the departures with all the arrivals. The
 // nearest in time won't do, since the snapshots between them are incomplete: a page that one of
 // them lacks may still have been there.
-fn sure_pairs(rivals: [Change]) -> List<(Change, Change)> {
+fn only_pairing(rivals: [Event]) -> List<(Event, Event)> {
   claim every (from, to) in result { is_pair_among(from, to, rivals) }
 
   var departures = rivals.filter(each => each.side is :departure).sorted_by(each => each.after)
@@ -587,7 +587,7 @@ fn sure_pairs(rivals: [Change]) -> List<(Change, Change)> {
   if departures.size != arrivals.size { return [] }
 
   // If every departure that's left has a choice, there are several ways or none.
-  var pairs = List<(Change, Change)>()
+  var pairs = List<(Event, Event)>()
   while not departures.is_empty() {
     invariant every from in departures { rivals.has(from) and from.side is :departure }
     invariant every to in arrivals { rivals.has(to) and to.side is :arrival }
@@ -602,7 +602,7 @@ fn sure_pairs(rivals: [Change]) -> List<(Change, Change)> {
 }
 
 // Returns the positions of the first two arrivals that it overlaps. They're sorted by `by_day`.
-fn Change.first_choices(self, arrivals: [Change]) -> List<Size> {
+fn Event.first_choices(self, arrivals: [Event]) -> List<Size> {
   claim every at in result { at < arrivals.size and @overlaps(arrivals[at]) }
 
   var positions = List<Size>()
@@ -618,11 +618,11 @@ fn Change.first_choices(self, arrivals: [Change]) -> List<Size> {
 // time runs between the two editions that are compared, across any cut-off copies.
 fn Tracker.has_own_title(self, from: Size, to: Size, basis: Basis) -> Bool {
   claim if result {
-    title_in(@titles, @stays[from].edition_at(:departure, basis)) != ""
+    title_in(@titles, @stays[from].compared_edition(:departure, basis)) != ""
   }
 
-  left_as = @stays[from].edition_at(:departure, basis)
-  came_as = @stays[to].edition_at(:arrival, basis)
+  left_as = @stays[from].compared_edition(:departure, basis)
+  came_as = @stays[to].compared_edition(:arrival, basis)
   var start = from, end = to
   while @stays[start].period.edition != left_as { start -= 1 }
   while @stays[end].period.edition != came_as { end += 1 }

@@ -257,15 +257,15 @@ fn Site.stays(self) -> List<Stay> {
     for period in sightings.periods(@days_for(path)) {
       absent_on = @days_for(path).filter(day => day < period.first).max()
       redirect = if period.gone_by is some(day) { @redirects.place_on(path, day) } else { none }
-      (first_sure, last_sure) = (period.edition, period.edition)
-      stays.push(Stay { path, period, absent_on, redirect, first_sure, last_sure })
+      (first_complete, last_complete) = (period.edition, period.edition)
+      stays.push(Stay { path, period, absent_on, redirect, first_complete, last_complete })
     }
   }
 
   stays.map(stay => Stay {
     ..stay,
-    first_sure: stay.witness(:arrival, stays, self).period.edition,
-    last_sure: stay.witness(:departure, stays, self).period.edition,
+    first_complete: stay.witness(:arrival, stays, self).period.edition,
+    last_complete: stay.witness(:departure, stays, self).period.edition,
   })
 }
 
@@ -415,7 +415,7 @@ fn model_moves(stays: [Stay], site: Site) -> Set<Move> {
     moves.extend(model_like_moves(direct, stays, site, moves, clue, :nearest))
   }
 
-  for basis in [Basis.nearest, :sure] {
+  for basis in [Basis.nearest, :complete_nights] {
     for clue in clues {
       moves.extend(model_like_moves(stopovers, stays, site, moves, clue, basis))
     }
@@ -424,8 +424,8 @@ fn model_moves(stays: [Stay], site: Site) -> Set<Move> {
   }
 
   for clue in clues {
-    moves.extend(model_redirected_moves(stays, site, moves, :sure))
-    moves.extend(model_like_moves(direct, stays, site, moves, clue, :sure))
+    moves.extend(model_redirected_moves(stays, site, moves, :complete_nights))
+    moves.extend(model_like_moves(direct, stays, site, moves, clue, :complete_nights))
   }
 
   moves
@@ -453,7 +453,7 @@ fn random_nights(edit rng: random.Rng, has_redirects: Bool, has_doubts: Bool) ->
 
 test "the moves are the model's, and otherwise a page keeps its address" {
   (has_redirects, has_doubts) = (each(false, true), each(false, true))
-  var rng = random.new(1), move_count = 0, sure_count = 0, stopover_count = 0
+  var rng = random.new(1), move_count = 0, cut_off_count = 0, stopover_count = 0
   for _ in 0..5000 {
     nights = random_nights(edit rng, has_redirects, has_doubts)
     site = site_of(nights.map(night => night[..]))
@@ -476,12 +476,12 @@ test "the moves are the model's, and otherwise a page keeps its address" {
 
     expect (nights, links) == (nights, expected)
     move_count += moves.size
-    sure_count += moves.count(move => move.from.redirect is none and not move.is_alike(:title))
+    cut_off_count += moves.count(move => move.from.redirect is none and not move.is_alike(:title))
     stopover_count += moves.count(
       move => move.is_stopover(site) and move.from.redirect != Place.destination(move.to.path)
     )
   }
 
-  expect move_count > 1000 and sure_count > 20
+  expect move_count > 1000 and cut_off_count > 20
   expect stopover_count > 20 or not has_redirects
 }
