@@ -1,20 +1,9 @@
 // Follows each page from one address to the next.
 import ./coverage { Coverage }
 import ./redirects { Place, Redirects }
+import ./rivals { Event, Side, groups_of_rivals, only_pairing }
+import ./stays { Stay, find_stays, is_in_order_by_address, title_in }
 import ./timeline { Day, EditionId, Period, Timeline }
-
-// One period of publication at one address.
-pub data Stay {
-  path: Text,
-  period: Period,
-  absent_on: Day?,   // the last day before it that's complete for its address
-  redirect: Place?,  // what its address redirected to on the day that it was gone by
-
-  // The editions at its address on the first day from its start that's complete for it, and on the
-  // last up to its end. Each is its own if there's no such day, or the address was empty then.
-  first_complete: EditionId,
-  last_complete: EditionId,
-}
 
 // The stays are in order. Where the next one has another path, the page moved.
 pub data Page { stays: List<Stay> }
@@ -33,11 +22,6 @@ type Clue = edition_and_name | edition | title
 // since an incomplete one may have a cut-off copy.
 type Basis = nearest | complete_nights
 
-type Side = departure | arrival
-
-// A stay ended or began, later than the day `after` and no later than the day `by_day`.
-data Event { stay: Size, side: Side, after: Int, by_day: Int }
-
 // Stays are known by their indexes. Those of one address are together and in order.
 type Tracker {
   stays: List<Stay>,
@@ -52,104 +36,6 @@ type Tracker {
       and to < @stays.size
       and @stays[from].may_move_to(@stays[to], @titles, @redirects)
   }
-
-// The other address was filled after the page was last seen at this one, and wasn't shown to be
-// still empty once this one was.
-spec fn Stay.makes_way_for(self, next: Stay) -> Bool {
-  @period.gone_by is some(day)
-    and @period.last < next.period.first
-    and (next.absent_on is not some(absent) or absent < day)
-}
-
-spec fn title_in(titles: [Text], edition: EditionId) -> Text { titles.get(edition - 1) else "" }
-
-spec fn are_alike(a: EditionId, b: EditionId, titles: [Text]) -> Bool {
-  a == b or (title_in(titles, a) == title_in(titles, b) and title_in(titles, a) != "")
-}
-
-spec fn Stay.is_like(self, next: Stay, titles: [Text]) -> Bool {
-  are_alike(@period.edition, next.period.edition, titles)
-    or are_alike(@last_complete, next.first_complete, titles)
-}
-
-// The other stay began before the night of this one's redirect, when both addresses led to the same
-// destination.
-spec fn Stay.may_stop_at(self, next: Stay, redirects: Redirects) -> Bool {
-  @redirect is some(:destination(_))
-    and @period.gone_by is some(day)
-    and next.period.first < day
-    and redirects.place_on(next.path, day) == @redirect
-}
-
-spec fn Stay.may_move_to(self, next: Stay, titles: [Text], redirects: Redirects) -> Bool {
-  @makes_way_for(next)
-    and ((@redirect is some(:destination(path)) and path == next.path)
-      or (@is_like(next, titles) and (@redirect is none or @may_stop_at(next, redirects))))
-}
-
-spec fn Stay.may_precede(self, next: Stay, titles: [Text], redirects: Redirects) -> Bool {
-  (@path == next.path and @period.last < next.period.first) or @may_move_to(next, titles, redirects)
-}
-
-spec fn is_in_order_by_address(stays: [Stay]) -> Bool {
-  every i in 1..stays.size {
-    if stays[i - 1].path == stays[i].path { stays[i - 1].period.last < stays[i].period.first }
-  }
-}
-
-spec fn Stay.is_from(
-  self,
-  addresses: Map<Text, Timeline>,
-  redirects: Redirects,
-  coverage: Coverage,
-) -> Bool {
-  complete_days = coverage.complete_days_for(@path)
-  addresses.get(@path) is some(sightings)
-    and sightings.periods(complete_days).has(@period)
-    and @absent_on == last_before(@period.first, complete_days)
-    and @first_complete == first_complete_edition(@period, sightings, complete_days)
-    and @last_complete == last_complete_edition(@period, sightings, complete_days)
-    and @redirect
-      == if @period.gone_by is some(day) { redirects.place_on(@path, day) } else { none }
-}
-
-fn last_before(day: Day, days: [Day]) -> Day? {
-  proved require days.is_sorted()
-  claim if result is some(last) { days.has(last) and last < day }
-  claim every other in days {
-    if other < day { result is some(last) and other <= last }
-  }
-
-  days.get(days.partition_point(each => each < day) - 1)
-}
-
-fn first_complete_edition(period: Period, sightings: Timeline, complete_days: [Day]) -> EditionId {
-  proved require complete_days.is_sorted()
-  claim if every other in complete_days { other < period.first } { result == period.edition }
-  claim every first in complete_days {
-    if period.first <= first
-        and every other in complete_days { other < period.first or first <= other } {
-      result == (sightings.edition_on(first) else period.edition)
-    }
-  }
-
-  day = complete_days.get(complete_days.partition_point(each => each < period.first))
-  sightings.edition_on(day else return period.edition) else period.edition
-}
-
-fn last_complete_edition(period: Period, sightings: Timeline, complete_days: [Day]) -> EditionId {
-  proved require complete_days.is_sorted()
-  claim if every other in complete_days { period.last < other } { result == period.edition }
-  claim every last in complete_days {
-    if last <= period.last
-        and every other in complete_days { other <= last or period.last < other } {
-      result == (sightings.edition_on(last) else period.edition)
-    }
-  }
-
-  day = complete_days.get(complete_days.partition_point(each => each <= period.last) - 1)
-  sightings.edition_on(day else return period.edition) else period.edition
-}
 
 // `titles` has each edition's title, in order. The pages are sorted by their first address.
 pub fn follow(
@@ -173,28 +59,7 @@ pub fn follow(
   // A page has one address and one edition at a time.
   claim every page in result { page.is_in_order() }
 
-  var stays = List<Stay>()
-  for path, sightings in addresses {
-    invariant every stay in stays { stay.is_from(addresses, redirects, coverage) }
-    invariant is_in_order_by_address(stays)
-    invariant if stays.last() is some(stay) { not _rest.has(stay.path) }
-
-    complete_days = coverage.complete_days_for(path)
-    periods = sightings.periods(complete_days)
-    for at, period in periods {
-      invariant is_in_order_by_address(stays)
-      invariant if stays.last() is some(stay) and stay.path == path {
-        at > 0 and stay.period == periods[at - 1]
-      }
-
-      redirect = if period.gone_by is some(day) { redirects.place_on(path, day) } else { none }
-      absent_on = last_before(period.first, complete_days)
-      first_complete = first_complete_edition(period, sightings, complete_days)
-      last_complete = last_complete_edition(period, sightings, complete_days)
-      stays.push(Stay { path, period, absent_on, redirect, first_complete, last_complete })
-    }
-  }
-
+  stays = find_stays(addresses, redirects, coverage)
   var tracker = Tracker { stays, titles, redirects }
   for index in 0..tracker.stays.size {
     title = copy titles[tracker.stays[index].period.edition - 1]
@@ -241,18 +106,18 @@ fn Tracker.title(self, edition: EditionId) -> Str { @titles[edition - 1] }
 // What two stays have to share for this clue.
 data Likeness { edition: EditionId? = none, text: Text = "" }
 
-fn Stay.compared_edition(self, side: Side, basis: Basis) -> EditionId {
+fn compared_edition(stay: Stay, side: Side, basis: Basis) -> EditionId {
   match (basis, side) {
-    (:nearest, _) => @period.edition
-    (:complete_nights, :departure) => @last_complete
-    (:complete_nights, :arrival) => @first_complete
+    (:nearest, _) => stay.period.edition
+    (:complete_nights, :departure) => stay.last_complete
+    (:complete_nights, :arrival) => stay.first_complete
   }
 }
 
 fn Tracker.describe(self, stay: Stay, side: Side, clue: Clue, basis: Basis) -> Likeness {
-  claim result.fits(stay.compared_edition(side, basis), clue, @titles)
+  claim result.fits(compared_edition(stay, side, basis), clue, @titles)
 
-  edition = stay.compared_edition(side, basis)
+  edition = compared_edition(stay, side, basis)
   (folder, name) = stay.path.cut_last('/')
   match clue {
     :edition_and_name => Likeness { edition, text: name else folder }
@@ -472,7 +337,7 @@ spec fn Tracker.is_candidate(
   basis: Basis,
 ) -> Bool {
   stay = @stays.get(event.stay) else return false
-  @belongs(event, route) and likeness.fits(stay.compared_edition(event.side, basis), clue, @titles)
+  @belongs(event, route) and likeness.fits(compared_edition(stay, event.side, basis), clue, @titles)
 }
 
 // Returns the events that are yet to be paired, by their routes and what they have for this clue.
@@ -532,97 +397,15 @@ fn contested_arrivals(alike: Map<(Route?, Likeness), List<Event>>) -> Set<Event>
   contested
 }
 
-// A departure and an arrival can be one move if they may have happened at the same time.
-fn Event.overlaps(self, other: Event) -> Bool { @after < other.by_day and other.after < @by_day }
-
-spec fn is_among(part: [Event], whole: [Event]) -> Bool {
-  every event in part { whole.has(event) }
-}
-
-// Puts each departure in one group with the arrivals that it overlaps, and leaves out an event that
-// overlaps none of the other side. It doesn't try every pair, since a whole site may share a title.
-fn groups_of_rivals(events: [Event]) -> List<List<Event>> {
-  claim every group in result { is_among(group, events) }
-
-  // For each side, the events that have overlapped nothing yet, and the last group's latest day.
-  var groups = List<List<Event>>()
-  var waiting = [List<Event>(), List<Event>()], reach = [Int.min_value(); 2]
-  for event in events.sorted_by(each => each.after) {
-    invariant every group in groups { is_among(group, events) }
-    invariant is_among(waiting[0], events) and is_among(waiting[1], events)
-
-    (own, other) = (Int(event.side), 1 - Int(event.side))
-    partners = replace(edit waiting[other], []).filter(each => each.overlaps(event))
-    if partners.is_empty() and reach[other] <= event.after {
-      waiting[own].push(event)
-      continue
-    }
-
-    if reach[other] <= event.after { groups.push([]) }
-    for joined in partners + [event] {
-      groups[groups.size - 1].push(joined)
-      reach[Int(joined.side)] = max(reach[Int(joined.side)], joined.by_day)
-    }
-  }
-
-  groups
-}
-
-spec fn is_pair_among(from: Event, to: Event, rivals: [Event]) -> Bool {
-  rivals.has(from)
-    and from.side is :departure
-    and rivals.has(to)
-    and to.side is :arrival
-    and from.overlaps(to)
-}
-
-// Returns nothing unless there's just one way to pair all the departures with all the arrivals. The
-// nearest in time won't do, since the snapshots between them are incomplete: a page that one of
-// them lacks may still have been there.
-fn only_pairing(rivals: [Event]) -> List<(Event, Event)> {
-  claim every (from, to) in result { is_pair_among(from, to, rivals) }
-
-  var departures = rivals.filter(each => each.side is :departure).sorted_by(each => each.after)
-  var arrivals = rivals.filter(each => each.side is :arrival).sorted_by(each => each.by_day)
-  if departures.size != arrivals.size { return [] }
-
-  // If every departure that's left has a choice, there are several ways or none.
-  var pairs = List<(Event, Event)>()
-  while not departures.is_empty() {
-    invariant every from in departures { rivals.has(from) and from.side is :departure }
-    invariant every to in arrivals { rivals.has(to) and to.side is :arrival }
-
-    at = departures.find_last_where(each => each.first_choices(arrivals).size < 2) else return []
-    from = departures.remove(at)
-    [only] = from.first_choices(arrivals) else return []
-    pairs.push((from, arrivals.remove(only)))
-  }
-
-  pairs
-}
-
-// Returns the positions of the first two arrivals that it overlaps. They're sorted by `by_day`.
-fn Event.first_choices(self, arrivals: [Event]) -> List<Size> {
-  claim every at in result { at < arrivals.size and @overlaps(arrivals[at]) }
-
-  var positions = List<Size>()
-  for at in arrivals.partition_point(each => each.by_day <= @after)..arrivals.size {
-    if @overlaps(arrivals[at]) { positions.push(at) }
-    if positions.size == 2 { break }
-  }
-
-  positions
-}
-
 // A title that other pages had at the time, such as the site's name, doesn't identify a page. That
 // time runs between the two editions that are compared, across any cut-off copies.
 fn Tracker.has_own_title(self, from: Size, to: Size, basis: Basis) -> Bool {
   claim if result {
-    title_in(@titles, @stays[from].compared_edition(:departure, basis)) != ""
+    title_in(@titles, compared_edition(@stays[from], :departure, basis)) != ""
   }
 
-  left_as = @stays[from].compared_edition(:departure, basis)
-  came_as = @stays[to].compared_edition(:arrival, basis)
+  left_as = compared_edition(@stays[from], :departure, basis)
+  came_as = compared_edition(@stays[to], :arrival, basis)
   var start = from, end = to
   while @stays[start].period.edition != left_as { start -= 1 }
   while @stays[end].period.edition != came_as { end += 1 }

@@ -3,8 +3,9 @@ import printf
 import ./catalog { Catalog }
 import ./changes { Change }
 import ./coverage { Coverage }
-import ./pages { Page, Stay }
+import ./pages { Page }
 import ./site_rules { Snapshot }
+import ./stays { Stay }
 import ./timeline { Day, Timeline, date_of }
 
 // Names come from the site, so they mustn't be able to forge a line or control the terminal.
