@@ -1,6 +1,6 @@
 // Finds which stays are of one page, by the rules on moves in NOTES.md.
 import ./redirects { Place, Redirects }
-import ./rivals { Event, Side, groups_of_rivals, only_pairing }
+import ./rivals { Event, Side }
 import ./stays { Stay, is_in_order_by_address, title_in }
 import ./timeline { Day, EditionId }
 
@@ -46,18 +46,23 @@ pub fn successors(stays: [Stay], titles: [Text], redirects: Redirects) -> List<S
   List.filled_by(stays.size, index => tracker.next_stay(index))
 }
 
-// Each step pairs only what those before it have left.
+// Each round pairs only what those before it have left, so the firmest evidence goes first.
 fn Tracker.find_all_moves(edit self) {
   claim @has_same_site(old self)
 
+  // What was seen just before and just after a move says the most about it.
   redirected = @redirected()
   @find_direct_moves(redirected, :nearest)
+
+  // A stop on the way has to be found before the last round, which could join the page's first
+  // address straight to its last, and leave the stop as a page that was withdrawn.
   stopovers = @stopovers()
   for basis in Basis.all {
     for clue in Clue.all { @find_moves(stopovers, clue, basis) }
     @follow_redirects(redirected, basis)
   }
 
+  // Last, a page that's still unmatched may have been cut off by a crawl that died.
   @find_direct_moves(redirected, :complete_nights)
 }
 
@@ -268,7 +273,8 @@ spec fn Tracker.lists_by_route(self, by_route: Map<Route, List<Event>>) -> Bool 
   }
 }
 
-// A page that left a redirect may first have moved to another address on the same route.
+// A page that left a redirect may first have moved to another address on the same route. One
+// arrival can be in the pools of several nights.
 fn Tracker.stopovers(self) -> List<Pool> {
   claim every pool in result { @has_pool(pool) }
 
@@ -344,33 +350,13 @@ fn Tracker.find_moves(edit self, pools: [Pool], clue: Clue, basis: Basis) {
   proved require every pool in pools { @has_pool(pool) }
   claim @has_same_site(old self)
 
-  alike = @candidates(pools, clue, basis)
-  contested = contested_arrivals(alike)
   var moves = List<(Size, Size)>()
-  for _, events in alike {
-    for rivals in groups_of_rivals(events) {
-      if rivals.any(event => contested.has(event)) { continue }
-      for (from, to) in only_pairing(rivals) {
-        if clue is :title and not @has_own_title(from.stay, to.stay, basis) { continue }
-        moves.push((from.stay, to.stay))
-      }
-    }
+  for (from, to) in rivals.unambiguous_pairs(@candidates(pools, clue, basis)) {
+    if clue is :title and not @has_own_title(from.stay, to.stay, basis) { continue }
+    moves.push((from.stay, to.stay))
   }
 
   @add_moves(moves)
-}
-
-// Returns the arrivals that a page could have reached by the routes of several nights.
-fn contested_arrivals(alike: Map<(Route?, Likeness), List<Event>>) -> Set<Event> {
-  var reached = Set<Event>(), contested = Set<Event>()
-  for (route, _), events in alike {
-    if route is none { continue }
-    for event in groups_of_rivals(events).join([]) {
-      if reached.has(event) { contested.add(event) } else { reached.add(event) }
-    }
-  }
-
-  contested
 }
 
 // A title that other pages had at the time, such as the site's name, doesn't identify a page. That

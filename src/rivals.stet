@@ -10,13 +10,45 @@ pub fn Event.overlaps(self, other: Event) -> Bool {
   @after < other.by_day and other.after < @by_day
 }
 
-pub spec fn is_among(part: [Event], whole: [Event]) -> Bool {
+pub spec fn is_pair_among(from: Event, to: Event, rivals: [Event]) -> Bool {
+  rivals.has(from)
+    and from.side is :departure
+    and rivals.has(to)
+    and to.side is :arrival
+    and from.overlaps(to)
+}
+
+// Takes lists of like events, and returns the pairs that no other could take the place of.
+pub fn unambiguous_pairs<K: Key>(alike: Map<K, List<Event>>) -> List<(Event, Event)> {
+  claim every (from, to) in result {
+    any _, events in alike { is_pair_among(from, to, events) }
+  }
+
+  var groups = List<List<Event>>()
+  for _, events in alike { groups.append(groups_of_rivals(events)) }
+
+  // An event can be in several lists. If it has rivals in more than one, it can't be told which
+  // group it belongs to, so none of them is paired.
+  var group_counts = Map<Event, Int>()
+  for group in groups {
+    for event in group { group_counts.increment(event) }
+  }
+
+  var pairs = List<(Event, Event)>()
+  for group in groups {
+    if group.all(event => group_counts[event] == 1) { pairs.append(only_pairing(group)) }
+  }
+
+  pairs
+}
+
+spec fn is_among(part: [Event], whole: [Event]) -> Bool {
   every event in part { whole.has(event) }
 }
 
 // Puts each departure in one group with the arrivals that it overlaps, and leaves out an event that
 // overlaps none of the other side. It doesn't try every pair, since a whole site may share a title.
-pub fn groups_of_rivals(events: [Event]) -> List<List<Event>> {
+fn groups_of_rivals(events: [Event]) -> List<List<Event>> {
   claim every group in result { is_among(group, events) }
 
   // For each side, the events that have overlapped nothing yet, and the last group's latest day.
@@ -43,18 +75,10 @@ pub fn groups_of_rivals(events: [Event]) -> List<List<Event>> {
   groups
 }
 
-pub spec fn is_pair_among(from: Event, to: Event, rivals: [Event]) -> Bool {
-  rivals.has(from)
-    and from.side is :departure
-    and rivals.has(to)
-    and to.side is :arrival
-    and from.overlaps(to)
-}
-
 // Returns nothing unless there's just one way to pair all the departures with all the arrivals. The
 // nearest in time won't do, since the snapshots between them are incomplete: a page that one of
 // them lacks may still have been there.
-pub fn only_pairing(rivals: [Event]) -> List<(Event, Event)> {
+fn only_pairing(rivals: [Event]) -> List<(Event, Event)> {
   claim every (from, to) in result { is_pair_among(from, to, rivals) }
 
   var departures = rivals.filter(each => each.side is :departure).sorted_by(each => each.after)
