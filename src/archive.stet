@@ -5,44 +5,37 @@ import cores
 import file_trees
 import io
 import json { Json }
-import ./catalog { Addition, Catalog, Edition, Entry, Manifest, hash }
+import ./catalog { Addition, Catalog, Edition }
 import ./packs { Kept, Label, Span }
 import ./problem { Problem, warn }
+import ./records { Record, hash }
 import ./snapshots
 import ./timeline { Day, date_of }
 
 const catalog_path = "catalog.json"
 
-// A saved record with its hash, since a damaged date or name could still be valid JSON.
-data Sealed { sha256: Text, record: json.RawJson }
+// A saved value with its hash, since a damaged date or name could still be valid JSON.
+data Sealed { sha256: Text, value: json.RawJson }
 
-Sealed is Json { is_saved = true }
-
-// A manifest as it's saved. Its list of boilerplate is the pieces in `boilerplate`, where earlier
-// versions put them all, and then those in `kept`.
-pub data SavedManifest {
-  day: Day,
-  entries: List<Entry> = [],
-  boilerplate: List<List<u8>> = [],
-  kept: List<Kept> = [],
+Sealed is Json {
+  is_saved = true
+  value as "record"
 }
-
-SavedManifest is Json { is_saved = true }
 
 data PackLabels { labels: List<Label> }
 
 PackLabels is Json { is_saved = true }
 
-fn seal<T: Json>(record: T) -> Text {
-  raw = json.encode_raw(record)
-  json.encode(Sealed { sha256: hash(raw.text()), record: raw })
+fn seal<T: Json>(value: T) -> Text {
+  raw = json.encode_raw(value)
+  json.encode(Sealed { sha256: hash(raw.text()), value: raw })
 }
 
 fn unseal<T: Json + Owned>(folder: io.Folder, path: Str) -> T {
   saved = folder.read(path)
   sealed = json.decode_saved<Sealed>(saved) catch _ { fail damaged(folder, path) }
-  if hash(sealed.record.text()) != sealed.sha256 { fail damaged(folder, path) }
-  json.decode_saved<T>(sealed.record.text()) catch e {
+  if hash(sealed.value.text()) != sealed.sha256 { fail damaged(folder, path) }
+  json.decode_saved<T>(sealed.value.text()) catch e {
     fail Problem { message: "{folder.name_of(path)} isn't in a form that this version reads: {e}" }
   }
 }
@@ -51,7 +44,7 @@ pub fn damaged(folder: io.Folder, path: Str) -> Problem {
   Problem { message: "{folder.name_of(path)} is damaged" }
 }
 
-fn manifest_path(day: Day) -> Text { "days/{date_of(day)}.json" }
+fn record_path(day: Day) -> Text { "days/{date_of(day)}.json" }
 
 fn note_path(edition: Edition) -> Text { "{edition.folder}/dates.txt" }
 
@@ -84,19 +77,19 @@ pub fn load_if_started(path: Path) -> Catalog? {
   if folder.list_names().all(name => file_trees.is_unfinished(name)) { none } else { load(folder) }
 }
 
-pub fn load_manifest(folder: io.Folder, day: Day) -> SavedManifest {
-  manifest = unseal<SavedManifest>(folder, manifest_path(day))
-  if manifest.day != day { fail damaged(folder, manifest_path(day)) }
-  manifest
+pub fn load_record(folder: io.Folder, day: Day) -> Record {
+  record = unseal<Record>(folder, record_path(day))
+  if record.day != day { fail damaged(folder, record_path(day)) }
+  record
 }
 
 // A piece of a day's boilerplate. It has no bytes if its pack is missing or cut short.
 pub data Piece { bytes: List<u8>?, pack: Day? = none }
 
-pub fn load_boilerplate(folder: io.Folder, manifest: SavedManifest) -> List<Piece> {
-  by_span = read_spans(folder, manifest.kept)
-  var pieces = manifest.boilerplate.map(bytes => Piece { bytes })
-  for kept in manifest.kept {
+pub fn load_boilerplate(folder: io.Folder, record: Record) -> List<Piece> {
+  by_span = read_spans(folder, record.kept)
+  var pieces = record.boilerplate.map(bytes => Piece { bytes })
+  for kept in record.kept {
     match kept {
       :inline(bytes) => pieces.push(Piece { bytes })
       :packed(span) => {
@@ -191,7 +184,7 @@ fn require_up_to_date(folder: io.Folder, known: Catalog, nights: io.Folder) {
   for day in uncommitted_days(folder, known) {
     require_true_copy(folder, known, nights, day) catch e {
       fail Problem {
-        message: "{folder.name_of(manifest_path(day))} is of a snapshot that isn't in "
+        message: "{folder.name_of(record_path(day))} is of a snapshot that isn't in "
           + "{catalog_path}, and can't be archived again: {e}. If it was retired, restore a newer "
           + "{catalog_path}. If it wasn't, a stopped run left that file, and you can delete it",
       }
@@ -199,17 +192,17 @@ fn require_up_to_date(folder: io.Folder, known: Catalog, nights: io.Folder) {
   }
 }
 
-// Fails unless the day's folder can be read, and has just what its manifest lists.
+// Fails unless the day's folder can be read, and has just what its record lists.
 fn require_true_copy(folder: io.Folder, known: Catalog, nights: io.Folder, day: Day) {
   found = snapshots.scan(nights, day, known.rules)
-  saved = folder.read(manifest_path(day)) catch io.Error { reason: :is_folder, .. } { return }
+  saved = folder.read(record_path(day)) catch io.Error { reason: :is_folder, .. } { return }
   name = nights.name_of("{date_of(day)}")
   if is_torn(saved) {
     hashes = Set.of(found.filter_map(entry => entry.content.as_file()?.sha256))
     if not hashes.has_all(hashes_left_in(saved)) {
       fail Problem { message: "{name} lacks a file that was recorded" }
     }
-  } else if catalog.first_difference(load_manifest(folder, day).entries, found) is some(path) {
+  } else if catalog.first_difference(load_record(folder, day).entries, found) is some(path) {
     fail Problem { message: "{name}/{path} isn't as it was recorded" }
   }
 }
@@ -220,14 +213,14 @@ fn is_torn(saved: [u8]) -> Bool {
   false
 }
 
-// Returns the files' hashes that can still be read in a torn manifest.
+// Returns the files' hashes that can still be read in a torn record.
 fn hashes_left_in(torn: [u8]) -> Set<Text> {
   text = torn.utf8_lossy()
   starts = text.split_text(`{"file":{"sha256":"`).map(rest => copy rest.first_bytes(64))
   Set.of(starts[1..].filter(digits => codec.from_hex(digits)?.size == 32))
 }
 
-// Returns the days that have a manifest, but aren't in the catalog.
+// Returns the days that have a record, but aren't in the catalog.
 pub fn uncommitted_days(folder: io.Folder, known: Catalog) -> List<Day> {
   days_listed(folder, "days").filter(day => known.snapshot_on(day) is none)
 }
@@ -236,21 +229,21 @@ fn days_listed(folder: io.Folder, path: Str) -> List<Day> {
   names_in(folder, path).filter_map(name => snapshots.day_named(try name.strip_suffix(".json")))
 }
 
-// Returns the path and bytes of each file that holds the manifest or its new boilerplate.
-fn files_of(manifest: Manifest, edit index: packs.Index) -> List<(Text, List<u8>)> {
-  day = manifest.day
-  (kept, pack) = index.keep(day, manifest.boilerplate)
+// Returns the path and bytes of each file that holds the day's record or its new boilerplate.
+fn files_of(addition: Addition, edit index: packs.Index) -> List<(Text, List<u8>)> {
+  day = addition.day
+  (kept, pack) = index.keep(day, addition.boilerplate)
   var files = List<(Text, List<u8>)>()
   if not pack.labels.is_empty() {
     files.push((pack_path(day), pack.bytes))
     files.push((labels_path(day), seal(PackLabels { labels: pack.labels }).into_bytes()))
   }
 
-  saved = SavedManifest { day, entries: manifest.entries, kept }
-  files + [(manifest_path(day), seal(saved).into_bytes())]
+  record = Record { day, entries: addition.entries, kept }
+  files + [(record_path(day), seal(record).into_bytes())]
 }
 
-// Copies a snapshot's new files, and writes its manifest. None of it counts until `commit`.
+// Copies a snapshot's new files, and writes its record. None of it counts until `commit`.
 pub fn store(folder: io.Folder, addition: Addition, snapshot: io.Folder, edit index: packs.Index) {
   for file in addition.new_files {
     bytes = snapshot.read(file.path)
@@ -258,7 +251,7 @@ pub fn store(folder: io.Folder, addition: Addition, snapshot: io.Folder, edit in
     write(folder, file.stored_at, bytes)
   }
 
-  for (path, bytes) in files_of(addition.manifest, edit index) { write(folder, path, bytes) }
+  for (path, bytes) in files_of(addition, edit index) { write(folder, path, bytes) }
 }
 
 // Writes a note for people. The program never relies on one.
@@ -300,7 +293,7 @@ pub fn Plan.new(folder: read io.Folder?, known: Catalog) -> Plan {
 
 pub fn Plan.store(edit self, addition: Addition) {
   for file in addition.new_files { @sizes[file.stored_at] = file.size }
-  for (path, bytes) in files_of(addition.manifest, edit @packed) { @sizes[path] = bytes.size }
+  for (path, bytes) in files_of(addition, edit @packed) { @sizes[path] = bytes.size }
 }
 
 pub fn Plan.refresh_note(edit self, edition: Edition, text: Str) {

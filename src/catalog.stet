@@ -1,11 +1,10 @@
 // What an archive knows about the site, and how a snapshot is added to it. This uses no files.
-import codec
 import json { Json }
-import sha256
 import system { FileTime }
 import ./boilerplate { Slot }
 import ./coverage { Coverage }
 import ./pages { Page }
+import ./records { Content, Entry, File, Source, hash }
 import ./redirects { Place, Redirects }
 import ./site_rules { MarkerState, Rules, Snapshot }
 import ./timeline { Day, EditionId, Timeline }
@@ -25,30 +24,10 @@ pub type Catalog {
 }
   claim every i in 1..@snapshots.size { @snapshots[i - 1].day < @snapshots[i].day }
 
-// All that's needed to rebuild one snapshot from the editions. The entries are sorted by path.
-pub data Manifest { day: Day, entries: List<Entry> = [], boilerplate: List<List<u8>> = [] }
-
-pub data Entry { path: Text, content: Content }
-
-// A `link` leads to no file, or was archived before links were followed. A `linked_file` is rebuilt
-// as a link, and in all else is a file at the link's own path.
-pub type Content = folder | link(target: Text) | file(File) | linked_file(target: Text, file: File)
-
-pub data File { sha256: Text, modified: FileTime, source: Source }
-
-// `boilerplate` has an index into the manifest's list for each of the edition's slots.
-pub type Source = edition(id: EditionId, boilerplate: List<Size>) | other_file
-
 pub Catalog is Json { is_saved = true }
 
 // An entry of a snapshot that has been read, and is yet to be added.
-pub data Found { path: Text, content: FoundContent }
-
-pub type FoundContent =
-  | folder
-  | link(target: Text)
-  | file(FoundFile)
-  | linked_file(target: Text, file: FoundFile)
+pub data Found { path: Text, content: Content<FoundFile> }
 
 // `real_path` is where the bytes are, with no link on the way.
 pub data FoundFile {
@@ -72,57 +51,23 @@ pub data FoundPage { key: Text, slots: List<Slot>, title: Text, boilerplate: Lis
 // A snapshot's file that the archive doesn't have yet, and where it's to be kept.
 pub data NewFile { path: Text, sha256: Text, size: Size, stored_at: Text }
 
-// What has to be written for a snapshot that was added.
-pub data Addition { manifest: Manifest, new_files: List<NewFile> = [] }
-
-pub fn hash(bytes: [u8]) -> Text { codec.hex(sha256.sha256(bytes)) }
+// What has to be written for a snapshot that was added. The entries are sorted by path, and
+// `boilerplate` has each piece of theirs once.
+pub data Addition {
+  day: Day,
+  entries: List<Entry> = [],
+  boilerplate: List<List<u8>> = [],
+  new_files: List<NewFile> = [],
+}
 
 pub fn other_file_path(hash_of_file: Str) -> Text { "other/{hash_of_file}" }
 
 pub fn Edition.copy_path(self) -> Text { "{@folder}/{@file_name}" }
 
-pub fn Content.as_file(self) -> read File? {
-  match self {
-    :file(file) | :linked_file(_, file) => file
-    :folder | :link(_) => none
-  }
-}
-
-// Returns none unless it's a page.
-pub fn Entry.edition(self) -> EditionId? {
-  if (try @content.as_file()).source is :edition(id, _) { id } else { none }
-}
-
-pub fn FoundContent.as_file(self) -> read FoundFile? {
-  match self {
-    :file(file) | :linked_file(_, file) => file
-    :folder | :link(_) => none
-  }
-}
-
-// What has to be the same in two copies of a snapshot's entry.
-type Fingerprint = folder | link(target: Text) | file(sha256: Text)
-
-fn Content.fingerprint(self) -> Fingerprint {
-  match self {
-    :folder => :folder
-    :link(target) | :linked_file(target, _) => :link(target)
-    :file(file) => :file(file.sha256)
-  }
-}
-
-fn FoundContent.fingerprint(self) -> Fingerprint {
-  match self {
-    :folder => :folder
-    :link(target) | :linked_file(target, _) => :link(target)
-    :file(file) => :file(file.sha256)
-  }
-}
-
 // Returns a path at which what was found isn't what was recorded.
 pub fn first_difference(recorded: [Entry], found: [Found]) -> Text? {
-  had = Set.of(recorded.map(entry => (entry.path, entry.content.fingerprint())))
-  has = Set.of(found.map(entry => (entry.path, entry.content.fingerprint())))
+  had = Set.of(recorded.map(entry => (entry.path, entry.content.fingerprint(file => file.sha256))))
+  has = Set.of(found.map(entry => (entry.path, entry.content.fingerprint(file => file.sha256))))
   had.difference(has).union(has.difference(had)).map(((path, _)) => path).min()
 }
 
@@ -322,14 +267,14 @@ pub fn Catalog.agrees_with(self, day: Day, entries: [Entry]) -> Bool {
 spec fn Found.is_page_at(self, path: Str) -> Bool { @path == path and @reading() is some(:page(_)) }
 
 // The entry says all that was found. A page is seen on that day as an edition that has its key.
-spec fn Catalog.has_recorded(self, found: Found, entry: Entry, manifest: Manifest) -> Bool {
+spec fn Catalog.has_recorded(self, found: Found, entry: Entry, addition: Addition) -> Bool {
   entry.path == found.path and match found.content {
     :folder => entry.content is :folder
     :link(target) => entry.content is :link(kept) and kept == target
-    :file(file) => entry.content is :file(kept) and @is_record_of(kept, found.path, file, manifest)
+    :file(file) => entry.content is :file(kept) and @is_record_of(kept, found.path, file, addition)
     :linked_file(target, file) => entry.content is :linked_file(kept_target, kept)
       and kept_target == target
-      and @is_record_of(kept, found.path, file, manifest)
+      and @is_record_of(kept, found.path, file, addition)
   }
 }
 
@@ -338,11 +283,11 @@ spec fn Catalog.is_record_of(
   kept: File,
   path: Str,
   file: FoundFile,
-  manifest: Manifest,
+  addition: Addition,
 ) -> Bool {
   kept.sha256 == file.sha256
     and kept.modified == file.modified
-    and @is_source(kept.source, path, file, manifest)
+    and @is_source(kept.source, path, file, addition)
 }
 
 spec fn Catalog.is_source(
@@ -350,16 +295,16 @@ spec fn Catalog.is_source(
   source: Source,
   path: Str,
   file: FoundFile,
-  manifest: Manifest,
+  addition: Addition,
 ) -> Bool {
   :page(page) = file.reading else return source is :other_file and @other_files.has(file.sha256)
   source is :edition(id, indexes)
     and @editions.get(id - 1)?.key == page.key
-    and @edition_at(path, manifest.day) == id
-    and manifest.lists(indexes, page.boilerplate)
+    and @edition_at(path, addition.day) == id
+    and addition.lists(indexes, page.boilerplate)
 }
 
-spec fn Manifest.lists(self, indexes: [Size], pieces: [List<u8>]) -> Bool {
+spec fn Addition.lists(self, indexes: [Size], pieces: [List<u8>]) -> Bool {
   indexes.size == pieces.size and every i, index in indexes { @boilerplate.get(index) == pieces[i] }
 }
 
@@ -376,10 +321,8 @@ pub fn Catalog.add(edit self, day: Day, entries: [Found]) -> Addition {
   // The snapshot is added, and each of its entries is recorded.
   claim @rules == old @rules
   claim is_permutation(@snapshots, old @snapshots + [summarize(day, entries)])
-  claim result.manifest.day == day and result.manifest.entries.size == entries.size
-  claim every i, found in entries {
-    @has_recorded(found, result.manifest.entries[i], result.manifest)
-  }
+  claim result.day == day and result.entries.size == entries.size
+  claim every i, found in entries { @has_recorded(found, result.entries[i], result) }
 
   // No other sighting is added, changed or lost.
   claim every path: Text {
@@ -394,7 +337,7 @@ pub fn Catalog.add(edit self, day: Day, entries: [Found]) -> Addition {
 
   @snapshots.insert(@snapshots.partition_point(each => each.day < day), summarize(day, entries))
   for path, place in redirects_in(entries) { @redirects.record(path, day, place) }
-  var draft = Draft { addition: Addition { manifest: Manifest { day } } }
+  var draft = Draft { addition: Addition { day } }
   for index, edition in @editions {
     invariant draft.indexes(@editions[..index])
 
@@ -402,11 +345,11 @@ pub fn Catalog.add(edit self, day: Day, entries: [Found]) -> Addition {
   }
 
   for index, entry in entries {
-    spec manifest = draft.addition.manifest
+    spec addition = draft.addition
 
     invariant draft.indexes(@editions)
-    invariant manifest.day == day and manifest.entries.size == index
-    invariant every i in 0..index { @has_recorded(entries[i], manifest.entries[i], manifest) }
+    invariant addition.day == day and addition.entries.size == index
+    invariant every i in 0..index { @has_recorded(entries[i], addition.entries[i], addition) }
     invariant every path: Text {
       every asked: Day {
         @edition_at(path, asked) == (old self).edition_at(path, asked)
@@ -416,7 +359,7 @@ pub fn Catalog.add(edit self, day: Day, entries: [Found]) -> Addition {
 
     invariant (old @editions).is_prefix_of(@editions) and @has_new_keys_from(old @editions.size)
 
-    content: Content = match entry.content {
+    content: Content<File> = match entry.content {
       :folder => :folder
       :link(target) => :link(target)
       :file(file) => :file(file.kept_in(@add_file(entry.path, file, edit draft)))
@@ -425,7 +368,7 @@ pub fn Catalog.add(edit self, day: Day, entries: [Found]) -> Addition {
       }
     }
 
-    draft.addition.manifest.entries.push(Entry { path: entry.path, content })
+    draft.addition.entries.push(Entry { path: entry.path, content })
   }
 
   take draft.addition
@@ -441,16 +384,14 @@ type Draft {
   ids_by_key: Map<Text, EditionId> = Map(),
   boilerplate_indexes: Map<List<u8>, Size> = Map(),
 }
-  claim every piece, index in @boilerplate_indexes {
-    @addition.manifest.boilerplate.get(index) == piece
-  }
+  claim every piece, index in @boilerplate_indexes { @addition.boilerplate.get(index) == piece }
 
 spec fn Draft.indexes(self, editions: [Edition]) -> Bool {
   every key, id in @ids_by_key { editions.get(id - 1)?.key == key }
     and every edition in editions { @ids_by_key.has(edition.key) }
 }
 
-spec fn Manifest.only_gains_boilerplate(self, later: Manifest) -> Bool {
+spec fn Addition.only_gains_boilerplate(self, later: Addition) -> Bool {
   later.day == @day and later.entries == @entries and @boilerplate.is_prefix_of(later.boilerplate)
 }
 
@@ -458,15 +399,15 @@ fn Catalog.add_file(edit self, path: Str, file: FoundFile, edit draft: Draft) ->
   proved require draft.indexes(@editions)
   claim draft.indexes(@editions)
   claim @rules == old @rules and @snapshots == old @snapshots
-  claim (old draft.addition.manifest).only_gains_boilerplate(draft.addition.manifest)
-  claim @is_source(result, path, file, draft.addition.manifest)
+  claim (old draft.addition).only_gains_boilerplate(draft.addition)
+  claim @is_source(result, path, file, draft.addition)
   claim every kept in old @other_files { @other_files.has(kept) }
   claim (old @editions).is_prefix_of(@editions) and @has_new_keys_from(old @editions.size)
   claim every other: Text {
     every asked: Day {
       @edition_at(other, asked) == (old self).edition_at(other, asked)
         or (other == path
-          and asked == draft.addition.manifest.day
+          and asked == draft.addition.day
           and file.reading is :page(_)
           and (old self).edition_at(other, asked) is none)
     }
@@ -489,7 +430,7 @@ fn Catalog.add_file(edit self, path: Str, file: FoundFile, edit draft: Draft) ->
   }
 
   // allow(slow-guard): the loop is a binary search.
-  @addresses.get_or_insert(path, Timeline.new()).record(draft.addition.manifest.day, id)
+  @addresses.get_or_insert(path, Timeline.new()).record(draft.addition.day, id)
   :edition(id, draft.indexes_of(page.boilerplate))
 }
 
@@ -503,13 +444,13 @@ fn Draft.store(edit self, file: FoundFile, stored_at: Str) {
 }
 
 fn Draft.indexes_of(edit self, pieces: [List<u8>]) -> List<Size> {
-  claim @addition.manifest.lists(result, pieces)
-  claim (old @addition.manifest).only_gains_boilerplate(@addition.manifest)
+  claim @addition.lists(result, pieces)
+  claim (old @addition).only_gains_boilerplate(@addition)
   claim identical(@ids_by_key, old @ids_by_key) and @addition.new_files == old @addition.new_files
 
   var indexes = List<Size>()
   for piece in pieces {
-    edit stored = @addition.manifest.boilerplate
+    edit stored = @addition.boilerplate
     index = @boilerplate_indexes.get_or_insert(piece, stored.size)
     if index == stored.size { stored.push(piece) }
     indexes.push(index)

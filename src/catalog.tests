@@ -30,9 +30,9 @@ test "only a real edit is stored as a new edition" {
 
 test "a day's boilerplate is stored once, apart from the editions" {
   var catalog = new_catalog()
-  manifest = catalog.add_files(0, [("a", "1[Mon][x]"), ("b", "2[Mon]")]).manifest
-  expect manifest.boilerplate == [copy "Mon".bytes, copy "x".bytes]
-  expect manifest.entries[1].content is :file(file) and file.source == :edition(2, [0])
+  addition = catalog.add_files(0, [("a", "1[Mon][x]"), ("b", "2[Mon]")])
+  expect addition.boilerplate == [copy "Mon".bytes, copy "x".bytes]
+  expect addition.entries[1].content is :file(file) and file.source == :edition(2, [0])
 }
 
 test "a file that isn't a page is stored once, and isn't followed" {

@@ -61,7 +61,7 @@ pub fn add_to_archive(nights_path: Path, archive_path: Path, rules_path: Path?) 
   if saved is none { archive.commit(folder, known) }
   var packed = archive.load_index(folder, known)
   has_read_all = take_in(nights, edit known, (so_far, addition) => {
-    snapshot = nights.subfolder("{date_of(addition.manifest.day)}")
+    snapshot = nights.subfolder("{date_of(addition.day)}")
     archive.store(folder, addition, snapshot, edit packed)
     if so_far.snapshots.size % snapshots_per_commit == 0 { archive.commit(folder, so_far) }
   })

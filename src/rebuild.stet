@@ -2,33 +2,34 @@
 import cores
 import file_details
 import io
-import ./archive { Piece, SavedManifest }
+import ./archive { Piece }
 import ./boilerplate { Parts }
-import ./catalog { Catalog, Entry, File, hash }
+import ./catalog { Catalog }
 import ./lookup
 import ./problem { Problem, warn }
+import ./records { File, Record, hash }
 import ./timeline { Day, EditionId, date_of }
 
 // One archived snapshot.
 pub type Archived {
   folder: read io.Folder,
   known: read Catalog,
-  pub readonly manifest: SavedManifest,
+  pub readonly record: Record,
   pieces: List<Piece>,
 }
 
 pub fn open_day(folder: io.Folder, known: Catalog, day: Day) -> Archived {
   claim if succeeds {
-    result.manifest.day == day and known.snapshot_on(day) is not none
+    result.record.day == day and known.snapshot_on(day) is not none
   }
 
   if known.snapshot_on(day) is none {
     fail Problem { message: "the archive has no snapshot of {date_of(day)}" }
   }
 
-  manifest = archive.load_manifest(folder, day)
-  pieces = archive.load_boilerplate(folder, manifest)
-  Archived { folder, known, manifest, pieces }
+  record = archive.load_record(folder, day)
+  pieces = archive.load_boilerplate(folder, record)
+  Archived { folder, known, record, pieces }
 }
 
 // Every command gets its bytes here, so the check before retiring covers what `rebuild` writes.
@@ -64,7 +65,7 @@ fn Archived.damaged(self, path: Str, file: File) -> Problem {
   Problem { message: "{suspects.map(each => @folder.name_of(each)).join(" or ")} is damaged" }
 }
 
-// The id may be unknown if the catalog and the manifest were restored from different backups.
+// The id may be unknown if the catalog and the record were restored from different backups.
 fn Archived.edition(self, id: Int) -> read catalog.Edition {
   @known.editions.get(id - 1) else fail Problem { message: "the catalog has no edition {id}" }
 }
@@ -99,7 +100,7 @@ pub fn rebuild(archive_path: Path, day: Day, into: Path) {
 }
 
 fn write_entries(archived: Archived, top: io.Folder) {
-  for entry in archived.manifest.entries {
+  for entry in archived.record.entries {
     match entry.content {
       :folder => top.make_folders(entry.path, durable: false)
       :link(target) | :linked_file(target, _) =>
@@ -121,7 +122,7 @@ pub fn print_file(archive_path: Path, day: Day, address: Str) {
   known = archive.load(folder)
   archived = open_day(folder, known, day)
   path = lookup.path_of(address)
-  file = archived.manifest.entries.first_where(entry => entry.path == path)?.content.as_file()
+  file = archived.record.entries.first_where(entry => entry.path == path)?.content.as_file()
     else fail Problem { message: "the snapshot of {date_of(day)} has no file {path}" }
   io.with_stdout(add => add(archived.bytes_of(file)))
 }
@@ -159,15 +160,15 @@ fn report_uncommitted(days: [Day]) {
 }
 
 fn verify_day(archived: Archived, edit sound_editions: Set<EditionId>) {
-  _ = cores.map(archived.manifest.entries, entry => {
+  _ = cores.map(archived.record.entries, entry => {
     if entry.content.as_file() is some(file) { _ = archived.bytes_of(file) }
   })
 
-  if not archived.known.agrees_with(archived.manifest.day, archived.manifest.entries) {
+  if not archived.known.agrees_with(archived.record.day, archived.record.entries) {
     fail Problem { message: "days/ and catalog.json disagree about its pages" }
   }
 
-  unchecked = archived.manifest.entries
+  unchecked = archived.record.entries
     .filter_map(entry => entry.edition())
     .filter(id => not sound_editions.has(id))
   _ = cores.map(unchecked, id => archived.verify_edition(id))

@@ -1,10 +1,11 @@
 // The command that deletes snapshots: `retire`.
 import cores
 import io
-import ./archive { SavedManifest }
-import ./catalog { Catalog, Content }
+import ./archive
+import ./catalog { Catalog }
 import ./problem { Problem, warn }
 import ./rebuild { Archived }
+import ./records { Content, File, Record }
 import ./snapshots
 import ./timeline { Day, date_of }
 
@@ -41,7 +42,7 @@ pub fn retire(nights_path: Path, archive_path: Path, is_dry_run: Bool) -> Bool {
   claim before io.Folder.remove(parent, removed, _) {
     last check(checked_in, checked, archived, _) returned entries
       and checked_in.name == parent.name
-      and checked == retiring_name(archived.manifest.day)
+      and checked == retiring_name(archived.record.day)
       and (removed == checked or any entry in entries { removed == "{checked}/{entry.name}" })
   }
 
@@ -147,7 +148,7 @@ fn check(nights: io.Folder, name: Str, archived: Archived, extent: Extent) -> Li
     any io.Folder.subfolder(parent, opened) returned snapshot {
       parent.name == nights.name
         and opened == name
-        and has_compared_all(snapshot.name, result, archived.manifest, extent)
+        and has_compared_all(snapshot.name, result, archived.record, extent)
     }
   }
 
@@ -155,49 +156,44 @@ fn check(nights: io.Folder, name: Str, archived: Archived, extent: Extent) -> Li
   entries = snapshots.list(snapshot)
   if extent is :whole {
     present = Set.of(entries.map(entry => entry.name))
-    for entry in archived.manifest.entries {
+    for entry in archived.record.entries {
       if not present.has(entry.path) { fail changed(entry.path, "has been removed") }
     }
   }
 
-  contents = Map.of(archived.manifest.entries, entry => (entry.path, entry.content))
+  contents = Map.of(archived.record.entries, entry => (entry.path, entry.content))
   _ = cores.map(entries, entry => check_entry(snapshot, entry, archived, contents))
   prove every entry in entries { check_entry(entry: entry) returned _ }
   prove every check_entry(within, _, used, _) returned _ {
-    within.name == snapshot.name and used.manifest == archived.manifest
+    within.name == snapshot.name and used.record == archived.record
   }
 
   prove every entry in entries {
     any check_entry(within, checked, used, _) returned _ {
-      within.name == snapshot.name and checked == entry and used.manifest == archived.manifest
+      within.name == snapshot.name and checked == entry and used.record == archived.record
     }
   }
 
-  prove extent is :remains or every kept in archived.manifest.entries {
+  prove extent is :remains or every kept in archived.record.entries {
     any entry in entries { entry.name == kept.path }
   }
 
   prove any snapshots.list(listed) returned all { listed.name == snapshot.name and all == entries }
-  prove has_compared_all(snapshot.name, entries, archived.manifest, extent)
+  prove has_compared_all(snapshot.name, entries, archived.record, extent)
   entries
 }
 
-// The folder was listed, and each entry was found to be the same as the manifest's of that name.
-spec fn has_compared_all(
-  folder: Str,
-  entries: [io.Entry],
-  manifest: SavedManifest,
-  extent: Extent,
-) -> Bool {
+// The folder was listed, and each entry was found to be the same as the record's of that name.
+spec fn has_compared_all(folder: Str, entries: [io.Entry], record: Record, extent: Extent) -> Bool {
   any snapshots.list(listed) returned all {
     listed.name == folder
       and all == entries
       and every entry in entries {
         any check_entry(within, checked, archived, _) returned _ {
-          within.name == folder and checked == entry and archived.manifest == manifest
+          within.name == folder and checked == entry and archived.record == record
         }
       }
-      and (extent is :remains or every kept in manifest.entries {
+      and (extent is :remains or every kept in record.entries {
         any entry in entries { entry.name == kept.path }
       })
   }
@@ -207,14 +203,14 @@ fn check_entry(
   snapshot: io.Folder,
   entry: io.Entry,
   archived: Archived,
-  contents: Map<Text, Content>,
+  contents: Map<Text, Content<File>>,
 ) {
   proved require every path, content in contents {
-    archived.manifest.entries.has(catalog.Entry { path, content })
+    archived.record.entries.has(records.Entry { path, content })
   }
 
   claim if succeeds {
-    any kept in archived.manifest.entries {
+    any kept in archived.record.entries {
       kept.path == entry.name and was_found_same(snapshot.name, entry, kept.content)
     }
   }
@@ -223,7 +219,7 @@ fn check_entry(
   if not is_same(snapshot, entry, archived, content) { fail changed(entry.name, "has changed") }
 }
 
-spec fn was_found_same(folder: Str, entry: io.Entry, content: Content) -> Bool {
+spec fn was_found_same(folder: Str, entry: io.Entry, content: Content<File>) -> Bool {
   match content {
     :folder => entry.stat.kind is :folder
     :link(target) | :linked_file(target, _) => entry.stat.kind is :link
@@ -238,7 +234,12 @@ spec fn was_found_same(folder: Str, entry: io.Entry, content: Content) -> Bool {
   }
 }
 
-fn is_same(snapshot: io.Folder, entry: io.Entry, archived: Archived, content: Content) -> Bool {
+fn is_same(
+  snapshot: io.Folder,
+  entry: io.Entry,
+  archived: Archived,
+  content: Content<File>,
+) -> Bool {
   kind = entry.stat.kind
   match content {
     :folder => kind is :folder

@@ -4,9 +4,10 @@ import file_details
 import io
 import system
 import time
-import ./catalog { Found, FoundContent, FoundFile }
+import ./catalog { Found, FoundFile }
 import ./links
 import ./problem { Problem, warn }
+import ./records { Content }
 import ./site_rules { Rules }
 import ./timeline { Day, date_of }
 
@@ -87,7 +88,7 @@ fn read_entry(
   entry: io.Entry,
   followed: Map<Text, Link>,
   rules: Rules,
-) -> FoundContent {
+) -> Content<FoundFile> {
   path = entry.name
   match entry.stat.kind {
     :folder => :folder

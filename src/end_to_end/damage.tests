@@ -1,14 +1,14 @@
 // An archive whose files were removed, emptied or edited.
 import server/scenarios { read_file, remove_file, run_command, write_file }
-import ../catalog
+import ../records
 import ./helpers { archive, date_at, files_in, refused, retire_all, succeed, with_tool }
 import ./sites { menu, with_archived_week, write_menu_night }
 
 // Each of these is needed for 2021-03-05.
 table Stored | path: Text {
   edition    | "kept/editions/000002-rent/page"
-  manifest   | "kept/days/2021-03-05.json"
-  error_page | "kept/other/{catalog.hash("Error 503")}"
+  record     | "kept/days/2021-03-05.json"
+  error_page | "kept/other/{records.hash("Error 503")}"
 }
 
 type Damage = removed | emptied | edited
@@ -41,7 +41,7 @@ test "a snapshot is kept if the archive is damaged" with scenarios {
   })
 }
 
-test "one day's list of files isn't taken for another's" with scenarios {
+test "one day's record isn't taken for another's" with scenarios {
   with_archived_week(() => {
     other = read_file("kept/days/2021-03-01.json") else panic("it was stored")
     write_file("kept/days/2021-03-03.json", other)

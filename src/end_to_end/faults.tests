@@ -110,7 +110,7 @@ test "a long run that fails keeps what it had committed" with scenarios {
     power_loss()
     for date in dates[..50] { expect succeed("cat kept {date} rent") == "Pay 5 [{date}]" }
 
-    // The power cut may have taken the list of a day that wasn't committed.
+    // The power cut may have taken the record of a day that wasn't committed.
     listed = files_in("kept/days").size
     expect run_command("verify kept").stdout
       == "50 of {listed} snapshots can be rebuilt byte for byte.\n"

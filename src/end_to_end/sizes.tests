@@ -29,7 +29,7 @@ test "wherever and whenever boilerplate repeats, it takes no more room" (nights:
     footers = nights.flat_map(night => night.pages.values().map(page => page.1))
     menus = Set.of(footers.map(footer => footer % 4) + footers.map(footer => footer / 4))
 
-    // All the lists and the catalog together are smaller than one menu.
+    // All the records and the catalog together are smaller than one menu.
     expect (size_of("kept") - size_of("kept/editions")) / 20_000 <= menus.size
     _ = succeed("verify kept")
   })
