@@ -6,6 +6,7 @@ import file_trees
 import io
 import json { Json }
 import ./catalog { Addition, Catalog, Edition }
+import ./findings
 import ./packs { Kept, Label, Span }
 import ./problem { Problem, warn }
 import ./records { Record, hash }
@@ -202,7 +203,7 @@ fn require_true_copy(folder: io.Folder, known: Catalog, nights: io.Folder, day: 
     if not hashes.has_all(hashes_left_in(saved)) {
       fail Problem { message: "{name} lacks a file that was recorded" }
     }
-  } else if catalog.first_difference(load_record(folder, day).entries, found) is some(path) {
+  } else if findings.first_difference(load_record(folder, day).entries, found) is some(path) {
     fail Problem { message: "{name}/{path} isn't as it was recorded" }
   }
 }

@@ -1,14 +1,13 @@
 // What an archive knows about the site, and how a snapshot is added to it. This uses no files.
 import json { Json }
-import system { FileTime }
 import ./boilerplate { Slot }
 import ./coverage { Coverage }
+import ./findings { Found, FoundFile, FoundPage, redirects_in, summarize }
 import ./pages { Page }
-import ./records { Content, Entry, File, Source, hash }
+import ./records { Content, Entry, File, Source }
 import ./redirects { Place, Redirects }
-import ./site_rules { MarkerState, Rules, Snapshot }
+import ./site_rules { Rules, Snapshot }
 import ./timeline { Day, EditionId, Timeline }
-import ./titles
 
 // One text of a page, boilerplate aside. The archive keeps a whole copy as it was first archived,
 // and `slots` says where that copy has its boilerplate.
@@ -26,28 +25,6 @@ pub type Catalog {
 
 pub Catalog is Json { is_saved = true }
 
-// An entry of a snapshot that has been read, and is yet to be added.
-pub data Found { path: Text, content: Content<FoundFile> }
-
-// `real_path` is where the bytes are, with no link on the way.
-pub data FoundFile {
-  real_path: Text,
-  sha256: Text,
-  size: Size,
-  modified: FileTime,
-  reading: Reading,
-}
-
-pub type Reading =
-  | page(FoundPage)
-  | failed_page
-  | gone_page
-  | redirect(target: Text)
-  | marker(MarkerState)
-  | not_a_page
-
-pub data FoundPage { key: Text, slots: List<Slot>, title: Text, boilerplate: List<List<u8>> }
-
 // A snapshot's file that the archive doesn't have yet, and where it's to be kept.
 pub data NewFile { path: Text, sha256: Text, size: Size, stored_at: Text }
 
@@ -63,97 +40,6 @@ pub data Addition {
 pub fn other_file_path(hash_of_file: Str) -> Text { "other/{hash_of_file}" }
 
 pub fn Edition.copy_path(self) -> Text { "{@folder}/{@file_name}" }
-
-// Returns a path at which what was found isn't what was recorded.
-pub fn first_difference(recorded: [Entry], found: [Found]) -> Text? {
-  had = Set.of(recorded.map(entry => (entry.path, entry.content.fingerprint(file => file.sha256))))
-  has = Set.of(found.map(entry => (entry.path, entry.content.fingerprint(file => file.sha256))))
-  had.difference(has).union(has.difference(had)).map(((path, _)) => path).min()
-}
-
-pub fn examine(rules: Rules, path: Str, bytes: [u8], modified: FileTime) -> FoundFile {
-  claim result.sha256 == hash(bytes) and result.modified == modified
-  claim match rules.role_of(path, bytes) {
-    :page => result.reading is :page(page) and page == examine_page(rules, path, bytes)
-    :failed_page => result.reading is :failed_page
-    :gone_page => result.reading is :gone_page
-    :redirect(target) => result.reading == :redirect(target)
-    :marker(state) => result.reading == :marker(state)
-    :not_a_page => result.reading is :not_a_page
-  }
-
-  reading: Reading = match rules.role_of(path, bytes) {
-    :page => :page(examine_page(rules, path, bytes))
-    :failed_page => :failed_page
-    :gone_page => :gone_page
-    :redirect(target) => :redirect(target)
-    :marker(state) => :marker(state)
-    :not_a_page => :not_a_page
-  }
-
-  FoundFile { real_path: path, sha256: hash(bytes), size: bytes.size, modified, reading }
-}
-
-pub fn examine_page(rules: Rules, path: Str, bytes: [u8]) -> FoundPage {
-  // The key is that of what's around the slots, and the boilerplate is what's in them.
-  claim result.slots == boilerplate.find_slots(rules.boilerplate, path, bytes)
-  claim boilerplate.cut(bytes, result.slots) is some(parts)
-    and result.key == parts.content_key()
-    and result.boilerplate == parts.boilerplate
-
-  slots = boilerplate.find_slots(rules.boilerplate, path, bytes)
-  parts = boilerplate.cut(bytes, slots) else panic("`found_slots_fit` proves that they fit")
-  FoundPage {
-    key: parts.content_key(),
-    slots,
-    title: titles.title_of(bytes, slots),
-    boilerplate: parts.boilerplate.map(piece => copy piece),
-  }
-}
-
-spec fn Found.reading(self) -> Reading? {
-  if @content is :file(file) | :linked_file(_, file) { file.reading } else { none }
-}
-
-pub fn summarize(day: Day, entries: [Found]) -> Snapshot {
-  // No sign of failure is lost on the way to `Rules.status`, and no marker is made up.
-  claim result.day == day
-  claim result.page_count == entries.count(entry => entry.reading() is some(:page(_)))
-  claim result.failed_page_count == entries.count(entry => entry.reading() is some(:failed_page))
-  claim result.failed_paths
-    == entries.filter(entry => entry.reading() is some(:failed_page)).map(entry => entry.path)
-  claim (result.marker is :absent and not entries.any(entry => entry.reading() is some(:marker(_))))
-    or entries.any(entry => entry.reading() is some(:marker(state)) and state == result.marker)
-
-  var snapshot = Snapshot { day, marker: :absent, page_count: 0, failed_page_count: 0 }
-  for entry in entries {
-    file = entry.content.as_file() else continue
-    match file.reading {
-      :page(_) => snapshot.page_count += 1
-      :failed_page => {
-        snapshot.failed_page_count += 1
-        snapshot.failed_paths.push(entry.path)
-      }
-      :marker(state) => snapshot.marker = state
-      :gone_page | :redirect(_) | :not_a_page => {}
-    }
-  }
-
-  snapshot
-}
-
-// Returns where each of a snapshot's redirects leads, by its path.
-fn redirects_in(entries: [Found]) -> Map<Text, Place> {
-  var targets = Map<Text, Text>(), folders = Set<Text>()
-  for entry in entries {
-    if entry.content is :folder { folders.add(entry.path) }
-    if entry.content.as_file() is some(file) and file.reading is :redirect(target) {
-      targets[entry.path] = target
-    }
-  }
-
-  redirects.places(targets, folders)
-}
 
 pub fn Catalog.new(rules: Rules) -> Catalog { Catalog { rules } }
 
@@ -264,8 +150,6 @@ pub fn Catalog.agrees_with(self, day: Day, entries: [Entry]) -> Bool {
   @snapshot_on(day)?.page_count == page_count
 }
 
-spec fn Found.is_page_at(self, path: Str) -> Bool { @path == path and @reading() is some(:page(_)) }
-
 // The entry says all that was found. A page is seen on that day as an edition that has its key.
 spec fn Catalog.has_recorded(self, found: Found, entry: Entry, addition: Addition) -> Bool {
   entry.path == found.path and match found.content {
@@ -297,7 +181,7 @@ spec fn Catalog.is_source(
   file: FoundFile,
   addition: Addition,
 ) -> Bool {
-  :page(page) = file.reading else return source is :other_file and @other_files.has(file.sha256)
+  page = file.page else return source is :other_file and @other_files.has(file.sha256)
   source is :edition(id, indexes)
     and @editions.get(id - 1)?.key == page.key
     and @edition_at(path, addition.day) == id
@@ -374,10 +258,6 @@ pub fn Catalog.add(edit self, day: Day, entries: [Found]) -> Addition {
   take draft.addition
 }
 
-fn FoundFile.kept_in(self, take source: Source) -> File {
-  File { sha256: @sha256, modified: @modified, source }
-}
-
 // An Addition that's being made, and the indexes that keep anything from being stored twice.
 type Draft {
   addition: Addition,
@@ -408,12 +288,12 @@ fn Catalog.add_file(edit self, path: Str, file: FoundFile, edit draft: Draft) ->
       @edition_at(other, asked) == (old self).edition_at(other, asked)
         or (other == path
           and asked == draft.addition.day
-          and file.reading is :page(_)
+          and file.role is :page
           and (old self).edition_at(other, asked) is none)
     }
   }
 
-  :page(page) = file.reading else {
+  page = file.page else {
     if not @other_files.has(file.sha256) {
       @other_files.add(file.sha256)
       draft.store(file, other_file_path(file.sha256))

@@ -1,5 +1,7 @@
 import system { FileTime }
 import ./boilerplate
+import ./findings { examine }
+import ./records { hash }
 import ./site_rules { Rules }
 
 fn new_catalog() -> Catalog {

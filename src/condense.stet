@@ -5,6 +5,7 @@ import printf
 import time
 import ./archive
 import ./catalog { Addition, Catalog }
+import ./findings
 import ./problem { Problem, warn }
 import ./report
 import ./site_rules { Rules, Snapshot }
@@ -115,7 +116,7 @@ fn take_in<E>(nights: io.Folder, edit known: Catalog, keep: fn(Catalog, Addition
       continue
     }
 
-    snapshot = catalog.summarize(day, entries)
+    snapshot = findings.summarize(day, entries)
     if may_be_running(snapshot, today) {
       Console.print("{date_of(day)}  left for later, since its crawl may still be running")
       continue

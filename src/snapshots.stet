@@ -4,7 +4,7 @@ import file_details
 import io
 import system
 import time
-import ./catalog { Found, FoundFile }
+import ./findings { Found, FoundFile }
 import ./links
 import ./problem { Problem, warn }
 import ./records { Content }
@@ -92,11 +92,11 @@ fn read_entry(
   path = entry.name
   match entry.stat.kind {
     :folder => :folder
-    :file => :file(catalog.examine(rules, path, snapshot.read(path), entry.stat.modified))
+    :file => :file(findings.examine(rules, path, snapshot.read(path), entry.stat.modified))
     :link => {
       link = followed[path]
       real = link.file else return :link(link.target)
-      file = catalog.examine(rules, path, snapshot.read(real.name), real.stat.modified)
+      file = findings.examine(rules, path, snapshot.read(real.name), real.stat.modified)
       :linked_file(link.target, FoundFile { ..file, real_path: real.name })
     }
     else => fail Problem { message: "{path} isn't a file, a folder or a link" }

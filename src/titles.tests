@@ -1,4 +1,4 @@
-import ./catalog
+import ./findings
 import ./site_rules { Rules }
 
 test "titles are found" {
@@ -29,7 +29,7 @@ test "titles that aren't UTF-8 are told apart" {
 
 // The title that a snapshot's page is given, with this rule for its boilerplate.
 fn title_as_read(rule: boilerplate.Rule, page: [u8]) -> Text {
-  catalog.examine_page(Rules { boilerplate: [rule] }, "a", page).title
+  findings.examine_page(Rules { boilerplate: [rule] }, "a", page).title
 }
 
 // The boilerplate is any run of the pieces. The title is pieces 7 and 8, with any marks beside
