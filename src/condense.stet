@@ -6,7 +6,9 @@ import time
 import ./archive
 import ./catalog { Addition, Catalog }
 import ./findings
+import ./pack_files
 import ./problem { Problem, warn }
+import ./recovery
 import ./report
 import ./site_rules { Rules, Snapshot }
 import ./snapshots
@@ -56,11 +58,11 @@ pub fn add_to_archive(nights_path: Path, archive_path: Path, rules_path: Path?) 
   _archive_lock = folder.lock()
   saved = archive.load_if_started(archive_path)
   var known = with_rules(saved, rules)
-  archive.clear_leftovers(folder, known, nights)
+  recovery.clear_leftovers(folder, known, nights)
 
   // The catalog comes first, so that a later run can tell this folder from one of the user's own.
   if saved is none { archive.commit(folder, known) }
-  var packed = archive.load_index(folder, known)
+  var packed = pack_files.load_index(folder, known)
   has_read_all = take_in(nights, edit known, (so_far, addition) => {
     snapshot = nights.subfolder("{date_of(addition.day)}")
     archive.store(folder, addition, snapshot, edit packed)

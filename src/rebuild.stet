@@ -2,12 +2,14 @@
 import cores
 import file_details
 import io
-import ./archive { Piece }
+import ./archive
 import ./boilerplate { Parts }
 import ./catalog { Catalog }
 import ./lookup
+import ./pack_files { Piece }
 import ./problem { Problem, warn }
 import ./records { File, Record, hash }
+import ./sealed
 import ./timeline { Day, EditionId, date_of }
 
 // One archived snapshot.
@@ -28,7 +30,7 @@ pub fn open_day(folder: io.Folder, known: Catalog, day: Day) -> Archived {
   }
 
   record = archive.load_record(folder, day)
-  pieces = archive.load_boilerplate(folder, record)
+  pieces = pack_files.load_boilerplate(folder, record)
   Archived { folder, known, record, pieces }
 }
 
@@ -43,10 +45,10 @@ pub fn Archived.bytes_of(self, file: File) -> List<u8> {
 
   var bytes = @folder.read(path)
   if file.source is :edition(id, indexes) {
-    stored = boilerplate.cut(bytes, @edition(id).slots) else fail archive.damaged(@folder, path)
+    stored = boilerplate.cut(bytes, @edition(id).slots) else fail sealed.damaged(@folder, path)
     pieces = indexes.map(index => { (@pieces[index].bytes else fail @damaged(path, file))[..] })
     bytes = Parts { content: stored.content, boilerplate: pieces }.join()
-      else fail archive.damaged(@folder, path)
+      else fail sealed.damaged(@folder, path)
   }
 
   if hash(bytes) != file.sha256 { fail @damaged(path, file) }
@@ -58,7 +60,7 @@ fn Archived.damaged(self, path: Str, file: File) -> Problem {
   var suspects: List<Text> = [path]
   if file.source is :edition(_, indexes) {
     for day in indexes.filter_map(index => @pieces[index].pack) {
-      suspects.push_unique(archive.pack_path(day))
+      suspects.push_unique(pack_files.pack_path(day))
     }
   }
 

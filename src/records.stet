@@ -54,3 +54,28 @@ pub fn Content.fingerprint(self, hash_of: fn(F) -> Text) -> Fingerprint {
 pub fn Entry.edition(self) -> EditionId? {
   if (try @content.as_file()).source is :edition(id, _) { id } else { none }
 }
+
+// How JSON spells the case `file`, up to its first field's value. The test below holds it to that.
+const before_file_hash = `{"file":{"sha256":"`
+
+// Returns the files' hashes that can still be read in a record that's too torn to parse. A linked
+// file's is passed over, since the file that it leads to has an entry too.
+pub fn hashes_left_in(torn: [u8]) -> Set<Text> {
+  text = torn.utf8_lossy()
+  starts = text.split_text(before_file_hash).map(rest => copy rest.first_bytes(64))
+  Set.of(starts[1..].filter(digits => codec.from_hex(digits)?.size == 32))
+}
+
+test "a record that's cut off anywhere still shows each hash that's whole" {
+  hashes = [hash("a"), hash("b")]
+  entries = hashes.map(digits => {
+    file = File { sha256: digits, modified: FileTime.from_seconds(0), source: :other_file }
+    Entry { path: "a", content: :file(file) }
+  })
+
+  saved = json.encode(Record { day: 0, entries })
+  for size in 0..=saved.size {
+    torn = saved[..size]
+    expect hashes_left_in(torn) == Set.of(hashes.filter(digits => torn.contains(digits)))
+  }
+}
