@@ -4,9 +4,13 @@ import json
 import printf
 import time
 import ./archive
-import ./catalog { Addition, Catalog }
+import ./catalog { Catalog }
 import ./findings
+import ./growth { Estimate }
+import ./output { Output, Writer }
 import ./pack_files
+import ./packs
+import ./pages { Page }
 import ./problem { Problem, warn }
 import ./recovery
 import ./report
@@ -15,7 +19,7 @@ import ./snapshots
 import ./timeline { Day, date_of }
 
 // A first run may take hours. If it's stopped, the next one repeats at most this many snapshots.
-const snapshots_per_commit = 50
+const snapshots_per_checkpoint = 50
 
 const max_unmentioned_growth = 1_000_000  // bytes
 
@@ -30,18 +34,18 @@ pub fn preview(nights_path: Path, archive_path: Path, rules_path: Path?) -> Bool
   saved = archive.load_if_started(archive_path)
   folder: io.Folder? = if saved is none { none } else { io.Folder.open_to_read(archive_path) }
   var known = with_rules(saved, read_rules(rules_path))
-  var plan = archive.Plan.new(folder, known)
-  has_read_all = take_in(nights, edit known, (_, addition) => plan.store(addition))
-  followed = known.pages()
-  for page in followed { Console.print(report.page_history(known, page)) }
-  for index, note in report.edition_notes(known, followed) {
-    plan.refresh_note(known.editions[index], note)
+  packed = if folder is some(existing) {
+    pack_files.load_index(existing, known)
+  } else {
+    packs.Index.new()
   }
 
-  plan.commit(known)
-  growth = plan.growth(folder)
-  if growth > max_unmentioned_growth {
-    Console.print("The archive would grow by about {size(growth)}.")
+  var estimate = Estimate.new(folder, known)
+  (followed, has_read_all) = condense(nights, edit known, packed, edit estimate)
+  for page in followed { Console.print(report.page_history(known, page)) }
+  added = estimate.added_bytes()
+  if added > max_unmentioned_growth {
+    Console.print("The archive would grow by about {size(added)}.")
   }
 
   Console.print("The archive would hold {report.totals(known, followed)}. Nothing was changed.")
@@ -59,22 +63,12 @@ pub fn add_to_archive(nights_path: Path, archive_path: Path, rules_path: Path?) 
   saved = archive.load_if_started(archive_path)
   var known = with_rules(saved, rules)
   recovery.clear_leftovers(folder, known, nights)
+  var writer = Writer { folder, nights }
 
   // The catalog comes first, so that a later run can tell this folder from one of the user's own.
-  if saved is none { archive.commit(folder, known) }
-  var packed = pack_files.load_index(folder, known)
-  has_read_all = take_in(nights, edit known, (so_far, addition) => {
-    snapshot = nights.subfolder("{date_of(addition.day)}")
-    archive.store(folder, addition, snapshot, edit packed)
-    if so_far.snapshots.size % snapshots_per_commit == 0 { archive.commit(folder, so_far) }
-  })
-
-  followed = known.pages()
-  for index, note in report.edition_notes(known, followed) {
-    archive.refresh_note(folder, known.editions[index], note)
-  }
-
-  archive.commit(folder, known)
+  if saved is none { writer.commit(known) }
+  packed = pack_files.load_index(folder, known)
+  (followed, has_read_all) = condense(nights, edit known, packed, edit writer)
   Console.print("The archive holds {report.totals(known, followed)}.")
   has_read_all
 }
@@ -105,9 +99,33 @@ fn read_rules(path: Path?) -> Rules? {
   json.decode_strict<Rules>(text) catch e { fail Problem { message: "in the rules file, {e}" } }
 }
 
-// Adds each snapshot that the catalog lacks, and passes what has to be written to `keep`. Returns
-// false if any couldn't be read.
-fn take_in<E>(nights: io.Folder, edit known: Catalog, keep: fn(Catalog, Addition) fails E) -> Bool {
+// The run that both commands make, so that a preview counts every file that would be written.
+// Returns the site's pages, and whether every snapshot could be read.
+fn condense(
+  nights: io.Folder,
+  edit known: Catalog,
+  take packed: packs.Index,
+  edit output: any Output,
+) -> (List<Page>, Bool) {
+  has_read_all = take_in(nights, edit known, packed, edit output)
+  followed = known.pages()
+
+  // These notes are for people. The program never relies on one.
+  for index, note in report.edition_notes(known, followed) {
+    output.write_if_changed(archive.note_path(known.editions[index]), note)
+  }
+
+  output.commit(known)
+  (followed, has_read_all)
+}
+
+// Adds and stores each snapshot that the catalog lacks. Returns false if any couldn't be read.
+fn take_in(
+  nights: io.Folder,
+  edit known: Catalog,
+  take packed: packs.Index,
+  edit output: any Output,
+) -> Bool {
   today = time.date(Clock.now()).day_number()
   var has_read_all = true, read_bytes = 0, kept_bytes = 0
   for day in snapshots.days_in(nights) {
@@ -125,7 +143,8 @@ fn take_in<E>(nights: io.Folder, edit known: Catalog, keep: fn(Catalog, Addition
     }
 
     addition = known.add(day, entries)
-    keep(known, addition)
+    output.store(addition, edit packed)
+    if known.snapshots.size % snapshots_per_checkpoint == 0 { output.checkpoint(known) }
     Console.print(report.snapshot_line(known, snapshot))
     read_bytes += entries.sum(entry => entry.content.as_file()?.size else 0)
     kept_bytes += addition.new_files.sum(file => file.size)
