@@ -10,15 +10,14 @@ import ./redirects { Place }
 import ./report
 import ./timeline { Day, date_of }
 
-pub fn history(archive_path: Path, address: Str?) {
+pub fn history(archive_path: Path, asked: Str?) {
   known = archive.load(io.Folder.open_to_read(archive_path))
-  followed = if address is some(asked) { pages_at(known, path_of(asked)) } else { known.pages() }
+  followed = if asked is some(path) { pages_at(known, path) } else { known.pages() }
   for page in followed { Console.print(report.page_history(known, page)) }
 }
 
-pub fn published_on(archive_path: Path, day: Day, address: Str?) {
+pub fn published_on(archive_path: Path, day: Day, asked: Str?) {
   known = archive.load(io.Folder.open_to_read(archive_path))
-  asked = address.map(text => path_of(text))
   coverage = known.coverage()
   paths = if asked is some(path) {
     addresses_on(known, path, day, known.redirect_on(path, day, coverage))
@@ -57,9 +56,6 @@ fn leaves_any_unknown(known: Catalog, day: Day) -> Bool {
   snapshot = known.snapshot_on(day) else return true
   known.rules.status(snapshot) is not :complete or snapshot.failed_page_count > 0
 }
-
-// An address may be written as in a URL, with a slash first.
-pub fn path_of(address: Str) -> Str { address.trim_prefix("/") }
 
 fn pages_at(known: Catalog, path: Str) -> List<Page> {
   if not known.addresses.has(path) { fail Problem { message: "no page was ever seen at {path}" } }

@@ -39,6 +39,9 @@ data RetireOptions {
 Command is cli.Cli
 RulesOption is cli.Cli { rules as "--rules FILE" }
 
+// An address may be written as in a URL, with a slash first.
+fn path_of(address: Str) -> Str { address.trim_prefix("/") }
+
 // Returns false if part of the work was left undone, which has then been reported.
 fn run(command: Command) -> Bool {
   match command {
@@ -51,12 +54,16 @@ fn run(command: Command) -> Bool {
     :retire(nights, archive, options) => {
       return retire.retire(nights.path(), archive.path(), options.dry_run)
     }
-    :history(archive, page) => lookup.history(archive.path(), page)
-    :on(archive, date, page) => lookup.published_on(archive.path(), date.day_number(), page)
+    :history(archive, page) => lookup.history(archive.path(), page.map(address => path_of(address)))
+    :on(archive, date, page) => {
+      lookup.published_on(archive.path(), date.day_number(), page.map(address => path_of(address)))
+    }
     :changes(archive, from, to) => {
       lookup.changes_between(archive.path(), from.day_number(), to.day_number())
     }
-    :cat(archive, date, page) => rebuild.print_file(archive.path(), date.day_number(), page)
+    :cat(archive, date, page) => {
+      rebuild.print_file(archive.path(), date.day_number(), path_of(page))
+    }
     :rebuild(archive, date, into) => rebuild.rebuild(archive.path(), date.day_number(), into.path())
     :verify(archive) => return rebuild.verify(archive.path())
   }

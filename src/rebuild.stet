@@ -5,7 +5,6 @@ import io
 import ./archive
 import ./boilerplate { Parts }
 import ./catalog { Catalog }
-import ./lookup
 import ./pack_files { Piece }
 import ./problem { Problem, warn }
 import ./records { File, Record, hash }
@@ -119,11 +118,10 @@ fn write_entries(archived: Archived, top: io.Folder) {
   top.sync_tree()
 }
 
-pub fn print_file(archive_path: Path, day: Day, address: Str) {
+pub fn print_file(archive_path: Path, day: Day, path: Str) {
   folder = io.Folder.open_to_read(archive_path)
   known = archive.load(folder)
   archived = open_day(folder, known, day)
-  path = lookup.path_of(address)
   file = archived.record.entries.first_where(entry => entry.path == path)?.content.as_file()
     else fail Problem { message: "the snapshot of {date_of(day)} has no file {path}" }
   io.with_stdout(add => add(archived.bytes_of(file)))

@@ -63,7 +63,10 @@ pub fn retire(nights_path: Path, archive_path: Path, is_dry_run: Bool) -> Bool {
     finish_retiring(nights, folder, known, day, is_dry_run) catch e {
       warn("{nights.name_of(name)} wasn't deleted: {e}")
       is_done = false
+      continue
     }
+
+    print_retired(day, is_dry_run)
   }
 
   for day in snapshots.days_in(nights) {
@@ -75,12 +78,20 @@ pub fn retire(nights_path: Path, archive_path: Path, is_dry_run: Bool) -> Bool {
     retire_day(nights, folder, known, day, is_dry_run) catch e {
       warn("{date_of(day)} wasn't retired: {e}")
       is_done = false
+      continue
     }
+
+    print_retired(day, is_dry_run)
   }
 
   // An earlier run may have been killed before its last deletion was durable.
   nights.sync()
   is_done
+}
+
+fn print_retired(day: Day, is_dry_run: Bool) {
+  outcome = if is_dry_run { "checked, and would be retired" } else { "checked and retired" }
+  Console.print("{date_of(day)}  {outcome}")
 }
 
 fn retire_day(nights: io.Folder, folder: io.Folder, known: Catalog, day: Day, is_dry_run: Bool) {
@@ -89,9 +100,7 @@ fn retire_day(nights: io.Folder, folder: io.Folder, known: Catalog, day: Day, is
   archived = rebuild.open_day(folder, known, day)
   name = "{date_of(day)}"
   _ = check(nights, name, archived, :whole)
-  if is_dry_run {
-    return Console.print("{name}  checked, and would be retired")
-  }
+  if is_dry_run { return }
 
   // Another program may have written to it during the check. It won't find it by the new name.
   hidden = retiring_name(day)
@@ -102,7 +111,6 @@ fn retire_day(nights: io.Folder, folder: io.Folder, known: Catalog, day: Day, is
   }
 
   delete(nights, hidden, entries)
-  Console.print("{name}  checked and retired")
 }
 
 // Deletes what a run that was stopped has left of a snapshot.
@@ -115,12 +123,7 @@ fn finish_retiring(
 ) {
   name = retiring_name(day)
   entries = check(nights, name, rebuild.open_day(folder, known, day), :remains)
-  if is_dry_run {
-    return Console.print("{date_of(day)}  checked, and would be retired")
-  }
-
-  delete(nights, name, entries)
-  Console.print("{date_of(day)}  checked and retired")
+  if not is_dry_run { delete(nights, name, entries) }
 }
 
 // A program that works inside the folder can still write to it. So this stops at a file that has

@@ -9,8 +9,8 @@ import ./timeline { Day, date_of }
 
 pub data Rules {
   boilerplate: List<boilerplate.Rule> = [],
-  failed_pages: List<FailedPage> = [],
-  gone_pages: List<FailedPage> = [],
+  failed_pages: List<PageSign> = [],
+  gone_pages: List<PageSign> = [],
   redirects: List<redirects.Rule> = [],
   not_pages: List<Text> = [],
   finished_marker: Marker? = none,
@@ -22,7 +22,7 @@ pub data Rules {
 pub Rules is Json
 
 // Recognizes an error page, a download that was cut short, or the site's "not found" page.
-pub data FailedPage { files: Text = "*", contains: Mark? = none, lacks: Mark? = none }
+pub data PageSign { files: Text = "*", contains: Mark? = none, lacks: Mark? = none }
   where contains is not none or lacks is not none, "needs `contains` or `lacks`"
 
 // A file that the crawler leaves in a snapshot when it has finished.
@@ -58,6 +58,8 @@ pub fn Rules.status(self, snapshot: Snapshot) -> Status {
   if @incomplete.has(date) { return :declared_incomplete }
   if snapshot.marker is :says_otherwise { return :crawl_failed }
   if snapshot.failed_page_count > @max_failed_pages { return :has_failed_pages }
+
+  // Earlier versions kept only the count. Without the paths, any address may be in doubt.
   if snapshot.failed_page_count != snapshot.failed_paths.size { return :has_failed_pages }
   if snapshot.page_count == 0 { return :empty }
   if snapshot.marker is :says_finished { return :complete }
@@ -118,7 +120,7 @@ pub fn Rules.role_of(self, path: Str, bytes: [u8]) -> Role {
   :page
 }
 
-fn FailedPage.matches(self, path: Str, bytes: [u8]) -> Bool {
+fn PageSign.matches(self, path: Str, bytes: [u8]) -> Bool {
   if not glob.matches_wildcard(@files, path) { return false }
   (@contains is some(sign) and bytes.contains(sign))
     or (@lacks is some(ending) and not bytes.contains(ending))
