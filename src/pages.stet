@@ -47,10 +47,14 @@ fn join_stays(stays: [Stay], successors: [Size?]) -> List<Page> {
     page.stays.size > 0 and is_chain(page.stays, stays, successors)
   }
 
-  continuations = Set.of(successors.filter_map(next => next))
+  var is_successor = List.filled(stays.size, false)
+  for successor in successors {
+    if successor is some(index) { is_successor[index] = true }
+  }
+
   var pages = List<Page>()
   for start, stay in stays {
-    if continuations.has(start) { continue }
+    if is_successor[start] { continue }
     var chain: List<Stay> = [stay], index = start
     while successors[index] is some(next) {
       invariant is_chain(chain, stays, successors)

@@ -29,17 +29,27 @@ pub fn unambiguous_pairs<K: Key>(alike: Map<K, List<Event>>) -> List<(Event, Eve
 
   // An event can be in several lists. If it has rivals in more than one, it can't be told which
   // group it belongs to, so none of them is paired.
-  var group_counts = Map<Event, Int>()
-  for group in groups {
-    for event in group { group_counts.increment(event) }
-  }
-
+  counts = count_events(groups)
   var pairs = List<(Event, Event)>()
   for group in groups {
-    if group.all(event => group_counts[event] == 1) { pairs.append(only_pairing(group)) }
+    is_contested = group.any(event => counts[event.stay][Int(event.side)] > 1)
+    if not is_contested { pairs.append(only_pairing(group)) }
   }
 
   pairs
+}
+
+// Returns how many of the groups each event is in, by its stay and then its side.
+fn count_events(groups: [List<Event>]) -> List<[Int; 2]> {
+  var counts = List<[Int; 2]>()
+  for group in groups {
+    for event in group {
+      counts.grow_to(event.stay + 1, [0, 0])
+      counts[event.stay][Int(event.side)] += 1
+    }
+  }
+
+  counts
 }
 
 spec fn is_among(part: [Event], whole: [Event]) -> Bool {
