@@ -1,3 +1,4 @@
+// How failures and warnings are put to the user.
 import system
 
 // Why something couldn't be done, in words for the user.

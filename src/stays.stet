@@ -110,6 +110,8 @@ fn last_complete_edition(period: Period, sightings: Timeline, complete_days: [Da
   sightings.edition_on(day else return period.edition) else period.edition
 }
 
+// The rest says what a move may be. The code in moves.stet is proved to find no others.
+
 // The other address was filled after the page was last seen at this one, and wasn't shown to be
 // still empty once this one was.
 pub spec fn Stay.makes_way_for(self, next: Stay) -> Bool {
@@ -138,7 +140,6 @@ spec fn Stay.may_stop_at(self, next: Stay, redirects: Redirects) -> Bool {
     and redirects.place_on(next.path, day) == @redirect
 }
 
-// What is claimed of every move. The code that finds moves uses none of these spec functions.
 pub spec fn Stay.may_move_to(self, next: Stay, titles: [Text], redirects: Redirects) -> Bool {
   @makes_way_for(next)
     and ((@redirect is some(:destination(path)) and path == next.path)

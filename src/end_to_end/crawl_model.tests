@@ -96,7 +96,7 @@ fn expect_answers_of_crawls(crawls: [Crawl], address: CrawlAddress, max_failed: 
     }
   }
 
-  // Which of these were really moves is left to pages.tests.
+  // Which of these were really moves is left to moves.tests.
   ended =
     read_history().join([]).filter(period => period.path == address.path and period.ending != "")
   expect ended.size == withdrawals.size

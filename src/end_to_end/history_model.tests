@@ -89,7 +89,7 @@ fn expect_dates_of_model(nights: [Night], editions: Map<Int, Text>) {
       shown => (shown.path, "edition {shown.edition}", shown.dates) == expected
     )?.ending
     if period.gone_by is some(index) {
-      // Which of these it really moved to, if any, is left to pages.tests.
+      // Which of these it really moved to, if any, is left to moves.tests.
       moves = periods.filter(next => {
         next.wording == period.wording and period.days[period.days.size - 1] < next.days[0] <= index
       })
