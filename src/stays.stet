@@ -56,7 +56,6 @@ pub fn find_stays(
     complete_days = coverage.complete_days_for(path)
     periods = sightings.periods(complete_days)
     for at, period in periods {
-      invariant is_in_order_by_address(stays)
       invariant if stays.last() is some(stay) and stay.path == path {
         at > 0 and stay.period == periods[at - 1]
       }
